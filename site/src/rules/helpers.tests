@@ -1,5 +1,10 @@
-import ./boat { Island }
+import ./boat { Island, Place }
+import ./plans { Move, Plan }
 import ./vehicles { Measure, Trailer, Vehicle }
+
+pub const port = Place.aboard(:port)
+pub const middle = Place.aboard(:middle)
+pub const starboard = Place.aboard(:starboard)
 
 pub fn car(
   name: Str,
@@ -12,4 +17,19 @@ pub fn car(
 
 pub fn towing(vehicle: Vehicle, length: Measure = 3.0, height: Measure = 1.0) -> Vehicle {
   Vehicle { ..vehicle, trailer: Trailer { kind: :flatbed, length, height } }
+}
+
+// The vehicles get the ids 1, 2, 3 and so on.
+pub fn plan_of(entries: [(Place, Vehicle)]) -> Plan {
+  var plan = Plan()
+  for (place, vehicle) in entries {
+    id = plan.book(vehicle)
+    plan.move(Move { id, to: place })
+  }
+
+  plan
+}
+
+pub fn names_in(plan: Plan, place: Place) -> Text {
+  plan.queue(place).map(it => it.vehicle.name).join(", ")
 }

@@ -1,0 +1,147 @@
+// The loading plan, and the rules that no change to it can break.
+import json { Json }
+import ./boat { Lane, Meters, Place }
+import ./vehicles { Vehicle }
+
+pub data Booking { key id: Int, vehicle: Vehicle, place: Place }
+
+// The vehicle goes just ahead of another in its new place, or else last.
+pub data Move { id: Int, to: Place, ahead_of: Int? = none }
+
+pub type Refusal = too_tall(Lane) | too_long(lane: Lane, over_by: Meters) | not_booked
+
+// The bookings that share a lane are listed in order, from bow to stern.
+pub type Plan { pub readonly bookings: List<Booking>, next_id: Int }
+  // Every booked vehicle appears exactly once.
+  // allow(slow-guard): one morning's bookings are few.
+  claim every later in 0..@bookings.size {
+    every earlier in 0..later { @bookings[earlier].id != @bookings[later].id }
+  }
+  claim every booking in @bookings { booking.id < @next_id }
+  // No lane is overfilled.
+  claim every lane in Lane.all { length_taken(@bookings, lane) <= lane.length }
+  // Nothing tall stands under the side deck.
+  claim every booking in @bookings { has_headroom(booking) }
+
+pub Booking is Json
+pub Plan is Json
+
+fn length_in(booking: Booking, lane: Lane) -> Meters {
+  if booking.place == :aboard(lane) { booking.vehicle.full_length() } else { 0.0 }
+}
+
+fn length_taken(bookings: [Booking], lane: Lane) -> Meters {
+  bookings.sum(booking => length_in(booking, lane))
+}
+
+fn has_headroom(booking: Booking) -> Bool {
+  :aboard(lane) = booking.place else return true
+  booking.vehicle.is_low_enough_for(lane)
+}
+
+pub fn Plan.new() -> Plan { Plan { bookings: [], next_id: 1 } }
+
+pub fn Plan.find(self, id: Int) -> Booking? { @bookings.first_where(booking => booking.id == id) }
+
+fn Plan.position_of(self, id: Int) -> Size? { @bookings.find_where(booking => booking.id == id) }
+
+// The vehicles in a lane from bow to stern, or those on the quay.
+pub fn Plan.queue(self, place: Place) -> List<Booking> {
+  @bookings.filter(booking => booking.place == place)
+}
+
+pub fn Plan.length_left(self, lane: Lane) -> Meters {
+  claim result == lane.length - @queue(:aboard(lane)).sum(it => it.vehicle.full_length())
+  claim result >= 0.0
+
+  lane.length - length_taken(@bookings, lane)
+}
+
+// Says why `wanted` can't take the place of `booking`, which is in the plan, or none if it can.
+fn Plan.refusal(self, booking: Booking, wanted: Booking) -> Refusal? {
+  :aboard(lane) = wanted.place else return none
+  if not wanted.vehicle.is_low_enough_for(lane) { return :too_tall(lane) }
+
+  room = @length_left(lane) + length_in(booking, lane)
+  needed = wanted.vehicle.full_length()
+  if needed > room { :too_long(lane, needed - room) } else { none }
+}
+
+// A new booking waits on the quay. Returns its id.
+pub fn Plan.book(edit self, vehicle: Vehicle) -> Int {
+  claim @bookings == old @bookings + [Booking { id: result, vehicle, place: :quay }]
+
+  id = @next_id
+  @next_id += 1
+  @bookings.push(Booking { id, vehicle, place: :quay })
+  id
+}
+
+// Whether a vehicle could join all the others in a place, worded apart from the code that decides.
+spec fn would_fit(bookings: [Booking], id: Int, vehicle: Vehicle, place: Place) -> Bool {
+  :aboard(lane) = place else return true
+  others = bookings.sum(it => if it.id == id { 0.0 } else { length_in(it, lane) })
+  vehicle.is_low_enough_for(lane) and others + vehicle.full_length() <= lane.length
+}
+
+pub fn Plan.move(edit self, move: Move) {
+  // A move is refused just when it wouldn't fit, and that leaves the order as it was.
+  claim every it in old @bookings {
+    if it.id == move.id {
+      succeeds == would_fit(old @bookings, it.id, it.vehicle, move.to)
+    }
+  }
+
+  claim if fails { identical(self, old self) }
+
+  // The vehicle arrives whole, and all the others keep their places and their order.
+  claim every it in old @bookings {
+    if succeeds and it.id == move.id { @bookings.has(Booking { ..it, place: move.to }) }
+  }
+
+  claim @bookings.filter(it => it.id != move.id) == (old @bookings).filter(it => it.id != move.id)
+
+  // It lands just ahead of the vehicle that the move names, or last if that names none.
+  claim every at, it in @bookings {
+    if succeeds and it.id == move.ahead_of and it.id != move.id {
+      at > 0 and @bookings[at - 1].id == move.id
+    }
+  }
+
+  claim if succeeds and move.ahead_of is none { @bookings.last()?.id == move.id }
+
+  from = @position_of(move.id) else fail Refusal.not_booked
+  moved = Booking { ..@bookings[from], place: move.to }
+  if @refusal(@bookings[from], moved) is some(refusal) { fail refusal }
+
+  _ = @bookings.remove(from)
+  prove @bookings.filter(it => it.id != move.id) == (old @bookings).filter(it => it.id != move.id)
+  insert_ahead_of(edit @bookings, moved, move.ahead_of)
+}
+
+fn insert_ahead_of(edit bookings: List<Booking>, booking: Booking, ahead_of: Int?) {
+  claim bookings.filter(it => it.id != booking.id)
+    == (old bookings).filter(it => it.id != booking.id)
+
+  at = bookings.find_where(it => it.id == ahead_of) else bookings.size
+  bookings.insert(at, booking)
+}
+
+// Corrects a booking's details. That's refused if it would no longer fit where it stands.
+pub fn Plan.amend(edit self, id: Int, vehicle: Vehicle) {
+  claim if fails { identical(self, old self) }
+  claim if succeeds {
+    @bookings == (old @bookings).map(it => if it.id == id { Booking { ..it, vehicle } } else { it })
+  }
+
+  at = @position_of(id) else fail Refusal.not_booked
+  amended = Booking { ..@bookings[at], vehicle }
+  if @refusal(@bookings[at], amended) is some(refusal) { fail refusal }
+  @bookings[at] = amended
+}
+
+pub fn Plan.cancel(edit self, id: Int) {
+  claim @bookings == (old @bookings).filter(it => it.id != id)
+
+  @bookings.retain(it => it.id != id)
+}

@@ -1,0 +1,59 @@
+import ./helpers { car, middle, names_in, plan_of, port, starboard, towing }
+
+test "a vehicle moves ahead of another, to the end of a lane, or to the quay" {
+  var plan =
+    plan_of([(port, car("Ann")), (port, car("Bo")), (port, car("Cy")), (middle, car("Di"))])
+  plan.move(Move { id: 3, to: port, ahead_of: 2 })
+  expect names_in(plan, port) == "Ann, Cy, Bo"
+  plan.move(Move { id: 1, to: middle })
+  expect names_in(plan, middle) == "Di, Ann"
+  plan.move(Move { id: 2, to: :quay })
+  expect (names_in(plan, port), names_in(plan, :quay)) == ("Cy", "Bo")
+}
+
+test "a trailer counts toward the lane that its vehicle is in" {
+  var plan = plan_of([(port, towing(car("Ann", length: 4.5), length: 3.2))])
+  expect plan.length_left(:port) == 16.3
+  plan.move(Move { id: 1, to: middle })
+  expect (plan.length_left(:port), plan.length_left(:middle)) == (24.0, 20.3)
+}
+
+test "a lane can be filled exactly, and a full lane can still be rearranged" {
+  var plan = plan_of([(port, car("Ann", length: 20.0)), (port, car("Bo", length: 4.0))])
+  expect plan.length_left(:port) == 0.0
+  plan.move(Move { id: 2, to: port, ahead_of: 1 })
+  expect names_in(plan, port) == "Bo, Ann"
+}
+
+test "a move is refused if only the trailer is too long or too tall" {
+  rig = towing(car("Bo", length: 3.0), length: 1.1, height: 2.2)
+  before = plan_of([(port, car("Ann", length: 20.0)), (middle, rig)])
+  var plan = copy before
+  expect plan.move(Move { id: 2, to: port, ahead_of: 1 }) fails Refusal.too_long(:port, 0.1)
+  expect plan.move(Move { id: 2, to: starboard }) fails Refusal.too_tall(:starboard)
+  expect plan == before
+}
+
+test "an amended booking keeps its place, unless it would no longer fit" {
+  var plan = plan_of([(starboard, car("Ann")), (starboard, car("Bo"))])
+  plan.amend(1, car("Anne", length: 18.0))
+  expect plan.amend(1, car("Long", length: 18.1)) fails Refusal.too_long(:starboard, 0.1)
+  expect plan.amend(1, car("Tall", height: 2.2)) fails Refusal.too_tall(:starboard)
+  expect names_in(plan, starboard) == "Anne, Bo"
+}
+
+test "a canceled booking can't be moved or amended, even after another is made" {
+  var plan = plan_of([(port, car("Ann"))])
+  plan.cancel(1)
+  expect plan.book(car("Bo")) == 2
+  expect plan.move(Move { id: 1, to: middle }) fails Refusal.not_booked
+  expect plan.amend(1, car("Anne")) fails Refusal.not_booked
+}
+
+test "saved text that breaks a rule isn't read as a plan" {
+  plan = plan_of([(starboard, car("Ann")), (starboard, car("Bo"))])
+  text = json.encode(plan)
+  expect json.try_decode<Plan>(text) == plan
+  (good, bad) = each((`"id":2`, `"id":1`), ("4.0", "11.1"), ("1.5", "2.2"))
+  expect json.try_decode<Plan>(text.replace(good, bad)) is none
+}
