@@ -33,3 +33,15 @@ pub fn plan_of(entries: [(Place, Vehicle)]) -> Plan {
 pub fn names_in(plan: Plan, place: Place) -> Text {
   plan.queue(place).map(it => it.vehicle.name).join(", ")
 }
+
+// For generated loads, which may be more than the boat can take. What doesn't fit stays on the
+// quay.
+pub fn plan_of_what_fits(entries: [(Place, Vehicle)]) -> Plan {
+  var plan = Plan()
+  for (place, vehicle) in entries {
+    id = plan.book(vehicle)
+    plan.move(Move { id, to: place }) catch _ { continue }
+  }
+
+  plan
+}

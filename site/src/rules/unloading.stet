@@ -1,0 +1,58 @@
+// Who can drive off at each island. Nobody can reverse or change lanes on deck, so a vehicle is
+// free to go only when all those ahead of it in its lane have gone.
+import ./boat { Island, Lane }
+import ./plans { Booking, Plan }
+
+fn stays_longer(booking: Booking, other: Booking) -> Bool {
+  booking.vehicle.island.call > other.vehicle.island.call
+}
+
+// Whether a vehicle is on dry land as the boat comes in to `island`. One that was boxed in at an
+// earlier island is taken to have got off there, after some shunting.
+pub fn is_ashore(booking: Booking, island: Island) -> Bool {
+  booking.place == :quay or booking.vehicle.island.call < island.call
+}
+
+// How a vehicle on deck stands with the others in its lane. Both lists run from bow to stern.
+pub data Standing { booking: Booking, boxed_in_by: List<Booking>, boxes_in: List<Booking> }
+
+pub fn Standing.is_boxed_in(self) -> Bool { not @boxed_in_by.is_empty() }
+
+fn standing_at(queue: [Booking], at: Size) -> Standing {
+  require at < queue.size
+  spec island = queue[at].vehicle.island
+  claim result.booking == queue[at]
+
+  // Nobody is stuck without a warning, and nobody is warned for nothing.
+  claim result.is_boxed_in()
+    == (any ahead in queue[..at] { ahead.vehicle.island.call > island.call })
+
+  // The blame goes to just those who are in the way.
+  claim every it in queue {
+    result.boxed_in_by.has(it) == (queue[..at].has(it) and it.vehicle.island.call > island.call)
+  }
+
+  claim every it in queue {
+    result.boxes_in.has(it) == (queue[at + 1..].has(it) and it.vehicle.island.call < island.call)
+  }
+
+  booking = queue[at]
+  Standing {
+    booking,
+    boxed_in_by: queue[..at].filter(ahead => stays_longer(ahead, booking)),
+    boxes_in: queue[at + 1..].filter(behind => stays_longer(booking, behind)),
+  }
+}
+
+fn standings_in(queue: [Booking]) -> List<Standing> {
+  List.filled_by(queue.size, at => standing_at(queue, at))
+}
+
+// Every vehicle on deck, lane by lane and from bow to stern.
+pub fn standings(plan: Plan) -> List<Standing> {
+  Lane.all.flat_map(lane => standings_in(plan.queue(:aboard(lane))))
+}
+
+pub fn leaving_at(standings: [Standing], island: Island) -> List<Standing> {
+  standings.filter(it => it.booking.vehicle.island == island)
+}

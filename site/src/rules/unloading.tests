@@ -1,0 +1,53 @@
+import ./boat { Place }
+import ./helpers { car, middle, plan_of, plan_of_what_fits, port }
+
+fn names(bookings: [Booking]) -> Text { bookings.map(it => it.vehicle.name).join(" ") }
+
+test "a vehicle is boxed in by all those ahead of it that stay aboard longer" {
+  plan = plan_of([
+    (port, car("Cal", island: :calfholm)),
+    (port, car("Bru", island: :bruna)),
+    (middle, car("Alone", island: :arnsay)),
+    (port, car("Arn", island: :arnsay)),
+    (port, car("Last", island: :calfholm)),
+    (Place.quay, car("Waiting", island: :arnsay)),
+  ])
+
+  expect standings(plan).map(it => names(it.boxed_in_by)) == ["", "Cal", "Cal Bru", "", ""]
+  expect standings(plan).map(it => names(it.boxes_in)) == ["Bru Arn", "Arn", "", "", ""]
+}
+
+test "those for earlier islands are ashore, and so are those left on the quay" {
+  plan = plan_of([
+    (port, car("Arn", island: :arnsay)),
+    (port, car("Bru", island: :bruna)),
+    (Place.quay, car("Waiting", island: :calfholm)),
+  ])
+
+  ashore = Island.all.map(island => names(plan.bookings.filter(it => is_ashore(it, island))))
+  expect ashore == ["Waiting", "Arn Waiting", "Arn Bru Waiting"]
+}
+
+// Acts out the run. At each island the front vehicle drives off for as long as it's one for that
+// island, and any others for it are stuck.
+fn stuck_on_the_run(plan: Plan) -> List<Int> {
+  var stuck = List<Int>()
+  for lane in Lane.all {
+    var deck = plan.queue(:aboard(lane))
+    for island in [Island.arnsay, Island.bruna, Island.calfholm] {
+      while deck.first()?.vehicle.island == island { _ = deck.remove(0) }
+      stuck += deck.filter(it => it.vehicle.island == island).map(it => it.id)
+      deck.retain(it => it.vehicle.island != island)
+    }
+  }
+
+  stuck.sorted()
+}
+
+test "those said to be boxed in are those who get stuck" (load: List<(Lane, Island)>) {
+  plan = plan_of_what_fits(
+    load.map(((lane, island)) => (Place.aboard(lane), car("Ann", island: island, length: 0.1)))
+  )
+  warned = standings(plan).filter(it => it.is_boxed_in()).map(it => it.booking.id)
+  expect warned.sorted() == stuck_on_the_run(plan)
+}
