@@ -1,0 +1,69 @@
+.book {
+  max-width: 80rem;
+  margin: 0 auto;
+  padding: 0.75rem 1rem 1rem;
+}
+
+/* The cloth cover, which shows round the open pages. */
+.spread {
+  position: relative;
+  display: grid;
+  grid-template-columns: minmax(0, 1.08fr) minmax(0, 1fr);
+  padding: 0.55rem 1.05rem;
+  border-radius: 1.1rem;
+  background:
+    repeating-linear-gradient(0deg, rgb(0 0 0 / 0.08) 0 1px, transparent 1px 3px),
+    repeating-linear-gradient(90deg, rgb(255 255 255 / 0.04) 0 1px, transparent 1px 3px),
+    var(--cover);
+  box-shadow: 0 1rem 2.2rem rgb(0 0 0 / 0.45), inset 0 0 0 1px rgb(255 255 255 / 0.1);
+}
+
+/* The shadows are the edges of the leaves underneath. `--out` points away from the spine. */
+.page {
+  display: flex;
+  flex-direction: column;
+  padding: 1rem 1.25rem 0.75rem;
+  background:
+    linear-gradient(calc(var(--out) * 90deg), rgb(90 60 20 / 0.28), rgb(90 60 20 / 0.07) 0.8rem, transparent 3rem),
+    var(--paper);
+  box-shadow:
+    calc(var(--out) * 2px) 0 0 #d3c59f,
+    calc(var(--out) * 4px) 0 0 #f1e8cf,
+    calc(var(--out) * 5px) 0 0 #c4b48b,
+    calc(var(--out) * 7px) 0 0 #e9dfc2;
+}
+
+.left {
+  --out: -1;
+  border-radius: 0.8rem 0.2rem 0.2rem 0.8rem;
+}
+
+.right {
+  --out: 1;
+  border-radius: 0.2rem 0.8rem 0.8rem 0.2rem;
+}
+
+header {
+  display: flex;
+  flex-wrap: wrap;
+  align-items: center;
+  justify-content: space-between;
+  gap: 0.5rem;
+  padding-bottom: 0.55rem;
+  border-bottom: 3px double var(--ink);
+}
+
+h1 {
+  margin: 0;
+  font-size: 1.75rem;
+  font-weight: 700;
+  letter-spacing: 0;
+  line-height: 1.1;
+}
+
+hgroup p {
+  margin: 0;
+  color: var(--pencil);
+  font-size: 0.95rem;
+  font-style: italic;
+}

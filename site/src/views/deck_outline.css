@@ -1,0 +1,42 @@
+/* This dresses Stet's tree as a ruled page with a red margin. */
+.outline {
+  --margin-width: 12rem;
+  --rule-height: 2rem;
+  position: relative;
+  flex: 1;
+}
+
+.outline::after {
+  content: "";
+  position: absolute;
+  inset: 0 var(--margin-width) 0 auto;
+  border-right: 3px double var(--margin-rule);
+  pointer-events: none;
+}
+
+.outline :global(.tree) {
+  overflow: visible;
+  background: none;
+  color: inherit;
+  font: inherit;
+}
+
+.outline :global(.tree-row) {
+  position: relative;
+  height: auto;
+  padding: 0 0 0 calc((var(--depth) - 1) * 0.5rem);
+  gap: 0;
+  border-bottom: 1px solid var(--rule);
+  border-radius: 0;
+}
+
+.outline :global(.tree-row[aria-level="1"]) {
+  border-bottom-color: var(--pencil);
+  background-color: rgb(140 110 50 / 0.09);
+}
+
+.outline :global(.tree-text) {
+  flex: 1;
+  overflow: visible;
+  white-space: normal;
+}

@@ -1,0 +1,63 @@
+.line {
+  display: grid;
+  grid-template-columns: minmax(0, 1fr) var(--margin-width);
+  align-items: center;
+  width: 100%;
+  min-height: var(--rule-height);
+}
+
+.entry {
+  display: flex;
+  align-items: center;
+  gap: 0.45rem;
+  padding-right: 0.5rem;
+  line-height: 1.1;
+}
+
+.entry :global(svg) {
+  flex: none;
+  color: var(--pencil);
+}
+
+.name {
+  flex: 1;
+  overflow-wrap: anywhere;
+}
+
+.heading .name {
+  font-weight: 700;
+  letter-spacing: 0.1em;
+  font-variant-caps: small-caps;
+  font-size: 1.05rem;
+}
+
+.trailer .name {
+  font-style: italic;
+}
+
+.length,
+.length-left,
+.waiting {
+  color: var(--pencil);
+  font-size: 0.875rem;
+  text-align: right;
+  white-space: nowrap;
+}
+
+.heading b {
+  color: var(--ink);
+  font-size: 1rem;
+}
+
+.tall {
+  padding: 0.1rem 0.25rem;
+  border: 1px solid var(--edge);
+  border-radius: 3px;
+  color: var(--pencil);
+  font-size: 0.7rem;
+  white-space: nowrap;
+}
+
+.bound-for {
+  flex: 0 0 4.8rem;
+}

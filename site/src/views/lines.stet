@@ -1,0 +1,70 @@
+// The three kinds of line in the outline.
+import icons { Icon }
+import ../book
+import ../rules/boat { Lane, Meters }
+import ../rules/outline { Line }
+import ../rules/plans { Booking }
+import ../rules/vehicles { Trailer }
+import ../rules/words { capitalized, meters }
+import ./marks { IslandTag, VehicleIcon }
+
+pub view OutlineLine(line: Line) {
+  match line {
+    :heading(:aboard(lane)) => <LaneLine lane={lane}/>
+    :heading(:quay) => <QuayLine/>
+    :vehicle(booking) => <VehicleLine booking={booking}/>
+    :trailer(_, trailer) => <TrailerLine trailer={trailer}/>
+  }
+}
+
+view LaneLine(lane: Lane) {
+  <span class="line heading">
+    <span class="entry">
+      <span class="name">{lane.title}</span>
+      <span class="length-left">
+        <b>{meters(book.plan.length_left(lane))}</b> " left of {meters(lane.length)}"
+      </span>
+    </span>
+  </span>
+}
+
+view QuayLine() {
+  <span class="line heading">
+    <span class="entry">
+      <span class="name">{words.place_title(:quay)}</span>
+      <span class="waiting"><b>"{book.plan.queue(:quay).size}"</b> " waiting"</span>
+    </span>
+  </span>
+}
+
+view VehicleLine(booking: Booking) {
+  vehicle = booking.vehicle
+
+  <span class="line vehicle">
+    <span class="entry">
+      <VehicleIcon kind={vehicle.kind}/>
+      <span class="name">{capitalized(vehicle.name)}</span>
+      <Measures length={vehicle.length} height={vehicle.height}/>
+      <span class="bound-for"><IslandTag island={vehicle.island}/></span>
+    </span>
+  </span>
+}
+
+view TrailerLine(trailer: Trailer) {
+  <span class="line trailer">
+    <span class="entry">
+      <Icon name={icons.corner_down_right}/>
+      <span class="name">{capitalized(trailer.kind.title)}</span>
+      <Measures length={trailer.length} height={trailer.height}/>
+      <span class="bound-for"></span>
+    </span>
+  </span>
+}
+
+// A height is only worth the ink when it rules out a lane.
+view Measures(length: Meters, height: Meters) {
+  if Lane.all.any(lane => height > (lane.headroom else height)) {
+    <span class="tall">"{meters(height)} high"</span>
+  }
+  <span class="length">{meters(length)}</span>
+}
