@@ -52,3 +52,20 @@ body {
   --island: #61479a;
   --wash: #bcabdd;
 }
+
+/* The inks in which notes are written. */
+.trouble {
+  color: var(--red-ink);
+}
+
+.caution {
+  color: var(--ink);
+}
+
+.good {
+  color: var(--green-ink);
+}
+
+.remark {
+  color: var(--pencil);
+}

@@ -1,5 +1,5 @@
 import test_tabs { css, open_tab }
-import ./reading { lanes, lengths_left, sample_lanes }
+import ./reading { lanes, lengths_left, note_beside, sample_lanes }
 
 with test_tabs
 
@@ -18,4 +18,16 @@ test "a line gives its length and island, and its height if that's too much for 
     "The nurse 3.9 m 1 Arnsay",
   ]
   expect entries[16..] == ["Magnus 5.2 m 1 Arnsay", "Boat trailer 2.4 m high 5.0 m"]
+}
+
+test "the margin says who is boxed in, and by whom" {
+  tab = open_tab("/")
+  expect tab.texts(css(".line:has(.note.trouble) .name"))
+    == ["The nurse", "Erlend's tractor", "The oil tanker", "The post van", "Magnus"]
+  expect note_beside(tab, "The nurse") == "Boxed in at Arnsay by the feed truck."
+  expect note_beside(tab, "The oil tanker") == "Boxed in at Bruna by the birdwatchers."
+  expect note_beside(tab, "The feed truck")
+    == "Stays on to Calfholm, but ahead of the nurse and Erlend's tractor."
+  expect note_beside(tab, "The minister") == ""
+  expect note_beside(tab, "Magnus") == "Needs 10.2 m. No lane can take it as things stand."
 }

@@ -20,3 +20,9 @@ pub const sample_lanes: List<Text> = [
 ]
 
 pub fn lengths_left(tab: BrowserTab) -> List<Text> { tab.texts(css(".length-left b")) }
+
+// The note in the margin beside a vehicle or a lane, or "" if there's none.
+pub fn note_beside(tab: BrowserTab, name: Str) -> Text {
+  at = tab.texts(css(".line:has(.note) .name")).find(name) else return ""
+  tab.texts(css(".line .note"))[at]
+}

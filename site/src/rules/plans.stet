@@ -67,6 +67,12 @@ fn Plan.refusal(self, booking: Booking, wanted: Booking) -> Refusal? {
   if needed > room { :too_long(lane, needed - room) } else { none }
 }
 
+// Says why a move to `place` would be refused, or none if it wouldn't.
+pub fn Plan.refusal_to_move(self, id: Int, place: Place) -> Refusal? {
+  booking = @find(id) else return :not_booked
+  @refusal(booking, Booking { ..booking, place })
+}
+
 // A new booking waits on the quay. Returns its id.
 pub fn Plan.book(edit self, vehicle: Vehicle) -> Int {
   claim @bookings == old @bookings + [Booking { id: result, vehicle, place: :quay }]

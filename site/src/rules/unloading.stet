@@ -18,6 +18,8 @@ pub data Standing { booking: Booking, boxed_in_by: List<Booking>, boxes_in: List
 
 pub fn Standing.is_boxed_in(self) -> Bool { not @boxed_in_by.is_empty() }
 
+pub fn Standing.is_in_the_way(self) -> Bool { not @boxes_in.is_empty() }
+
 fn standing_at(queue: [Booking], at: Size) -> Standing {
   require at < queue.size
   spec island = queue[at].vehicle.island
@@ -42,6 +44,13 @@ fn standing_at(queue: [Booking], at: Size) -> Standing {
     boxed_in_by: queue[..at].filter(ahead => stays_longer(ahead, booking)),
     boxes_in: queue[at + 1..].filter(behind => stays_longer(booking, behind)),
   }
+}
+
+// A vehicle on the quay has no standing.
+pub fn standing_of(plan: Plan, booking: Booking) -> Standing? {
+  if booking.place == :quay { return none }
+  queue = plan.queue(booking.place)
+  standing_at(queue, try queue.find(booking))
 }
 
 fn standings_in(queue: [Booking]) -> List<Standing> {

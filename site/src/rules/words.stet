@@ -1,6 +1,7 @@
 // How the book words things.
 import unicode
 import ./boat { Meters, Place }
+import ./plans { Booking }
 
 pub fn capitalized(text: Str) -> Text {
   for first in text.chars { return "{unicode.title_char(first)}{text["{first}".size..]}" }
@@ -8,6 +9,17 @@ pub fn capitalized(text: Str) -> Text {
 }
 
 pub fn meters(length: Meters) -> Text { "{length} m" }
+
+// Joins words as in "port, middle or starboard".
+pub fn listed(items: [Text], conjunction: Str) -> Text {
+  if items.size <= 1 { return items.join("") }
+  last = items.size - 1
+  "{items[..last].join(", ")} {conjunction} {items[last]}"
+}
+
+pub fn names(bookings: [Booking]) -> Text {
+  listed(bookings.map(it => Text(it.vehicle.name)), "and")
+}
 
 pub fn place_title(place: Place) -> Text {
   match place {

@@ -1,6 +1,6 @@
 /* This dresses Stet's tree as a ruled page with a red margin. */
 .outline {
-  --margin-width: 12rem;
+  --margin-width: 13rem;
   --rule-height: 2rem;
   position: relative;
   flex: 1;
@@ -33,6 +33,10 @@
 .outline :global(.tree-row[aria-level="1"]) {
   border-bottom-color: var(--pencil);
   background-color: rgb(140 110 50 / 0.09);
+}
+
+.outline :global(.tree-row)::before {
+  width: 0;
 }
 
 .outline :global(.tree-text) {

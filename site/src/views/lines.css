@@ -61,3 +61,10 @@
 .bound-for {
   flex: 0 0 4.8rem;
 }
+
+.note {
+  padding: 0.1rem 0 0.1rem 0.5rem;
+  font-size: 0.82rem;
+  font-style: italic;
+  line-height: 1.05;
+}

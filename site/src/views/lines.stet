@@ -2,6 +2,7 @@
 import icons { Icon }
 import ../book
 import ../rules/boat { Lane, Meters }
+import ../rules/notes { Note }
 import ../rules/outline { Line }
 import ../rules/plans { Booking }
 import ../rules/vehicles { Trailer }
@@ -21,10 +22,12 @@ view LaneLine(lane: Lane) {
   <span class="line heading">
     <span class="entry">
       <span class="name">{lane.title}</span>
+      if lane.headroom is some(headroom) { <span class="tall">"{meters(headroom)} headroom"</span> }
       <span class="length-left">
         <b>{meters(book.plan.length_left(lane))}</b> " left of {meters(lane.length)}"
       </span>
     </span>
+    <Margin note={notes.beside_lane(lane)}/>
   </span>
 }
 
@@ -47,6 +50,7 @@ view VehicleLine(booking: Booking) {
       <Measures length={vehicle.length} height={vehicle.height}/>
       <span class="bound-for"><IslandTag island={vehicle.island}/></span>
     </span>
+    if notes.beside_vehicle(book.plan, booking) is some(note) { <Margin note={note}/> }
   </span>
 }
 
@@ -60,6 +64,8 @@ view TrailerLine(trailer: Trailer) {
     </span>
   </span>
 }
+
+view Margin(note: Note) { <span class="note {note.tone.name}">{note.text}</span> }
 
 // A height is only worth the ink when it rules out a lane.
 view Measures(length: Meters, height: Meters) {

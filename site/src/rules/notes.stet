@@ -1,0 +1,47 @@
+// The notes in the margin, which tell the mate what follows from the order as it stands.
+import ./boat { Lane }
+import ./plans { Booking, Plan }
+import ./unloading { Standing }
+import ./words { meters }
+
+pub type Tone = trouble | caution | good | remark
+pub data Note { tone: Tone, text: Text }
+
+// A margin is narrow, so it names two vehicles at most.
+fn briefly(bookings: [Booking]) -> Text {
+  if bookings.size <= 2 { return words.names(bookings) }
+  "{bookings[0].vehicle.name} and {bookings.size - 1} more"
+}
+
+fn on_the_quay(plan: Plan, booking: Booking) -> Note {
+  open_lanes = Lane.all.filter(lane => plan.refusal_to_move(booking.id, :aboard(lane)) is none)
+  needs = "Needs {meters(booking.vehicle.full_length())}."
+  if open_lanes.is_empty() {
+    return Note { tone: :trouble, text: "{needs} No lane can take it as things stand." }
+  }
+
+  choices = words.listed(open_lanes.map(lane => Text(lane.name)), "or")
+  Note { tone: :caution, text: "{needs} There's room in the {choices} lane." }
+}
+
+fn on_deck(standing: Standing) -> Note? {
+  island = standing.booking.vehicle.island.title
+  boxed_in = "Boxed in at {island} by {briefly(standing.boxed_in_by)}"
+  ahead = "ahead of {briefly(standing.boxes_in)}"
+  match (standing.is_boxed_in(), standing.is_in_the_way()) {
+    (true, true) => Note { tone: :trouble, text: "{boxed_in}, and {ahead}." }
+    (true, false) => Note { tone: :trouble, text: "{boxed_in}." }
+    (false, true) => Note { tone: :caution, text: "Stays on to {island}, but {ahead}." }
+    (false, false) => none
+  }
+}
+
+pub fn beside_vehicle(plan: Plan, booking: Booking) -> Note? {
+  standing = unloading.standing_of(plan, booking) else return on_the_quay(plan, booking)
+  on_deck(standing)
+}
+
+pub fn beside_lane(lane: Lane) -> Note {
+  text = if lane.headroom is none { "Open to the sky." } else { "Under the low side deck." }
+  Note { tone: :remark, text }
+}
