@@ -69,3 +69,12 @@ body {
 .remark {
   color: var(--pencil);
 }
+
+/* A notice is a slip of paper laid on the book. */
+.toast {
+  border: 0;
+  border-left: 4px solid var(--red-ink);
+  background: #fffbe9;
+  box-shadow: 0 0.4rem 1.2rem rgb(0 0 0 / 0.4);
+  font-size: 1rem;
+}

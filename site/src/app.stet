@@ -1,3 +1,5 @@
+import widgets/toasts
+import ./book
 import ./rules/boat
 import ./views/deck_outline { DeckOutline }
 
@@ -15,5 +17,7 @@ view Page() {
       </section>
       <section class="page right"></section>
     </div>
+    <p class="news sr-only" role="status">{book.news}</p>
+    <toasts.ToastList/>
   </main>
 }

@@ -1,4 +1,4 @@
-// Helpers with which the page tests read the book.
+// Helpers with which the page tests read and handle the book.
 import test_tabs { BrowserTab, css }
 
 // The outline's names, with one text for each lane and one for the quay.
@@ -25,4 +25,24 @@ pub fn lengths_left(tab: BrowserTab) -> List<Text> { tab.texts(css(".length-left
 pub fn note_beside(tab: BrowserTab, name: Str) -> Text {
   at = tab.texts(css(".line:has(.note) .name")).find(name) else return ""
   tab.texts(css(".line .note"))[at]
+}
+
+// What the notices say, without their buttons.
+pub fn notices(tab: BrowserTab) -> List<Text> {
+  tab.texts(css(".toast")).map(text => text.replace(" ×", ""))
+}
+
+pub fn line_of(name: Str) -> Text { css(".line .name", text: name) }
+
+// Picks up a line of the outline, and holds it over the top edge of another.
+pub fn hold_above(tab: BrowserTab, moved: Str, target: Str) {
+  tab.point_at(line_of(moved), 10.0, 8.0)
+  tab.pointer_down()
+  tab.point_at(line_of(target), 20.0, 0.0)
+  tab.point_at(line_of(target), 20.0, -3.0)
+}
+
+pub fn drag_above(tab: BrowserTab, moved: Str, target: Str) {
+  hold_above(tab, moved, target)
+  tab.pointer_up()
 }

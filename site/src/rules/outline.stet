@@ -7,6 +7,14 @@ import ./words
 
 pub type Line = heading(Place) | vehicle(Booking) | trailer(Booking, Trailer)
 
+// A trailer's line belongs to the booking of the vehicle that tows it.
+pub fn Line.booking(self) -> Booking? {
+  match self {
+    :heading(_) => none
+    :vehicle(found) | :trailer(found, _) => found
+  }
+}
+
 pub fn heading_id(place: Place) -> Text {
   match place {
     :aboard(lane) => lane.name
@@ -56,3 +64,5 @@ pub fn line(plan: Plan, item_id: Str) -> Line? {
 
   none
 }
+
+pub fn booking_at(plan: Plan, item_id: Str) -> Booking? { line(plan, item_id)?.booking() }

@@ -1,7 +1,8 @@
 // How the book words things.
 import unicode
 import ./boat { Meters, Place }
-import ./plans { Booking }
+import ./plans { Booking, Move, Plan, Refusal }
+import ./vehicles { Vehicle }
 
 pub fn capitalized(text: Str) -> Text {
   for first in text.chars { return "{unicode.title_char(first)}{text["{first}".size..]}" }
@@ -26,6 +27,42 @@ pub fn place_title(place: Place) -> Text {
     :aboard(lane) => lane.title
     :quay => "On the quay"
   }
+}
+
+pub fn place_name(place: Place) -> Text {
+  match place {
+    :aboard(lane) => "the {lane.name} lane"
+    :quay => "the quay"
+  }
+}
+
+pub fn tallest_part(vehicle: Vehicle) -> Text {
+  if vehicle.trailer is some(trailer) and trailer.height > vehicle.height {
+    return "the {trailer.kind.title}"
+  }
+
+  vehicle.name
+}
+
+pub fn refusal(vehicle: Vehicle, reason: Refusal) -> Text {
+  match reason {
+    :too_long(lane, over_by) => {
+      towed = if vehicle.trailer is some(trailer) { ", with the {trailer.kind.title}," } else { "" }
+      "{capitalized(vehicle.name)}{towed} would overfill the {lane.name} lane by {meters(over_by)}."
+    }
+    :too_tall(lane) => {
+      headroom = meters(lane.headroom else panic("nothing is too tall for an open lane"))
+      height = meters(vehicle.full_height())
+      "The side deck clears {headroom}, too low for {tallest_part(vehicle)} at {height}."
+    }
+    :not_booked => "That booking has been struck out."
+  }
+}
+
+pub fn move_made(plan: Plan, vehicle: Vehicle, move: Move) -> Text {
+  follower = if move.ahead_of is some(id) { plan.find(id) } else { none }
+  position = if follower is some(it) { "ahead of {it.vehicle.name}" } else { "last in line" }
+  "{capitalized(vehicle.name)} moved to {place_name(move.to)}, {position}."
 }
 
 expect capitalized("the nurse") == "The nurse"

@@ -35,12 +35,17 @@
   background-color: rgb(140 110 50 / 0.09);
 }
 
-.outline :global(.tree-row)::before {
-  width: 0;
-}
-
 .outline :global(.tree-text) {
   flex: 1;
   overflow: visible;
   white-space: normal;
+}
+
+.outline :global(.tree-row:not([aria-level="1"])) {
+  cursor: grab;
+}
+
+/* The tree would announce where a line was dropped, but the book says where it really went. */
+.outline :global(.movable-news) {
+  display: none;
 }

@@ -1,0 +1,56 @@
+import test_tabs { css, open_tab }
+import ./reading { drag_above, hold_above, lanes, lengths_left, note_beside, notices, sample_lanes }
+
+with test_tabs
+
+test "dragging the nurse ahead of the feed truck frees her" {
+  tab = open_tab("/")
+  drag_above(tab, "The nurse", "The feed truck")
+  expect lanes(tab)[0] == "The nurse, The feed truck, Erlend's tractor, Flatbed trailer"
+  expect note_beside(tab, "The nurse") == ""
+  expect tab.texts(css(".news")) == ["The nurse moved to the port lane, ahead of the feed truck."]
+}
+
+test "a vehicle and its trailer move together, whichever is dragged" {
+  tab = open_tab("/")
+  drag_above(tab, each("Mrs Flett", "Livestock trailer"), "Magnus")
+  expect lanes(tab)[2..]
+    == ["The vet, The post van", "Mrs Flett, Livestock trailer, Magnus, Boat trailer"]
+  expect lengths_left(tab) == ["1.9 m", "5.1 m", "12.5 m"]
+}
+
+test "a move that doesn't fit is refused with the reason, and leaves the order as it was" {
+  (moved, target, reason) = each(
+    ("The vet", "The nurse", "The vet would overfill the port lane by 2.7 m."),
+    (
+      "Mrs Flett",
+      "The minister",
+      "Mrs Flett, with the livestock trailer, would overfill the middle lane by 2.1 m.",
+    ),
+    (
+      "The school bus",
+      "The vet",
+      "The side deck clears 2.1 m, too low for the school bus at 2.6 m.",
+    ),
+    ("Magnus", "The vet", "The side deck clears 2.1 m, too low for the boat trailer at 2.4 m."),
+  )
+  tab = open_tab("/")
+  drag_above(tab, moved, target)
+  expect notices(tab) == ["Not moved. {reason}"]
+  expect lanes(tab) == sample_lanes
+}
+
+test "a lane stays where it is" {
+  tab = open_tab("/")
+  drag_above(tab, "Middle lane", "The nurse")
+  expect notices(tab) == ["The lanes are painted on the deck. Only vehicles can be moved."]
+  expect lanes(tab) == sample_lanes
+}
+
+test "Escape calls off a drag" {
+  tab = open_tab("/")
+  hold_above(tab, "The nurse", "The feed truck")
+  tab.press("escape")
+  tab.pointer_up()
+  expect lanes(tab) == sample_lanes
+}

@@ -1,0 +1,53 @@
+// Turns the mate's gestures into moves. The plan then decides whether each is allowed.
+import extra/viewers/nesting
+import ./boat { Place }
+import ./outline
+import ./plans { Booking, Move, Plan }
+
+// The move that leaves `ahead` other vehicles between this one and the front of `place`.
+pub fn to_position(plan: Plan, id: Int, place: Place, ahead: Int) -> Move {
+  others = plan.queue(place).filter(it => it.id != id)
+  Move { id, to: place, ahead_of: others.get(ahead)?.id }
+}
+
+fn position_of(plan: Plan, booking: Booking) -> Int {
+  plan.queue(booking.place).find(booking) else panic("a booking is in its own queue")
+}
+
+fn staying_put(plan: Plan, booking: Booking) -> Move {
+  to_position(plan, booking.id, booking.place, position_of(plan, booking))
+}
+
+pub fn changes_nothing(plan: Plan, move: Move) -> Bool {
+  booking = plan.find(move.id) else return false
+  move.ahead_of == move.id or move == staying_put(plan, booking)
+}
+
+fn just_behind(plan: Plan, id: Int, leader: Booking) -> Move {
+  follower = plan.queue(leader.place).get(position_of(plan, leader) + 1)
+  Move { id, to: leader.place, ahead_of: follower?.id }
+}
+
+// The place that is `offset` headings further down the outline.
+fn place_beyond(place: Place, offset: Int) -> Place? {
+  boat.places.get((try boat.places.find(place)) + offset)
+}
+
+// The tree lets any line be dropped anywhere, so this finds the nearest thing that makes sense on a
+// deck. A trailer takes its vehicle along. Returns none for a lane, which can't be moved.
+pub fn for_drop(plan: Plan, drop: nesting.Move) -> Move? {
+  id = (try outline.booking_at(plan, drop.id)).id
+  next_line = if drop.before is some(before) { outline.line(plan, before) } else { none }
+
+  if drop.parent is some(parent) {
+    return match try outline.line(plan, parent) {
+      :heading(place) => Move { id, to: place, ahead_of: next_line?.booking()?.id }
+      :vehicle(leader) | :trailer(leader, _) => just_behind(plan, id, leader)
+    }
+  }
+
+  // The gap above a heading is the stern of the lane before it.
+  some(:heading(below)) = next_line else return Move { id, to: :quay }
+  above = place_beyond(below, -1) else return to_position(plan, id, below, 0)
+  Move { id, to: above }
+}
