@@ -51,3 +51,37 @@ pub fn for_drop(plan: Plan, drop: nesting.Move) -> Move? {
   above = place_beyond(below, -1) else return to_position(plan, id, below, 0)
   Move { id, to: above }
 }
+
+// Forward is toward the bow, and up the outline. `across` goes by a number of lanes.
+pub type Step = forward | aft | across(Int) | send(Place)
+
+// A step past the end of a lane carries on into the next one in the outline.
+fn along(plan: Plan, booking: Booking, offset: Int) -> Move? {
+  position = position_of(plan, booking) + offset
+  if 0 <= position < plan.queue(booking.place).size {
+    return to_position(plan, booking.id, booking.place, position)
+  }
+
+  place = try place_beyond(booking.place, offset)
+  if offset > 0 {
+    to_position(plan, booking.id, place, 0)
+  } else {
+    Move { id: booking.id, to: place }
+  }
+}
+
+fn to_the_end(booking: Booking, place: Place?) -> Move? {
+  if place == booking.place { none } else { Move { id: booking.id, to: try place } }
+}
+
+// With nowhere to go that way, the vehicle stays put.
+pub fn for_step(plan: Plan, booking: Booking, step: Step) -> Move {
+  move = match step {
+    :forward => along(plan, booking, -1)
+    :aft => along(plan, booking, 1)
+    :across(offset) => to_the_end(booking, place_beyond(booking.place, offset))
+    :send(place) => to_the_end(booking, place)
+  }
+
+  move else staying_put(plan, booking)
+}

@@ -32,3 +32,9 @@ test "a move to where a vehicle already stands changes nothing" {
   expect not changes_nothing(deck(), Move { id: 1, to: port })
   expect not changes_nothing(deck(), Move { id: 2, to: middle })
 }
+
+test "a step off either end of the outline goes nowhere" {
+  plan = plan_of([(port, car("First")), (Place.quay, car("Last"))])
+  (at, step) = each((0, Step.forward), (0, Step.across(-1)), (1, Step.aft), (1, Step.across(1)))
+  expect changes_nothing(plan, for_step(plan, plan.bookings[at], step))
+}

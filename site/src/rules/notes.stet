@@ -41,7 +41,24 @@ pub fn beside_vehicle(plan: Plan, booking: Booking) -> Note? {
   on_deck(standing)
 }
 
-pub fn beside_lane(lane: Lane) -> Note {
+fn room_for(plan: Plan, lane: Lane, booking: Booking) -> Note {
+  vehicle = booking.vehicle
+  match plan.refusal_to_move(booking.id, :aboard(lane)) {
+    none => Note { tone: :good, text: "Room here for {vehicle.name}." }
+    some(:too_long(_, over_by)) => Note {
+      tone: :caution,
+      text: "{meters(over_by)} too short for {vehicle.name}.",
+    }
+    some(_) => Note { tone: :caution, text: "Too low for {words.tallest_part(vehicle)}." }
+  }
+}
+
+// While a vehicle from somewhere else is chosen, a lane says whether it would take it.
+pub fn beside_lane(plan: Plan, lane: Lane, chosen: Booking?) -> Note {
+  if chosen is some(booking) and booking.place != :aboard(lane) {
+    return room_for(plan, lane, booking)
+  }
+
   text = if lane.headroom is none { "Open to the sky." } else { "Under the low side deck." }
   Note { tone: :remark, text }
 }

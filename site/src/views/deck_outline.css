@@ -35,6 +35,15 @@
   background-color: rgb(140 110 50 / 0.09);
 }
 
+.outline :global(.tree-row[aria-selected="true"]) {
+  color: inherit;
+  font-weight: inherit;
+}
+
+.outline :global(.tree-row[aria-selected="true"]:not([aria-level="1"])) {
+  background-color: var(--highlight);
+}
+
 .outline :global(.tree-text) {
   flex: 1;
   overflow: visible;

@@ -1,12 +1,15 @@
 // The outline on the left-hand page.
+import browser
 import extra/tree_view
 import extra/tree_view/movable
 import extra/viewers/trees
 import widgets/toasts
 import ../book
+import ../bookmark
 import ../rules/moves
 import ../rules/outline
 import ./lines { OutlineLine }
+import ./outline_keys
 
 fn put_down(drop: movable.Move) {
   if moves.for_drop(book.plan, drop) is some(move) {
@@ -18,9 +21,22 @@ fn put_down(drop: movable.Move) {
 
 pub view DeckOutline() {
   live content = trees.from_items(outline.items(book.plan))
-  live tree = tree_view.tree(@content, selects_branches: true)
+  live tree = tree_view.tree(
+    @content,
+    selected: bookmark.line,
+    selects_branches: true,
+    on.select: bookmark.choose_line(value),
+  )
+  live current = @tree.shown.nodes.get(@tree.shown.current)?.value.id
 
-  <div class="outline">
+  // Going to a line with the arrows chooses it, with no need for Enter.
+  task follow_the_keys {
+    restart on @current
+
+    if @current is some(id) { bookmark.choose_line(id) }
+  }
+
+  <div class="outline" on.mount={outline_keys.listen(element)}>
     <movable.Movable tree={@tree} label="Lanes and vehicles" on.move={put_down(value)}>
       view text(row) {
         if outline.line(book.plan, row.id) is some(line) { <OutlineLine line={line}/> }

@@ -1,6 +1,7 @@
 // The three kinds of line in the outline.
 import icons { Icon }
 import ../book
+import ../bookmark
 import ../rules/boat { Lane, Meters }
 import ../rules/notes { Note }
 import ../rules/outline { Line }
@@ -27,7 +28,7 @@ view LaneLine(lane: Lane) {
         <b>{meters(book.plan.length_left(lane))}</b> " left of {meters(lane.length)}"
       </span>
     </span>
-    <Margin note={notes.beside_lane(lane)}/>
+    <Margin note={notes.beside_lane(book.plan, lane, bookmark.chosen)}/>
   </span>
 }
 
