@@ -78,3 +78,28 @@ body {
   box-shadow: 0 0.4rem 1.2rem rgb(0 0 0 / 0.4);
   font-size: 1rem;
 }
+
+.page-head {
+  display: flex;
+  flex-wrap: wrap;
+  align-items: center;
+  justify-content: space-between;
+  gap: 0.5rem;
+  padding-bottom: 0.55rem;
+  border-bottom: 3px double var(--ink);
+}
+
+.page-head :is(h1, h2) {
+  margin: 0;
+  font-size: 1.75rem;
+  font-weight: 700;
+  letter-spacing: 0;
+  line-height: 1.1;
+}
+
+.page-head hgroup p {
+  margin: 0;
+  color: var(--pencil);
+  font-size: 0.95rem;
+  font-style: italic;
+}

@@ -42,28 +42,3 @@
   --out: 1;
   border-radius: 0.2rem 0.8rem 0.8rem 0.2rem;
 }
-
-header {
-  display: flex;
-  flex-wrap: wrap;
-  align-items: center;
-  justify-content: space-between;
-  gap: 0.5rem;
-  padding-bottom: 0.55rem;
-  border-bottom: 3px double var(--ink);
-}
-
-h1 {
-  margin: 0;
-  font-size: 1.75rem;
-  font-weight: 700;
-  letter-spacing: 0;
-  line-height: 1.1;
-}
-
-hgroup p {
-  margin: 0;
-  color: var(--pencil);
-  font-size: 0.95rem;
-  font-style: italic;
-}

@@ -1,13 +1,17 @@
+import widgets/tabs
 import widgets/toasts
 import ./book
 import ./rules/boat
+import ./views/chapter_tabs { ChapterTabs }
 import ./views/deck_outline { DeckOutline }
+import ./views/facing_page { FacingPage }
 
 view Page() {
   <main class="book">
-    <div class="spread">
+    <ChapterTabs/>
+    <tabs.Panel id="chapters" class="spread">
       <section class="page left" aria-label="Outline">
-        <header>
+        <header class="page-head">
           <hgroup>
             <h1>"Loading Book"</h1>
             <p>"M.V. {boat.name}, the {boat.departure} from {boat.home_port}"</p>
@@ -15,8 +19,8 @@ view Page() {
         </header>
         <DeckOutline/>
       </section>
-      <section class="page right"></section>
-    </div>
+      <section class="page right" aria-label="Consequences"><FacingPage/></section>
+    </tabs.Panel>
     <p class="news sr-only" role="status">{book.news}</p>
     <toasts.ToastList/>
   </main>

@@ -1,6 +1,13 @@
 // Where the mate is in the book. None of this changes the plan.
 import ./book
+import ./rules/boat { Island }
 import ./rules/outline
+import ./rules/plans { Booking }
+import ./rules/unloading
+
+pub type Chapter = loading | port(Island)
+
+pub var chapter = Chapter.loading
 
 // The outline's id for the line that the keys are on.
 pub var line: Text? = none
@@ -8,3 +15,9 @@ pub var line: Text? = none
 pub live chosen = if @line is some(id) { outline.booking_at(book.plan, id) } else { none }
 
 pub fn choose_line(id: Str) { @line = id }
+
+pub fn turn_to(wanted: Chapter) { @chapter = wanted }
+
+pub fn is_ashore(booking: Booking) -> Bool {
+  @chapter is :port(island) and unloading.is_ashore(booking, island)
+}

@@ -46,3 +46,11 @@ pub fn drag_above(tab: BrowserTab, moved: Str, target: Str) {
   hold_above(tab, moved, target)
   tab.pointer_up()
 }
+
+// Chooses a line and presses some keys, which are separated by spaces.
+pub fn key_in(tab: BrowserTab, name: Str, keys: Str) {
+  tab.click(line_of(name))
+  for key in keys.split(' ') { tab.press(key) }
+}
+
+pub fn turn_to(tab: BrowserTab, chapter: Str) { tab.click(css("[role=tab]", showing: chapter)) }

@@ -62,6 +62,38 @@ pub fn standings(plan: Plan) -> List<Standing> {
   Lane.all.flat_map(lane => standings_in(plan.queue(:aboard(lane))))
 }
 
-pub fn leaving_at(standings: [Standing], island: Island) -> List<Standing> {
-  standings.filter(it => it.booking.vehicle.island == island)
+// Those who sailed, as the boat comes in to one island.
+pub data Arrival {
+  landed: List<Booking> = [],
+  free: List<Booking> = [],
+  boxed_in: List<Standing> = [],
+  staying: List<Booking> = [],
+}
+
+pub fn arrival(plan: Plan, island: Island) -> Arrival {
+  var groups = Arrival {}
+  for standing in standings(plan) {
+    booking = standing.booking
+    if is_ashore(booking, island) {
+      groups.landed.push(booking)
+    } else if booking.vehicle.island != island {
+      groups.staying.push(booking)
+    } else if standing.is_boxed_in() {
+      groups.boxed_in.push(standing)
+    } else {
+      groups.free.push(booking)
+    }
+  }
+
+  groups
+}
+
+pub type Verdict = nothing_booked | boxed_in(Int) | left_behind(Int) | clear
+
+pub fn verdict(plan: Plan) -> Verdict {
+  if plan.bookings.is_empty() { return :nothing_booked }
+  stuck = standings(plan).count(it => it.is_boxed_in())
+  if stuck > 0 { return :boxed_in(stuck) }
+  waiting = plan.queue(:quay).size
+  if waiting > 0 { :left_behind(waiting) } else { :clear }
 }

@@ -4,6 +4,12 @@
   align-items: center;
   width: 100%;
   min-height: var(--rule-height);
+  transition: opacity 0.4s;
+}
+
+.ashore {
+  opacity: 0.3;
+  filter: grayscale(1);
 }
 
 .entry {

@@ -15,7 +15,7 @@ pub view OutlineLine(line: Line) {
     :heading(:aboard(lane)) => <LaneLine lane={lane}/>
     :heading(:quay) => <QuayLine/>
     :vehicle(booking) => <VehicleLine booking={booking}/>
-    :trailer(_, trailer) => <TrailerLine trailer={trailer}/>
+    :trailer(booking, trailer) => <TrailerLine booking={booking} trailer={trailer}/>
   }
 }
 
@@ -44,7 +44,7 @@ view QuayLine() {
 view VehicleLine(booking: Booking) {
   vehicle = booking.vehicle
 
-  <span class="line vehicle">
+  <span class="line vehicle" class.ashore={bookmark.is_ashore(booking)}>
     <span class="entry">
       <VehicleIcon kind={vehicle.kind}/>
       <span class="name">{capitalized(vehicle.name)}</span>
@@ -55,8 +55,8 @@ view VehicleLine(booking: Booking) {
   </span>
 }
 
-view TrailerLine(trailer: Trailer) {
-  <span class="line trailer">
+view TrailerLine(booking: Booking, trailer: Trailer) {
+  <span class="line trailer" class.ashore={bookmark.is_ashore(booking)}>
     <span class="entry">
       <Icon name={icons.corner_down_right}/>
       <span class="name">{capitalized(trailer.kind.title)}</span>

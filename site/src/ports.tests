@@ -1,0 +1,59 @@
+import test_tabs { css, open_tab }
+import ./reading { key_in, turn_to }
+
+with test_tabs
+
+test "choosing a port fades those who are already ashore, with their trailers" {
+  tab = open_tab("/")
+  faded = css(".line.ashore .name")
+  turn_to(tab, "Arnsay")
+  expect tab.texts(faded) == ["Magnus", "Boat trailer"]
+  turn_to(tab, "Bruna")
+  expect tab.texts(faded)
+    == ["The nurse", "The school bus", "The post van", "Magnus", "Boat trailer"]
+  turn_to(tab, "Calfholm")
+  expect tab.texts(css(".line:not(.ashore, .heading) .name"))
+    == ["The feed truck", "The birdwatchers", "The minister", "Mrs Flett", "Livestock trailer"]
+  turn_to(tab, "Kirkhaven")
+  expect tab.count(faded) == 0
+}
+
+test "the tabs and the summary count who is boxed in at each island" {
+  tab = open_tab("/")
+  expect tab.texts(css(".index:has(.stuck)")) == ["Arnsay 2 boxed in", "Bruna 2 boxed in"]
+  expect tab.texts(css(".run li")) == [
+    "Kirkhaven 7.40 10 of 11 aboard. Left on the quay: Magnus.",
+    "Arnsay 8.15 1 drives straight off. Boxed in: the nurse and the post van.",
+    "Bruna 8.50 1 drives straight off. Boxed in: Erlend's tractor and the oil tanker.",
+    "Calfholm 9.35 4 drive straight off.",
+  ]
+}
+
+test "an island's page accounts for every vehicle" {
+  tab = open_tab("/")
+  turn_to(tab, "Bruna")
+  expect tab.texts(css(".arrival > div")) == [
+    "Boxed in Erlend's tractor, behind the feed truck in the port lane. "
+      + "The oil tanker, behind the birdwatchers in the middle lane.",
+    "Driving straight off The vet.",
+    "Staying aboard The feed truck, the birdwatchers, the minister and Mrs Flett.",
+    "Landed earlier The nurse, the school bus and the post van.",
+    "Left at Kirkhaven Magnus.",
+  ]
+}
+
+test "the sample can be worked out by hand, and is stamped clear only at the end" {
+  tab = open_tab("/")
+  stamp = css(".stamp")
+  expect tab.texts(stamp) == ["4 boxed in on the run"]
+  key_in(tab, "The post van", "shift+up")
+  key_in(tab, "The nurse", "3 shift+up shift+up")
+  key_in(tab, "The oil tanker", "shift+up")
+  key_in(tab, "The feed truck", "shift+down")
+  expect tab.texts(stamp) == ["1 left on the quay"]
+  key_in(tab, "The school bus", "shift+up shift+up shift+up")
+  key_in(tab, "Magnus", "2 shift+up shift+up")
+  expect tab.texts(stamp) == ["1 boxed in on the run"]
+  tab.press("shift+up")
+  expect tab.texts(stamp) == ["Clear to sail"]
+}

@@ -1,0 +1,40 @@
+// The right-hand page, which follows the tab that's chosen.
+import ../book
+import ../bookmark
+import ../rules/unloading
+import ./arrival_report { ArrivalReport }
+import ./run_summary { RunSummary }
+
+pub view FacingPage() {
+  <header class="page-head">
+    match bookmark.chapter {
+      :loading => <Heading title="The morning run" detail="On over the stern, off over the bow"/>
+      :port(island) => <Heading
+        title="At {island.title}"
+        detail="As the ramp goes down at {island.arrival}"
+      />
+    }
+    <Stamp/>
+  </header>
+  <div class="facing">
+    <div class="commentary">
+      match bookmark.chapter {
+        :loading => <RunSummary/>
+        :port(island) => <ArrivalReport island={island}/>
+      }
+    </div>
+  </div>
+}
+
+view Heading(title: Str, detail: Str) { <hgroup><h2>{title}</h2><p>{detail}</p></hgroup> }
+
+view Stamp() {
+  <div role="status">
+    match unloading.verdict(book.plan) {
+      :nothing_booked => {}
+      :boxed_in(count) => <span class="stamp trouble">"{count} boxed in on the run"</span>
+      :left_behind(count) => <span class="stamp trouble">"{count} left on the quay"</span>
+      :clear => <span class="stamp good">"Clear to sail"</span>
+    }
+  </div>
+}
