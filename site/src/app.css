@@ -8,7 +8,7 @@
 .spread {
   position: relative;
   display: grid;
-  grid-template-columns: minmax(0, 1.08fr) minmax(0, 1fr);
+  grid-template-columns: minmax(0, 1.17fr) minmax(0, 1fr);
   padding: 0.55rem 1.05rem;
   border-radius: 1.1rem;
   background:

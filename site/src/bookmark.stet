@@ -21,3 +21,9 @@ pub fn turn_to(wanted: Chapter) { @chapter = wanted }
 pub fn is_ashore(booking: Booking) -> Bool {
   @chapter is :port(island) and unloading.is_ashore(booking, island)
 }
+
+// At an island, only those who want to get off there count as stuck.
+pub fn is_stuck(booking: Booking) -> Bool {
+  if @chapter is :port(island) and island != booking.vehicle.island { return false }
+  unloading.standing_of(book.plan, booking)?.is_boxed_in() else false
+}

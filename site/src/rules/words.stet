@@ -65,6 +65,15 @@ pub fn move_made(plan: Plan, vehicle: Vehicle, move: Move) -> Text {
   "{capitalized(vehicle.name)} moved to {place_name(move.to)}, {position}."
 }
 
+// As much of a name as fits on a vehicle's roof, which is its first and last words.
+pub fn roof_label(name: Str) -> List<Text> {
+  var parts = name.split(' ').list().filter(it => it != "").map(it => unicode.truncate(it, 12))
+  if parts.size > 1 and parts[0].lower_ascii() == "the" { _ = parts.remove(0) }
+  if parts.size > 2 { parts.remove_range(1, parts.size - 1) }
+  parts
+}
+
+expect roof_label("the big red bus") == ["big", "bus"]
 expect capitalized("the nurse") == "The nurse"
 expect capitalized("éamon") == "Éamon"
 expect meters(24.0) == "24.0 m"

@@ -3,7 +3,7 @@
   position: sticky;
   top: 0;
   display: grid;
-  grid-template-columns: minmax(0, 1.15fr) minmax(0, 1fr);
+  grid-template-columns: minmax(0, 1.22fr) minmax(0, 1fr);
   align-items: start;
   gap: 1.1rem;
   padding-top: 0.5rem;

@@ -3,6 +3,7 @@ import ../book
 import ../bookmark
 import ../rules/unloading
 import ./arrival_report { ArrivalReport }
+import ./deck_drawing { DeckDrawing }
 import ./run_summary { RunSummary }
 
 pub view FacingPage() {
@@ -17,6 +18,7 @@ pub view FacingPage() {
     <Stamp/>
   </header>
   <div class="facing">
+    <DeckDrawing/>
     <div class="commentary">
       match bookmark.chapter {
         :loading => <RunSummary/>

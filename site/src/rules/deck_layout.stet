@@ -1,0 +1,62 @@
+// Where things go in the drawing of the deck, which has the bow at the top. One unit is a tenth of a
+// meter.
+import ./boat { Lane, Meters }
+import ./plans { Booking, Plan }
+
+pub const width = 170
+pub const lane_width = 38
+pub const amidships = 184
+pub const quay_top = 342
+
+// Vehicles on the quay are drawn side on and at half size, in rows.
+const quay_row_height = 19
+const quay_gap = 6
+
+pub table lane_center(lane: Lane) -> Int {
+  :port => 47
+  :middle => 85
+  :starboard => 123
+}
+
+pub fn units(length: Meters) -> Int { length.units }
+
+pub fn lane_top(lane: Lane) -> Int { amidships - units(lane.length) / 2 }
+
+// `x` and `y` are the middle of the vehicle's front bumper.
+pub data Spot { booking: Booking, x: Int, y: Int }
+
+fn lane_spots(plan: Plan, lane: Lane) -> List<Spot> {
+  var spots = List<Spot>(), y = lane_top(lane)
+  for booking in plan.queue(:aboard(lane)) {
+    spots.push(Spot { booking, x: lane_center(lane), y })
+    y += units(booking.vehicle.full_length())
+  }
+
+  spots
+}
+
+fn quay_spots(plan: Plan) -> List<Spot> {
+  var spots = List<Spot>(), x = quay_gap, y = quay_top + 14
+  for booking in plan.queue(:quay) {
+    length = units(booking.vehicle.full_length()) / 2
+    if x > quay_gap and x + length > width - quay_gap {
+      x = quay_gap
+      y += quay_row_height
+    }
+
+    spots.push(Spot { booking, x, y })
+    x += length + quay_gap
+  }
+
+  spots
+}
+
+// They're in the order of booking, which a move doesn't change, so that the browser can slide each
+// from its old spot to its new one.
+pub fn all_spots(plan: Plan) -> List<Spot> {
+  spots = Lane.all.flat_map(lane => lane_spots(plan, lane)) + quay_spots(plan)
+  spots.sorted_by(spot => spot.booking.id)
+}
+
+// The drawing grows with the crowd on the quay.
+pub fn height(plan: Plan) -> Int { (quay_spots(plan).last()?.y else (quay_top + 14)) + 20 }

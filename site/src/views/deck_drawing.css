@@ -1,0 +1,72 @@
+svg {
+  display: block;
+  width: 100%;
+  max-width: 22rem;
+  margin: 0 auto;
+  border-radius: 0.3rem;
+  outline: 1px solid var(--edge);
+  user-select: none;
+}
+
+text {
+  dominant-baseline: central;
+  font-size: 6.5px;
+  text-anchor: middle;
+}
+
+.spare {
+  fill: var(--pencil);
+  font-style: italic;
+}
+
+.roof text {
+  fill: var(--ink);
+  stroke: var(--wash);
+  stroke-width: 2;
+  stroke-linejoin: round;
+  paint-order: stroke;
+}
+
+.on-quay {
+  rotate: -90deg;
+  scale: 0.5;
+}
+
+.on-quay .roof {
+  rotate: 90deg;
+  scale: 1.7;
+}
+
+.footprint {
+  fill: transparent;
+}
+
+.chosen .footprint {
+  fill: rgb(245 205 70 / 0.65);
+}
+
+.stuck {
+  --outline: var(--red-ink);
+  --outline-width: 1.5;
+}
+
+.alarm {
+  fill: var(--red-ink);
+}
+
+.alarm path {
+  stroke: white;
+  stroke-width: 1.3;
+  stroke-linecap: round;
+}
+
+.ashore {
+  opacity: 0.18;
+}
+
+@media (prefers-reduced-motion: no-preference) {
+  .parked,
+  .home {
+    transition: translate 0.45s, rotate 0.45s, scale 0.45s, opacity 0.45s;
+  }
+}

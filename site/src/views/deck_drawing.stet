@@ -1,0 +1,61 @@
+// The deck from above, with every length to scale.
+import ../book
+import ../bookmark
+import ../rules/boat { Lane }
+import ../rules/deck_layout { Spot, lane_center, lane_top, units }
+import ../rules/words
+import ./boat_drawing { Hull, OpenWater, Quay, Sea, Shore }
+import ./vehicle_drawing { VehicleDrawing }
+
+pub view DeckDrawing() {
+  height = deck_layout.height(book.plan)
+  <svg id="deck" viewBox="0 0 {deck_layout.width} {height}" role="img" aria-label="The deck from above, loaded as in the outline">
+    <Sea/>
+    if bookmark.chapter is :port(island) { <Shore key={island} island={island}/> } else { <OpenWater/> }
+    <g class="home" class.ashore={bookmark.chapter is :port(_)}><Quay bottom={height}/></g>
+    <Hull/>
+    for lane in Lane.all { <SpareLength lane={lane}/> }
+    for spot in deck_layout.all_spots(book.plan) key spot.booking.id { <Parked spot={spot}/> }
+  </svg>
+}
+
+view SpareLength(lane: Lane) {
+  spare = book.plan.length_left(lane)
+  // A smaller gap has no room for the figure.
+  if spare >= 0.8 {
+    <text class="spare" x={lane_center(lane)} y={lane_top(lane) + units(lane.length) - units(spare) / 2}>
+      {words.meters(spare)}
+    </text>
+  }
+}
+
+view Parked(spot: Spot) {
+  booking = spot.booking
+  vehicle = booking.vehicle
+  is_stuck = bookmark.is_stuck(booking)
+
+  <g
+    class="parked for-{vehicle.island.name}"
+    class.on-quay={booking.place == :quay}
+    class.ashore={bookmark.is_ashore(booking)}
+    class.stuck={is_stuck}
+    class.chosen={bookmark.chosen?.id == booking.id}
+    data-name={vehicle.name}
+    style.translate="{spot.x}px {spot.y}px"
+  >
+    <title>"{words.capitalized(vehicle.name)}, for {vehicle.island.title}"</title>
+    <rect class="footprint" x="-18" width="36" height={units(vehicle.full_length())} rx="3"/>
+    <VehicleDrawing vehicle={vehicle}/>
+    <RoofLabel name={vehicle.name} y={units(vehicle.length) * 4 / 7}/>
+    if is_stuck {
+      <g class="alarm" transform="translate(12 4)"><circle r="4.5"/><path d="M0 -2.4V0.4M0 2.4v0"/></g>
+    }
+  </g>
+}
+
+view RoofLabel(name: Str, y: Int) {
+  lines = words.roof_label(name)
+  <g class="roof" style.translate="0 {y}px">
+    for i, line in lines key i { <text y={i * 6 - (lines.size - 1) * 3}>{line}</text> }
+  </g>
+}
