@@ -9,6 +9,8 @@ pub type Chapter = loading | port(Island)
 
 pub var chapter = Chapter.loading
 
+pub live port: Island? = if @chapter is :port(island) { island } else { none }
+
 // The outline's id for the line that the keys are on.
 pub var line: Text? = none
 

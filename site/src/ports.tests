@@ -1,5 +1,5 @@
 import test_tabs { css, open_tab }
-import ./reading { key_in, turn_to }
+import ./reading { key_in, note_beside, turn_to }
 
 with test_tabs
 
@@ -56,4 +56,15 @@ test "the sample can be worked out by hand, and is stamped clear only at the end
   expect tab.texts(stamp) == ["1 boxed in on the run"]
   tab.press("shift+up")
   expect tab.texts(stamp) == ["Clear to sail"]
+}
+
+test "at an island, the margin leaves out what is over and done with" {
+  tab = open_tab("/")
+  turn_to(tab, "Bruna")
+  expect note_beside(tab, "The nurse") == "Went ashore at Arnsay."
+  expect note_beside(tab, "The vet") == "Drives straight off here."
+  expect note_beside(tab, "The feed truck")
+    == "Stays on to Calfholm, but ahead of Erlend's tractor."
+  expect note_beside(tab, "Erlend's tractor") == "Boxed in at Bruna by the feed truck."
+  expect note_beside(tab, "Starboard lane") == "Low side deck: 2.1 m headroom."
 }

@@ -1,5 +1,5 @@
-// Where things go in the drawing of the deck, which has the bow at the top. One unit is a tenth of a
-// meter.
+// Where things go in the drawing of the deck, which has the bow at the top. One unit is a tenth of
+// a meter.
 import ./boat { Lane, Meters }
 import ./plans { Booking, Plan }
 
@@ -13,8 +13,8 @@ const quay_row_height = 19
 const quay_gap = 6
 
 pub table lane_center(lane: Lane) -> Int {
-  :port => 47
-  :middle => 85
+  :port      => 47
+  :middle    => 85
   :starboard => 123
 }
 

@@ -1,5 +1,5 @@
 // The notes in the margin, which tell the mate what follows from the order as it stands.
-import ./boat { Lane }
+import ./boat { Island, Lane }
 import ./plans { Booking, Plan }
 import ./unloading { Standing }
 import ./words { meters }
@@ -36,9 +36,26 @@ fn on_deck(standing: Standing) -> Note? {
   }
 }
 
-pub fn beside_vehicle(plan: Plan, booking: Booking) -> Note? {
+// At an island, a note leaves out those who have already gone.
+fn on_arrival(standing: Standing, island: Island) -> Note? {
+  bound_for = standing.booking.vehicle.island
+  if unloading.is_ashore(standing.booking, island) {
+    return Note { tone: :remark, text: "Went ashore at {bound_for.title}." }
+  }
+
+  if bound_for == island and not standing.is_boxed_in() {
+    return Note { tone: :good, text: "Drives straight off here." }
+  }
+
+  on_deck(Standing {
+    ..standing,
+    boxes_in: standing.boxes_in.filter(it => not unloading.is_ashore(it, island)),
+  })
+}
+
+pub fn beside_vehicle(plan: Plan, booking: Booking, at: Island?) -> Note? {
   standing = unloading.standing_of(plan, booking) else return on_the_quay(plan, booking)
-  on_deck(standing)
+  if at is some(island) { on_arrival(standing, island) } else { on_deck(standing) }
 }
 
 fn room_for(plan: Plan, lane: Lane, booking: Booking) -> Note {
@@ -59,6 +76,6 @@ pub fn beside_lane(plan: Plan, lane: Lane, chosen: Booking?) -> Note {
     return room_for(plan, lane, booking)
   }
 
-  text = if lane.headroom is none { "Open to the sky." } else { "Under the low side deck." }
-  Note { tone: :remark, text }
+  headroom = lane.headroom else return Note { tone: :remark, text: "Open to the sky." }
+  Note { tone: :remark, text: "Low side deck: {meters(headroom)} headroom." }
 }

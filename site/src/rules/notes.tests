@@ -2,7 +2,7 @@ import ./boat { Place }
 import ./helpers { car, middle, plan_of, port }
 
 fn margin(plan: Plan) -> List<Text> {
-  plan.bookings.map(booking => beside_vehicle(plan, booking)?.text else "")
+  plan.bookings.map(booking => beside_vehicle(plan, booking, none)?.text else "")
 }
 
 test "a vehicle can be boxed in and in the way at once, and a long list is cut short" {

@@ -3,11 +3,15 @@ import ../rules/boat { Island, Lane }
 import ../rules/deck_layout { amidships, lane_center, lane_top, lane_width, quay_top, units, width }
 import ../rules/words { meters }
 
-const ripples = [(8, 42), (148, 30), (3, 120), (158, 92), (2, 230), (159, 268), (12, 322), (142, 329)]
+const ripples = [
+  (8, 42), (148, 30), (3, 120), (158, 92), (2, 230), (159, 268), (12, 322), (142, 329),
+]
 
 pub view Sea() {
   <rect class="sea" width={width} height="100%"/>
-  for i, (x, y) in ripples key i { <path class="ripple" d="M{x} {y}q2.2 2.5 4.5 0q2.2 2.5 4.5 0"/> }
+  for i, (x, y) in ripples key i {
+    <path class="ripple" d="M{x} {y}q2.2 2.5 4.5 0q2.2 2.5 4.5 0"/>
+  }
 }
 
 pub view OpenWater() { <text class="caption" x="85" y="27">"↑ Bow"</text> }
@@ -28,15 +32,22 @@ pub view Quay(bottom: Int) {
   <text class="caption" x="85" y={bottom - 4}>"{boat.home_port} quay"</text>
 }
 
-view Ramp(y: Int) { <path class="ramp" d="M66 {y}h38v16h-38zm0 4h38m-38 4h38m-38 4h38"/> }
+view Ramp(y: Int) {
+  <path class="ramp" d="M66 {y}h38v16h-38zm0 4h38m-38 4h38m-38 4h38"/>
+}
 
 pub view Hull() {
-  <path class="hull" d="M62 39H108Q153 44 153 100V268Q153 324 108 329H62Q17 324 17 268V100Q17 44 62 39Z"/>
+  <path
+    class="hull"
+    d="M62 39H108Q153 44 153 100V268Q153 324 108 329H62Q17 324 17 268V100Q17 44 62 39Z"
+  />
   <text class="boat-name" transform="translate(25 {amidships}) rotate(-90)">{boat.name}</text>
   for lane in Lane.all {
     <g transform="translate({lane_center(lane) - lane_width / 2} {lane_top(lane)})">
       <rect class="lane lane-{lane.name}" width={lane_width} height={units(lane.length)}/>
-      if lane.headroom is some(headroom) { <SideDeck length={units(lane.length)} headroom={meters(headroom)}/> }
+      if lane.headroom is some(headroom) {
+        <SideDeck length={units(lane.length)} headroom={meters(headroom)}/>
+      }
     </g>
   }
 }

@@ -9,9 +9,19 @@ import ./vehicle_drawing { VehicleDrawing }
 
 pub view DeckDrawing() {
   height = deck_layout.height(book.plan)
-  <svg id="deck" viewBox="0 0 {deck_layout.width} {height}" role="img" aria-label="The deck from above, loaded as in the outline">
+
+  <svg
+    id="deck"
+    viewBox="0 0 {deck_layout.width} {height}"
+    role="img"
+    aria-label="The deck from above, loaded as in the outline"
+  >
     <Sea/>
-    if bookmark.chapter is :port(island) { <Shore key={island} island={island}/> } else { <OpenWater/> }
+    if bookmark.chapter is :port(island) {
+      <Shore key={island} island={island}/>
+    } else {
+      <OpenWater/>
+    }
     <g class="home" class.ashore={bookmark.chapter is :port(_)}><Quay bottom={height}/></g>
     <Hull/>
     for lane in Lane.all { <SpareLength lane={lane}/> }
@@ -21,9 +31,14 @@ pub view DeckDrawing() {
 
 view SpareLength(lane: Lane) {
   spare = book.plan.length_left(lane)
+
   // A smaller gap has no room for the figure.
   if spare >= 0.8 {
-    <text class="spare" x={lane_center(lane)} y={lane_top(lane) + units(lane.length) - units(spare) / 2}>
+    <text
+      class="spare"
+      x={lane_center(lane)}
+      y={lane_top(lane) + units(lane.length) - units(spare) / 2}
+    >
       {words.meters(spare)}
     </text>
   }
@@ -48,13 +63,16 @@ view Parked(spot: Spot) {
     <VehicleDrawing vehicle={vehicle}/>
     <RoofLabel name={vehicle.name} y={units(vehicle.length) * 4 / 7}/>
     if is_stuck {
-      <g class="alarm" transform="translate(12 4)"><circle r="4.5"/><path d="M0 -2.4V0.4M0 2.4v0"/></g>
+      <g class="alarm" transform="translate(12 4)">
+        <circle r="4.5"/><path d="M0 -2.4V0.4M0 2.4v0"/>
+      </g>
     }
   </g>
 }
 
 view RoofLabel(name: Str, y: Int) {
   lines = words.roof_label(name)
+
   <g class="roof" style.translate="0 {y}px">
     for i, line in lines key i { <text y={i * 6 - (lines.size - 1) * 3}>{line}</text> }
   </g>

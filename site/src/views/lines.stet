@@ -23,7 +23,6 @@ view LaneLine(lane: Lane) {
   <span class="line heading">
     <span class="entry">
       <span class="name">{lane.title}</span>
-      if lane.headroom is some(headroom) { <span class="tall">"{meters(headroom)} headroom"</span> }
       <span class="length-left">
         <b>{meters(book.plan.length_left(lane))}</b> " left of {meters(lane.length)}"
       </span>
@@ -51,7 +50,9 @@ view VehicleLine(booking: Booking) {
       <Measures length={vehicle.length} height={vehicle.height}/>
       <span class="bound-for"><IslandTag island={vehicle.island}/></span>
     </span>
-    if notes.beside_vehicle(book.plan, booking) is some(note) { <Margin note={note}/> }
+    if notes.beside_vehicle(book.plan, booking, bookmark.port) is some(note) {
+      <Margin note={note}/>
+    }
   </span>
 }
 

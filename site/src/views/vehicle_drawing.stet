@@ -4,15 +4,16 @@ import ../rules/vehicles { Kind, TrailerKind, Vehicle }
 
 // Each kind is drawn at a typical length, and stretched to the length that was booked.
 table drawn_length(kind: Kind) -> F64 {
-  :car or :tractor => 42.0
+  :car or :tractor                       => 42.0
   :van or :pickup or :minibus or :camper => 54.0
-  :truck or :tanker => 80.0
+  :truck or :tanker                      => 80.0
 }
 
 const drawn_trailer_length = 46.0
 
 pub view VehicleDrawing(vehicle: Vehicle) {
   length = F64(units(vehicle.length))
+
   if vehicle.trailer is some(trailer) {
     stretch = F64(units(trailer.length)) / drawn_trailer_length
     <g class="drawing" transform="translate(0 {length}) scale(1 {stretch})">
@@ -74,7 +75,9 @@ view Towed(kind: TrailerKind) {
   match kind {
     :flatbed => {
       <rect class="paint" x="-13" y="8" width="26" height="36.5" rx="1"/>
-      for y in [11, 22, 33] { <rect class="pale" x="-10" y={y} width="20" height="9" rx="3"/> }
+      for y in [11, 22, 33] {
+        <rect class="pale" x="-10" y={y} width="20" height="9" rx="3"/>
+      }
     }
     :livestock => {
       <rect class="paint" x="-12" y="8" width="24" height="36.5" rx="2"/>
