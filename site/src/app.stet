@@ -1,13 +1,33 @@
+import widgets/shortcuts { Command }
 import widgets/tabs
 import widgets/toasts
+import widgets/tooltips
 import ./book
 import ./rules/boat
 import ./views/chapter_tabs { ChapterTabs }
 import ./views/deck_outline { DeckOutline }
 import ./views/facing_page { FacingPage }
+import ./views/toolbar { Toolbar }
+
+type Shortcut = undo | redo
+
+const commands = [
+  Command { id: Shortcut.undo, label: "Undo", keys: "mod+z" },
+  Command { id: Shortcut.redo, label: "Redo", keys: "mod+shift+z" },
+  Command { id: Shortcut.redo, label: "Redo", keys: "mod+y" },
+]
+
+var listener = shortcuts.Listener()
+
+fn press(key: KeyEvent) {
+  match (@listener.press(key, commands) else return) {
+    :undo => book.step_back()
+    :redo => book.step_forward()
+  }
+}
 
 view Page() {
-  <main class="book">
+  <main class="book" on.keydown={press(event)}>
     <ChapterTabs/>
     <tabs.Panel id="chapters" class="spread">
       <section class="page left" aria-label="Outline">
@@ -16,6 +36,7 @@ view Page() {
             <h1>"Loading Book"</h1>
             <p>"M.V. {boat.name}, the {boat.departure} from {boat.home_port}"</p>
           </hgroup>
+          <Toolbar/>
         </header>
         <DeckOutline/>
       </section>
@@ -23,5 +44,6 @@ view Page() {
     </tabs.Panel>
     <p class="news sr-only" role="status">{book.news}</p>
     <toasts.ToastList/>
+    <tooltips.Tooltips/>
   </main>
 }

@@ -1,23 +1,63 @@
 // What is written in the book, and the ways to change it.
+import storage
+import extra/undo
 import widgets/toasts
 import ./rules/moves
-import ./rules/plans { Move }
+import ./rules/plans { Move, Plan }
 import ./rules/sample
 import ./rules/words
 
-pub var plan = sample.awkward_load()
+var history = undo.History<Plan>.new()
+
+// Once another tab has written in the book, an Undo here would erase its work.
+live saved = storage.slot("plan", sample.awkward_load(), on.outside_change: @history.clear())
+
+pub live plan = @saved.value
+pub live can_undo = @history.can_undo()
+pub live can_redo = @history.can_redo()
 
 // What the last change did, for screen readers.
 pub var news = ""
+
+task warn_if_unreadable {
+  run while @saved.is_unreadable
+
+  toasts.show("The saved plan couldn't be read, so this is the sample load.", duration: 0s)
+}
+
+// Makes a change as one step that can be undone.
+fn write<E>(change: pure fn(edit Plan) fails E) fails E {
+  before = @saved.change(it => {
+    unchanged = copy it
+    change(edit it)
+    unchanged
+  })
+
+  if @plan != before { @history.record(before) }
+}
 
 pub fn make_move(move: Move) {
   booking = @plan.find(move.id) else return
   if moves.changes_nothing(@plan, move) { return }
 
-  @plan.move(move) catch refusal {
+  write(it => it.move(move)) catch refusal {
     toasts.show("Not moved. {words.refusal(booking.vehicle, refusal)}", duration: 7s)
     return
   }
 
   @news = words.move_made(@plan, booking.vehicle, move)
+}
+
+pub fn step_back() {
+  var earlier = copy @plan
+  if not @history.undo(edit earlier) { return }
+  @saved.set(earlier)
+  @news = "Undone."
+}
+
+pub fn step_forward() {
+  var later = copy @plan
+  if not @history.redo(edit later) { return }
+  @saved.set(later)
+  @news = "Redone."
 }

@@ -1,0 +1,5 @@
+.tools {
+  display: flex;
+  align-items: center;
+  gap: 0.15rem;
+}

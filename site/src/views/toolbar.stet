@@ -1,0 +1,26 @@
+// The buttons above the outline.
+import icons { Icon }
+import ../book
+
+pub view Toolbar() {
+  <div class="tools">
+    <button
+      class="ghost icon"
+      aria-label="Undo"
+      data-tip="Undo"
+      disabled={not book.can_undo}
+      on.click={book.step_back()}
+    >
+      <Icon name={icons.undo_2}/>
+    </button>
+    <button
+      class="ghost icon"
+      aria-label="Redo"
+      data-tip="Redo"
+      disabled={not book.can_redo}
+      on.click={book.step_forward()}
+    >
+      <Icon name={icons.redo_2}/>
+    </button>
+  </div>
+}
