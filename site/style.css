@@ -27,6 +27,8 @@
   --popover: #fcf8ea;
   --foreground: #22303f;
   --accent: #ece2c4;
+  --secondary: #ebe0c0;
+  --muted: #efe6cc;
   --border: #c9bb95;
 }
 

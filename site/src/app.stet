@@ -4,6 +4,7 @@ import widgets/toasts
 import widgets/tooltips
 import ./book
 import ./rules/boat
+import ./views/booking_slip { BookingSlip }
 import ./views/chapter_tabs { ChapterTabs }
 import ./views/deck_outline { DeckOutline }
 import ./views/facing_page { FacingPage }
@@ -43,6 +44,7 @@ view Page() {
       <section class="page right" aria-label="Consequences"><FacingPage/></section>
     </tabs.Panel>
     <p class="news sr-only" role="status">{book.news}</p>
+    <BookingSlip/>
     <toasts.ToastList/>
     <tooltips.Tooltips/>
   </main>

@@ -3,8 +3,9 @@ import storage
 import extra/undo
 import widgets/toasts
 import ./rules/moves
-import ./rules/plans { Move, Plan }
+import ./rules/plans { Booking, Move, Plan }
 import ./rules/sample
+import ./rules/vehicles { Vehicle }
 import ./rules/words
 
 var history = undo.History<Plan>.new()
@@ -46,6 +47,21 @@ pub fn make_move(move: Move) {
   }
 
   @news = words.move_made(@plan, booking.vehicle, move)
+}
+
+pub fn add(vehicle: Vehicle) {
+  write(it => { _ = it.book(vehicle) })
+  @news = "Booked {vehicle.name}."
+}
+
+pub fn amend(id: Int, vehicle: Vehicle) {
+  write(it => it.amend(id, vehicle))
+  @news = "Amended {vehicle.name}."
+}
+
+pub fn strike_out(booking: Booking) {
+  write(it => it.cancel(booking.id))
+  @news = "Struck out {booking.vehicle.name}."
 }
 
 pub fn step_back() {

@@ -18,6 +18,8 @@ pub live chosen = if @line is some(id) { outline.booking_at(book.plan, id) } els
 
 pub fn choose_line(id: Str) { @line = id }
 
+pub fn choose(booking_id: Int) { @line = outline.vehicle_id(booking_id) }
+
 pub fn turn_to(wanted: Chapter) { @chapter = wanted }
 
 pub fn is_ashore(booking: Booking) -> Bool {

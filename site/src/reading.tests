@@ -54,3 +54,10 @@ pub fn key_in(tab: BrowserTab, name: Str, keys: Str) {
 }
 
 pub fn turn_to(tab: BrowserTab, chapter: Str) { tab.click(css("[role=tab]", showing: chapter)) }
+
+// Picks an item from a vehicle's menu.
+pub fn pick(tab: BrowserTab, name: Str, item: Str) {
+  tab.click(line_of(name))
+  tab.click(css("[aria-selected=true] button[aria-label^=Options]"))
+  tab.click(item)
+}

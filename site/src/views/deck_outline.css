@@ -58,3 +58,25 @@
 .outline :global(.movable-news) {
   display: none;
 }
+
+/* A line's menu sits just inside the margin rule, in room that each line leaves for it. */
+.outline :global(.tree-buttons) {
+  position: absolute;
+  top: 0.15rem;
+  right: calc(var(--margin-width) + 3px);
+  margin: 0;
+  padding: 0;
+}
+
+.outline :global(.tree-buttons button.icon) {
+  width: 1.3rem;
+  min-width: 0;
+  height: 1.7rem;
+  min-height: 0;
+  padding: 0;
+}
+
+.outline :global([aria-selected="true"] .tree-buttons) {
+  display: flex;
+  visibility: visible;
+}

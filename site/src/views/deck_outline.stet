@@ -8,6 +8,7 @@ import ../book
 import ../bookmark
 import ../rules/moves
 import ../rules/outline
+import ./line_menu { LineMenu, MenuButton }
 import ./lines { OutlineLine }
 import ./outline_keys
 
@@ -41,6 +42,12 @@ pub view DeckOutline() {
       view text(row) {
         if outline.line(book.plan, row.id) is some(line) { <OutlineLine line={line}/> }
       }
+      view buttons(row) {
+        if outline.line(book.plan, row.id) is some(:vehicle(booking)) {
+          <MenuButton booking={booking}/>
+        }
+      }
     </movable.Movable>
   </div>
+  <LineMenu/>
 }

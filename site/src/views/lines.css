@@ -65,7 +65,7 @@
 }
 
 .bound-for {
-  flex: 0 0 4.8rem;
+  flex: 0 0 5.6rem;
 }
 
 .note {

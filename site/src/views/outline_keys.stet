@@ -26,3 +26,5 @@ fn press(key: browser.KeyboardEvent) {
 
 // The tree's own keys can't take a line from one branch into the next, so these are heard first.
 pub fn listen(outline: HTMLElement) { outline.on_keydown(key => press(key), capture: true) }
+
+pub fn take_focus() { Window.focus_match("[role=tree]", 0) }

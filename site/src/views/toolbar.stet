@@ -1,6 +1,7 @@
 // The buttons above the outline.
 import icons { Icon }
 import ../book
+import ./booking_slip
 
 pub view Toolbar() {
   <div class="tools">
@@ -22,5 +23,6 @@ pub view Toolbar() {
     >
       <Icon name={icons.redo_2}/>
     </button>
+    <button on.click={booking_slip.open(none)}><Icon name={icons.plus}/>"Book a vehicle"</button>
   </div>
 }

@@ -1,0 +1,85 @@
+import test_tabs { css, open_tab }
+import ./reading { lanes, lengths_left, line_of, note_beside, notices, pick, sample_lanes }
+
+with test_tabs
+
+test "a new booking waits on the quay, ready to be keyed aboard" {
+  tab = open_tab("/")
+  tab.click("Book a vehicle")
+  tab.type("Who", " the baker ")
+  tab.type("Vehicle", "Van")
+  tab.type("Bound for", "Bruna")
+  tab.click("Add to the quay")
+  expect lanes(tab)[3] == "Magnus, Boat trailer, The baker"
+  tab.press("2")
+  expect lengths_left(tab) == ["1.9 m", "0.1 m", "5.3 m"]
+  expect note_beside(tab, "The baker") == "Boxed in at Bruna by the birdwatchers and the minister."
+}
+
+test "choosing a kind doesn't overwrite a size that was typed" {
+  tab = open_tab("/")
+  tab.click("Book a vehicle")
+  tab.type("Length (m)", "9.1")
+  tab.type("Vehicle", "Truck")
+  expect tab.value("Length (m)") == "9.1" and tab.value("Height (m)") == "3.4"
+}
+
+test "a half-filled slip books nothing, and is blank the next time" {
+  tab = open_tab("/")
+  tab.click("Book a vehicle")
+  tab.type("Towing", "Caravan")
+  tab.click("Add to the quay")
+  expect tab.is_visible("A booking needs a name, and every length and height.")
+  tab.type("Who", "Jo")
+  for length in ["", "0", "long", "4.25"] {
+    tab.type("Its length (m)", length)
+    tab.click("Add to the quay")
+  }
+
+  tab.click("Cancel")
+  expect lanes(tab) == sample_lanes
+  tab.click("Book a vehicle")
+  expect tab.value("Who") == "" and tab.value("Towing") == ""
+}
+
+test "a trailer can be added to a vehicle on deck only if it fits there" {
+  tab = open_tab("/")
+  pick(tab, "The nurse", "Amend…")
+  tab.type("Towing", "Flatbed trailer")
+  tab.click("Save")
+  expect tab.texts(css("form [role=alert]")) == [
+    "Not saved. The nurse, with the flatbed trailer, would overfill the port lane by 2.1 m. "
+      + "Move it to the quay first.",
+  ]
+  tab.type("Its length (m)", "1.9")
+  tab.click("Save")
+  expect lanes(tab)[0]
+    == "The feed truck, The nurse, Flatbed trailer, Erlend's tractor, Flatbed trailer"
+  expect lengths_left(tab)[0] == "0.0 m"
+}
+
+test "striking out a vehicle takes its trailer too, and can be undone" {
+  tab = open_tab("/")
+  pick(tab, "Mrs Flett", "Strike out")
+  expect lanes(tab)[2] == "The vet, The post van"
+  tab.click("Undo")
+  expect lanes(tab) == sample_lanes
+}
+
+test "a vehicle's menu moves it, by the same rules" {
+  tab = open_tab("/")
+  pick(tab, "The nurse", "Send to the middle lane")
+  pick(tab, "The nurse", "Move up")
+  expect lanes(tab)[1].ends_with("The oil tanker, The nurse, The minister")
+  pick(tab, "The vet", "Send to the middle lane")
+  expect notices(tab) == ["Not moved. The vet would overfill the middle lane by 3.4 m."]
+}
+
+test "the menu works from the keys, which then go back to the outline" {
+  tab = open_tab("/")
+  tab.click(line_of("The nurse"))
+  for key in ["tab", "enter", "down", "enter"] { tab.press(key) }
+  expect lanes(tab)[0] == "The feed truck, Erlend's tractor, Flatbed trailer, The nurse"
+  tab.press("shift+up")
+  expect lanes(tab) == sample_lanes
+}

@@ -1,0 +1,23 @@
+.slip {
+  width: 33rem;
+  max-width: calc(100vw - 1rem);
+}
+
+.fields {
+  display: grid;
+  grid-template-columns: minmax(0, 1.4fr) repeat(2, minmax(0, 1fr));
+  gap: 0.8rem;
+}
+
+.who {
+  grid-column: span 2;
+}
+
+h2,
+p {
+  margin: 0;
+}
+
+p {
+  font-style: italic;
+}

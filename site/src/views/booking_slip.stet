@@ -1,0 +1,114 @@
+// The slip on which a booking is made or amended.
+import widgets/dialog
+import ../book
+import ../bookmark
+import ../rules/boat { Island }
+import ../rules/drafts { Draft, Measures }
+import ../rules/plans { Booking }
+import ../rules/vehicles { Kind, TrailerKind }
+import ../rules/words { capitalized }
+import ./outline_keys
+
+var is_open = false
+var amending: Int? = none
+var draft = Draft {}
+var problem = ""
+
+// With no booking, it opens a blank slip.
+pub fn open(booking: Booking?) {
+  @is_open = true
+  @amending = booking?.id
+  @draft = if booking is some(it) { Draft.from(it.vehicle) } else { Draft {} }
+  @problem = ""
+}
+
+action go_to_newest_booking() {
+  restart if running
+
+  // The dialog moves the focus as it closes, so this has to come afterward.
+  await next_draw()
+  if book.plan.bookings.last() is some(newest) { bookmark.choose(newest.id) }
+  outline_keys.take_focus()
+}
+
+fn save() {
+  vehicle = @draft.vehicle() else {
+    @problem = "A booking needs a name, and every length and height."
+    return
+  }
+
+  if @amending is some(id) {
+    book.amend(id, vehicle) catch refusal {
+      @problem = "Not saved. {words.refusal(vehicle, refusal)}"
+      if refusal != :not_booked { @problem += " Move it to the quay first." }
+      return
+    }
+  } else {
+    book.add(vehicle)
+    go_to_newest_booking()
+  }
+
+  @is_open = false
+}
+
+pub view BookingSlip() {
+  if not @is_open { return }
+
+  title = if @amending is none { "Book a vehicle" } else { "Amend the booking" }
+
+  <dialog.Dialog class="slip" aria-label="Booking slip" on.close={@is_open = false}>
+    <form on.submit={save()} on.input={@problem = ""}>
+      <h2>{title}</h2>
+      <Fields/>
+      if @problem != "" { <p class="trouble" role="alert">{@problem}</p> }
+      <footer>
+        <button type="button" on.click={@is_open = false}>"Cancel"</button>
+        <button class="primary">
+          if @amending is none { "Add to the quay" } else { "Save" }
+        </button>
+      </footer>
+    </form>
+  </dialog.Dialog>
+}
+
+view Fields() {
+  <div class="fields">
+    <label class="who">
+      "Who"
+      <input autofocus autocomplete="off" placeholder="the coal truck" value={edit @draft.name}/>
+    </label>
+    <label>
+      "Bound for"
+      <select value={edit @draft.island}>
+        for island in Island.all { <option value={island.name}>{island.title}</option> }
+      </select>
+    </label>
+    <label>
+      "Vehicle"
+      <select value={@draft.kind} on.change={@draft.set_kind(value)}>
+        for kind in Kind.all {
+          <option value={kind.name}>{capitalized(kind.name)}</option>
+        }
+      </select>
+    </label>
+    <SizeFields length="Length (m)" height="Height (m)" size={edit @draft.size}/>
+    <label>
+      "Towing"
+      <select value={@draft.trailer_kind} on.change={@draft.set_trailer_kind(value)}>
+        <option value="">"Nothing"</option>
+        for kind in TrailerKind.all {
+          <option value={kind.name}>{capitalized(kind.title)}</option>
+        }
+      </select>
+    </label>
+    if @draft.trailer_kind is not none {
+      <SizeFields length="Its length (m)" height="Its height (m)" size={edit @draft.trailer_size}/>
+    }
+  </div>
+  <p class="remark">"Round up to a tenth of a meter, and count the load and the drawbar."</p>
+}
+
+view SizeFields(length: Str, height: Str, edit size: Measures) {
+  <label>{length} <input inputmode="decimal" value={edit @size.length}/></label>
+  <label>{height} <input inputmode="decimal" value={edit @size.height}/></label>
+}

@@ -1,0 +1,73 @@
+// All that can be done to one vehicle, for those who would rather not drag or learn the keys.
+import icons { Icon }
+import widgets/menus { ContextMenu, MenuItem }
+import ../book
+import ../bookmark
+import ../rules/boat
+import ../rules/moves { Step }
+import ../rules/plans { Booking, Move }
+import ../rules/words
+import ./booking_slip
+import ./outline_keys
+
+var open_for: Int? = none
+
+pub view MenuButton(booking: Booking) {
+  <button
+    id="options-{booking.id}"
+    class="ghost icon small"
+    aria-label="Options for {booking.vehicle.name}"
+    aria-haspopup="menu"
+    aria-expanded={@open_for == booking.id}
+    on.click={open(booking.id)}
+  >
+    <Icon name={icons.ellipsis_vertical}/>
+  </button>
+}
+
+fn open(id: Int) {
+  bookmark.choose(id)
+  @open_for = id
+}
+
+// These give the focus to the outline, since the menu's button doesn't outlast them.
+fn make_move(move: Move) {
+  book.make_move(move)
+  outline_keys.take_focus()
+}
+
+fn strike_out(booking: Booking) {
+  book.strike_out(booking)
+  outline_keys.take_focus()
+}
+
+// The lines share one menu, which is drawn outside the tree so that the two don't vie for the
+// focus.
+pub view LineMenu() {
+  booking = book.plan.find(@open_for else return) else return
+
+  <ContextMenu
+    anchor={:element("#options-{booking.id}")}
+    popup_label="Options"
+    on.close={@open_for = none}
+  >
+    <StepItem booking={booking} step={:forward} label="Move up"/>
+    <StepItem booking={booking} step={:aft} label="Move down"/>
+    <hr/>
+    for i, place in boat.places key i {
+      if place == booking.place { continue }
+      <StepItem booking={booking} step={:send(place)} label="Send to {words.place_name(place)}"/>
+    }
+    <hr/>
+    <MenuItem on.click={booking_slip.open(booking)}>"Amend…"</MenuItem>
+    <MenuItem on.click={strike_out(booking)}>"Strike out"</MenuItem>
+  </ContextMenu>
+}
+
+view StepItem(booking: Booking, step: Step, label: Str) {
+  move = moves.for_step(book.plan, booking, step)
+
+  <MenuItem disabled={moves.changes_nothing(book.plan, move)} on.click={make_move(move)}>
+    {label}
+  </MenuItem>
+}
