@@ -2,7 +2,7 @@
 
 @palette { color: #27455f; gray: warm }
 
-/* Paper is cream by day and by night, so the page has no dark colors. */
+/* Paper is cream by day and by night, so the palette's dark colors are never used. */
 :root {
   color-scheme: light;
 
@@ -22,13 +22,11 @@
   --font-heading: var(--font-sans);
   --font-size: 1rem;
   --radius: 0.3rem;
-  --background: #f8f1dc;
-  --card: #fcf8ea;
-  --popover: #fcf8ea;
-  --foreground: #22303f;
-  --accent: #ece2c4;
-  --secondary: #ebe0c0;
-  --muted: #efe6cc;
+  --background: light-dark(#f8f1dc, black);
+  --card: light-dark(#fcf8ea, black);
+  --popover: light-dark(#fcf8ea, black);
+  --accent: light-dark(#f3e9c9, black);
+  --secondary: light-dark(#f3e9c9, black);
   --border: #c9bb95;
 }
 
@@ -37,6 +35,10 @@ body {
   background: radial-gradient(ellipse at 50% 30%, #39525b, var(--desk) 75%) var(--desk);
   color: var(--ink);
   font-variant-numeric: lining-nums tabular-nums;
+}
+
+button:not(.ghost, .primary, [role], .toast *) {
+  border: 1px solid var(--edge);
 }
 
 /* Each island has an ink, and a paler wash for drawings. */
@@ -104,4 +106,8 @@ body {
   color: var(--pencil);
   font-size: 0.95rem;
   font-style: italic;
+}
+
+.toast[data-kind="success"] {
+  border-color: var(--green-ink);
 }

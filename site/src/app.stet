@@ -9,6 +9,9 @@ import ./views/chapter_tabs { ChapterTabs }
 import ./views/deck_outline { DeckOutline }
 import ./views/facing_page { FacingPage }
 import ./views/toolbar { Toolbar }
+import ./voice { BrowserVoice, Voice }
+
+with Voice = BrowserVoice {}
 
 type Shortcut = undo | redo
 

@@ -5,7 +5,7 @@ import ./rules/outline
 import ./rules/plans { Booking }
 import ./rules/unloading
 
-pub type Chapter = loading | port(Island)
+pub type Chapter = loading | boarding | port(Island)
 
 pub var chapter = Chapter.loading
 

@@ -5,7 +5,7 @@ import ../bookmark { Chapter }
 import ../rules/boat { Island }
 import ../rules/unloading
 
-const chapters: List<Chapter> = [Chapter.loading] + Island.all.map(it => Chapter.port(it))
+const chapters: List<Chapter> = [Chapter.loading, Chapter.boarding] + Island.all.map(it => Chapter.port(it))
 
 pub view ChapterTabs() {
   <nav>
@@ -19,6 +19,7 @@ pub view ChapterTabs() {
       view label(chapter) {
         match chapter {
           :loading => <span class="index">{boat.home_port}</span>
+          :boarding => <span class="index">"Wave aboard"</span>
           :port(island) => <IslandTab island={island}/>
         }
       }

@@ -64,8 +64,30 @@ text {
   opacity: 0.18;
 }
 
+/* Until a vehicle is waved on, its place is only chalked on the deck. Then it drives up. */
+.expected .footprint {
+  stroke: var(--island);
+  stroke-width: 0.6;
+  stroke-dasharray: 2 2;
+}
+
+.expected .rig {
+  opacity: 0;
+  translate: 0 120px;
+}
+
+.expected .roof text {
+  fill: var(--island);
+  stroke: none;
+}
+
+.rig {
+  pointer-events: none;
+}
+
 @media (prefers-reduced-motion: no-preference) {
   .parked,
+  .rig,
   .home {
     transition: translate 0.45s, rotate 0.45s, scale 0.45s, opacity 0.45s;
   }

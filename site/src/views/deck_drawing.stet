@@ -1,6 +1,7 @@
 // The deck from above, with every length to scale.
 import ../book
 import ../bookmark
+import ../ramp
 import ../rules/boat { Lane }
 import ../rules/deck_layout { Spot, lane_center, lane_top, units }
 import ../rules/words
@@ -53,6 +54,7 @@ view Parked(spot: Spot) {
     class="parked for-{vehicle.island.name}"
     class.on-quay={booking.place == :quay}
     class.ashore={bookmark.is_ashore(booking)}
+    class.expected={bookmark.chapter == :boarding and ramp.is_still_to_board(booking)}
     class.stuck={is_stuck}
     class.chosen={bookmark.chosen?.id == booking.id}
     data-name={vehicle.name}
@@ -60,7 +62,7 @@ view Parked(spot: Spot) {
   >
     <title>"{words.capitalized(vehicle.name)}, for {vehicle.island.title}"</title>
     <rect class="footprint" x="-18" width="36" height={units(vehicle.full_length())} rx="3"/>
-    <VehicleDrawing vehicle={vehicle}/>
+    <g class="rig"><VehicleDrawing vehicle={vehicle}/></g>
     <RoofLabel name={vehicle.name} y={units(vehicle.length) * 4 / 7}/>
     if is_stuck {
       <g class="alarm" transform="translate(12 4)">

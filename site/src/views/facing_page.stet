@@ -4,12 +4,14 @@ import ../bookmark
 import ../rules/unloading
 import ./arrival_report { ArrivalReport }
 import ./deck_drawing { DeckDrawing }
+import ./roll_call { RollCall }
 import ./run_summary { RunSummary }
 
 pub view FacingPage() {
   <header class="page-head">
     match bookmark.chapter {
       :loading => <Heading title="The morning run" detail="On over the stern, off over the bow"/>
+      :boarding => <Heading title="Wave aboard" detail="Lane by lane, from the bow"/>
       :port(island) => <Heading
         title="At {island.title}"
         detail="As the ramp goes down at {island.arrival}"
@@ -22,6 +24,7 @@ pub view FacingPage() {
     <div class="commentary">
       match bookmark.chapter {
         :loading => <RunSummary/>
+        :boarding => <RollCall/>
         :port(island) => <ArrivalReport island={island}/>
       }
     </div>

@@ -1,0 +1,51 @@
+// The outline, read from the top as the order in which to wave people aboard.
+import json { Json }
+import ./boat { Lane, Place }
+import ./plans { Booking, Plan }
+import ./vehicles { Vehicle }
+import ./words
+
+pub fn order(plan: Plan) -> List<Booking> {
+  // Everyone who has a place on deck is called, and nobody on the quay is.
+  claim every it in plan.bookings { result.has(it) == (it.place != :quay) }
+  // Each drives as far forward as it can, so the lanes end up just as they were planned.
+  claim every lane in Lane.all {
+    result.filter(it => it.place == :aboard(lane)) == plan.bookings.filter(it => it.place == :aboard(lane))
+  }
+
+  plan.queue(:aboard(:port)) + plan.queue(:aboard(:middle)) + plan.queue(:aboard(:starboard))
+}
+
+// A vehicle that has been waved aboard, and the lane that it was sent to.
+pub data Tick { id: Int, place: Place }
+pub Tick is Json
+
+pub fn tick_for(booking: Booking) -> Tick { Tick { id: booking.id, place: booking.place } }
+
+// If the plan is changed during boarding, the ticks only count up to the first difference.
+pub fn count_waved(calls: [Booking], ticks: [Tick]) -> Size {
+  for at, booking in calls {
+    if ticks.get(at) != tick_for(booking) { return at }
+  }
+
+  calls.size
+}
+
+pub fn call(vehicle: Vehicle) -> Text {
+  name = words.capitalized(vehicle.name)
+  if vehicle.trailer is some(trailer) { "{name}, with the {trailer.kind.title}" } else { name }
+}
+
+// The whole order as plain text, to be spoken or sent to the ramp.
+pub fn script(plan: Plan) -> Text {
+  var lines = List<Text>()
+  calls = order(plan)
+  for at, booking in calls {
+    if calls.get(at - 1)?.place != booking.place { lines.push("{words.place_title(booking.place)}:") }
+    lines.push("{at + 1}. {call(booking.vehicle)}, for {booking.vehicle.island.title}.")
+  }
+
+  waiting = plan.queue(:quay)
+  if not waiting.is_empty() { lines.push("Staying on the quay: {words.names(waiting)}.") }
+  lines.join("\n")
+}

@@ -1,0 +1,28 @@
+import test_tabs { open_tab }
+import ./reading { notices, turn_to }
+import ./voice { Voice }
+
+type FakeVoice { is_mute: Bool }
+
+FakeVoice is Voice {
+  fn speak(self, _text: Str) -> Voice.speak {
+    if @is_mute { :mute } else { :finished }
+  }
+
+  fn stop(self) {}
+}
+
+test "the order is read aloud" with test_tabs, Voice = FakeVoice { is_mute: false } {
+  tab = open_tab("/")
+  turn_to(tab, "Wave aboard")
+  tab.click("Read aloud")
+  expect Voice.speak.calls[0].args.text.starts_with("Port lane:\n1. The feed truck, for Calfholm.")
+  expect notices(tab).is_empty()
+}
+
+test "a browser with no voice says so" with test_tabs, Voice = FakeVoice { is_mute: true } {
+  tab = open_tab("/")
+  turn_to(tab, "Wave aboard")
+  tab.click("Read aloud")
+  expect notices(tab) == ["This browser has no voice to read with."]
+}

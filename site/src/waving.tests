@@ -1,0 +1,59 @@
+import test_tabs { BrowserTab, css, open_tab }
+import ./reading { key_in, notices, turn_to }
+
+with test_tabs
+
+fn at_the_ramp() -> BrowserTab {
+  tab = open_tab("/")
+  turn_to(tab, "Wave aboard")
+  tab
+}
+
+test "the outline reads out as the order to wave people aboard" {
+  tab = at_the_ramp()
+  key_in(tab, "The nurse", "3")
+  expect tab.texts(css(".roll :is(h3, li)")) == [
+    "Port lane",
+    "The feed truck",
+    "Erlend's tractor, with the flatbed trailer",
+    "Middle lane",
+    "The school bus",
+    "The birdwatchers",
+    "The oil tanker",
+    "The minister",
+    "Starboard lane",
+    "The vet",
+    "The post van",
+    "Mrs Flett, with the livestock trailer",
+    "The nurse",
+  ]
+  expect tab.attribute(css(".roll ol:last-of-type"), "start") == "7"
+  expect tab.is_visible("Staying on the quay: Magnus.")
+  tab.click("Copy")
+  expect (tab.copied() else "").ends_with(
+    "10. The nurse, for Arnsay.\nStaying on the quay: Magnus."
+  )
+}
+
+test "waving fills the deck one vehicle at a time, up to the last" {
+  tab = at_the_ramp()
+  expect tab.count(css(".parked.expected")) == 10 and tab.is_disabled("Back one")
+  for _ in 0..4 { tab.click("Wave on") }
+  tab.click("Back one")
+  expect tab.texts(css(".next")) == ["The school bus next, to the middle lane."]
+  expect tab.count(css(".parked.expected")) == 7
+  for _ in 0..7 { tab.click("Wave on") }
+  expect tab.texts(css(".next")) == ["That's the last one. Raise the ramp."]
+  expect tab.is_disabled("Wave on")
+}
+
+test "ticks outlast a reload, and a change of plan only rubs out those from that point on" {
+  tab = at_the_ramp()
+  for _ in 0..3 { tab.click("Wave on") }
+  tab.reload()
+  turn_to(tab, "Wave aboard")
+  key_in(tab, "The post van", "shift+up")
+  expect tab.count(css(".waved")) == 3
+  key_in(tab, "The nurse", "shift+down")
+  expect tab.texts(css(".waved")) == ["The feed truck"]
+}
