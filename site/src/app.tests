@@ -1,5 +1,5 @@
 import test_tabs { css, open_tab }
-import ./reading { lanes, lengths_left, note_beside, sample_lanes }
+import ./reading { lanes, lengths_left, note_beside, notices, sample_lanes }
 
 with test_tabs
 
@@ -30,4 +30,14 @@ test "the margin says who is boxed in, and by whom" {
     == "Stays on to Calfholm, but ahead of the nurse and Erlend's tractor."
   expect note_beside(tab, "The minister") == ""
   expect note_beside(tab, "Magnus") == "Needs 10.2 m. No lane can take it as things stand."
+}
+
+test "the skipper sorts the deck in one step, however often she's asked" {
+  tab = open_tab("/")
+  tab.double_click("Let the skipper sort it")
+  expect tab.texts(css(".stamp")) == ["Clear to sail"]
+  expect lengths_left(tab) == ["0.0 m", "0.7 m", "1.4 m"]
+  expect notices(tab).has("The skipper would leave it as it is.")
+  tab.click("Undo")
+  expect lanes(tab) == sample_lanes
 }

@@ -5,6 +5,7 @@ import widgets/toasts
 import ./rules/moves
 import ./rules/plans { Booking, Move, Plan }
 import ./rules/sample
+import ./rules/skipper
 import ./rules/vehicles { Vehicle }
 import ./rules/words
 
@@ -62,6 +63,12 @@ pub fn amend(id: Int, vehicle: Vehicle) {
 pub fn strike_out(booking: Booking) {
   write(it => it.cancel(booking.id))
   @news = "Struck out {booking.vehicle.name}."
+}
+
+pub fn ask_the_skipper() {
+  before = copy @plan
+  write(it => if skipper.improve(it) is some(better) { it = better })
+  toasts.show(skipper.explain(before, @plan), kind: :success, duration: 12s)
 }
 
 pub fn step_back() {

@@ -2,6 +2,7 @@
 import ../book
 import ../bookmark
 import ../rules/unloading
+import ./advice { Advice }
 import ./arrival_report { ArrivalReport }
 import ./deck_drawing { DeckDrawing }
 import ./roll_call { RollCall }
@@ -23,7 +24,10 @@ pub view FacingPage() {
     <DeckDrawing/>
     <div class="commentary">
       match bookmark.chapter {
-        :loading => <RunSummary/>
+        :loading => {
+          <Advice/>
+          <RunSummary/>
+        }
         :boarding => <RollCall/>
         :port(island) => <ArrivalReport island={island}/>
       }

@@ -1,0 +1,19 @@
+// How to work the book, and who to ask when stuck.
+import icons { Icon }
+import ../book
+
+pub view Advice() {
+  <div class="advice">
+    <p>
+      <b>"Drag a vehicle to a new place."</b>
+      " Whoever gets off first should be nearest the bow."
+    </p>
+    <p class="keys">
+      "Or click its line. " <kbd>"Shift"</kbd> " and an arrow moves it, " <kbd>"1"</kbd> " " <kbd>"2"</kbd>
+      " " <kbd>"3"</kbd> " send it to a lane, and " <kbd>"0"</kbd> " to the quay."
+    </p>
+    <button disabled={book.plan.bookings.is_empty()} on.click={book.ask_the_skipper()}>
+      <Icon name={icons.ship_wheel}/>"Let the skipper sort it"
+    </button>
+  </div>
+}
