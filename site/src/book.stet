@@ -2,6 +2,7 @@
 import storage
 import extra/undo
 import widgets/toasts
+import ./rules/boarding
 import ./rules/moves
 import ./rules/plans { Booking, Move, Plan }
 import ./rules/sample
@@ -69,6 +70,16 @@ pub fn ask_the_skipper() {
   before = copy @plan
   write(it => if skipper.improve(it) is some(better) { it = better })
   toasts.show(skipper.explain(before, @plan), kind: :success, duration: 12s)
+}
+
+pub fn send_all_to_the_quay() {
+  write(it => for booking in boarding.order(it) { it.move(Move { id: booking.id, to: :quay }) })
+  @news = "Everyone is on the quay."
+}
+
+pub fn start_again(fresh: Plan) {
+  write(it => it = copy fresh)
+  @news = "Started again."
 }
 
 pub fn step_back() {

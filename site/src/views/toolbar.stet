@@ -2,6 +2,7 @@
 import icons { Icon }
 import ../book
 import ./booking_slip
+import ./start_again { StartAgain }
 
 pub view Toolbar() {
   <div class="tools">
@@ -23,6 +24,7 @@ pub view Toolbar() {
     >
       <Icon name={icons.redo_2}/>
     </button>
+    <StartAgain/>
     <button on.click={booking_slip.open(none)}><Icon name={icons.plus}/>"Book a vehicle"</button>
   </div>
 }

@@ -1,0 +1,42 @@
+import test_tabs { BrowserTab, css, open_tab }
+import ./reading { key_in, lanes, lengths_left, sample_lanes, turn_to }
+
+with test_tabs
+
+fn start_again(tab: BrowserTab, how: Str) {
+  tab.click("Start again")
+  tab.click(how)
+}
+
+test "clearing the deck keeps every booking, and is one step to undo" {
+  tab = open_tab("/")
+  start_again(tab, "Send everyone to the quay")
+  expect lanes(tab) == ["", "", "", (sample_lanes[3..] + sample_lanes[..3]).join(", ")]
+  expect lengths_left(tab) == ["24.0 m", "28.0 m", "22.0 m"]
+  tab.click("Undo")
+  expect lanes(tab) == sample_lanes
+}
+
+test "a blank page is only started once the mate agrees, and each tab says that it's empty" {
+  tab = open_tab("/")
+  start_again(tab, "Start a blank page")
+  tab.click("Cancel")
+  expect lanes(tab) == sample_lanes
+  start_again(tab, "Start a blank page")
+  tab.click("Rub out")
+  expect tab.is_visible("Nobody is booked yet.") and tab.count(css(".stamp")) == 0
+  turn_to(tab, "Wave aboard")
+  expect tab.is_visible("Nobody has a place on deck yet.")
+  turn_to(tab, "Bruna")
+  expect tab.is_visible("Nobody aboard is for Bruna.")
+}
+
+test "bringing back the sample rubs out the ticks too" {
+  tab = open_tab("/")
+  key_in(tab, "The vet", "0")
+  turn_to(tab, "Wave aboard")
+  tab.click("Wave on")
+  start_again(tab, "Bring back the sample load")
+  tab.click("Rub out")
+  expect lanes(tab) == sample_lanes and tab.count(css(".waved")) == 0
+}
