@@ -2,7 +2,7 @@
 import ./book
 import ./rules/boat { Island }
 import ./rules/outline
-import ./rules/plans { Booking }
+import ./rules/plans { Booking, Plan }
 import ./rules/unloading
 
 pub type Chapter = loading | boarding | port(Island)
@@ -27,7 +27,7 @@ pub fn is_ashore(booking: Booking) -> Bool {
 }
 
 // At an island, only those who want to get off there count as stuck.
-pub fn is_stuck(booking: Booking) -> Bool {
+pub fn is_stuck(plan: Plan, booking: Booking) -> Bool {
   if @chapter is :port(island) and island != booking.vehicle.island { return false }
-  unloading.standing_of(book.plan, booking)?.is_boxed_in() else false
+  unloading.standing_of(plan, booking)?.is_boxed_in() else false
 }

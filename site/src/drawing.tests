@@ -1,5 +1,5 @@
-import test_tabs { BrowserTab, css, open_tab }
-import ./reading { key_in, turn_to }
+import test_tabs { BrowserTab, css, open_tab, wait }
+import ./reading { key_in, lanes, notices, sample_lanes, turn_to }
 
 with test_tabs
 
@@ -40,4 +40,58 @@ test "at an island, the drawing marks just those who are boxed in there, and fad
   expect tab.texts(css(".parked.stuck text")).join(" ") == "Erlend's tractor oil tanker"
   expect tab.texts(css(".parked.ashore text")).join(" ") == "nurse school bus post van Magnus"
   expect tab.texts(css(".island-name")) == ["Bruna"]
+}
+
+// Picks a vehicle up from the drawing, and holds it at a point there.
+fn hold(tab: BrowserTab, name: Str, x: F64, y: F64) {
+  tab.point_at(footprint(name), 4.0, 8.0)
+  tab.pointer_down()
+  tab.point_at(css("#deck"), x + 5.0, y)
+  tab.point_at(css("#deck"), x, y)
+}
+
+test "a drag on the drawing shows what would happen, and is only written down when it's let go" {
+  tab = open_still()
+  hold(tab, "the nurse", 85.0, 110.0)
+  expect tab.texts(css(".spare")) == ["5.8 m", "1.2 m", "5.3 m"]
+  expect tab.count(css(".parked.stuck")) == 3 and lanes(tab) == sample_lanes
+  tab.pointer_up()
+  expect lanes(tab)[1].starts_with("The school bus, The nurse, The birdwatchers")
+}
+
+test "a drag on the drawing says that it won't fit before it's let go, and is refused" {
+  tab = open_still()
+  hold(tab, "the feed truck", 123.0, 280.0)
+  expect tab.texts(css(".refusal")) == ["Too tall"]
+  tab.point_at(css("#deck"), 85.0, 300.0)
+  expect tab.texts(css(".refusal")) == ["3.5 m too long"]
+  tab.pointer_up()
+  expect notices(tab) == ["Not moved. The feed truck would overfill the middle lane by 3.5 m."]
+  expect lanes(tab) == sample_lanes
+}
+
+test "a drag on the drawing is called off by Escape, or by letting go outside it" {
+  tab = open_still()
+  hold(tab, "the nurse", 85.0, 360.0)
+  if each(true, false) { tab.press("escape") } else { tab.point_at(css("#deck"), -40.0, 60.0) }
+  tab.pointer_up()
+  expect lanes(tab) == sample_lanes and tab.count(css(".carried")) == 0
+  expect measured(tab, "the nurse", "port") == "8.6 to 12.5"
+}
+
+test "a finger carries a vehicle to the quay, unless it's interrupted" {
+  tab = open_still()
+  is_interrupted = each(true, false)
+  tab.finger_down(css("#deck"), 47.0, 170.0)
+  wait(1s)
+  tab.finger_move(css("#deck"), 120.0, 360.0)
+  if is_interrupted { tab.cancel_touch() } else { tab.finger_up() }
+  expect lanes(tab)[3].ends_with("The nurse") == not is_interrupted
+}
+
+test "a click on the drawing chooses that vehicle for the keys" {
+  tab = open_still()
+  tab.click(css(".parked[data-name=\"the nurse\"]"))
+  tab.press("shift+up")
+  expect lanes(tab)[0].starts_with("The nurse, The feed truck")
 }

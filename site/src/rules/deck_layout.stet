@@ -1,7 +1,8 @@
 // Where things go in the drawing of the deck, which has the bow at the top. One unit is a tenth of
 // a meter.
 import ./boat { Lane, Meters }
-import ./plans { Booking, Plan }
+import ./moves
+import ./plans { Booking, Move, Plan }
 
 pub const width = 170
 pub const lane_width = 38
@@ -60,3 +61,16 @@ pub fn all_spots(plan: Plan) -> List<Spot> {
 
 // The drawing grows with the crowd on the quay.
 pub fn height(plan: Plan) -> Int { (quay_spots(plan).last()?.y else (quay_top + 14)) + 20 }
+
+// The move that puts a vehicle down at a point, or none if the point is off the drawing.
+pub fn move_to_point(plan: Plan, id: Int, x: Int, y: Int) -> Move? {
+  if not (0 <= x <= width and 0 <= y <= height(plan)) { return none }
+  if y >= quay_top { return Move { id, to: :quay } }
+
+  lane = try Lane.all.min_by(it => (lane_center(it) - x).abs())
+  ahead = lane_spots(plan, lane).count(spot => {
+    spot.booking.id != id and spot.y + units(spot.booking.vehicle.full_length()) / 2 < y
+  })
+
+  moves.to_position(plan, id, :aboard(lane), ahead)
+}

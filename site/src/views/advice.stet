@@ -5,8 +5,8 @@ import ../book
 pub view Advice() {
   <div class="advice">
     <p>
-      <b>"Drag a vehicle to a new place."</b>
-      " Whoever gets off first should be nearest the bow."
+      <b>"Drag a vehicle,"</b>
+      " in the outline or on the deck. Whoever gets off first should be nearest the bow."
     </p>
     <p class="keys">
       "Or click its line. " <kbd>"Shift"</kbd> " and an arrow moves it, " <kbd>"1"</kbd> " " <kbd>"2"</kbd>

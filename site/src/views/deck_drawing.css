@@ -85,6 +85,28 @@ text {
   pointer-events: none;
 }
 
+.parked {
+  cursor: grab;
+}
+
+.held {
+  opacity: 0.45;
+}
+
+.carried {
+  cursor: grabbing;
+  filter: drop-shadow(0 2px 2px rgb(0 0 0 / 0.45));
+}
+
+.refusal rect {
+  fill: var(--red-ink);
+}
+
+.refusal text {
+  fill: white;
+  font-size: 7.5px;
+}
+
 @media (prefers-reduced-motion: no-preference) {
   .parked,
   .rig,

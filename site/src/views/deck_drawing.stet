@@ -6,6 +6,7 @@ import ../rules/boat { Lane }
 import ../rules/deck_layout { Spot, lane_center, lane_top, units }
 import ../rules/words
 import ./boat_drawing { Hull, OpenWater, Quay, Sea, Shore }
+import ./deck_hand { Grip }
 import ./vehicle_drawing { VehicleDrawing }
 
 pub view DeckDrawing() {
@@ -16,6 +17,7 @@ pub view DeckDrawing() {
     viewBox="0 0 {deck_layout.width} {height}"
     role="img"
     aria-label="The deck from above, loaded as in the outline"
+    on.touchmove={if deck_hand.grip is not none { event.prevent_default() }}
   >
     <Sea/>
     if bookmark.chapter is :port(island) {
@@ -26,12 +28,26 @@ pub view DeckDrawing() {
     <g class="home" class.ashore={bookmark.chapter is :port(_)}><Quay bottom={height}/></g>
     <Hull/>
     for lane in Lane.all { <SpareLength lane={lane}/> }
-    for spot in deck_layout.all_spots(book.plan) key spot.booking.id { <Parked spot={spot}/> }
+    for spot in deck_layout.all_spots(deck_hand.preview) key spot.booking.id { <Parked spot={spot}/> }
+    if deck_hand.grip is some(grip) { <Carried grip={grip}/> }
   </svg>
 }
 
+view Carried(grip: Grip) {
+  vehicle = book.plan.find(grip.id)?.vehicle else return
+  <g class="carried for-{vehicle.island.name}" transform="translate({grip.x} {grip.y})">
+    <g transform="translate(0 {-units(vehicle.full_length()) / 2})"><VehicleDrawing vehicle={vehicle}/></g>
+    if deck_hand.refusal is some(refusal) {
+      <g class="refusal">
+        <rect x="-26" y="-6" width="52" height="12" rx="2"/>
+        <text>if refusal is :too_long(_, over_by) { "{words.meters(over_by)} too long" } else { "Too tall" }</text>
+      </g>
+    }
+  </g>
+}
+
 view SpareLength(lane: Lane) {
-  spare = book.plan.length_left(lane)
+  spare = deck_hand.preview.length_left(lane)
 
   // A smaller gap has no room for the figure.
   if spare >= 0.8 {
@@ -48,7 +64,7 @@ view SpareLength(lane: Lane) {
 view Parked(spot: Spot) {
   booking = spot.booking
   vehicle = booking.vehicle
-  is_stuck = bookmark.is_stuck(booking)
+  is_stuck = bookmark.is_stuck(deck_hand.preview, booking)
 
   <g
     class="parked for-{vehicle.island.name}"
@@ -57,8 +73,12 @@ view Parked(spot: Spot) {
     class.expected={bookmark.chapter == :boarding and ramp.is_still_to_board(booking)}
     class.stuck={is_stuck}
     class.chosen={bookmark.chosen?.id == booking.id}
+    class.held={deck_hand.grip?.id == booking.id}
+    role="presentation"
     data-name={vehicle.name}
     style.translate="{spot.x}px {spot.y}px"
+    on.pointerdown={deck_hand.press(booking.id, event)}
+    on.click={deck_hand.show_in_outline(booking.id)}
   >
     <title>"{words.capitalized(vehicle.name)}, for {vehicle.island.title}"</title>
     <rect class="footprint" x="-18" width="36" height={units(vehicle.full_length())} rx="3"/>
