@@ -5,6 +5,7 @@
 /* Paper is cream by day and by night, so the palette's dark colors are never used. */
 :root {
   color-scheme: light;
+  background: var(--desk);
 
   --paper: #f8f1dc;
   --ink: #22303f;
@@ -110,4 +111,15 @@ button:not(.ghost, .primary, [role], .toast *) {
 
 .toast[data-kind="success"] {
   border-color: var(--green-ink);
+}
+
+@media print {
+  :root,
+  body {
+    background: none;
+  }
+
+  button {
+    display: none;
+  }
 }

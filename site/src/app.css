@@ -42,3 +42,43 @@
   --out: 1;
   border-radius: 0.2rem 0.8rem 0.8rem 0.2rem;
 }
+
+/* A narrow window shows the book as a flip pad, with one page above the other. */
+@media screen and (max-width: 66rem) {
+  .book {
+    max-width: 46rem;
+    padding: 0 0.25rem 0.5rem;
+  }
+
+  .spread {
+    grid-template-columns: minmax(0, 1fr);
+    gap: 0.4rem;
+    padding: 0.35rem;
+  }
+
+  .page {
+    padding: 0.75rem 0.6rem;
+    border-radius: 0.8rem;
+    background: var(--paper);
+    box-shadow: 0 2px 0 #c4b48b;
+  }
+
+  .right.is-first {
+    order: -1;
+  }
+}
+
+@media print {
+  .book,
+  .spread,
+  .page {
+    display: block;
+    padding: 0;
+    background: none;
+    box-shadow: none;
+  }
+
+  .right {
+    break-before: page;
+  }
+}

@@ -3,6 +3,7 @@ import widgets/tabs
 import widgets/toasts
 import widgets/tooltips
 import ./book
+import ./bookmark
 import ./rules/boat
 import ./views/booking_slip { BookingSlip }
 import ./views/chapter_tabs { ChapterTabs }
@@ -44,7 +45,13 @@ view Page() {
         </header>
         <DeckOutline/>
       </section>
-      <section class="page right" aria-label="Consequences"><FacingPage/></section>
+      <section
+        class="page right"
+        class.is-first={bookmark.chapter == :boarding}
+        aria-label="Consequences"
+      >
+        <FacingPage/>
+      </section>
     </tabs.Panel>
     <p class="news sr-only" role="status">{book.news}</p>
     <BookingSlip/>

@@ -1,5 +1,5 @@
-import test_tabs { css, open_tab }
-import ./reading { lanes, lengths_left, note_beside, notices, sample_lanes }
+import test_tabs { css, open_blank_tab, open_tab }
+import ./reading { lanes, lengths_left, line_of, note_beside, notices, sample_lanes, turn_to }
 
 with test_tabs
 
@@ -14,10 +14,10 @@ test "a line gives its length and island, and its height if that's too much for 
   entries = open_tab("/").texts(css(".entry"))
   expect entries[..3] == [
     "Port lane 1.9 m left of 24.0 m",
-    "The feed truck 3.4 m high 8.6 m 3 Calfholm",
+    "The feed truck 3.4 m tall 8.6 m 3 Calfholm",
     "The nurse 3.9 m 1 Arnsay",
   ]
-  expect entries[16..] == ["Magnus 5.2 m 1 Arnsay", "Boat trailer 2.4 m high 5.0 m"]
+  expect entries[16..] == ["Magnus 5.2 m 1 Arnsay", "Boat trailer 2.4 m tall 5.0 m"]
 }
 
 test "the margin says who is boxed in, and by whom" {
@@ -34,10 +34,25 @@ test "the margin says who is boxed in, and by whom" {
 
 test "the skipper sorts the deck in one step, however often she's asked" {
   tab = open_tab("/")
-  tab.double_click("Let the skipper sort it")
+  tab.double_click("Ask the skipper")
   expect tab.texts(css(".stamp")) == ["Clear to sail"]
   expect lengths_left(tab) == ["0.0 m", "0.7 m", "1.4 m"]
   expect notices(tab).has("The skipper would leave it as it is.")
   tab.click("Undo")
   expect lanes(tab) == sample_lanes
+}
+
+test "the book fits a phone, where a vehicle can be moved by taps" {
+  tab = open_blank_tab()
+  tab.add_touch_screen()
+  tab.resize(360, 740)
+  tab.visit("/")
+  tab.tap(line_of("The nurse"))
+  tab.tap("Options for the nurse")
+  tab.tap("Move up")
+  expect lanes(tab)[0].starts_with("The nurse, The feed truck")
+  for chapter in ["Kirkhaven", "Wave aboard", "Calfholm"] {
+    turn_to(tab, chapter)
+    expect not tab.overflows_horizontally(css("html"))
+  }
 }

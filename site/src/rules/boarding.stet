@@ -8,9 +8,11 @@ import ./words
 pub fn order(plan: Plan) -> List<Booking> {
   // Everyone who has a place on deck is called, and nobody on the quay is.
   claim every it in plan.bookings { result.has(it) == (it.place != :quay) }
+
   // Each drives as far forward as it can, so the lanes end up just as they were planned.
   claim every lane in Lane.all {
-    result.filter(it => it.place == :aboard(lane)) == plan.bookings.filter(it => it.place == :aboard(lane))
+    result.filter(it => it.place == :aboard(lane))
+      == plan.bookings.filter(it => it.place == :aboard(lane))
   }
 
   plan.queue(:aboard(:port)) + plan.queue(:aboard(:middle)) + plan.queue(:aboard(:starboard))
@@ -41,7 +43,10 @@ pub fn script(plan: Plan) -> Text {
   var lines = List<Text>()
   calls = order(plan)
   for at, booking in calls {
-    if calls.get(at - 1)?.place != booking.place { lines.push("{words.place_title(booking.place)}:") }
+    if calls.get(at - 1)?.place != booking.place {
+      lines.push("{words.place_title(booking.place)}:")
+    }
+
     lines.push("{at + 1}. {call(booking.vehicle)}, for {booking.vehicle.island.title}.")
   }
 

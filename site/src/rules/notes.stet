@@ -20,8 +20,13 @@ fn on_the_quay(plan: Plan, booking: Booking) -> Note {
     return Note { tone: :trouble, text: "{needs} No lane can take it as things stand." }
   }
 
-  choices = words.listed(open_lanes.map(lane => Text(lane.name)), "or")
-  Note { tone: :caution, text: "{needs} There's room in the {choices} lane." }
+  choices = if open_lanes == Lane.all {
+    "any"
+  } else {
+    "the {words.listed(open_lanes.map(lane => Text(lane.name)), "or")}"
+  }
+
+  Note { tone: :caution, text: "{needs} There's room in {choices} lane." }
 }
 
 fn on_deck(standing: Standing) -> Note? {

@@ -30,8 +30,6 @@ test "a vehicle on the quay is told just the lanes that would take it" {
     (Place.quay, car("Tall", length: 4.1, height: 3.0)),
   ])
 
-  expect margin(plan)[1..] == [
-    "Needs 4.0 m. There's room in the port, middle or starboard lane.",
-    "Needs 4.1 m. There's room in the port lane.",
-  ]
+  expect margin(plan)[1..]
+    == ["Needs 4.0 m. There's room in any lane.", "Needs 4.1 m. There's room in the port lane."]
 }

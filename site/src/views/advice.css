@@ -28,8 +28,20 @@ p {
   line-height: 1.5;
 }
 
+@media (hover: hover) {
+  .touch {
+    display: none;
+  }
+}
+
 @media (hover: none) {
   .keys {
+    display: none;
+  }
+}
+
+@media print {
+  .advice {
     display: none;
   }
 }

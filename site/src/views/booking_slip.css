@@ -21,3 +21,13 @@ p {
 p {
   font-style: italic;
 }
+
+@media (max-width: 32rem) {
+  .fields {
+    grid-template-columns: repeat(2, minmax(0, 1fr));
+  }
+
+  label:has(select) {
+    grid-column: span 2;
+  }
+}

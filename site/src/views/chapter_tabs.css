@@ -53,3 +53,42 @@ nav :global([aria-selected="true"]) .index {
   font-weight: 400;
   line-height: 1.15rem;
 }
+
+@media (max-width: 66rem) {
+  nav {
+    position: sticky;
+    top: 0;
+    z-index: 3;
+    padding: 0.3rem 0.8rem 0;
+    background: var(--desk);
+  }
+}
+
+@media (max-width: 44rem) {
+  nav :global([role="tablist"]) {
+    gap: 2px;
+  }
+
+  .index {
+    position: relative;
+    padding: 0 1.7vw;
+    font-size: min(1rem, 3.6vw);
+  }
+
+  .stuck {
+    position: absolute;
+    top: -0.7rem;
+    right: 0;
+    height: 1.15rem;
+  }
+
+  .why {
+    font-size: 0;
+  }
+}
+
+@media print {
+  nav {
+    display: none;
+  }
+}

@@ -5,7 +5,8 @@ import ../bookmark { Chapter }
 import ../rules/boat { Island }
 import ../rules/unloading
 
-const chapters: List<Chapter> = [Chapter.loading, Chapter.boarding] + Island.all.map(it => Chapter.port(it))
+const chapters: List<Chapter> =
+  [Chapter.loading, Chapter.boarding] + Island.all.map(it => Chapter.port(it))
 
 pub view ChapterTabs() {
   <nav>

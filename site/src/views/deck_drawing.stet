@@ -28,19 +28,30 @@ pub view DeckDrawing() {
     <g class="home" class.ashore={bookmark.chapter is :port(_)}><Quay bottom={height}/></g>
     <Hull/>
     for lane in Lane.all { <SpareLength lane={lane}/> }
-    for spot in deck_layout.all_spots(deck_hand.preview) key spot.booking.id { <Parked spot={spot}/> }
+    for spot in deck_layout.all_spots(deck_hand.preview) key spot.booking.id {
+      <Parked spot={spot}/>
+    }
     if deck_hand.grip is some(grip) { <Carried grip={grip}/> }
   </svg>
 }
 
 view Carried(grip: Grip) {
   vehicle = book.plan.find(grip.id)?.vehicle else return
+
   <g class="carried for-{vehicle.island.name}" transform="translate({grip.x} {grip.y})">
-    <g transform="translate(0 {-units(vehicle.full_length()) / 2})"><VehicleDrawing vehicle={vehicle}/></g>
+    <g transform="translate(0 {-units(vehicle.full_length()) / 2})">
+      <VehicleDrawing vehicle={vehicle}/>
+    </g>
     if deck_hand.refusal is some(refusal) {
       <g class="refusal">
         <rect x="-26" y="-6" width="52" height="12" rx="2"/>
-        <text>if refusal is :too_long(_, over_by) { "{words.meters(over_by)} too long" } else { "Too tall" }</text>
+        <text>
+          if refusal is :too_long(_, over_by) {
+            "{words.meters(over_by)} too long"
+          } else {
+            "Too tall"
+          }
+        </text>
       </g>
     }
   </g>

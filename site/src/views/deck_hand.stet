@@ -1,6 +1,6 @@
 // Dragging a vehicle about the drawing. Nothing is written in the book until it's let go.
-import extra/sortable/dragging
 import page
+import extra/sortable/dragging
 import ../book
 import ../bookmark
 import ../rules/deck_layout
@@ -12,13 +12,27 @@ pub data Grip { id: Int, x: Int = -1, y: Int = -1 }
 
 pub var grip: Grip? = none
 
-live drag = dragging.drag<Int>(on.lift: lift(value), on.follow: follow(), on.drop: put_down(), on.cancel: @grip = none)
+live drag = dragging.drag<Int>(
+  on.lift: lift(value),
+  on.follow: follow(),
+  on.drop: put_down(),
+  on.cancel: @grip = none,
+)
 
-live aim: Move? = if @grip is some(it) { deck_layout.move_to_point(book.plan, it.id, it.x, it.y) } else { none }
+live aim: Move? = if @grip is some(it) {
+  deck_layout.move_to_point(book.plan, it.id, it.x, it.y)
+} else {
+  none
+}
 
 // What would come of letting go now.
 pub live preview = if @aim is some(move) { tried(book.plan, move) } else { book.plan }
-pub live refusal: Refusal? = if @aim is some(move) { book.plan.refusal_to_move(move.id, move.to) } else { none }
+
+pub live refusal: Refusal? = if @aim is some(move) {
+  book.plan.refusal_to_move(move.id, move.to)
+} else {
+  none
+}
 
 fn tried(take plan: Plan, move: Move) -> Plan {
   plan.move(move) catch _ { return plan }

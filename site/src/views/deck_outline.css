@@ -15,6 +15,7 @@
 }
 
 .outline :global(.tree) {
+  container: outline / inline-size;
   overflow: visible;
   background: none;
   color: inherit;
@@ -79,4 +80,40 @@
 .outline :global([aria-selected="true"] .tree-buttons) {
   display: flex;
   visibility: visible;
+}
+
+.outline :global(.movable-lifted) {
+  background: var(--popover);
+  font: inherit;
+  rotate: -2deg;
+}
+
+@media (max-width: 78rem) {
+  .outline {
+    --margin-width: 10.5rem;
+  }
+}
+
+@media screen and (max-width: 40rem) {
+  .outline {
+    --margin-width: 1.6rem;
+    --rule-height: 2.25rem;
+  }
+
+  .outline :global(.tree-row) {
+    align-items: start;
+  }
+
+  .outline :global(.tree-arrow) {
+    height: var(--rule-height);
+  }
+
+  .outline :global(.tree-buttons) {
+    right: -0.4rem;
+  }
+
+  .outline :global(.tree-buttons button.icon) {
+    width: 2rem;
+    height: 2rem;
+  }
 }

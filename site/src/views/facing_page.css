@@ -48,3 +48,14 @@
     scale: 2.2;
   }
 }
+
+@media screen and (max-width: 32rem) {
+  .facing {
+    grid-template-columns: minmax(0, 1fr);
+  }
+
+  .commentary {
+    order: -1;
+    font-size: 1rem;
+  }
+}

@@ -74,3 +74,31 @@
   font-style: italic;
   line-height: 1.05;
 }
+
+/* On a narrow page, names come before pictures and exact heights. */
+@container outline (max-width: 37.5rem) {
+  .height,
+  .entry :global(svg) {
+    display: none;
+  }
+}
+
+/* A phone has no room for a wide margin, so each note is written under its line. */
+@media screen and (max-width: 40rem) {
+  .entry {
+    gap: 0.3rem;
+    min-height: var(--rule-height);
+    padding-right: 0.25rem;
+  }
+
+  .bound-for {
+    flex-basis: 4.8rem;
+  }
+
+  .note {
+    grid-row: 2;
+    margin-top: -0.25rem;
+    padding: 0 0.5rem 0.4rem 0;
+    font-size: 0.88rem;
+  }
+}

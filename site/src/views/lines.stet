@@ -72,7 +72,7 @@ view Margin(note: Note) { <span class="note {note.tone.name}">{note.text}</span>
 // A height is only worth the ink when it rules out a lane.
 view Measures(length: Meters, height: Meters) {
   if Lane.all.any(lane => height > (lane.headroom else height)) {
-    <span class="tall">"{meters(height)} high"</span>
+    <span class="tall"><span class="height">"{meters(height)} "</span> "tall"</span>
   }
   <span class="length">{meters(length)}</span>
 }

@@ -54,3 +54,9 @@ li {
   color: var(--pencil);
   text-decoration: line-through;
 }
+
+@media print {
+  .waving {
+    display: none;
+  }
+}

@@ -27,18 +27,24 @@ action copy_order() {
 
 pub view RollCall() {
   waiting = book.plan.queue(:quay)
+
   if ramp.calls.is_empty() {
     <p class="remark">"Nobody has a place on deck yet."</p>
   } else {
     <Waving/>
-    <div class="roll">for lane in Lane.all { <LaneCalls lane={lane}/> }</div>
+    <div class="roll">
+      for lane in Lane.all { <LaneCalls lane={lane}/> }
+    </div>
   }
-  if not waiting.is_empty() { <p class="trouble">"Staying on the quay: {words.names(waiting)}."</p> }
+  if not waiting.is_empty() {
+    <p class="trouble">"Staying on the quay: {words.names(waiting)}."</p>
+  }
   if not ramp.calls.is_empty() { <Sharing/> }
 }
 
 view Waving() {
   next = ramp.calls.get(ramp.waved)
+
   <div class="waving">
     <p class="next" role="status">
       if next is some(booking) {
@@ -49,25 +55,37 @@ view Waving() {
         " Raise the ramp."
       }
     </p>
-    <button class="primary" disabled={next is none} on.click={ramp.tick_off(ramp.waved + 1)}>"Wave on"</button>
-    <button class="ghost" disabled={ramp.waved == 0} on.click={ramp.tick_off(ramp.waved - 1)}>"Back one"</button>
+    <button class="primary" disabled={next is none} on.click={ramp.tick_off(ramp.waved + 1)}>
+      "Wave on"
+    </button>
+    <button class="ghost" disabled={ramp.waved == 0} on.click={ramp.tick_off(ramp.waved - 1)}>
+      "Back one"
+    </button>
   </div>
 }
 
 view LaneCalls(lane: Lane) {
   first = ramp.calls.find_where(it => it.place == :aboard(lane)) else return
+
   <h3>{lane.title}</h3>
   <ol start={first + 1}>
     for at, booking in ramp.calls {
       if booking.place != :aboard(lane) { continue }
-      <li class.waved={at < ramp.waved} class.up-next={at == ramp.waved}>{boarding.call(booking.vehicle)}</li>
+      <li class.waved={at < ramp.waved} class.up-next={at == ramp.waved}>
+        {boarding.call(booking.vehicle)}
+      </li>
     }
   </ol>
 }
 
 view Sharing() {
   <div class="sharing">
-    <button class="small" on.click={if voice.is_speaking { voice.hush() } else { voice.read_out(boarding.script(book.plan)) }}>
+    <button
+      class="small"
+      on.click={
+        if voice.is_speaking { voice.hush() } else { voice.read_out(boarding.script(book.plan)) }
+      }
+    >
       if voice.is_speaking { "Stop" } else { "Read aloud" }
     </button>
     <button class="small" on.click={copy_order()}>"Copy"</button>

@@ -27,9 +27,13 @@ action replace_bookings(fresh: Plan) {
 pub view StartAgain() {
   <Menu class="ghost icon" aria-label="Start again" data-tip="Start again">
     view label() { <Icon name={icons.eraser}/> }
-    <MenuItem disabled={ramp.calls.is_empty()} on.click={clear_the_deck()}>"Send everyone to the quay"</MenuItem>
+    <MenuItem disabled={ramp.calls.is_empty()} on.click={clear_the_deck()}>
+      "Send everyone to the quay"
+    </MenuItem>
     <MenuItem on.click={replace_bookings(Plan())}>"Start a blank page"</MenuItem>
-    <MenuItem on.click={replace_bookings(sample.awkward_load())}>"Bring back the sample load"</MenuItem>
+    <MenuItem on.click={replace_bookings(sample.awkward_load())}>
+      "Bring back the sample load"
+    </MenuItem>
   </Menu>
   <dialog.ConfirmDialog/>
 }
