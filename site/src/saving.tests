@@ -1,5 +1,5 @@
 import test_tabs { open_blank_tab, open_tab }
-import ./reading { key_in, lanes, notices, sample_lanes }
+import ./reading { key_in, lanes, notices, pick, sample_lanes }
 
 with test_tabs
 
@@ -42,4 +42,15 @@ test "a saved plan that can't be read gives way to the sample, and the mate is t
   tab.visit("/")
   expect lanes(tab) == sample_lanes
   expect notices(tab) == ["The saved plan couldn't be read, so this is the sample load."]
+}
+
+test "a slip that was left open doesn't overwrite what another tab did to its booking" {
+  (first, second) = (open_tab("/"), open_tab("/"))
+  pick(first, "The vet", "Amend…")
+  pick(second, "The vet", "Amend…")
+  second.type("Who", "the locum")
+  second.click("Save")
+  first.click("Save")
+  expect first.is_visible("Not saved. This booking has been changed or struck out in another tab.")
+  expect lanes(second)[2].starts_with("The locum")
 }

@@ -5,19 +5,19 @@ import ../bookmark
 import ../rules/boat { Island }
 import ../rules/drafts { Draft, Measures }
 import ../rules/plans { Booking }
-import ../rules/vehicles { Kind, TrailerKind }
+import ../rules/vehicles { Kind, TrailerKind, Vehicle }
 import ../rules/words { capitalized }
 import ./outline_keys
 
 var is_open = false
-var amending: Int? = none
+var amending: Booking? = none
 var draft = Draft {}
 var problem = ""
 
 // With no booking, it opens a blank slip.
 pub fn open(booking: Booking?) {
   @is_open = true
-  @amending = booking?.id
+  @amending = booking
   @draft = if booking is some(it) { Draft.from(it.vehicle) } else { Draft {} }
   @problem = ""
 }
@@ -37,15 +37,22 @@ fn save() {
     return
   }
 
-  if @amending is some(id) {
-    book.amend(id, vehicle) catch refusal {
-      @problem = "Not saved. {words.refusal(vehicle, refusal)}"
-      if refusal != :not_booked { @problem += " Move it to the quay first." }
-      return
-    }
-  } else {
-    book.add(vehicle)
-    go_to_newest_booking()
+  if @amending is some(booking) { return amend(booking, vehicle) }
+
+  book.add(vehicle)
+  @is_open = false
+  go_to_newest_booking()
+}
+
+fn amend(booking: Booking, vehicle: Vehicle) {
+  if book.plan.find(booking.id)?.vehicle != booking.vehicle {
+    @problem = "Not saved. This booking has been changed or struck out in another tab."
+    return
+  }
+
+  book.amend(booking.id, vehicle) catch refusal {
+    @problem = "Not saved. {words.refusal(vehicle, refusal)} Move it to the quay first."
+    return
   }
 
   @is_open = false
