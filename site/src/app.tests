@@ -56,3 +56,8 @@ test "the book fits a phone, where a vehicle can be moved by taps" {
     expect not tab.overflows_horizontally(css("html"))
   }
 }
+
+test "the page stands up to being used at random" {
+  set_time_limit(3m)
+  open_tab("/").run_random_steps(80)
+}

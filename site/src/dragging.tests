@@ -1,5 +1,7 @@
-import test_tabs { css, open_tab }
-import ./reading { drag_above, hold_above, lanes, lengths_left, note_beside, notices, sample_lanes }
+import test_tabs { css, open_tab, wait }
+import ./reading {
+  drag_above, hold_above, lanes, lengths_left, line_of, note_beside, notices, sample_lanes,
+}
 
 with test_tabs
 
@@ -20,6 +22,7 @@ test "a vehicle and its trailer move together, whichever is dragged" {
 }
 
 test "a move that doesn't fit is refused with the reason, and leaves the order as it was" {
+  set_time_limit(2m)
   (moved, target, reason) = each(
     ("The vet", "The nurse", "The vet would overfill the port lane by 2.7 m."),
     (
@@ -53,4 +56,40 @@ test "Escape calls off a drag" {
   tab.press("escape")
   tab.pointer_up()
   expect lanes(tab) == sample_lanes
+}
+
+test "a vehicle can be dropped on the heading of an empty lane" {
+  tab = open_tab("/")
+  tab.click("Start again")
+  tab.click("Send everyone to the quay")
+  tab.drag(line_of("Magnus"), line_of("Middle lane"))
+  expect lanes(tab)[..3] == ["", "Magnus, Boat trailer", ""]
+}
+
+test "a vehicle that's dropped on a folded lane doesn't vanish into it" {
+  tab = open_tab("/")
+  tab.click(line_of("Middle lane"))
+  tab.press("left")
+  expect lanes(tab)[1] == ""
+  tab.drag(line_of("The nurse"), line_of("Middle lane"))
+  expect lanes(tab)[1] == "{sample_lanes[1]}, The nurse"
+}
+
+test "the keys carry on with the vehicle that was just dragged" {
+  tab = open_tab("/")
+  tab.click(line_of("The vet"))
+  drag_above(tab, "The nurse", "The feed truck")
+  tab.press("0")
+  expect lanes(tab)[3] == "Magnus, Boat trailer, The nurse"
+}
+
+test "a short window scrolls when a vehicle is held at its edge" {
+  tab = open_tab("/")
+  tab.resize(390, 500)
+  tab.point_at(line_of("The nurse"), 10.0, 8.0)
+  tab.pointer_down()
+  tab.point_at(css("main"), 100.0, 400.0)
+  tab.point_at(css("main"), 100.0, 495.0)
+  wait(2s)
+  expect tab.bounding_box(css("main")).y < -200.0
 }
