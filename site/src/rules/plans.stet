@@ -21,7 +21,9 @@ pub type Plan { pub readonly bookings: List<Booking>, next_id: Int }
   // No lane is overfilled.
   claim every lane in Lane.all { length_taken(@bookings, lane) <= lane.length }
   // Nothing tall stands under the side deck.
-  claim every booking in @bookings { has_headroom(booking) }
+  claim every booking in @bookings {
+    if booking.place is :aboard(lane) { booking.vehicle.is_low_enough_for(lane) }
+  }
 
 pub Booking is Json
 pub Plan is Json
@@ -32,11 +34,6 @@ fn length_in(booking: Booking, lane: Lane) -> Meters {
 
 fn length_taken(bookings: [Booking], lane: Lane) -> Meters {
   bookings.sum(booking => length_in(booking, lane))
-}
-
-fn has_headroom(booking: Booking) -> Bool {
-  :aboard(lane) = booking.place else return true
-  booking.vehicle.is_low_enough_for(lane)
 }
 
 pub fn Plan.new() -> Plan { Plan { bookings: [], next_id: 1 } }

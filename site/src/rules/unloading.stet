@@ -53,12 +53,24 @@ pub fn standing_of(plan: Plan, booking: Booking) -> Standing? {
   standing_at(queue, try queue.find(booking))
 }
 
+spec fn is_in_island_order(queue: [Booking]) -> Bool {
+  every at, behind in queue {
+    every ahead in queue[..at] { ahead.vehicle.island.call <= behind.vehicle.island.call }
+  }
+}
+
 fn standings_in(queue: [Booking]) -> List<Standing> {
+  claim is_in_island_order(queue) or result.any(it => it.is_boxed_in())
+
   List.filled_by(queue.size, at => standing_at(queue, at))
 }
 
 // Every vehicle on deck, lane by lane and from bow to stern.
 pub fn standings(plan: Plan) -> List<Standing> {
+  claim every lane in Lane.all {
+    is_in_island_order(plan.queue(:aboard(lane))) or result.any(it => it.is_boxed_in())
+  }
+
   Lane.all.flat_map(lane => standings_in(plan.queue(:aboard(lane))))
 }
 
@@ -91,6 +103,15 @@ pub fn arrival(plan: Plan, island: Island) -> Arrival {
 pub type Verdict = nothing_booked | boxed_in(Int) | left_behind(Int) | clear
 
 pub fn verdict(plan: Plan) -> Verdict {
+  // The boat is never called clear with someone left behind, or stuck behind a later island's load.
+  claim if result is :clear {
+    every it in plan.bookings { it.place != :quay }
+  }
+
+  claim every lane in Lane.all {
+    if result is :clear { is_in_island_order(plan.queue(:aboard(lane))) }
+  }
+
   if plan.bookings.is_empty() { return :nothing_booked }
   stuck = standings(plan).count(it => it.is_boxed_in())
   if stuck > 0 { return :boxed_in(stuck) }
