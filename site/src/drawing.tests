@@ -31,6 +31,8 @@ test "the deck is drawn to scale, and follows the outline" {
   expect measured(tab, "the nurse", "middle") == "22.9 to 26.8"
   expect measured(tab, "Erlend's tractor", "port") == "8.6 to 18.2"
   expect tab.texts(css(".spare")) == ["5.8 m", "1.2 m", "5.3 m"]
+  tab.press("1")
+  expect measured(tab, "the nurse", "port") == "18.2 to 22.1"
 }
 
 test "at an island, the drawing marks just those who are boxed in there, and fades those ashore" {

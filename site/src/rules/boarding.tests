@@ -17,3 +17,8 @@ test "the script goes lane by lane from the bow, and ends with those who stay be
     "Staying on the quay: Di.",
   ]
 }
+
+test "a tick doesn't count once its vehicle has been given another lane" {
+  ticks = order(plan_of([(port, car("Ann")), (port, car("Bo"))])).map(tick_for)
+  expect count_waved(order(plan_of([(port, car("Ann")), (middle, car("Bo"))])), ticks) == 1
+}
