@@ -58,6 +58,16 @@ test "a trailer can be added to a vehicle on deck only if it fits there" {
   expect lengths_left(tab)[0] == "0.0 m"
 }
 
+test "a change of island is saved, and the margin and the stamp follow it" {
+  tab = open_tab("/")
+  pick(tab, "The feed truck", "Amend…")
+  tab.type("Bound for", "Arnsay")
+  tab.click("Save")
+  expect lanes(tab) == sample_lanes
+  expect note_beside(tab, "The nurse") == ""
+  expect tab.texts(css(".stamp")) == ["2 boxed in on the run"]
+}
+
 test "striking out a vehicle takes its trailer too, and can be undone" {
   tab = open_tab("/")
   pick(tab, "Mrs Flett", "Strike out")

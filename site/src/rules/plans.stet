@@ -3,6 +3,8 @@ import json { Json }
 import ./boat { Lane, Meters, Place }
 import ./vehicles { Vehicle }
 
+part proofs/plans
+
 pub data Booking { key id: Int, vehicle: Vehicle, place: Place }
 
 // The vehicle goes just ahead of another in its new place, or else last.
@@ -56,7 +58,11 @@ pub fn Plan.length_left(self, lane: Lane) -> Meters {
 
 // Says why `wanted` can't take the place of `booking`, which is in the plan, or none if it can.
 fn Plan.refusal(self, booking: Booking, wanted: Booking) -> Refusal? {
+  proved require @bookings.has(booking)
+  claim (result is none) == would_fit(@bookings, booking.id, wanted.vehicle, wanted.place)
+
   :aboard(lane) = wanted.place else return none
+  proof length_of_the_others(@bookings, booking, lane)
   if not wanted.vehicle.is_low_enough_for(lane) { return :too_tall(lane) }
 
   room = @length_left(lane) + length_in(booking, lane)
@@ -130,8 +136,24 @@ fn insert_ahead_of(edit bookings: List<Booking>, booking: Booking, ahead_of: Int
   bookings.insert(at, booking)
 }
 
+spec fn is_no_bigger(vehicle: Vehicle, other: Vehicle) -> Bool {
+  vehicle.full_length() <= other.full_length() and vehicle.full_height() <= other.full_height()
+}
+
 // Corrects a booking's details. That's refused if it would no longer fit where it stands.
 pub fn Plan.amend(edit self, id: Int, vehicle: Vehicle) {
+  // Every amendment that fits is accepted, and no other.
+  claim every it in old @bookings {
+    if it.id == id { succeeds == would_fit(old @bookings, id, vehicle, it.place) }
+  }
+
+  claim if succeeds { (old @bookings).any(it => it.id == id) }
+
+  // However full its lane is, a vehicle that gets no bigger can have its name or island put right.
+  claim every it in old @bookings {
+    if it.id == id and is_no_bigger(vehicle, it.vehicle) { succeeds }
+  }
+
   claim if fails { identical(self, old self) }
   claim if succeeds {
     @bookings == (old @bookings).map(it => if it.id == id { Booking { ..it, vehicle } } else { it })

@@ -1,3 +1,4 @@
+import ./boat { Island }
 import ./helpers { car, middle, names_in, plan_of, port, starboard, towing }
 
 test "a vehicle moves ahead of another, to the end of a lane, or to the quay" {
@@ -40,6 +41,13 @@ test "an amended booking keeps its place, unless it would no longer fit" {
   expect plan.amend(1, car("Long", length: 18.1)) fails Refusal.too_long(:starboard, 0.1)
   expect plan.amend(1, car("Tall", height: 2.2)) fails Refusal.too_tall(:starboard)
   expect names_in(plan, starboard) == "Anne, Bo"
+}
+
+test "a vehicle in a full lane can be amended to any island" {
+  var plan = plan_of([(port, car("Ann", length: 20.0)), (port, car("Bo", island: :bruna))])
+  amended = car("Bo", island: each(Island.arnsay, Island.bruna, Island.calfholm))
+  plan.amend(2, amended)
+  expect plan.find(2) == Booking { id: 2, vehicle: amended, place: port }
 }
 
 test "a canceled booking can't be moved or amended, even after another is made" {

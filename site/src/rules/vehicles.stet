@@ -47,6 +47,8 @@ pub fn Vehicle.full_length(self) -> Meters {
 
 // The height of the vehicle or of its trailer, whichever is taller.
 pub fn Vehicle.full_height(self) -> Meters {
+  claim result == max(@height, @trailer?.height else @height)
+
   trailer = @trailer else return @height
   max(@height, trailer.height)
 }
