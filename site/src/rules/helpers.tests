@@ -1,4 +1,4 @@
-import ./boat { Island, Place }
+import ./boat { Island, Meters, Place }
 import ./plans { Move, Plan }
 import ./vehicles { Measure, Trailer, Vehicle }
 
@@ -44,4 +44,23 @@ pub fn plan_of_what_fits(entries: [(Place, Vehicle)]) -> Plan {
   }
 
   plan
+}
+
+// A generated vehicle. A few of them fill a lane, and each part is either just low enough for the
+// side deck or just too tall.
+pub data Part { length: Meters where 2.0 <= it <= 12.0, is_tall: Bool }
+pub data Entry { place: Place, island: Island, body: Part, trailer: Part? }
+
+fn Part.height(self) -> Measure {
+  if @is_tall { 2.2 } else { 2.1 }
+}
+
+// They all have one name, so that nothing can tell them apart by it.
+pub fn plan_of_visitors(entries: [Entry]) -> Plan {
+  plan_of_what_fits(entries.map(entry => {
+    body = entry.body
+    vehicle = car("the visitor", island: entry.island, length: body.length, height: body.height())
+    trailer = entry.trailer else return (entry.place, vehicle)
+    (entry.place, towing(vehicle, length: trailer.length, height: trailer.height()))
+  }))
 }

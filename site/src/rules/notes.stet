@@ -1,6 +1,6 @@
 // The notes in the margin, which tell the mate what follows from the order as it stands.
 import ./boat { Island, Lane }
-import ./plans { Booking, Plan }
+import ./plans { Booking, Plan, is_allowed }
 import ./unloading { Standing }
 import ./words { meters }
 
@@ -13,8 +13,14 @@ fn briefly(bookings: [Booking]) -> Text {
   "{bookings[0].vehicle.name} and {bookings.size - 1} more"
 }
 
+fn lanes_open_to(plan: Plan, id: Int) -> List<Lane> {
+  claim every lane: Lane { result.has(lane) == is_allowed(plan, id, :aboard(lane)) }
+
+  Lane.all.filter(lane => plan.refusal_to_move(id, :aboard(lane)) is none)
+}
+
 fn on_the_quay(plan: Plan, booking: Booking) -> Note {
-  open_lanes = Lane.all.filter(lane => plan.refusal_to_move(booking.id, :aboard(lane)) is none)
+  open_lanes = lanes_open_to(plan, booking.id)
   needs = "Needs {meters(booking.vehicle.full_length())}."
   if open_lanes.is_empty() {
     return Note { tone: :trouble, text: "{needs} No lane can take it as things stand." }
@@ -77,6 +83,17 @@ fn room_for(plan: Plan, lane: Lane, booking: Booking) -> Note {
 
 // While a vehicle from somewhere else is chosen, a lane says whether it would take it.
 pub fn beside_lane(plan: Plan, lane: Lane, chosen: Booking?) -> Note {
+  // It says "Room here" if the move would be allowed, and otherwise gives a caution.
+  claim if chosen is some(it) and it.place != :aboard(lane) {
+    if is_allowed(plan, it.id, :aboard(lane)) {
+      result.tone == :good and result.text == "Room here for {it.vehicle.name}."
+    } else {
+      result.tone == :caution
+    }
+  } else {
+    result.tone == :remark
+  }
+
   if chosen is some(booking) and booking.place != :aboard(lane) {
     return room_for(plan, lane, booking)
   }

@@ -1,5 +1,6 @@
 import ./boat { Place }
-import ./helpers { car, middle, plan_of, port }
+import ./helpers { Entry, car, middle, plan_of, plan_of_visitors, port }
+import ./plans { Move, Refusal }
 
 fn margin(plan: Plan) -> List<Text> {
   plan.bookings.map(booking => beside_vehicle(plan, booking, none)?.text else "")
@@ -32,4 +33,33 @@ test "a vehicle on the quay is told just the lanes that would take it" {
 
   expect margin(plan)[1..]
     == ["Needs 4.0 m. There's room in any lane.", "Needs 4.1 m. There's room in the port lane."]
+}
+
+fn try_moving(take plan: Plan, booking: Booking, lane: Lane) -> Refusal? {
+  plan.move(Move { id: booking.id, to: :aboard(lane) }) catch refusal { return refusal }
+  none
+}
+
+test "a lane's margin foretells what comes of making the move" (load: List<Entry>, lane: Lane) {
+  plan = plan_of_visitors(load)
+  for booking in plan.bookings.filter(it => it.place != :aboard(lane)) {
+    text = beside_lane(plan, lane, booking).text
+    match try_moving(plan, booking, lane) {
+      none => expect text == "Room here for the visitor."
+      some(:too_long(_, over_by)) => expect text == "{over_by} m too short for the visitor."
+      some(_) => {
+        culprit = if booking.vehicle.height > 2.1 { "the visitor" } else { "the flatbed trailer" }
+        expect text == "Too low for {culprit}."
+      }
+    }
+  }
+}
+
+test "the quay's margin offers a lane just if the move is allowed" (load: List<Entry>, lane: Lane) {
+  plan = plan_of_visitors(load)
+  for booking in plan.queue(:quay) {
+    text = beside_vehicle(plan, booking, none)?.text else panic("all on the quay have a note")
+    is_offered = text.contains(lane.name) or text.contains("room in any lane")
+    expect is_offered == (try_moving(plan, booking, lane) is none)
+  }
 }

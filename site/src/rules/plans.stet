@@ -56,13 +56,46 @@ pub fn Plan.length_left(self, lane: Lane) -> Meters {
   lane.length - length_taken(@bookings, lane)
 }
 
+spec fn length_of_others(bookings: [Booking], id: Int, lane: Lane) -> Meters {
+  bookings.sum(it => {
+    if it.id != id and it.place == :aboard(lane) { it.vehicle.full_length() } else { 0.0 }
+  })
+}
+
+// Whether a vehicle could join all the others in a place, worded apart from the code that decides.
+spec fn would_fit(bookings: [Booking], id: Int, vehicle: Vehicle, place: Place) -> Bool {
+  :aboard(lane) = place else return true
+  others = length_of_others(bookings, id, lane)
+  vehicle.is_low_enough_for(lane) and others + vehicle.full_length() <= lane.length
+}
+
+// Whether a refusal tells the truth about the booking that was wanted.
+spec fn is_true_reason(refusal: Refusal, bookings: [Booking], wanted: Booking) -> Bool {
+  match refusal {
+    :too_tall(lane) => wanted.place == :aboard(lane) and not wanted.vehicle.is_low_enough_for(lane)
+    :too_long(lane, over_by) => {
+      total = length_of_others(bookings, wanted.id, lane) + wanted.vehicle.full_length()
+      wanted.place == :aboard(lane) and over_by > 0.0 and total == lane.length + over_by
+    }
+    :not_booked => false
+  }
+}
+
+// The one rule that both a move and the advice given before it have to follow.
+pub spec fn is_allowed(plan: Plan, id: Int, place: Place) -> Bool {
+  any it in plan.bookings {
+    it.id == id and would_fit(plan.bookings, id, it.vehicle, place)
+  }
+}
+
 // Says why `wanted` can't take the place of `booking`, which is in the plan, or none if it can.
 fn Plan.refusal(self, booking: Booking, wanted: Booking) -> Refusal? {
-  proved require @bookings.has(booking)
+  proved require @bookings.has(booking) and wanted.id == booking.id
   claim (result is none) == would_fit(@bookings, booking.id, wanted.vehicle, wanted.place)
+  claim if result is some(refusal) { is_true_reason(refusal, @bookings, wanted) }
 
   :aboard(lane) = wanted.place else return none
-  proof length_of_the_others(@bookings, booking, lane)
+  proof others_take_the_rest(@bookings, booking, lane)
   if not wanted.vehicle.is_low_enough_for(lane) { return :too_tall(lane) }
 
   room = @length_left(lane) + length_in(booking, lane)
@@ -72,6 +105,13 @@ fn Plan.refusal(self, booking: Booking, wanted: Booking) -> Refusal? {
 
 // Says why a move to `place` would be refused, or none if it wouldn't.
 pub fn Plan.refusal_to_move(self, id: Int, place: Place) -> Refusal? {
+  claim (result is none) == is_allowed(self, id, place)
+  claim every it in @bookings {
+    if it.id == id and result is some(refusal) {
+      is_true_reason(refusal, @bookings, Booking { ..it, place })
+    }
+  }
+
   booking = @find(id) else return :not_booked
   @refusal(booking, Booking { ..booking, place })
 }
@@ -86,13 +126,6 @@ pub fn Plan.book(edit self, vehicle: Vehicle) -> Int {
   id
 }
 
-// Whether a vehicle could join all the others in a place, worded apart from the code that decides.
-spec fn would_fit(bookings: [Booking], id: Int, vehicle: Vehicle, place: Place) -> Bool {
-  :aboard(lane) = place else return true
-  others = bookings.sum(it => if it.id == id { 0.0 } else { length_in(it, lane) })
-  vehicle.is_low_enough_for(lane) and others + vehicle.full_length() <= lane.length
-}
-
 pub fn Plan.move(edit self, move: Move) {
   // A move is refused just when it wouldn't fit, and that leaves the order as it was.
   claim every it in old @bookings {
@@ -102,6 +135,14 @@ pub fn Plan.move(edit self, move: Move) {
   }
 
   claim if fails { identical(self, old self) }
+
+  // So it bears out what `refusal_to_move` said, and a refusal gives a true reason.
+  claim succeeds == is_allowed(old self, move.id, move.to)
+  claim every it in old @bookings {
+    if it.id == move.id and fails refusal {
+      is_true_reason(refusal, old @bookings, Booking { ..it, place: move.to })
+    }
+  }
 
   // The vehicle arrives whole, and all the others keep their places and their order.
   claim every it in old @bookings {
@@ -148,6 +189,11 @@ pub fn Plan.amend(edit self, id: Int, vehicle: Vehicle) {
   }
 
   claim if succeeds { (old @bookings).any(it => it.id == id) }
+  claim every it in old @bookings {
+    if it.id == id and fails refusal {
+      is_true_reason(refusal, old @bookings, Booking { ..it, vehicle })
+    }
+  }
 
   // However full its lane is, a vehicle that gets no bigger can have its name or island put right.
   claim every it in old @bookings {
