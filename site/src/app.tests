@@ -1,5 +1,8 @@
 import test_tabs { css, open_blank_tab, open_tab }
-import ./reading { lanes, lengths_left, line_of, note_beside, notices, sample_lanes, turn_to }
+import ./reading {
+  lanes, lengths_left, line_of, note_beside, notices, open_at, sample_lanes, turn_to,
+}
+import ./rules/helpers { car, plan_of, port }
 
 with test_tabs
 
@@ -30,6 +33,19 @@ test "the margin says who is boxed in, and by whom" {
     == "Stays on to Calfholm, but ahead of the nurse and Erlend's tractor."
   expect note_beside(tab, "The minister") == ""
   expect note_beside(tab, "Magnus") == "Needs 10.2 m. No lane can take it as things stand."
+}
+
+test "of two visitors in a lane, the margin and the drawing only mark the one who is stuck" {
+  tab = open_at(plan_of([
+    (port, car("the visitor")),
+    (port, car("Cal", island: :calfholm)),
+    (port, car("the visitor")),
+  ]))
+
+  expect tab.texts(css(".vehicle .note"))
+    == ["Stays on to Calfholm, but ahead of the visitor.", "Boxed in at Arnsay by Cal."]
+  expect tab.count(css(".parked.stuck")) == 1
+  expect tab.count(css(".parked[data-name=Cal] + .parked.stuck")) == 1
 }
 
 test "the skipper sorts the deck in one step, however often she's asked" {

@@ -1,5 +1,15 @@
 // Helpers with which the page tests read and handle the book.
-import test_tabs { BrowserTab, css }
+import json
+import test_tabs { BrowserTab, css, open_blank_tab }
+import ./rules/plans { Plan }
+
+// Opens the book as if this plan had been saved in it.
+pub fn open_at(plan: Plan) -> BrowserTab {
+  tab = open_blank_tab()
+  tab.store(:local, "plan", json.encode(plan))
+  tab.visit("/")
+  tab
+}
 
 // The outline's names, with one text for each lane and one for the quay.
 pub fn lanes(tab: BrowserTab) -> List<Text> {

@@ -1,7 +1,7 @@
 // The notes in the margin, which tell the mate what follows from the order as it stands.
 import ./boat { Island, Lane }
 import ./plans { Booking, Plan, is_allowed }
-import ./unloading { Standing }
+import ./unloading { Standing, gets_stuck, held_up_by }
 import ./words { meters }
 
 pub type Tone = trouble | caution | good | remark
@@ -65,6 +65,31 @@ fn on_arrival(standing: Standing, island: Island) -> Note? {
 }
 
 pub fn beside_vehicle(plan: Plan, booking: Booking, at: Island?) -> Note? {
+  spec is_on_deck = plan.bookings.has(booking) and booking.place != :quay
+  spec call = at?.call else 0
+
+  // Until it has landed, a vehicle on deck is in trouble just if it will be stuck. Otherwise it's
+  // cautioned just if it holds up someone who is still aboard.
+  claim if is_on_deck {
+    if booking.vehicle.island.call < call {
+      result?.tone == Tone.remark
+    } else if gets_stuck(plan, booking) {
+      result?.tone == Tone.trouble
+    } else if booking.vehicle.island.call == call {
+      result?.tone == Tone.good
+    } else if held_up_by(plan, booking).any(it => it.vehicle.island.call >= call) {
+      result?.tone == Tone.caution
+    } else {
+      result is none
+    }
+  }
+
+  // One on the quay is in trouble just if no lane would take it.
+  spec has_room = any lane: Lane { is_allowed(plan, booking.id, :aboard(lane)) }
+  claim if booking.place == :quay {
+    result?.tone == if has_room { Tone.caution } else { Tone.trouble }
+  }
+
   standing = unloading.standing_of(plan, booking) else return on_the_quay(plan, booking)
   if at is some(island) { on_arrival(standing, island) } else { on_deck(standing) }
 }

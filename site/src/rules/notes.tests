@@ -63,3 +63,19 @@ test "the quay's margin offers a lane just if the move is allowed" (load: List<E
     expect is_offered == (try_moving(plan, booking, lane) is none)
   }
 }
+
+test "two vehicles in a lane that are alike in every way each get their own note" {
+  plan = plan_of([
+    (port, car("the visitor", island: :bruna)),
+    (port, car("Arn", island: :arnsay)),
+    (port, car("Cal", island: :calfholm)),
+    (port, car("the visitor", island: :bruna)),
+  ])
+
+  expect margin(plan) == [
+    "Stays on to Bruna, but ahead of Arn.",
+    "Boxed in at Arnsay by the visitor.",
+    "Stays on to Calfholm, but ahead of the visitor.",
+    "Boxed in at Bruna by Cal.",
+  ]
+}

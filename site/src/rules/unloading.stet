@@ -3,6 +3,27 @@
 import ./boat { Island, Lane }
 import ./plans { Booking, Plan }
 
+part proofs/unloading
+
+// The rule is worded here from the whole plan, and apart from the code that applies it.
+spec fn would_block(ahead: Booking, behind: Booking) -> Bool {
+  ahead.place == behind.place
+    and behind.place != :quay
+    and ahead.vehicle.island.call > behind.vehicle.island.call
+}
+
+pub spec fn blockers_of(plan: Plan, booking: Booking) -> [Booking] {
+  at = plan.bookings.find(booking) else return []
+  plan.bookings[..at].filter(ahead => would_block(ahead, booking))
+}
+
+pub spec fn held_up_by(plan: Plan, booking: Booking) -> [Booking] {
+  at = plan.bookings.find(booking) else return []
+  plan.bookings[at + 1..].filter(behind => would_block(booking, behind))
+}
+
+pub spec fn gets_stuck(plan: Plan, booking: Booking) -> Bool { blockers_of(plan, booking).size > 0 }
+
 fn stays_longer(booking: Booking, other: Booking) -> Bool {
   booking.vehicle.island.call > other.vehicle.island.call
 }
@@ -19,6 +40,11 @@ pub data Standing { booking: Booking, boxed_in_by: List<Booking>, boxes_in: List
 pub fn Standing.is_boxed_in(self) -> Bool { not @boxed_in_by.is_empty() }
 
 pub fn Standing.is_in_the_way(self) -> Bool { not @boxes_in.is_empty() }
+
+spec fn is_true_of(plan: Plan, standing: Standing) -> Bool {
+  standing.boxed_in_by == blockers_of(plan, standing.booking)
+    and standing.boxes_in == held_up_by(plan, standing.booking)
+}
 
 fn standing_at(queue: [Booking], at: Size) -> Standing {
   require at < queue.size
@@ -48,9 +74,14 @@ fn standing_at(queue: [Booking], at: Size) -> Standing {
 
 // A vehicle on the quay has no standing.
 pub fn standing_of(plan: Plan, booking: Booking) -> Standing? {
+  claim (result is none) == (booking.place == :quay or not plan.bookings.has(booking))
+  claim if result is some(standing) { standing.booking == booking and is_true_of(plan, standing) }
+
   if booking.place == :quay { return none }
   queue = plan.queue(booking.place)
-  standing_at(queue, try queue.find(booking))
+  at = try queue.find(booking)
+  proof only_its_lane_matters(plan, booking, queue, at)
+  standing_at(queue, at)
 }
 
 spec fn is_in_island_order(queue: [Booking]) -> Bool {

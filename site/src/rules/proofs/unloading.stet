@@ -1,0 +1,53 @@
+part of unloading
+
+// Looking along one lane finds the same vehicles as looking through the whole plan.
+proof fn only_its_lane_matters(plan: Plan, booking: Booking, queue: [Booking], at: Int) {
+  require booking.place != :quay, queue == plan.bookings.filter(it => it.place == booking.place)
+  require queue.find(booking) == at
+  claim queue[..at].filter(ahead => stays_longer(ahead, booking)) == blockers_of(plan, booking)
+  claim queue[at + 1..].filter(behind => stays_longer(booking, behind)) == held_up_by(plan, booking)
+
+  prove plan.bookings.has(booking)
+
+  if plan.bookings.find(booking) is some(position) {
+    earlier = plan.bookings[..position]
+    later = plan.bookings[position + 1..]
+    forward = earlier.filter(it => it.place == booking.place)
+    aft = later.filter(it => it.place == booking.place)
+    prove plan.bookings == earlier + [booking] + later
+    filter_join(earlier + [booking], later, it => it.place == booking.place)
+    filter_join(earlier, [booking], it => it.place == booking.place)
+    prove queue == forward + [booking] + aft
+    prove not forward.has(booking)
+    prove queue[forward.size] == booking
+    prove at == forward.size
+    prove queue[..at] == forward
+    prove queue[at + 1..] == aft
+    filter_twice(
+      earlier,
+      it => it.place == booking.place,
+      it => stays_longer(it, booking),
+      it => would_block(it, booking),
+    )
+    filter_twice(
+      later,
+      it => it.place == booking.place,
+      it => stays_longer(booking, it),
+      it => would_block(booking, it),
+    )
+  }
+}
+
+proof fn filter_twice(
+  bookings: [Booking],
+  first: fn(Booking) -> Bool,
+  second: fn(Booking) -> Bool,
+  both: fn(Booking) -> Bool,
+) {
+  require every it in bookings { both(it) == (first(it) and second(it)) }
+  claim bookings.filter(first).filter(second) == bookings.filter(both)
+
+  if bookings.size > 0 {
+    filter_twice(bookings[..bookings.size - 1], first, second, both)
+  }
+}
