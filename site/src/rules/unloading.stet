@@ -90,8 +90,19 @@ spec fn is_in_island_order(queue: [Booking]) -> Bool {
   }
 }
 
-fn standings_in(queue: [Booking]) -> List<Standing> {
-  claim is_in_island_order(queue) or result.any(it => it.is_boxed_in())
+fn standings_in(plan: Plan, lane: Lane) -> List<Standing> {
+  claim is_in_island_order(plan.queue(:aboard(lane))) or result.any(it => it.is_boxed_in())
+  claim result.map(it => it.booking) == plan.bookings.filter(it => it.place == :aboard(lane))
+  claim every standing in result { is_true_of(plan, standing) }
+
+  queue = plan.queue(:aboard(lane))
+  prove every at, booking in queue {
+    queue[..at].filter(ahead => stays_longer(ahead, booking)) == blockers_of(plan, booking)
+      and queue[at + 1..].filter(behind => stays_longer(booking, behind))
+        == held_up_by(plan, booking)
+  } by {
+    only_its_lane_matters(plan, booking, queue, at)
+  }
 
   List.filled_by(queue.size, at => standing_at(queue, at))
 }
@@ -102,7 +113,11 @@ pub fn standings(plan: Plan) -> List<Standing> {
     is_in_island_order(plan.queue(:aboard(lane))) or result.any(it => it.is_boxed_in())
   }
 
-  Lane.all.flat_map(lane => standings_in(plan.queue(:aboard(lane))))
+  // Nobody on deck is left out or listed twice, and no warning is missing or false.
+  claim is_permutation(result.map(it => it.booking), plan.bookings.filter(it => it.place != :quay))
+  claim every standing in result { is_true_of(plan, standing) }
+
+  Lane.all.flat_map(lane => standings_in(plan, lane))
 }
 
 // Those who sailed, as the boat comes in to one island.
@@ -143,8 +158,20 @@ pub fn verdict(plan: Plan) -> Verdict {
     if result is :clear { is_in_island_order(plan.queue(:aboard(lane))) }
   }
 
+  // Each verdict is given just when it's due, and with the right count.
+  spec stuck_count = plan.bookings.count(it => gets_stuck(plan, it))
+  spec quay_count = plan.bookings.count(it => it.place == :quay)
+  claim match result {
+    :nothing_booked => plan.bookings.is_empty()
+    :boxed_in(count) => count == stuck_count and count > 0
+    :left_behind(count) => count == quay_count and count > 0 and stuck_count == 0
+    :clear => not plan.bookings.is_empty() and stuck_count == 0 and quay_count == 0
+  }
+
   if plan.bookings.is_empty() { return :nothing_booked }
-  stuck = standings(plan).count(it => it.is_boxed_in())
+  on_deck = standings(plan)
+  proof counts_those_stuck(plan, on_deck)
+  stuck = on_deck.count(it => it.is_boxed_in())
   if stuck > 0 { return :boxed_in(stuck) }
   waiting = plan.queue(:quay).size
   if waiting > 0 { :left_behind(waiting) } else { :clear }

@@ -1,5 +1,5 @@
 import ./boat { Place }
-import ./helpers { car, middle, plan_of, plan_of_what_fits, port }
+import ./helpers { Entry, car, middle, plan_of, plan_of_visitors, plan_of_what_fits, port }
 
 fn names(bookings: [Booking]) -> Text { bookings.map(it => it.vehicle.name).join(" ") }
 
@@ -50,4 +50,16 @@ test "those said to be boxed in are those who get stuck" (load: List<(Lane, Isla
   )
   warned = standings(plan).filter(it => it.is_boxed_in()).map(it => it.booking.id)
   expect warned.sorted() == stuck_on_the_run(plan)
+}
+
+test "the stamp counts those who get stuck, or else those left behind" (load: List<Entry>) {
+  plan = plan_of_visitors(load)
+  stuck = stuck_on_the_run(plan).size
+  waiting = plan.bookings.count(it => it.place == :quay)
+  match (load.size, stuck, waiting) {
+    (0, _, _) => expect verdict(plan) == :nothing_booked
+    (_, 0, 0) => expect verdict(plan) == :clear
+    (_, 0, _) => expect verdict(plan) == :left_behind(waiting)
+    else => expect verdict(plan) == :boxed_in(stuck)
+  }
 }

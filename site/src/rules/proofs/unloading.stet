@@ -51,3 +51,24 @@ proof fn filter_twice(
     filter_twice(bookings[..bookings.size - 1], first, second, both)
   }
 }
+
+proof fn counts_those_stuck(plan: Plan, on_deck: [Standing]) {
+  require is_permutation(
+    on_deck.map(it => it.booking),
+    plan.bookings.filter(it => it.place != :quay),
+  )
+  require every standing in on_deck { is_true_of(plan, standing) }
+  claim on_deck.count(it => it.is_boxed_in()) == plan.bookings.count(it => gets_stuck(plan, it))
+
+  listed = on_deck.map(it => it.booking)
+  sailing = plan.bookings.filter(it => it.place != :quay)
+  prove on_deck.count(it => it.is_boxed_in()) == listed.count(it => gets_stuck(plan, it))
+  permutation_filter(listed, sailing, it => gets_stuck(plan, it))
+  prove listed.count(it => gets_stuck(plan, it)) == sailing.count(it => gets_stuck(plan, it))
+  filter_twice(
+    plan.bookings,
+    it => it.place != :quay,
+    it => gets_stuck(plan, it),
+    it => gets_stuck(plan, it),
+  )
+}
