@@ -31,6 +31,15 @@ fn stays_longer(booking: Booking, other: Booking) -> Bool {
 // Whether a vehicle is on dry land as the boat comes in to `island`. One that was boxed in at an
 // earlier island is taken to have got off there, after some shunting.
 pub fn is_ashore(booking: Booking, island: Island) -> Bool {
+  // The run is spelled out here, so that this doesn't rest on the islands' numbers.
+  spec has_landed = match island {
+    :arnsay => false
+    :bruna => booking.vehicle.island == :arnsay
+    :calfholm => booking.vehicle.island != :calfholm
+  }
+
+  claim result == (booking.place == :quay or has_landed)
+
   booking.place == :quay or booking.vehicle.island.call < island.call
 }
 
@@ -128,9 +137,33 @@ pub data Arrival {
   staying: List<Booking> = [],
 }
 
+spec fn times_listed(groups: Arrival, booking: Booking) -> Int {
+  stuck = groups.boxed_in.map(it => it.booking)
+  (groups.landed + groups.free + stuck + groups.staying).count_of(booking)
+}
+
 pub fn arrival(plan: Plan, island: Island) -> Arrival {
+  // Each vehicle that sailed is listed once, in one group, and nobody else is listed at all.
+  claim every it: Booking {
+    times_listed(result, it) == if plan.bookings.has(it) and it.place != :quay { 1 } else { 0 }
+  }
+
+  // Nobody is in the wrong group.
+  claim every it in result.landed { it.vehicle.island.call < island.call }
+  claim every it in result.staying { it.vehicle.island.call > island.call }
+  claim every it in result.free { it.vehicle.island == island and not gets_stuck(plan, it) }
+  claim every it in result.boxed_in {
+    it.booking.vehicle.island == island and gets_stuck(plan, it.booking) and is_true_of(plan, it)
+  }
+
   var groups = Arrival {}
-  for standing in standings(plan) {
+  on_deck = standings(plan)
+  proof lists_each_once(plan, on_deck.map(it => it.booking))
+  for at, standing in on_deck {
+    invariant every it: Booking {
+      times_listed(groups, it) == on_deck[..at].map(done => done.booking).count_of(it)
+    }
+
     booking = standing.booking
     if is_ashore(booking, island) {
       groups.landed.push(booking)

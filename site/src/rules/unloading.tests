@@ -63,3 +63,16 @@ test "the stamp counts those who get stuck, or else those left behind" (load: Li
     else => expect verdict(plan) == :boxed_in(stuck)
   }
 }
+
+test "an island's groups are what comes of acting out the run" (load: List<Entry>, island: Island) {
+  plan = plan_of_visitors(load)
+  sailed = Lane.all.flat_map(lane => plan.queue(:aboard(lane)))
+  due = sailed.filter(it => it.vehicle.island == island)
+  stuck = stuck_on_the_run(plan)
+
+  groups = arrival(plan, island)
+  expect groups.landed == sailed.filter(it => Int(it.vehicle.island) < Int(island))
+  expect groups.staying == sailed.filter(it => Int(it.vehicle.island) > Int(island))
+  expect groups.free == due.filter(it => not stuck.has(it.id))
+  expect groups.boxed_in.map(it => it.booking) == due.filter(it => stuck.has(it.id))
+}

@@ -72,3 +72,10 @@ proof fn counts_those_stuck(plan: Plan, on_deck: [Standing]) {
     it => gets_stuck(plan, it),
   )
 }
+
+proof fn lists_each_once(plan: Plan, listed: [Booking]) {
+  require is_permutation(listed, plan.bookings.filter(it => it.place != :quay))
+  claim every it: Booking {
+    listed.count_of(it) == if plan.bookings.has(it) and it.place != :quay { 1 } else { 0 }
+  }
+}
