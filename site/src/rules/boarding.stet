@@ -9,6 +9,9 @@ pub fn order(plan: Plan) -> List<Booking> {
   // Everyone who has a place on deck is called, and nobody on the quay is.
   claim every it in plan.bookings { result.has(it) == (it.place != :quay) }
 
+  // Nobody is called twice, and there are no other calls.
+  claim is_permutation(result, plan.bookings.filter(it => it.place != :quay))
+
   // Each drives as far forward as it can, so the lanes end up just as they were planned.
   claim every lane in Lane.all {
     result.filter(it => it.place == :aboard(lane))
@@ -24,8 +27,16 @@ pub Tick is Json
 
 pub fn tick_for(booking: Booking) -> Tick { Tick { id: booking.id, place: booking.place } }
 
+spec fn is_ticked(calls: [Booking], ticks: [Tick], at: Int) -> Bool {
+  (some(booking), some(tick)) = (calls.get(at), ticks.get(at)) else return false
+  tick.id == booking.id and tick.place == booking.place
+}
+
 // If the plan is changed during boarding, the ticks only count up to the first difference.
 pub fn count_waved(calls: [Booking], ticks: [Tick]) -> Size {
+  claim result <= calls.size and every at in 0..result { is_ticked(calls, ticks, at) }
+  claim not is_ticked(calls, ticks, result)
+
   for at, booking in calls {
     if ticks.get(at) != tick_for(booking) { return at }
   }
