@@ -78,20 +78,20 @@ pub fn send_all_to_the_quay() {
 }
 
 pub fn start_again(fresh: Plan) {
-  write(it => it = copy fresh)
+  write(it => it.restore(fresh))
   @news = "Started again."
 }
 
 pub fn step_back() {
   var earlier = copy @plan
   if not @history.undo(edit earlier) { return }
-  @saved.set(earlier)
+  @saved.change(it => it.restore(earlier))
   @news = "Undone."
 }
 
 pub fn step_forward() {
   var later = copy @plan
   if not @history.redo(edit later) { return }
-  @saved.set(later)
+  @saved.change(it => it.restore(later))
   @news = "Redone."
 }

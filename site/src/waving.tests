@@ -57,3 +57,28 @@ test "ticks outlast a reload, and a change of plan only rubs out those from that
   key_in(tab, "The nurse", "shift+down")
   expect tab.texts(css(".waved")) == ["The feed truck"]
 }
+
+fn book_aboard(tab: BrowserTab, name: Str, lane_key: Str) {
+  tab.click("Book a vehicle")
+  tab.type("Who", name)
+  tab.click("Add to the quay")
+  tab.press(lane_key)
+}
+
+test "a new booking doesn't inherit the tick of one that was undone" {
+  tab = at_the_ramp()
+  book_aboard(tab, "the baker", "3")
+  for _ in 0..11 { tab.click("Wave on") }
+  for _ in 0..2 { tab.click("Undo") }
+  book_aboard(tab, "the doctor", "3")
+  expect tab.texts(css(".next")) == ["The doctor next, to the starboard lane."]
+}
+
+test "a tick on a blank page doesn't pass to a booking that Undo brings back" {
+  tab = at_the_ramp()
+  for button in ["Start again", "Start a blank page", "Rub out"] { tab.click(button) }
+  book_aboard(tab, "the baker", "1")
+  tab.click("Wave on")
+  for _ in 0..3 { tab.click("Undo") }
+  expect tab.texts(css(".next")) == ["The feed truck next, to the port lane."]
+}

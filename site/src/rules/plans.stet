@@ -26,6 +26,8 @@ pub type Plan { pub readonly bookings: List<Booking>, next_id: Int }
   claim every booking in @bookings {
     if booking.place is :aboard(lane) { booking.vehicle.is_low_enough_for(lane) }
   }
+  // An id is never given out twice, or a new booking would take over an old one's tick.
+  claim every method { @next_id >= old @next_id }
 
 pub Booking is Json
 pub Plan is Json
@@ -119,6 +121,7 @@ pub fn Plan.refusal_to_move(self, id: Int, place: Place) -> Refusal? {
 // A new booking waits on the quay. Returns its id.
 pub fn Plan.book(edit self, vehicle: Vehicle) -> Int {
   claim @bookings == old @bookings + [Booking { id: result, vehicle, place: :quay }]
+  claim old @next_id <= result < @next_id
 
   id = @next_id
   @next_id += 1
@@ -215,4 +218,13 @@ pub fn Plan.cancel(edit self, id: Int) {
   claim @bookings == (old @bookings).filter(it => it.id != id)
 
   @bookings.retain(it => it.id != id)
+}
+
+// Takes another plan's bookings in place of its own, as Undo does. The ids that it has given out
+// stay used.
+pub fn Plan.restore(edit self, other: Plan) {
+  claim @bookings == other.bookings
+
+  @bookings = other.bookings
+  @next_id = max(@next_id, other.next_id)
 }
