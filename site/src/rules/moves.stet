@@ -36,6 +36,9 @@ fn place_beyond(place: Place, offset: Int) -> Place? {
 // The tree lets any line be dropped anywhere, so this finds the nearest thing that makes sense on a
 // deck. A trailer takes its vehicle along. Returns none for a lane, which can't be moved.
 pub fn for_drop(plan: Plan, drop: nesting.Move) -> Move? {
+  // It's the vehicle that was picked up that moves, and never another.
+  claim if result is some(move) { outline.booking_at(plan, drop.id)?.id == move.id }
+
   id = (try outline.booking_at(plan, drop.id)).id
   next_line = if drop.before is some(before) { outline.line(plan, before) } else { none }
 
@@ -76,6 +79,9 @@ fn to_the_end(booking: Booking, place: Place?) -> Move? {
 
 // With nowhere to go that way, the vehicle stays put.
 pub fn for_step(plan: Plan, booking: Booking, step: Step) -> Move {
+  claim result.id == booking.id
+  claim if step is :send(place) { result.to == place }
+
   move = match step {
     :forward => along(plan, booking, -1)
     :aft => along(plan, booking, 1)

@@ -1,4 +1,4 @@
-import ./helpers { car, middle, plan_of, port, starboard, towing }
+import ./helpers { Entry, car, middle, plan_of, plan_of_visitors, port, starboard, towing }
 
 fn deck() -> Plan {
   plan_of([(port, towing(car("Ann"))), (port, car("Bo")), (middle, towing(car("Cy")))])
@@ -37,4 +37,74 @@ test "a step off either end of the outline goes nowhere" {
   plan = plan_of([(port, car("First")), (Place.quay, car("Last"))])
   (at, step) = each((0, Step.forward), (0, Step.across(-1)), (1, Step.aft), (1, Step.across(1)))
   expect changes_nothing(plan, for_step(plan, plan.bookings[at], step))
+}
+
+// The model of an outline is a list of ids under each of these headings.
+const headings = [port, middle, starboard, Place.quay]
+
+fn ids_by_heading(plan: Plan) -> List<List<Int>> {
+  headings.map(place => plan.queue(place).map(it => it.id))
+}
+
+// Gives the heading and the position that a step leads to, or none if it leads nowhere.
+fn destination(lists: [List<Int>], from: Int, at: Int, step: Step) -> (Int, Int)? {
+  to = match step {
+    :forward if at > 0 => return (from, at - 1)
+    :forward => from - 1
+    :aft if at + 1 < lists[from].size => return (from, at + 1)
+    :aft => from + 1
+    :across(offset) => from + offset
+    :send(place) => try headings.find(place)
+  }
+
+  list = try lists.get(to)
+  if to == from { none } else if step == :aft { (to, 0) } else { (to, list.size) }
+}
+
+// Expects a move to do what taking an id from one plain list and putting it in another would, if
+// the plan has room for it there.
+fn expect_to_land(before: Plan, move: Move, from: (Int, Int), to: (Int, Int)) {
+  expect move.to == headings[to.0]
+  expect changes_nothing(before, move) == (from == to)
+  if from == to { return }
+
+  var plan = copy before, model = ids_by_heading(before)
+  plan.move(move) catch _ { return }
+  id = model[from.0].remove(from.1)
+  model[to.0].insert(to.1, id)
+  expect ids_by_heading(plan) == model
+}
+
+type Load = List<Entry> where it.size <= 10
+
+test "each key moves each vehicle as it would in plain lists" (load: Load) {
+  plan = plan_of_visitors(load)
+  arrows: List<Step> = [:forward, :aft, :across(-1), :across(1)]
+  for step in arrows + headings.map(place => Step.send(place)) {
+    for from, place in headings {
+      for at, booking in plan.queue(place) {
+        to = destination(ids_by_heading(plan), from, at, step) else (from, at)
+        expect_to_land(plan, for_step(plan, booking, step), (from, at), to)
+      }
+    }
+  }
+}
+
+test "a vehicle lands in whichever gap it's dropped in" (load: Load, source: Place, target: Place) {
+  plan = plan_of_visitors(load)
+  from = headings.find(source) else panic("every place has a heading")
+  to = headings.find(target) else panic("every place has a heading")
+  queue = plan.queue(target)
+  for at, booking in plan.queue(source) {
+    for gap in 0..=queue.size {
+      drop = nesting.Move {
+        id: outline.vehicle_id(booking.id),
+        parent: outline.heading_id(target),
+        before: queue.get(gap).map(it => outline.vehicle_id(it.id)),
+      }
+
+      move = for_drop(plan, drop) else panic("a vehicle can be dropped under any heading")
+      expect_to_land(plan, move, (from, at), (to, queue[..gap].count(it => it != booking)))
+    }
+  }
 }

@@ -115,4 +115,12 @@ pub fn line(plan: Plan, item_id: Str) -> Line? {
   none
 }
 
-pub fn booking_at(plan: Plan, item_id: Str) -> Booking? { line(plan, item_id)?.booking() }
+pub fn booking_at(plan: Plan, item_id: Str) -> Booking? {
+  // To take hold of a trailer is to take hold of its vehicle.
+  claim every it in plan.bookings {
+    is_its_trailer = item_id == trailer_id(it.id) and it.vehicle.trailer is not none
+    if item_id == vehicle_id(it.id) or is_its_trailer { result == it }
+  }
+
+  line(plan, item_id)?.booking()
+}
