@@ -27,6 +27,8 @@ pub fn lane_top(lane: Lane) -> Int { amidships - units(lane.length) / 2 }
 pub data Spot { booking: Booking, x: Int, y: Int }
 
 fn lane_spots(plan: Plan, lane: Lane) -> List<Spot> {
+  claim result.map(spot => spot.booking) == plan.bookings.filter(it => it.place == :aboard(lane))
+
   var spots = List<Spot>(), y = lane_top(lane)
   for booking in plan.queue(:aboard(lane)) {
     spots.push(Spot { booking, x: lane_center(lane), y })
@@ -37,6 +39,8 @@ fn lane_spots(plan: Plan, lane: Lane) -> List<Spot> {
 }
 
 fn quay_spots(plan: Plan) -> List<Spot> {
+  claim result.map(spot => spot.booking) == plan.bookings.filter(it => it.place == :quay)
+
   var spots = List<Spot>(), x = quay_gap, y = quay_top + 14
   for booking in plan.queue(:quay) {
     length = units(booking.vehicle.full_length()) / 2
@@ -55,6 +59,9 @@ fn quay_spots(plan: Plan) -> List<Spot> {
 // They're in the order of booking, which a move doesn't change, so that the browser can slide each
 // from its old spot to its new one.
 pub fn all_spots(plan: Plan) -> List<Spot> {
+  // Every booked vehicle is drawn exactly once.
+  claim is_permutation(result.map(spot => spot.booking), plan.bookings)
+
   spots = Lane.all.flat_map(lane => lane_spots(plan, lane)) + quay_spots(plan)
   spots.sorted_by(spot => spot.booking.id)
 }
