@@ -61,14 +61,27 @@ fn choose_lanes(rounds: [Round]) -> List<Booking> {
   placed.reversed()
 }
 
+spec fn has_every_vehicle_of(plan: Plan, other: Plan) -> Bool {
+  every booking in other.bookings {
+    any it in plan.bookings { it.id == booking.id and it.vehicle == booking.vehicle }
+  }
+}
+
 // Returns none if she can't better the plan.
 pub fn improve(plan: Plan) -> Plan? {
+  // She never loses, adds or alters a vehicle.
+  claim if result is some(after) {
+    has_every_vehicle_of(after, plan) and has_every_vehicle_of(plan, after)
+  }
+
   placed = choose_lanes(search(plan)).sorted_by(it => it.vehicle.island.call)
   unload = placed.map(it => Move { id: it.id, to: :quay })
   reload = placed.map(it => Move { id: it.id, to: it.place })
 
   var better = plan
   for move in unload + reload {
+    invariant has_every_vehicle_of(better, plan) and has_every_vehicle_of(plan, better)
+
     better.move(move) catch _ { panic("her lanes were measured") }
   }
 
