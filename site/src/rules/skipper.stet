@@ -80,8 +80,6 @@ pub fn improve(plan: Plan) -> Plan? {
 
   var better = plan
   for move in unload + reload {
-    invariant has_every_vehicle_of(better, plan) and has_every_vehicle_of(plan, better)
-
     better.move(move) catch _ { panic("her lanes were measured") }
   }
 

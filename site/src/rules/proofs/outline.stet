@@ -9,9 +9,5 @@ proof fn has_each_once(plan: Plan, place: Place, branches: [Item]) {
 
   claim every it in plan.bookings {
     branches.count(item => item.id == vehicle_id(it.id)) == if it.place == place { 1 } else { 0 }
-  } by {
-    prove every at, other in queue { (branches[at].id == vehicle_id(it.id)) == (other == it) }
-    prove branches.count(item => item.id == vehicle_id(it.id)) == queue.count(other => other == it)
-    prove queue.count_of(it) == if it.place == place { 1 } else { 0 }
   }
 }

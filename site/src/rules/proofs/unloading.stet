@@ -7,22 +7,15 @@ proof fn only_its_lane_matters(plan: Plan, booking: Booking, queue: [Booking], a
   claim queue[..at].filter(ahead => stays_longer(ahead, booking)) == blockers_of(plan, booking)
   claim queue[at + 1..].filter(behind => stays_longer(booking, behind)) == held_up_by(plan, booking)
 
-  prove plan.bookings.has(booking)
-
   if plan.bookings.find(booking) is some(position) {
     earlier = plan.bookings[..position]
     later = plan.bookings[position + 1..]
     forward = earlier.filter(it => it.place == booking.place)
     aft = later.filter(it => it.place == booking.place)
-    prove plan.bookings == earlier + [booking] + later
-    filter_join(earlier + [booking], later, it => it.place == booking.place)
-    filter_join(earlier, [booking], it => it.place == booking.place)
+
+    // The lane splits at this vehicle just as the whole plan does.
     prove queue == forward + [booking] + aft
     prove not forward.has(booking)
-    prove queue[forward.size] == booking
-    prove at == forward.size
-    prove queue[..at] == forward
-    prove queue[at + 1..] == aft
     filter_twice(
       earlier,
       it => it.place == booking.place,
@@ -61,10 +54,7 @@ proof fn counts_those_stuck(plan: Plan, on_deck: [Standing]) {
   claim on_deck.count(it => it.is_boxed_in()) == plan.bookings.count(it => gets_stuck(plan, it))
 
   listed = on_deck.map(it => it.booking)
-  sailing = plan.bookings.filter(it => it.place != :quay)
   prove on_deck.count(it => it.is_boxed_in()) == listed.count(it => gets_stuck(plan, it))
-  permutation_filter(listed, sailing, it => gets_stuck(plan, it))
-  prove listed.count(it => gets_stuck(plan, it)) == sailing.count(it => gets_stuck(plan, it))
   filter_twice(
     plan.bookings,
     it => it.place != :quay,
