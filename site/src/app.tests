@@ -23,6 +23,11 @@ test "a line gives its length and island, and its height if that's too much for 
   expect entries[16..] == ["Magnus 5.2 m 1 Arnsay", "Boat trailer 2.4 m tall 5.0 m"]
 }
 
+test "a vehicle that just clears the side deck isn't marked as tall" {
+  tab = open_at(plan_of([(port, car("Ann", height: 2.1)), (port, car("Bo", height: 2.2))]))
+  expect tab.texts(css(".line:has(.tall) .name")) == ["Bo"]
+}
+
 test "the margin says who is boxed in, and by whom" {
   tab = open_tab("/")
   expect tab.texts(css(".line:has(.note.trouble) .name"))

@@ -1,5 +1,7 @@
 import test_tabs { css, open_tab }
-import ./reading { key_in, note_beside, turn_to }
+import ./reading { key_in, note_beside, open_at, turn_to }
+import ./rules/boat { Place }
+import ./rules/helpers { car, plan_of, port }
 
 with test_tabs
 
@@ -67,4 +69,34 @@ test "at an island, the margin leaves out what is over and done with" {
     == "Stays on to Calfholm, but ahead of Erlend's tractor."
   expect note_beside(tab, "Erlend's tractor") == "Boxed in at Bruna by the feed truck."
   expect note_beside(tab, "Starboard lane") == "Low side deck: 2.1 m headroom."
+}
+
+test "an island's page names all who are in the way, and marks nobody who is stuck further on" {
+  tab = open_at(plan_of([
+    (port, car("Cal", island: :calfholm)),
+    (port, car("Cath", island: :calfholm)),
+    (port, car("Bru", island: :bruna)),
+    (port, car("Arn", island: :arnsay)),
+  ]))
+
+  turn_to(tab, "Arnsay")
+  expect tab.texts(css(".arrival > div")) == [
+    "Boxed in Arn, behind Cal, Cath and Bru in the port lane.",
+    "Staying aboard Cal, Cath and Bru.",
+  ]
+  expect note_beside(tab, "Arn") == "Boxed in at Arnsay by Cal and 2 more."
+  expect tab.texts(css(".parked.stuck text")) == ["Arn"]
+}
+
+test "all those left on the quay are counted on the stamp, and named on every page" {
+  tab = open_at(plan_of([(Place.quay, car("Ann")), (port, car("Bo")), (Place.quay, car("Cy"))]))
+  expect tab.texts(css(".stamp")) == ["2 left on the quay"]
+  expect tab.texts(css(".waiting")) == ["2 waiting"]
+  expect tab.is_visible("1 of 3 aboard.") and tab.is_visible("Left on the quay: Ann and Cy.")
+  turn_to(tab, "Bruna")
+  expect tab.texts(css(".arrival > div")) == ["Landed earlier Bo.", "Left at Kirkhaven Ann and Cy."]
+  turn_to(tab, "Wave aboard")
+  expect tab.is_visible("Staying on the quay: Ann and Cy.")
+  tab.click("Copy")
+  expect tab.copied() == "Port lane:\n1. Bo, for Arnsay.\nStaying on the quay: Ann and Cy."
 }

@@ -40,3 +40,12 @@ test "bringing back the sample rubs out the ticks too" {
   tab.click("Rub out")
   expect lanes(tab) == sample_lanes and tab.count(css(".waved")) == 0
 }
+
+test "a vehicle that was sent back to the quay with the rest has to be waved aboard again" {
+  tab = open_tab("/")
+  turn_to(tab, "Wave aboard")
+  tab.click("Wave on")
+  start_again(tab, "Send everyone to the quay")
+  key_in(tab, "The feed truck", "1")
+  expect tab.texts(css(".next")) == ["The feed truck next, to the port lane."]
+}
