@@ -58,6 +58,13 @@ test "ticks outlast a reload, and a change of plan only rubs out those from that
   expect tab.texts(css(".waved")) == ["The feed truck"]
 }
 
+test "a vehicle that backed off to the quay is called again when it gets its place back" {
+  tab = at_the_ramp()
+  for _ in 0..10 { tab.click("Wave on") }
+  key_in(tab, "Mrs Flett", "0 3")
+  expect tab.texts(css(".next")) == ["Mrs Flett next, to the starboard lane."]
+}
+
 fn book_aboard(tab: BrowserTab, name: Str, lane_key: Str) {
   tab.click("Book a vehicle")
   tab.type("Who", name)
