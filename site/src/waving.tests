@@ -1,5 +1,7 @@
 import test_tabs { BrowserTab, css, open_tab }
-import ./reading { key_in, notices, turn_to }
+import ./reading { key_in, lanes, line_of, notices, open_at, pick, turn_to }
+import ./rules/boat { Place }
+import ./rules/helpers { car, plan_of }
 
 with test_tabs
 
@@ -63,6 +65,36 @@ test "a vehicle that backed off to the quay is called again when it gets its pla
   for _ in 0..10 { tab.click("Wave on") }
   key_in(tab, "Mrs Flett", "0 3")
   expect tab.texts(css(".next")) == ["Mrs Flett next, to the starboard lane."]
+}
+
+type WayOff = keys | menu | drag | eraser | undo
+type WayOn = keys | skipper | other_tab
+
+test "however a vehicle goes to the quay and comes back, it has to be waved aboard again" {
+  set_time_limit(4m)
+  tab = open_at(plan_of([(Place.quay, car("Ann"))]))
+  turn_to(tab, "Wave aboard")
+  key_in(tab, "Ann", "1")
+  tab.click("Wave on")
+
+  match each(WayOff.all) {
+    :keys => key_in(tab, "Ann", "0")
+    :menu => pick(tab, "Ann", "Send to the quay")
+    :drag => tab.drag(line_of("Ann"), line_of("On the quay"))
+    :eraser => for button in ["Start again", "Send everyone to the quay"] { tab.click(button) }
+    :undo => tab.click("Undo")
+  }
+
+  expect lanes(tab) == ["", "", "", "Ann"]
+  turn_to(tab, "Kirkhaven")
+  match each(WayOn.all) {
+    :keys => key_in(tab, "Ann", "2 1")
+    :skipper => tab.click("Ask the skipper")
+    :other_tab => key_in(open_tab("/"), "Ann", "1")
+  }
+
+  turn_to(tab, "Wave aboard")
+  expect tab.texts(css(".next")) == ["Ann next, to the port lane."]
 }
 
 fn book_aboard(tab: BrowserTab, name: Str, lane_key: Str) {
