@@ -2,6 +2,7 @@
 import storage
 import extra/undo
 import widgets/toasts
+import ./ramp
 import ./rules/boarding
 import ./rules/moves
 import ./rules/plans { Booking, Move, Plan }
@@ -36,7 +37,9 @@ fn write<E>(change: pure fn(edit Plan) fails E) fails E {
     unchanged
   })
 
-  if @plan != before { @history.record(before) }
+  if @plan == before { return }
+  @history.record(before)
+  ramp.follow_change(before, @plan)
 }
 
 pub fn make_move(move: Move) {

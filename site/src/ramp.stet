@@ -2,7 +2,7 @@
 import storage
 import ./book
 import ./rules/boarding { Tick }
-import ./rules/plans { Booking }
+import ./rules/plans { Booking, Plan }
 
 live ticks = storage.slot("ticks", List<Tick>())
 
@@ -14,4 +14,8 @@ pub fn is_still_to_board(booking: Booking) -> Bool { @calls[@waved..].has(bookin
 // Ticks off the first `count` calls, and no others.
 pub fn tick_off(count: Int) {
   if 0 <= count <= @calls.size { @ticks.set(@calls[..count].map(boarding.tick_for)) }
+}
+
+pub fn follow_change(before: Plan, after: Plan) {
+  @ticks.change(it => it = boarding.ticks_kept(it, before, after))
 }

@@ -44,6 +44,30 @@ pub fn count_waved(calls: [Booking], ticks: [Tick]) -> Size {
   calls.size
 }
 
+fn is_on_deck(plan: Plan, id: Int) -> Bool {
+  plan.bookings.any(it => it.id == id and it.place != :quay)
+}
+
+// The ticks that are left once the mate has changed the plan. Going to the quay doesn't rub a tick
+// out, so that Undo can bring it back. Being given a place again does.
+pub fn ticks_kept(ticks: [Tick], before: Plan, after: Plan) -> List<Tick> {
+  // Nobody comes from the quay with a tick.
+  claim every waiting in before.queue(:quay) {
+    every it in after.bookings {
+      if it.id == waiting.id and it.place != :quay { not result.has(tick_for(it)) }
+    }
+  }
+
+  // No tick is made up, and they're only rubbed out from a newcomer's onward.
+  claim result.size <= ticks.size and result == ticks[..result.size]
+  claim if ticks.get(result.size) is some(first_lost) {
+    is_on_deck(after, first_lost.id) and not is_on_deck(before, first_lost.id)
+  }
+
+  newcomer = ticks.find_where(it => is_on_deck(after, it.id) and not is_on_deck(before, it.id))
+  ticks[..newcomer else ticks.size]
+}
+
 pub fn call(vehicle: Vehicle) -> Text {
   name = words.capitalized(vehicle.name)
   if vehicle.trailer is some(trailer) { "{name}, with the {trailer.kind.title}" } else { name }
