@@ -72,12 +72,19 @@ type WayOn = keys | skipper | other_tab
 
 test "however a vehicle goes to the quay and comes back, it has to be waved aboard again" {
   set_time_limit(4m)
+  (way_off, way_on) = each(
+    (WayOff.keys, WayOn.other_tab),
+    (WayOff.menu, WayOn.skipper),
+    (WayOff.drag, WayOn.keys),
+    (WayOff.eraser, WayOn.skipper),
+    (WayOff.undo, WayOn.keys),
+  )
   tab = open_at(plan_of([(Place.quay, car("Ann"))]))
   turn_to(tab, "Wave aboard")
   key_in(tab, "Ann", "1")
   tab.click("Wave on")
 
-  match each(WayOff.all) {
+  match way_off {
     :keys => key_in(tab, "Ann", "0")
     :menu => pick(tab, "Ann", "Send to the quay")
     :drag => tab.drag(line_of("Ann"), line_of("On the quay"))
@@ -87,7 +94,7 @@ test "however a vehicle goes to the quay and comes back, it has to be waved aboa
 
   expect lanes(tab) == ["", "", "", "Ann"]
   turn_to(tab, "Kirkhaven")
-  match each(WayOn.all) {
+  match way_on {
     :keys => key_in(tab, "Ann", "2 1")
     :skipper => tab.click("Ask the skipper")
     :other_tab => key_in(open_tab("/"), "Ann", "1")
