@@ -128,3 +128,23 @@ test "a tick on a blank page doesn't pass to a booking that Undo brings back" {
   for _ in 0..3 { tab.click("Undo") }
   expect tab.texts(css(".next")) == ["The feed truck next, to the port lane."]
 }
+
+test "a tick on the sample load doesn't pass to a booking that Undo brings back" {
+  tab = open_at(plan_of([(Place.aboard(:port), car("the baker"))]))
+  turn_to(tab, "Wave aboard")
+  for button in ["Start again", "Bring back the sample load", "Rub out", "Wave on", "Undo"] {
+    tab.click(button)
+  }
+
+  expect tab.texts(css(".next")) == ["The baker next, to the port lane."]
+}
+
+test "the sample load doesn't inherit the ticks of a plan that can't be read" {
+  tab = open_at(plan_of([(Place.aboard(:port), car("the baker"))]))
+  turn_to(tab, "Wave aboard")
+  tab.click("Wave on")
+  tab.store(:local, "plan", "smudged")
+  tab.reload()
+  turn_to(tab, "Wave aboard")
+  expect tab.texts(css(".next")) == ["The feed truck next, to the port lane."]
+}
