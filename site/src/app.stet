@@ -5,6 +5,7 @@ import widgets/tooltips
 import ./book
 import ./bookmark
 import ./rules/boat
+import ./rules/plans { Plan }
 import ./views/booking_slip { BookingSlip }
 import ./views/chapter_tabs { ChapterTabs }
 import ./views/deck_outline { DeckOutline }
@@ -13,6 +14,9 @@ import ./views/toolbar { Toolbar }
 import ./voice { BrowserVoice, Voice }
 
 with Voice = BrowserVoice {}
+
+// Only Undo and Redo may bring back ids that have been used.
+claim never uses Plan.restore except [book.step_back, book.step_forward]
 
 type Shortcut = undo | redo
 

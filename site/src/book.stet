@@ -81,7 +81,7 @@ pub fn send_all_to_the_quay() {
 }
 
 pub fn start_again(fresh: Plan) {
-  write(it => it.restore(fresh))
+  write(it => it.start_again(fresh))
   @news = "Started again."
 }
 

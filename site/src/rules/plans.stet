@@ -228,3 +228,17 @@ pub fn Plan.restore(edit self, other: Plan) {
   @bookings = other.bookings
   @next_id = max(@next_id, other.next_id)
 }
+
+// Rubs out every booking, and books the vehicles of another plan into the same places.
+pub fn Plan.start_again(edit self, fresh: Plan) {
+  claim @bookings.size == fresh.bookings.size
+  claim every at, it in fresh.bookings {
+    @bookings[at].vehicle == it.vehicle and @bookings[at].place == it.place
+  }
+
+  // None of them can be taken for a booking that this plan has ever had.
+  claim every it in @bookings { it.id >= old @next_id }
+
+  @bookings = fresh.bookings
+  @next_id = max(@next_id, fresh.next_id)
+}
