@@ -23,9 +23,11 @@ pub live can_redo = @history.can_redo()
 // What the last change did, for screen readers.
 pub var news = ""
 
-task warn_if_unreadable {
+task fall_back_on_the_sample {
   run while @saved.is_unreadable
 
+  // The lost plan may have had the sample's ids.
+  ramp.tick_off(0)
   toasts.show("The saved plan couldn't be read, so this is the sample load.", duration: 0s)
 }
 

@@ -26,7 +26,7 @@ pub type Plan { pub readonly bookings: List<Booking>, next_id: Int }
   claim every booking in @bookings {
     if booking.place is :aboard(lane) { booking.vehicle.is_low_enough_for(lane) }
   }
-  // An id is never given out twice, or a new booking would take over an old one's tick.
+  // The count of ids never falls, or a new booking could take over an old one's tick.
   claim every method { @next_id >= old @next_id }
 
 pub Booking is Json
@@ -220,8 +220,8 @@ pub fn Plan.cancel(edit self, id: Int) {
   @bookings.retain(it => it.id != id)
 }
 
-// Takes another plan's bookings in place of its own, as Undo does. The ids that it has given out
-// stay used.
+// Goes back to the bookings that this plan had at another time, for Undo and Redo. The ids that it
+// has given out stay used.
 pub fn Plan.restore(edit self, other: Plan) {
   claim @bookings == other.bookings
 
@@ -239,6 +239,7 @@ pub fn Plan.start_again(edit self, fresh: Plan) {
   // None of them can be taken for a booking that this plan has ever had.
   claim every it in @bookings { it.id >= old @next_id }
 
-  @bookings = fresh.bookings
-  @next_id = max(@next_id, fresh.next_id)
+  (first_id, count) = (@next_id, fresh.bookings.size)
+  @bookings = List.filled_by(count, at => Booking { ..fresh.bookings[at], id: first_id + at })
+  @next_id = first_id + count
 }
