@@ -49,3 +49,12 @@ test "a vehicle that was sent back to the quay with the rest has to be waved abo
   key_in(tab, "The feed truck", "1")
   expect tab.texts(css(".next")) == ["The feed truck next, to the port lane."]
 }
+
+test "undoing a cleared deck brings back the ticks too" {
+  tab = open_tab("/")
+  turn_to(tab, "Wave aboard")
+  for _ in 0..2 { tab.click("Wave on") }
+  start_again(tab, "Send everyone to the quay")
+  tab.click("Undo")
+  expect tab.texts(css(".waved")) == ["The feed truck", "The nurse"]
+}
