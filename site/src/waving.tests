@@ -11,6 +11,10 @@ fn at_the_ramp() -> BrowserTab {
   tab
 }
 
+fn click_each(tab: BrowserTab, buttons: [Str]) {
+  for button in buttons { tab.click(button) }
+}
+
 test "the outline reads out as the order to wave people aboard" {
   tab = at_the_ramp()
   key_in(tab, "The nurse", "3")
@@ -88,7 +92,7 @@ test "however a vehicle goes to the quay and comes back, it has to be waved aboa
     :keys => key_in(tab, "Ann", "0")
     :menu => pick(tab, "Ann", "Send to the quay")
     :drag => tab.drag(line_of("Ann"), line_of("On the quay"))
-    :eraser => for button in ["Start again", "Send everyone to the quay"] { tab.click(button) }
+    :eraser => click_each(tab, ["Start again", "Send everyone to the quay"])
     :undo => tab.click("Undo")
   }
 
@@ -122,7 +126,7 @@ test "a new booking doesn't inherit the tick of one that was undone" {
 
 test "a tick on a blank page doesn't pass to a booking that Undo brings back" {
   tab = at_the_ramp()
-  for button in ["Start again", "Start a blank page", "Rub out"] { tab.click(button) }
+  click_each(tab, ["Start again", "Start a blank page", "Rub out"])
   book_aboard(tab, "the baker", "1")
   tab.click("Wave on")
   for _ in 0..3 { tab.click("Undo") }
@@ -132,10 +136,7 @@ test "a tick on a blank page doesn't pass to a booking that Undo brings back" {
 test "a tick on the sample load doesn't pass to a booking that Undo brings back" {
   tab = open_at(plan_of([(Place.aboard(:port), car("the baker"))]))
   turn_to(tab, "Wave aboard")
-  for button in ["Start again", "Bring back the sample load", "Rub out", "Wave on", "Undo"] {
-    tab.click(button)
-  }
-
+  click_each(tab, ["Start again", "Bring back the sample load", "Rub out", "Wave on", "Undo"])
   expect tab.texts(css(".next")) == ["The baker next, to the port lane."]
 }
 
@@ -147,4 +148,24 @@ test "the sample load doesn't inherit the ticks of a plan that can't be read" {
   tab.reload()
   turn_to(tab, "Wave aboard")
   expect tab.texts(css(".next")) == ["The feed truck next, to the port lane."]
+}
+
+type Change = move | strike_out | skipper | clear_deck | blank_page | sample
+
+test "whatever change costs the mate his ticks, Undo brings them back" {
+  set_time_limit(4m)
+  tab = at_the_ramp()
+  tab.click("Wave on")
+  match each(Change.all) {
+    :move => key_in(tab, "The feed truck", "0")
+    :strike_out => pick(tab, "The feed truck", "Strike out")
+    :skipper => click_each(tab, ["Kirkhaven", "Ask the skipper", "Wave aboard"])
+    :clear_deck => click_each(tab, ["Start again", "Send everyone to the quay"])
+    :blank_page => click_each(tab, ["Start again", "Start a blank page", "Rub out"])
+    :sample => click_each(tab, ["Start again", "Bring back the sample load", "Rub out"])
+  }
+
+  expect tab.count(css(".waved")) == 0
+  tab.click("Undo")
+  expect tab.texts(css(".waved")) == ["The feed truck"]
 }
