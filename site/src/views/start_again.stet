@@ -7,11 +7,6 @@ import ../ramp
 import ../rules/plans { Plan }
 import ../rules/sample
 
-fn clear_the_deck() {
-  book.send_all_to_the_quay()
-  ramp.tick_off(0)
-}
-
 // Undo doesn't outlast a reload, so this asks before it throws any bookings away.
 action replace_bookings(fresh: Plan) {
   skip if running
@@ -20,14 +15,13 @@ action replace_bookings(fresh: Plan) {
   question = "Rub out the {count.with_noun("booking", "bookings")} in the book?"
   if count == 0 or await dialog.confirm(question, accept: "Rub out", is_destructive: true) {
     book.start_again(fresh)
-    ramp.tick_off(0)
   }
 }
 
 pub view StartAgain() {
   <Menu class="ghost icon" aria-label="Start again" data-tip="Start again">
     view label() { <Icon name={icons.eraser}/> }
-    <MenuItem disabled={ramp.calls.is_empty()} on.click={clear_the_deck()}>
+    <MenuItem disabled={ramp.calls.is_empty()} on.click={book.send_all_to_the_quay()}>
       "Send everyone to the quay"
     </MenuItem>
     <MenuItem on.click={replace_bookings(Plan())}>"Start a blank page"</MenuItem>
