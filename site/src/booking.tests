@@ -24,6 +24,17 @@ test "choosing a kind doesn't overwrite a size that was typed" {
   expect tab.value("Length (m)") == "9.1" and tab.value("Height (m)") == "3.4"
 }
 
+test "a tall load stays tall when its kind is put right" {
+  tab = open_tab("/")
+  tab.click("Book a vehicle")
+  tab.type("Who", "the joiner")
+  tab.type("Height (m)", "2.6")
+  for kind in ["Minibus", "Van"] { tab.type("Vehicle", kind) }
+  tab.click("Add to the quay")
+  tab.press("3")
+  expect notices(tab) == ["Not moved. The side deck clears 2.1 m, too low for the joiner at 2.6 m."]
+}
+
 test "a half-filled slip books nothing, and is blank the next time" {
   tab = open_tab("/")
   tab.click("Book a vehicle")
