@@ -24,6 +24,23 @@ test "choosing a kind doesn't overwrite a size that was typed" {
   expect tab.value("Length (m)") == "9.1" and tab.value("Height (m)") == "3.4"
 }
 
+test "no choice of kinds changes a figure that was typed, even if it's a usual one" {
+  set_time_limit(4m)
+  (list, field, figure) = each(
+    ("Vehicle", "Length (m)", "4.3"),
+    ("Vehicle", "Height (m)", "2.9"),
+    ("Towing", "Its length (m)", "5.5"),
+    ("Towing", "Its height (m)", "1.2"),
+  )
+  tab = open_tab("/")
+  tab.click("Book a vehicle")
+  tab.type("Towing", "Flatbed trailer")
+  tab.type(field, figure)
+  for _ in 0..7 { tab.press_in(list, "down") }
+  expect tab.value(list) == if list == "Vehicle" { "tanker" } else { "caravan" }
+  expect tab.value(field) == figure
+}
+
 test "a tall load stays tall when its kind is put right" {
   tab = open_tab("/")
   tab.click("Book a vehicle")

@@ -87,3 +87,27 @@ test "a slip that's saved untouched gives the same vehicle" (generated: Vehicle)
   vehicle = Vehicle { ..generated, name: "the nurse" }
   expect Draft.from(vehicle).vehicle() == vehicle
 }
+
+test "no choice of kinds changes a measured vehicle" (kind: Kind, other: Kind, kinds: List<Kind>) {
+  if other == kind { return }
+
+  // One of its figures happens to be the usual one.
+  (usual, unusual) = (typical(kind), typical(other))
+  size =
+    each(Measures { ..usual, length: unusual.length }, Measures { ..usual, height: unusual.height })
+  booked = Draft { name: "Ann", kind, size }.vehicle() else panic("the slip is complete")
+
+  var draft = Draft.from(booked)
+  for next in kinds {
+    draft.set_kind(next)
+    expect draft.vehicle() == Vehicle { ..booked, kind: next }
+  }
+}
+
+test "a vehicle that was booked at its usual size takes its new kind's" (kind: Kind, next: Kind) {
+  var slip = Draft { name: "Ann" }
+  slip.set_kind(kind)
+  var amended = Draft.from(slip.vehicle() else panic("the slip is complete"))
+  amended.set_kind(next)
+  expect amended.size == typical(next)
+}
