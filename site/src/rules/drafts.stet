@@ -3,7 +3,13 @@ import unicode
 import ./boat { Island }
 import ./vehicles { Kind, Measure, Name, Trailer, TrailerKind, Vehicle }
 
-pub data Measures { length: Measure?, height: Measure? }
+// A figure that wasn't written in is only a suggestion.
+pub data Measures {
+  length: Measure?,
+  height: Measure?,
+  is_length_written: Bool = false,
+  is_height_written: Bool = false,
+}
 
 fn measures(length: Measure, height: Measure) -> Measures { Measures { length, height } }
 
@@ -35,30 +41,37 @@ pub data Draft {
   trailer_size: Measures = typical_trailer(none),
 }
 
+// A booking doesn't say where its figures came from. They count as written unless both are usual.
+fn as_booked(length: Measure?, height: Measure?, usual: Measures) -> Measures {
+  if (length, height) == (usual.length, usual.height) { return usual }
+  Measures { length, height, is_length_written: true, is_height_written: true }
+}
+
 pub fn Draft.from(vehicle: Vehicle) -> Draft {
+  trailer = vehicle.trailer
   Draft {
     name: vehicle.name,
     island: vehicle.island,
     kind: vehicle.kind,
-    size: measures(vehicle.length, vehicle.height),
-    trailer_kind: vehicle.trailer?.kind,
-    trailer_size: Measures { length: vehicle.trailer?.length, height: vehicle.trailer?.height },
+    size: as_booked(vehicle.length, vehicle.height, typical(vehicle.kind)),
+    trailer_kind: trailer?.kind,
+    trailer_size: as_booked(trailer?.length, trailer?.height, typical_trailer(trailer?.kind)),
   }
 }
 
 // Choosing a kind suggests its usual figures, but never over one that was written in.
-fn Measures.suggest(edit self, earlier: Measures, usual: Measures) {
-  if @length == earlier.length { @length = usual.length }
-  if @height == earlier.height { @height = usual.height }
+fn Measures.suggest(edit self, usual: Measures) {
+  if not @is_length_written { @length = usual.length }
+  if not @is_height_written { @height = usual.height }
 }
 
 pub fn Draft.set_kind(edit self, kind: Kind) {
-  @size.suggest(typical(@kind), typical(kind))
+  @size.suggest(typical(kind))
   @kind = kind
 }
 
 pub fn Draft.set_trailer_kind(edit self, kind: TrailerKind?) {
-  @trailer_size.suggest(typical_trailer(@trailer_kind), typical_trailer(kind))
+  @trailer_size.suggest(typical_trailer(kind))
   @trailer_kind = kind
 }
 

@@ -116,6 +116,6 @@ view Fields() {
 }
 
 view SizeFields(length: Str, height: Str, edit size: Measures) {
-  <label>{length} <input inputmode="decimal" value={edit @size.length}/></label>
-  <label>{height} <input inputmode="decimal" value={edit @size.height}/></label>
+  <label>{length} <input inputmode="decimal" value={edit @size.length} on.input={@size.is_length_written = true}/></label>
+  <label>{height} <input inputmode="decimal" value={edit @size.height} on.input={@size.is_height_written = true}/></label>
 }
