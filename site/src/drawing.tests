@@ -81,6 +81,15 @@ test "a drag on the drawing is called off by Escape, or by letting go outside it
   expect measured(tab, "the nurse", "port") == "8.6 to 12.5"
 }
 
+test "a vehicle that's lifted from the quay and put back keeps its turn" {
+  tab = open_still()
+  key_in(tab, "The nurse", "0")
+  hold(tab, "Magnus", 20.0, 356.0)
+  expect tab.count(css(".carried")) == 1
+  tab.pointer_up()
+  expect lanes(tab)[3] == "Magnus, Boat trailer, The nurse"
+}
+
 test "a finger carries a vehicle to the quay, unless it's interrupted" {
   tab = open_still()
   is_interrupted = each(true, false)
