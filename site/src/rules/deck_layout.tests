@@ -37,3 +37,22 @@ test "those on the quay are drawn on it, and none over another" (load: List<Entr
     if spots.get(at + 1) is some(next) { expect next.y > spot.y or next.x > tail }
   }
 }
+
+test "on the quay too, a vehicle that's put down on itself stays there" (load: List<Entry>) {
+  plan = plan_of_visitors(load)
+  for spot in all_spots(plan).filter(it => it.booking.place == :quay) {
+    for (x, y) in [(spot.x, spot.y - 9), (spot.x + drawn_length(spot) / 2, spot.y + 9)] {
+      move = move_to_point(plan, spot.booking.id, x, y) else panic("the quay is on the drawing")
+      expect moves.changes_nothing(plan, move)
+    }
+  }
+}
+
+test "one from the quay that's put on another's nose goes just ahead of it" (load: List<Entry>) {
+  plan = plan_of_visitors(load)
+  id = plan.queue(:quay).last()?.id else return
+  for spot in all_spots(plan).filter(it => it.booking.id != id) {
+    expect move_to_point(plan, id, spot.x, spot.y)
+      == Move { id, to: spot.booking.place, ahead_of: spot.booking.id }
+  }
+}
