@@ -1,4 +1,4 @@
-import test_tabs { css, open_tab }
+import test_tabs { css, open_tab, role }
 import ./reading { lanes, lengths_left, line_of, note_beside, notices, pick, sample_lanes }
 
 with test_tabs
@@ -68,6 +68,19 @@ test "a half-filled slip books nothing, and is blank the next time" {
   expect lanes(tab) == sample_lanes
   tab.click("Book a vehicle")
   expect tab.value("Who") == "" and tab.value("Towing") == ""
+}
+
+test "a stray click beside the slip doesn't throw it away, though Escape does" {
+  tab = open_tab("/")
+  tab.click("Book a vehicle")
+  tab.type("Who", "the baker")
+  tab.point_at(css(".slip"), -20.0, 20.0)
+  tab.pointer_down()
+  tab.pointer_up()
+  expect tab.value("Who") == "the baker"
+  expect tab.count(role(:dialog)) == 1
+  tab.press("escape")
+  expect tab.count(role(:dialog)) == 0
 }
 
 test "a trailer can be added to a vehicle on deck only if it fits there" {
