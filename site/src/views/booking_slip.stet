@@ -63,7 +63,8 @@ pub view BookingSlip() {
 
   title = if @amending is none { "Book a vehicle" } else { "Amend the booking" }
 
-  <dialog.Dialog class="slip" aria-label="Booking slip" on.close={@is_open = false}>
+  // This kind of dialog stays open when a click misses it.
+  <dialog.AlertDialog class="slip" role="dialog" aria-label="Booking slip" on.close={@is_open = false}>
     <form on.submit={save()} on.input={@problem = ""}>
       <h2>{title}</h2>
       <Fields/>
@@ -75,7 +76,7 @@ pub view BookingSlip() {
         </button>
       </footer>
     </form>
-  </dialog.Dialog>
+  </dialog.AlertDialog>
 }
 
 view Fields() {
