@@ -1,5 +1,5 @@
 import test_tabs { css, open_tab }
-import ./reading { lanes, line_of, note_beside, notices, sample_lanes }
+import ./reading { key_in, lanes, line_of, note_beside, notices, sample_lanes }
 
 with test_tabs
 
@@ -27,6 +27,12 @@ test "a digit or a sideways arrow sends a vehicle to the stern of another lane" 
   expect lanes(tab)[1] == "{sample_lanes[1]}, The nurse"
   tab.press("0")
   expect lanes(tab)[3] == "{sample_lanes[3]}, The nurse"
+}
+
+test "Alt and a digit is left to the browser, which changes tabs with it" {
+  tab = open_tab("/")
+  key_in(tab, "The nurse", "alt+2")
+  expect lanes(tab) == sample_lanes
 }
 
 test "keys on a trailer move its vehicle, and are refused as a drag is" {
