@@ -35,6 +35,15 @@ test "Alt and a digit is left to the browser, which changes tabs with it" {
   expect lanes(tab) == sample_lanes
 }
 
+test "no key that's held with Ctrl, Meta or Alt alone writes in the book" {
+  set_time_limit(2m)
+  tab = open_tab("/")
+  held = each("ctrl", "meta", "alt")
+  tab.click(line_of("The nurse"))
+  for key in ["0", "1", "2", "3", "up", "down"] { tab.press("{held}+{key}") }
+  expect tab.is_disabled("Undo")
+}
+
 test "keys on a trailer move its vehicle, and are refused as a drag is" {
   tab = open_tab("/")
   tab.click(line_of("Flatbed trailer"))
