@@ -78,6 +78,12 @@ test "the book fits a phone, where a vehicle can be moved by taps" {
   }
 }
 
+test "a long word in a name stays in the margin" {
+  long = car("Llanfairpwllgwyngyllgogerychwyrndrobwll", island: :bruna)
+  tab = open_at(plan_of([(port, long), (port, car("Bo"))]))
+  expect not tab.overflows_horizontally(css(".note"))
+}
+
 test "the page stands up to being used at random" {
   set_time_limit(3m)
   open_tab("/").run_random_steps(80)
