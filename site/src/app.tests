@@ -1,6 +1,6 @@
 import test_tabs { css, open_blank_tab, open_tab }
 import ./reading {
-  lanes, lengths_left, line_of, note_beside, notices, open_at, sample_lanes, turn_to,
+  key_in, lanes, lengths_left, line_of, note_beside, notices, open_at, pick, sample_lanes, turn_to,
 }
 import ./rules/helpers { car, plan_of, port }
 
@@ -82,6 +82,24 @@ test "a long word in a name stays in the margin" {
   long = car("Llanfairpwllgwyngyllgogerychwyrndrobwll", island: :bruna)
   tab = open_at(plan_of([(port, long), (port, car("Bo"))]))
   expect not tab.overflows_horizontally(css(".note"))
+}
+
+test "no name is too long for any page of the book on a phone, or for a refusal" {
+  set_time_limit(2m)
+  name = "W".repeat(60)
+  tab = open_at(plan_of([(port, car(name, island: :bruna, height: 3.0)), (port, car("Bo"))]))
+  tab.resize(360, 740)
+  for chapter in ["Wave aboard", "Arnsay", "Calfholm", "Kirkhaven"] {
+    turn_to(tab, chapter)
+    expect not tab.overflows_horizontally(css("html"))
+  }
+
+  key_in(tab, name, "3")
+  expect notices(tab).size == 1 and not tab.overflows_horizontally(css("html, .toast"))
+  pick(tab, name, "Amend…")
+  tab.type("Length (m)", "25")
+  tab.click("Save")
+  expect tab.is_visible(css("form [role=alert]")) and not tab.overflows_horizontally(css(".slip"))
 }
 
 test "the page stands up to being used at random" {
