@@ -75,6 +75,15 @@ button:not(.ghost, .primary, [role], .toast *) {
   color: var(--pencil);
 }
 
+/* These can hold a name, which may be one long word. */
+.name,
+.note,
+.commentary,
+.toast,
+[role="alert"] {
+  overflow-wrap: anywhere;
+}
+
 /* A notice is a slip of paper laid on the book. */
 .toast {
   border: 0;

@@ -96,6 +96,7 @@ test "no name is too long for any page of the book on a phone, or for a refusal"
 
   key_in(tab, name, "3")
   expect notices(tab).size == 1 and not tab.overflows_horizontally(css("html, .toast"))
+  tab.click(css(".toast button"))
   pick(tab, name, "Amend…")
   tab.type("Length (m)", "25")
   tab.click("Save")

@@ -16,7 +16,6 @@
   padding-top: 0.5rem;
   font-size: 0.95rem;
   line-height: 1.25;
-  overflow-wrap: anywhere;
 }
 
 .stamp {

@@ -27,7 +27,6 @@
 
 .name {
   flex: 1;
-  overflow-wrap: anywhere;
 }
 
 .heading .name {
