@@ -134,3 +134,14 @@ test "the menu works from the keys, which then go back to the outline" {
   tab.press("shift+up")
   expect lanes(tab) == sample_lanes
 }
+
+test "a menu whose booking was undone doesn't open again by itself at Redo" {
+  tab = open_tab("/")
+  tab.click("Book a vehicle")
+  tab.type("Who", "Jo")
+  tab.click("Add to the quay")
+  tab.click("Options for Jo")
+  for key in ["ctrl+z", "ctrl+y"] { tab.press(key) }
+  expect lanes(tab)[3].ends_with("Jo")
+  expect tab.count(role(:menuitem)) == 0
+}
