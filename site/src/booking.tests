@@ -145,3 +145,20 @@ test "a menu whose booking was undone doesn't open again by itself at Redo" {
   expect lanes(tab)[3].ends_with("Jo")
   expect tab.count(role(:menuitem)) == 0
 }
+
+test "a menu stays shut however another tab takes its booking away and brings it back" {
+  set_time_limit(2m)
+  (first, second) = (open_tab("/"), open_tab("/"))
+  first.click(line_of("The vet"))
+  first.click("Options for the vet")
+  expect first.count(role(:menuitem)) == 7
+  if each(true, false) {
+    pick(second, "The vet", "Strike out")
+  } else {
+    for button in ["Start again", "Start a blank page", "Rub out"] { second.click(button) }
+  }
+
+  second.click("Undo")
+  expect lanes(first) == sample_lanes
+  expect first.count(role(:menuitem)) == 0
+}
