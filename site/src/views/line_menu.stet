@@ -12,6 +12,12 @@ import ./outline_keys
 
 var open_for: Int? = none
 
+task close_when_the_booking_goes {
+  run while @open_for is some(id) and book.plan.find(id) is none
+
+  @open_for = none
+}
+
 pub view MenuButton(booking: Booking) {
   <button
     id="options-{booking.id}"
