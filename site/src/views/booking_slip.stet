@@ -64,7 +64,12 @@ pub view BookingSlip() {
   title = if @amending is none { "Book a vehicle" } else { "Amend the booking" }
 
   // This kind of dialog stays open when a click misses it.
-  <dialog.AlertDialog class="slip" role="dialog" aria-label="Booking slip" on.close={@is_open = false}>
+  <dialog.AlertDialog
+    class="slip"
+    role="dialog"
+    aria-label="Booking slip"
+    on.close={@is_open = false}
+  >
     <form on.submit={save()} on.input={@problem = ""}>
       <h2>{title}</h2>
       <Fields/>
@@ -117,6 +122,18 @@ view Fields() {
 }
 
 view SizeFields(length: Str, height: Str, edit size: Measures) {
-  <label>{length} <input inputmode="decimal" value={edit @size.length} on.input={@size.is_length_written = true}/></label>
-  <label>{height} <input inputmode="decimal" value={edit @size.height} on.input={@size.is_height_written = true}/></label>
+  <label>
+    {length} <input
+      inputmode="decimal"
+      value={edit @size.length}
+      on.input={@size.is_length_written = true}
+    />
+  </label>
+  <label>
+    {height} <input
+      inputmode="decimal"
+      value={edit @size.height}
+      on.input={@size.is_height_written = true}
+    />
+  </label>
 }

@@ -17,7 +17,8 @@ table step_for(key: Str, has_shift: Bool) -> Step? {
 }
 
 fn press(key: browser.KeyboardEvent) {
-  // These chords are the browser's. Alt with Shift is how the tree moves a line, so it's taken over.
+  // These chords are the browser's. Alt with Shift is how the tree moves a line, so it's taken
+  // over.
   if key.ctrl_key or key.meta_key or (key.alt_key and not key.shift_key) { return }
   step = step_for(key.key, key.shift_key) else return
   key.prevent_default()
