@@ -87,6 +87,10 @@ fn move_on_quay(plan: Plan, id: Int, x: Int, y: Int) -> Move {
 
 // The move that puts a vehicle down at a point, or none if the point is off the drawing.
 pub fn move_to_point(plan: Plan, id: Int, x: Int, y: Int) -> Move? {
+  // Every drop on the drawing moves the vehicle in hand, and only one on the quay puts it ashore.
+  claim (result is not none) == (0 <= x <= width and 0 <= y <= height(plan))
+  claim if result is some(move) { move.id == id and (move.to == :quay) == (y >= quay_top) }
+
   if not (0 <= x <= width and 0 <= y <= height(plan)) { return none }
   if y >= quay_top { return move_on_quay(plan, id, x, y) }
 

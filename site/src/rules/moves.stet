@@ -39,6 +39,13 @@ pub fn for_drop(plan: Plan, drop: nesting.Move) -> Move? {
   // It's the vehicle that was picked up that moves, and never another.
   claim if result is some(move) { outline.booking_at(plan, drop.id)?.id == move.id }
 
+  // A drop under a heading is never ignored, and asks for that lane or for the quay.
+  claim every place: Place {
+    if outline.booking_at(plan, drop.id) is not none and drop.parent == outline.heading_id(place) {
+      result?.to == place
+    }
+  }
+
   id = (try outline.booking_at(plan, drop.id)).id
   next_line = if drop.before is some(before) { outline.line(plan, before) } else { none }
 

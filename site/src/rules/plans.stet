@@ -13,7 +13,7 @@ pub data Move { id: Int, to: Place, ahead_of: Int? = none }
 pub type Refusal = too_tall(Lane) | too_long(lane: Lane, over_by: Meters) | not_booked
 
 // The bookings that share a lane are listed in order, from bow to stern.
-pub type Plan { pub readonly bookings: List<Booking>, next_id: Int }
+pub type Plan { pub readonly bookings: List<Booking>, pub readonly next_id: Int }
   // Every booked vehicle appears exactly once.
   // allow(slow-guard): one morning's bookings are few.
   claim every later in 0..@bookings.size {
@@ -154,14 +154,15 @@ pub fn Plan.move(edit self, move: Move) {
 
   claim @bookings.filter(it => it.id != move.id) == (old @bookings).filter(it => it.id != move.id)
 
-  // It lands just ahead of the vehicle that the move names, or last if that names none.
+  // It lands just ahead of the vehicle that the move names, or last if it names no other.
   claim every at, it in @bookings {
     if succeeds and it.id == move.ahead_of and it.id != move.id {
       at > 0 and @bookings[at - 1].id == move.id
     }
   }
 
-  claim if succeeds and move.ahead_of is none { @bookings.last()?.id == move.id }
+  spec names_another = (old @bookings).any(it => it.id == move.ahead_of and it.id != move.id)
+  claim if succeeds and not names_another { @bookings.last()?.id == move.id }
 
   from = @position_of(move.id) else fail Refusal.not_booked
   moved = Booking { ..@bookings[from], place: move.to }

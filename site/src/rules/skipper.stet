@@ -48,6 +48,8 @@ fn search(plan: Plan) -> List<Round> {
 
 // Follows the best of the last ways back, to find each vehicle's lane.
 fn choose_lanes(rounds: [Round]) -> List<Booking> {
+  claim every it in result { it.place != :quay }
+
   last = rounds.last() else return []
   fewest = last.ways.map(way => way.lane_changes).min()
   var at = last.ways.find_where(way => way.lane_changes == fewest) else panic("a round has a way")
@@ -74,12 +76,28 @@ pub fn improve(plan: Plan) -> Plan? {
     has_every_vehicle_of(after, plan) and has_every_vehicle_of(plan, after)
   }
 
+  // She puts nobody off, and her plan can take this one's place with no id being used twice.
+  claim if result is some(after) {
+    every it in after.bookings { it.place != :quay or plan.bookings.has(it) }
+  }
+
+  claim if result is some(after) { after.next_id >= plan.next_id }
+
   placed = choose_lanes(search(plan)).sorted_by(it => it.vehicle.island.call)
   unload = placed.map(it => Move { id: it.id, to: :quay })
   reload = placed.map(it => Move { id: it.id, to: it.place })
 
   var better = plan
-  for move in unload + reload {
+  for at, move in unload + reload {
+    // Anyone that she has taken off is still to be put back.
+    invariant every it in better.bookings {
+      is_due_back = any later in 0..placed.size {
+        placed.size + later >= at and placed[later].id == it.id
+      }
+
+      it.place != :quay or plan.bookings.has(it) or is_due_back
+    }
+
     better.move(move) catch _ { panic("her lanes were measured") }
   }
 
