@@ -1,6 +1,6 @@
 // Helpers with which the page tests read and handle the book.
 import json
-import test_tabs { BrowserTab, css, open_blank_tab }
+import test_tabs { BrowserTab, css, open_blank_tab, open_tab }
 import ./rules/plans { Plan }
 
 // Opens the book as if this plan had been saved in it.
@@ -71,3 +71,20 @@ pub fn pick(tab: BrowserTab, name: Str, item: Str) {
   tab.click(css("[aria-selected=true] button[aria-label^=Options]"))
   tab.click(item)
 }
+
+pub fn click_each(tab: BrowserTab, buttons: [Str]) {
+  for button in buttons { tab.click(button) }
+}
+
+// Opens the book at Wave aboard, and waves on that many.
+pub fn at_the_ramp(waved: Int = 0) -> BrowserTab {
+  tab = open_tab("/")
+  turn_to(tab, "Wave aboard")
+  for _ in 0..waved { tab.click("Wave on") }
+  tab
+}
+
+// Those who are crossed off in the boarding order.
+pub fn ticked(tab: BrowserTab) -> List<Text> { tab.texts(css(".waved")) }
+
+pub fn next_call(tab: BrowserTab) -> Text { tab.texts(css(".next")).join("") }

@@ -1,19 +1,9 @@
 import test_tabs { BrowserTab, css, open_tab }
-import ./reading { key_in, lanes, line_of, notices, open_at, pick, turn_to }
+import ./reading { at_the_ramp, click_each, key_in, lanes, line_of, notices, open_at, pick, turn_to }
 import ./rules/boat { Place }
 import ./rules/helpers { car, plan_of }
 
 with test_tabs
-
-fn at_the_ramp() -> BrowserTab {
-  tab = open_tab("/")
-  turn_to(tab, "Wave aboard")
-  tab
-}
-
-fn click_each(tab: BrowserTab, buttons: [Str]) {
-  for button in buttons { tab.click(button) }
-}
 
 test "the outline reads out as the order to wave people aboard" {
   tab = at_the_ramp()
