@@ -1,5 +1,5 @@
 import test_tabs { BrowserTab, css, open_tab, wait }
-import ./reading { key_in, lanes, notices, sample_lanes, turn_to }
+import ./reading { footprint, hold, key_in, lanes, notices, sample_lanes, turn_to }
 
 with test_tabs
 
@@ -8,8 +8,6 @@ fn open_still() -> BrowserTab {
   tab.set_reduced_motion(true)
   tab
 }
-
-fn footprint(name: Str) -> Text { css(".parked[data-name=\"{name}\"] .footprint") }
 
 // Measures a vehicle on the screen, and gives where it starts and ends, in meters from the front of
 // its lane. The ruler is the port lane, which is 24 m long.
@@ -42,14 +40,6 @@ test "at an island, the drawing marks just those who are boxed in there, and fad
   expect tab.texts(css(".parked.stuck text")).join(" ") == "Erlend's tractor oil tanker"
   expect tab.texts(css(".parked.ashore text")).join(" ") == "nurse school bus post van Magnus"
   expect tab.texts(css(".island-name")) == ["Bruna"]
-}
-
-// Picks a vehicle up from the drawing, and holds it at a point there.
-fn hold(tab: BrowserTab, name: Str, x: F64, y: F64) {
-  tab.point_at(footprint(name), 4.0, 8.0)
-  tab.pointer_down()
-  tab.point_at(css("#deck"), x + 5.0, y)
-  tab.point_at(css("#deck"), x, y)
 }
 
 test "a drag on the drawing shows what would happen, and is only written down when it's let go" {

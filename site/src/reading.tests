@@ -57,6 +57,16 @@ pub fn drag_above(tab: BrowserTab, moved: Str, target: Str) {
   tab.pointer_up()
 }
 
+pub fn footprint(name: Str) -> Text { css(".parked[data-name=\"{name}\"] .footprint") }
+
+// Picks a vehicle up from the drawing, and holds it at a point there.
+pub fn hold(tab: BrowserTab, name: Str, x: F64, y: F64) {
+  tab.point_at(footprint(name), 4.0, 8.0)
+  tab.pointer_down()
+  tab.point_at(css("#deck"), x + 5.0, y)
+  tab.point_at(css("#deck"), x, y)
+}
+
 // Chooses a line and presses some keys, which are separated by spaces.
 pub fn key_in(tab: BrowserTab, name: Str, keys: Str) {
   tab.click(line_of(name))
