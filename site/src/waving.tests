@@ -1,5 +1,7 @@
 import test_tabs { BrowserTab, css, open_tab }
-import ./reading { at_the_ramp, click_each, key_in, lanes, line_of, notices, open_at, pick, turn_to }
+import ./reading {
+  at_the_ramp, click_each, key_in, lanes, line_of, next_call, open_at, pick, ticked, turn_to,
+}
 import ./rules/boat { Place }
 import ./rules/helpers { car, plan_of }
 
@@ -103,6 +105,27 @@ fn book_aboard(tab: BrowserTab, name: Str, lane_key: Str) {
   tab.type("Who", name)
   tab.click("Add to the quay")
   tab.press(lane_key)
+}
+
+test "a latecomer costs nobody a tick, and Back one takes the ticks back as they were given" {
+  set_time_limit(2m)
+  tab = at_the_ramp(waved: 9)
+  nine = ticked(tab)
+  expect nine[7..] == ["The vet", "The post van"]
+  book_aboard(tab, "the baker", "2")
+  expect ticked(tab) == nine
+  expect next_call(tab) == "The baker next, to the middle lane."
+  tab.click("Wave on")
+  expect next_call(tab) == "Mrs Flett next, to the starboard lane."
+
+  tab.reload()
+  click_each(tab, ["Wave aboard", "Back one"])
+  expect ticked(tab) == nine
+  tab.click("Back one")
+  expect ticked(tab) == nine[..8]
+  expect next_call(tab) == "The baker next, to the middle lane."
+  expect tab.texts(css(".up-next")) == ["The baker"]
+  expect tab.texts(css(".parked.expected text")).join(" ") == "post van Mrs Flett baker"
 }
 
 test "a new booking doesn't inherit the tick of one that was undone" {
