@@ -67,7 +67,11 @@ pub fn amend(id: Int, vehicle: Vehicle) {
 }
 
 pub fn strike_out(booking: Booking) {
-  write(it => it.cancel(booking.id))
+  write(it => it.cancel(booking.id)) catch refusal {
+    toasts.show("Not struck out. {words.refusal(booking.vehicle, refusal)}", duration: 7s)
+    return
+  }
+
   @news = "Struck out {booking.vehicle.name}."
 }
 

@@ -1,6 +1,6 @@
 // The notes in the margin, which tell the mate what follows from the order as it stands.
 import ./boat { Island, Lane }
-import ./plans { Booking, Plan, is_allowed }
+import ./plans { Booking, Move, Plan, is_allowed }
 import ./unloading { Standing, gets_stuck, held_up_by }
 import ./words { meters }
 
@@ -16,7 +16,7 @@ fn briefly(bookings: [Booking]) -> Text {
 fn lanes_open_to(plan: Plan, id: Int) -> List<Lane> {
   claim every lane: Lane { result.has(lane) == is_allowed(plan, id, :aboard(lane)) }
 
-  Lane.all.filter(lane => plan.refusal_to_move(id, :aboard(lane)) is none)
+  Lane.all.filter(lane => plan.refusal_to_move(Move { id, to: :aboard(lane) }) is none)
 }
 
 fn on_the_quay(plan: Plan, booking: Booking) -> Note {
@@ -96,11 +96,15 @@ pub fn beside_vehicle(plan: Plan, booking: Booking, at: Island?) -> Note? {
 
 fn room_for(plan: Plan, lane: Lane, booking: Booking) -> Note {
   vehicle = booking.vehicle
-  match plan.refusal_to_move(booking.id, :aboard(lane)) {
+  match plan.refusal_to_move(Move { id: booking.id, to: :aboard(lane) }) {
     none => Note { tone: :good, text: "Room here for {vehicle.name}." }
     some(:too_long(_, over_by)) => Note {
       tone: :caution,
       text: "{meters(over_by)} too short for {vehicle.name}.",
+    }
+    some(:waved(_)) => Note {
+      tone: :caution,
+      text: "{words.capitalized(vehicle.name)} is already aboard.",
     }
     some(_) => Note { tone: :caution, text: "Too low for {words.tallest_part(vehicle)}." }
   }

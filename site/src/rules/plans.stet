@@ -10,10 +10,20 @@ pub data Booking { key id: Int, vehicle: Vehicle, place: Place }
 // The vehicle goes just ahead of another in its new place, or else last.
 pub data Move { id: Int, to: Place, ahead_of: Int? = none }
 
-pub type Refusal = too_tall(Lane) | too_long(lane: Lane, over_by: Meters) | not_booked
+// `waved` has the vehicle that's aboard, and that the change would have disturbed.
+pub type Refusal =
+  | too_tall(Lane)
+  | too_long(lane: Lane, over_by: Meters)
+  | not_booked
+  | waved(Booking)
 
-// The bookings that share a lane are listed in order, from bow to stern.
-pub type Plan { pub readonly bookings: List<Booking>, pub readonly next_id: Int }
+// The bookings that share a lane are listed in order, from bow to stern. `ticks` has the ids of
+// those who have been waved aboard, in the order in which they were.
+pub type Plan {
+  pub readonly bookings: List<Booking>,
+  pub readonly next_id: Int,
+  pub readonly ticks: List<Int> = [],
+}
   // Every booked vehicle appears exactly once.
   // allow(slow-guard): one morning's bookings are few.
   claim every later in 0..@bookings.size {
@@ -28,6 +38,23 @@ pub type Plan { pub readonly bookings: List<Booking>, pub readonly next_id: Int 
   }
   // The count of ids never falls, or a new booking could take over an old one's tick.
   claim every method { @next_id >= old @next_id }
+  // No vehicle has two ticks.
+  // allow(slow-guard): the deck only holds so many.
+  claim every later in 0..@ticks.size {
+    every earlier in 0..later { @ticks[earlier] != @ticks[later] }
+  }
+  // Each tick belongs to a vehicle on deck.
+  // allow(slow-guard): the deck only holds so many.
+  claim every id in @ticks {
+    any it in @bookings { it.id == id and it.place != :quay }
+  }
+  // In every lane, the waved vehicles are those nearest the bow, in the order of their ticks.
+  // allow(slow-guard): the deck only holds so many.
+  claim stand_in_turn(@bookings, @ticks)
+  // A waved vehicle stays where it stands, and keeps its tick.
+  claim every method except [wave_on, back_one, rub_out_ticks, start_again] {
+    keeps_waved(old self, self)
+  }
 
 pub Booking is Json
 pub Plan is Json
@@ -40,11 +67,40 @@ fn length_taken(bookings: [Booking], lane: Lane) -> Meters {
   bookings.sum(booking => length_in(booking, lane))
 }
 
+// A vehicle with no tick comes after all those that have one.
+fn turn_of(id: Int, ticks: [Int]) -> Size { ticks.find(id) else ticks.size }
+
+spec fn stand_in_turn(bookings: [Booking], ticks: [Int]) -> Bool {
+  every later in 0..bookings.size {
+    every earlier in 0..later {
+      if bookings[earlier].place == bookings[later].place {
+        turn_of(bookings[earlier].id, ticks) <= turn_of(bookings[later].id, ticks)
+      }
+    }
+  }
+}
+
+spec fn keeps_lanes(before: Plan, bookings: [Booking]) -> Bool {
+  every was in before.bookings {
+    if before.ticks.has(was.id) {
+      any it in bookings { it.id == was.id and it.place == was.place }
+    }
+  }
+}
+
+// Whether the same vehicles are ticked, in the same order and the same lanes. Every plan has them
+// at the bow in that order, so none has moved or has had another put ahead of it.
+pub spec fn keeps_waved(before: Plan, after: Plan) -> Bool {
+  after.ticks == before.ticks and keeps_lanes(before, after.bookings)
+}
+
 pub fn Plan.new() -> Plan { Plan { bookings: [], next_id: 1 } }
 
 pub fn Plan.find(self, id: Int) -> Booking? { @bookings.first_where(booking => booking.id == id) }
 
 fn Plan.position_of(self, id: Int) -> Size? { @bookings.find_where(booking => booking.id == id) }
+
+pub fn Plan.is_waved(self, id: Int) -> Bool { @ticks.has(id) }
 
 // The vehicles in a lane from bow to stern, or those on the quay.
 pub fn Plan.queue(self, place: Place) -> List<Booking> {
@@ -79,14 +135,40 @@ spec fn is_true_reason(refusal: Refusal, bookings: [Booking], wanted: Booking) -
       total = length_of_others(bookings, wanted.id, lane) + wanted.vehicle.full_length()
       wanted.place == :aboard(lane) and over_by > 0.0 and total == lane.length + over_by
     }
-    :not_booked => false
+    :not_booked | :waved(_) => false
   }
 }
 
 // The one rule that both a move and the advice given before it have to follow.
 pub spec fn is_allowed(plan: Plan, id: Int, place: Place) -> Bool {
   any it in plan.bookings {
-    it.id == id and would_fit(plan.bookings, id, it.vehicle, place)
+    it.id == id and not plan.ticks.has(id) and would_fit(plan.bookings, id, it.vehicle, place)
+  }
+}
+
+// Whether `waved` has a tick, and the move would move it or put another ahead of it in its lane.
+spec fn disturbs(plan: Plan, move: Move, waved: Booking) -> Bool {
+  goes_ahead = any at, it in plan.bookings {
+    it.id == move.ahead_of and it.id != move.id and plan.bookings[at..].has(waved)
+  }
+
+  plan.bookings.has(waved)
+    and plan.ticks.has(waved.id)
+    and (waved.id == move.id or (waved.place == move.to and goes_ahead))
+}
+
+spec fn can_make(plan: Plan, move: Move) -> Bool {
+  is_allowed(plan, move.id, move.to) and every it in plan.bookings { not disturbs(plan, move, it) }
+}
+
+// A waved vehicle is the reason whenever there's one, even if the move wouldn't fit either.
+spec fn is_why_not(refusal: Refusal, plan: Plan, move: Move) -> Bool {
+  if refusal is :waved(waved) { return disturbs(plan, move, waved) }
+  every it in plan.bookings {
+    if it.id == move.id {
+      is_true_reason(refusal, plan.bookings, Booking { ..it, place: move.to })
+        and every other in plan.bookings { not disturbs(plan, move, other) }
+    }
   }
 }
 
@@ -105,17 +187,21 @@ fn Plan.refusal(self, booking: Booking, wanted: Booking) -> Refusal? {
   if needed > room { :too_long(lane, needed - room) } else { none }
 }
 
-// Says why a move to `place` would be refused, or none if it wouldn't.
-pub fn Plan.refusal_to_move(self, id: Int, place: Place) -> Refusal? {
-  claim (result is none) == is_allowed(self, id, place)
-  claim every it in @bookings {
-    if it.id == id and result is some(refusal) {
-      is_true_reason(refusal, @bookings, Booking { ..it, place })
-    }
-  }
+// The first waved vehicle that a move would put another ahead of.
+fn Plan.waved_behind(self, move: Move) -> Booking? {
+  at = try @bookings.find_where(it => it.id == move.ahead_of and it.id != move.id)
+  @bookings[at..].first_where(it => it.place == move.to and @is_waved(it.id))
+}
 
-  booking = @find(id) else return :not_booked
-  @refusal(booking, Booking { ..booking, place })
+// Says why a move would be refused, or none if it wouldn't.
+pub fn Plan.refusal_to_move(self, move: Move) -> Refusal? {
+  claim (result is none) == can_make(self, move)
+  claim if result is some(refusal) { is_why_not(refusal, self, move) }
+
+  booking = @find(move.id) else return :not_booked
+  if @is_waved(booking.id) { return :waved(booking) }
+  if @waved_behind(move) is some(waved) { return :waved(waved) }
+  @refusal(booking, Booking { ..booking, place: move.to })
 }
 
 // A new booking waits on the quay. Returns its id.
@@ -130,22 +216,11 @@ pub fn Plan.book(edit self, vehicle: Vehicle) -> Int {
 }
 
 pub fn Plan.move(edit self, move: Move) {
-  // A move is refused just when it wouldn't fit, and that leaves the order as it was.
-  claim every it in old @bookings {
-    if it.id == move.id {
-      succeeds == would_fit(old @bookings, it.id, it.vehicle, move.to)
-    }
-  }
-
+  // A move is refused just when it wouldn't fit or would disturb a waved vehicle, as
+  // `refusal_to_move` said. A refusal gives a true reason, and leaves the order as it was.
+  claim succeeds == can_make(old self, move)
+  claim if fails refusal { is_why_not(refusal, old self, move) }
   claim if fails { identical(self, old self) }
-
-  // So it bears out what `refusal_to_move` said, and a refusal gives a true reason.
-  claim succeeds == is_allowed(old self, move.id, move.to)
-  claim every it in old @bookings {
-    if it.id == move.id and fails refusal {
-      is_true_reason(refusal, old @bookings, Booking { ..it, place: move.to })
-    }
-  }
 
   // The vehicle arrives whole, and all the others keep their places and their order.
   claim every it in old @bookings {
@@ -164,10 +239,10 @@ pub fn Plan.move(edit self, move: Move) {
   spec names_another = (old @bookings).any(it => it.id == move.ahead_of and it.id != move.id)
   claim if succeeds and not names_another { @bookings.last()?.id == move.id }
 
-  from = @position_of(move.id) else fail Refusal.not_booked
-  moved = Booking { ..@bookings[from], place: move.to }
-  if @refusal(@bookings[from], moved) is some(refusal) { fail refusal }
+  if @refusal_to_move(move) is some(refusal) { fail refusal }
 
+  from = @position_of(move.id) else panic("a move that isn't refused is of a booking")
+  moved = Booking { ..@bookings[from], place: move.to }
   _ = @bookings.remove(from)
   prove @bookings.filter(it => it.id != move.id) == (old @bookings).filter(it => it.id != move.id)
   insert_ahead_of(edit @bookings, moved, move.ahead_of)
@@ -216,23 +291,39 @@ pub fn Plan.amend(edit self, id: Int, vehicle: Vehicle) {
 }
 
 pub fn Plan.cancel(edit self, id: Int) {
-  claim @bookings == (old @bookings).filter(it => it.id != id)
+  claim fails == (old @ticks).has(id)
+  claim if fails refusal { refusal is :waved(it) and it.id == id and @bookings.has(it) }
+  claim if fails { identical(self, old self) }
+  claim if succeeds { @bookings == (old @bookings).filter(it => it.id != id) }
 
+  if @find(id) is some(booking) and @is_waved(id) { fail Refusal.waved(booking) }
   @bookings.retain(it => it.id != id)
 }
 
-// Goes back to the bookings that this plan had at another time, for Undo and Redo. The ids that it
-// has given out stay used.
-pub fn Plan.restore(edit self, other: Plan) {
-  claim @bookings == other.bookings
+// Whether `others` would lose a waved vehicle, change its lane, or put a later one ahead of it.
+fn is_displaced(waved: Booking, others: [Booking], ticks: [Int]) -> Bool {
+  at = others.find_where(it => it.id == waved.id and it.place == waved.place) else return true
+  turn = turn_of(waved.id, ticks)
+  others[..at].any(it => it.place == waved.place and turn_of(it.id, ticks) > turn)
+}
 
+// Goes back to the bookings that this plan had at another time, for Undo and Redo. Its ticks stay
+// as they are, and the ids that it has given out stay used.
+pub fn Plan.restore(edit self, other: Plan) {
+  claim succeeds
+    == (keeps_lanes(old self, other.bookings) and stand_in_turn(other.bookings, old @ticks))
+  claim if fails { identical(self, old self) } else { @bookings == other.bookings }
+
+  displaced =
+    @bookings.first_where(it => @is_waved(it.id) and is_displaced(it, other.bookings, @ticks))
+  if displaced is some(waved) { fail Refusal.waved(waved) }
   @bookings = other.bookings
   @next_id = max(@next_id, other.next_id)
 }
 
 // Rubs out every booking, and books the vehicles of another plan into the same places.
 pub fn Plan.start_again(edit self, fresh: Plan) {
-  claim @bookings.size == fresh.bookings.size
+  claim @bookings.size == fresh.bookings.size and @ticks.is_empty()
   claim every at, it in fresh.bookings {
     @bookings[at].vehicle == it.vehicle and @bookings[at].place == it.place
   }
@@ -243,4 +334,38 @@ pub fn Plan.start_again(edit self, fresh: Plan) {
   (first_id, count) = (@next_id, fresh.bookings.size)
   @bookings = List.filled_by(count, at => Booking { ..fresh.bookings[at], id: first_id + at })
   @next_id = first_id + count
+  @ticks.clear()
+}
+
+// Ticks a vehicle off, if it's the first in its lane that has no tick. It may not be, if another
+// tab has only just written in the book.
+pub fn Plan.wave_on(edit self, id: Int) {
+  spec is_its_turn = any at, it in old @bookings {
+    it.id == id
+      and it.place != :quay
+      and not (old @ticks).has(id)
+      and every ahead in (old @bookings)[..at] {
+        ahead.place != it.place or (old @ticks).has(ahead.id)
+      }
+  }
+
+  claim if is_its_turn { @ticks == old @ticks + [id] } else { @ticks == old @ticks }
+  claim @bookings == old @bookings
+
+  place = @find(id)?.place else return
+  first = @bookings.first_where(it => it.place == place and not @is_waved(it.id))
+  if place != :quay and first?.id == id { @ticks.push(id) }
+}
+
+// Takes back the tick that was given most recently.
+pub fn Plan.back_one(edit self) {
+  claim @ticks == (old @ticks)[..max(old @ticks.size - 1, 0)] and @bookings == old @bookings
+
+  _ = @ticks.pop()
+}
+
+pub fn Plan.rub_out_ticks(edit self) {
+  claim @ticks.is_empty() and @bookings == old @bookings
+
+  @ticks.clear()
 }

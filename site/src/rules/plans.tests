@@ -65,3 +65,58 @@ test "saved text that breaks a rule isn't read as a plan" {
   (good, bad) = each((`"id":2`, `"id":1`), ("4.0", "11.1"), ("1.5", "2.2"))
   expect json.try_decode<Plan>(text.replace(good, bad)) is none
 }
+
+// Ann and Bo are aboard in the port lane, with Cy still to come behind them.
+fn half_loaded() -> Plan {
+  var plan = plan_of([
+    (middle, car("Di", length: 20.0)),
+    (port, car("Ann")),
+    (port, car("Bo")),
+    (port, car("Cy")),
+  ])
+
+  for id in [2, 3] { plan.wave_on(id) }
+  plan
+}
+
+test "a vehicle is only ticked once, and not before those ahead of it" {
+  var plan =
+    plan_of([(port, car("Ann")), (port, car("Bo")), (middle, car("Cy")), (Place.quay, car("Di"))])
+  for id in [2, 4, 9, 3, 3, 1] { plan.wave_on(id) }
+  expect plan.ticks == [3, 1]
+  plan.back_one()
+  expect plan.ticks == [3]
+}
+
+test "a move that disturbs a waved vehicle is put down to it, whether or not it would fit" {
+  (move, name) = each(
+    (Move { id: 3, to: :quay }, "Bo"),
+    (Move { id: 3, to: port, ahead_of: 2 }, "Bo"),
+    (Move { id: 4, to: port, ahead_of: 3 }, "Bo"),
+    (Move { id: 1, to: port, ahead_of: 2 }, "Ann"),
+    (Move { id: 4, to: port, ahead_of: 1 }, "Ann"),
+  )
+  var plan = half_loaded()
+  waved = plan.bookings.first_where(it => it.vehicle.name == name) else panic("they're booked")
+  expect plan.refusal_to_move(move) == Refusal.waved(waved)
+  expect plan.move(move) fails Refusal.waved(_)
+  expect plan == half_loaded()
+}
+
+test "a waved vehicle can be amended, but not canceled until its tick is taken back" {
+  var plan = half_loaded()
+  plan.amend(3, car("Bob", length: 5.0))
+  expect plan.cancel(3) fails Refusal.waved(_)
+  plan.cancel(4)
+  expect (names_in(plan, port), plan.ticks) == ("Ann, Bob", [2, 3])
+  plan.back_one()
+  plan.cancel(3)
+  expect (names_in(plan, port), plan.ticks) == ("Ann", [2])
+}
+
+test "saved ticks that break a rule aren't read as a plan" {
+  text = json.encode(half_loaded())
+  expect json.try_decode<Plan>(text) == half_loaded()
+  expect json.try_decode<Plan>(text.replace("[2,3]", each("[3,2]", "[3]", "[2,2]", "[2,9]")))
+    is none
+}

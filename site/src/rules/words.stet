@@ -44,6 +44,10 @@ pub fn tallest_part(vehicle: Vehicle) -> Text {
   vehicle.name
 }
 
+pub fn already_aboard(booking: Booking) -> Text {
+  "{capitalized(booking.vehicle.name)} has been waved aboard. Take the tick back with “Back one” first."
+}
+
 pub fn refusal(vehicle: Vehicle, reason: Refusal) -> Text {
   match reason {
     :too_long(lane, over_by) => {
@@ -56,6 +60,7 @@ pub fn refusal(vehicle: Vehicle, reason: Refusal) -> Text {
       "The side deck clears {headroom}, too low for {tallest_part(vehicle)} at {height}."
     }
     :not_booked => "That booking has been struck out."
+    :waved(booking) => already_aboard(booking)
   }
 }
 

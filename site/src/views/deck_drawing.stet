@@ -46,10 +46,11 @@ view Carried(grip: Grip) {
       <g class="refusal">
         <rect x="-26" y="-6" width="52" height="12" rx="2"/>
         <text>
-          if refusal is :too_long(_, over_by) {
-            "{words.meters(over_by)} too long"
-          } else {
-            "Too tall"
+          match refusal {
+            :too_long(_, over_by) => "{words.meters(over_by)} too long"
+            :waved(waved) if waved.id == grip.id => "Waved aboard"
+            :waved(_) => "Place taken"
+            else => "Too tall"
           }
         </text>
       </g>

@@ -28,11 +28,7 @@ live aim: Move? = if @grip is some(it) {
 // What would come of letting go now.
 pub live preview = if @aim is some(move) { tried(book.plan, move) } else { book.plan }
 
-pub live refusal: Refusal? = if @aim is some(move) {
-  book.plan.refusal_to_move(move.id, move.to)
-} else {
-  none
-}
+pub live refusal: Refusal? = if @aim is some(move) { book.plan.refusal_to_move(move) } else { none }
 
 fn tried(take plan: Plan, move: Move) -> Plan {
   plan.move(move) catch _ { return plan }
