@@ -1,4 +1,4 @@
-import ./boat { Island, Meters, Place }
+import ./boat { Island, Lane, Meters, Place }
 import ./plans { Move, Plan }
 import ./vehicles { Measure, Trailer, Vehicle }
 
@@ -25,6 +25,17 @@ pub fn plan_of(entries: [(Place, Vehicle)]) -> Plan {
   for (place, vehicle) in entries {
     id = plan.book(vehicle)
     plan.move(Move { id, to: place })
+  }
+
+  plan
+}
+
+// Waves on up to that many in each lane.
+pub fn with_ticks(take plan: Plan, counts: [Int]) -> Plan {
+  for at, lane in Lane.all {
+    for ahead, booking in plan.queue(:aboard(lane)) {
+      if ahead < counts[at] { plan.wave_on(booking.id) }
+    }
   }
 
   plan

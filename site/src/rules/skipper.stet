@@ -1,29 +1,46 @@
-// The skipper works out a deck on which nobody is boxed in. She puts nobody off who has a place,
-// takes those on the quay in turn if any arrangement has room for them, and changes as few
-// vehicles' lanes as she can. She only proposes: every move still goes through the plan's rules.
+// The skipper leaves waved vehicles alone, and puts the rest behind them in island order. She puts
+// nobody off who has a place, and takes those on the quay in turn if any arrangement has room for
+// them. Then she boxes in as few as she can, and after that changes as few vehicles' lanes as she
+// can. She only proposes: every move still goes through the plan's rules.
 import ./boat { Lane, Meters }
-import ./plans { Booking, Move, Plan }
+import ./plans { Booking, Move, Plan, keeps_waved }
+import ./unloading
 import ./words
 
 // One way to share out the vehicles so far. `room` is what's left in each lane, `lane` is where the
 // latest vehicle went, and `previous` is the position of the way that this one builds on.
-data Way { room: [Meters; 3], lane_changes: Int = 0, lane: Lane = :port, previous: Size = 0 }
+data Way {
+  room: [Meters; 3],
+  boxed_in: Int = 0,
+  lane_changes: Int = 0,
+  lane: Lane = :port,
+  previous: Size = 0,
+}
+
+fn Way.cost(self) -> (Int, Int) { (@boxed_in, @lane_changes) }
 
 data Round { booking: Booking, ways: List<Way> }
 
-// Of the ways that leave the same room, only the one with the fewest changes is kept. So the lanes'
+// Of the ways that leave the same room, only the one that costs least is kept. So the lanes'
 // lengths limit their number, however many vehicles there are.
-fn ways_to_add(booking: Booking, earlier: [Way]) -> List<Way> {
+fn ways_to_add(booking: Booking, earlier: [Way], waved: [Booking]) -> List<Way> {
   length = booking.vehicle.full_length()
   lanes = Lane.all.filter(lane => booking.vehicle.is_low_enough_for(lane))
+
+  // The rest go in island order, so only a waved vehicle can be in its way.
+  blocked = lanes.filter(lane => {
+    waved.any(it => it.place == :aboard(lane) and unloading.stays_longer(it, booking))
+  })
+
   var best = Map<[Meters; 3], Way>()
   for previous, way in earlier {
     for lane in lanes {
       if way.room[Int(lane)] < length { continue }
       var next = Way { ..way, lane, previous }
       next.room[Int(lane)] -= length
+      if blocked.has(lane) { next.boxed_in += 1 }
       if booking.place != :aboard(lane) { next.lane_changes += 1 }
-      if best.get(next.room) is some(rival) and rival.lane_changes <= next.lane_changes { continue }
+      if best.get(next.room) is some(rival) and rival.cost() <= next.cost() { continue }
       best[next.room] = next
     }
   }
@@ -31,13 +48,25 @@ fn ways_to_add(booking: Booking, earlier: [Way]) -> List<Way> {
   best.values()
 }
 
+fn room_behind(waved: [Booking], lane: Lane) -> Meters {
+  lane.length - waved.filter(it => it.place == :aboard(lane)).sum(it => it.vehicle.full_length())
+}
+
 fn search(plan: Plan) -> List<Round> {
+  waved = plan.bookings.filter(it => plan.is_waved(it.id))
   var rounds = List<Round>()
   var ways: List<Way> = [
-    Way { room: [Lane.port.length, Lane.middle.length, Lane.starboard.length] },
+    Way {
+      room: [
+        room_behind(waved, :port),
+        room_behind(waved, :middle),
+        room_behind(waved, :starboard),
+      ],
+    },
   ]
   for booking in plan.bookings.sorted_by(it => it.place == :quay) {
-    next_ways = ways_to_add(booking, ways)
+    if plan.is_waved(booking.id) { continue }
+    next_ways = ways_to_add(booking, ways, waved)
     if next_ways.is_empty() { continue }
     ways = next_ways
     rounds.push(Round { booking, ways })
@@ -51,8 +80,8 @@ fn choose_lanes(rounds: [Round]) -> List<Booking> {
   claim every it in result { it.place != :quay }
 
   last = rounds.last() else return []
-  fewest = last.ways.map(way => way.lane_changes).min()
-  var at = last.ways.find_where(way => way.lane_changes == fewest) else panic("a round has a way")
+  least = last.ways.map(way => way.cost()).min()
+  var at = last.ways.find_where(way => way.cost() == least) else panic("a round has a way")
   var placed = List<Booking>()
   for _, round in reverse rounds {
     way = round.ways[at]
@@ -82,6 +111,7 @@ pub fn improve(plan: Plan) -> Plan? {
   }
 
   claim if result is some(after) { after.next_id >= plan.next_id }
+  claim if result is some(after) { keeps_waved(plan, after) }
 
   placed = choose_lanes(search(plan)).sorted_by(it => it.vehicle.island.call)
   unload = placed.map(it => Move { id: it.id, to: :quay })
@@ -106,18 +136,26 @@ pub fn improve(plan: Plan) -> Plan? {
 
 pub fn explain(before: Plan, after: Plan) -> Text {
   changed = after.bookings.filter(it => before.find(it.id)?.place != it.place)
+
+  // The lanes are in island order just if nobody is boxed in.
+  stuck = unloading.standings(after).count(it => it.is_boxed_in())
   var text = if before == after {
     "The skipper would leave it as it is."
-  } else if changed.is_empty() {
+  } else if changed.is_empty() and stuck == 0 {
     "The skipper put each lane in island order."
+  } else if changed.is_empty() {
+    "The skipper reordered those still to board."
   } else if changed.size > 3 {
-    "The skipper found new places for {changed.size} vehicles, in island order."
+    order = if stuck == 0 { ", in island order" } else { "" }
+    "The skipper found new places for {changed.size} vehicles{order}."
   } else {
     sent =
       words.listed(changed.map(it => "{it.vehicle.name} to {words.place_name(it.place)}"), "and")
-    "The skipper sent {sent}, with each lane in island order."
+    order = if stuck == 0 { ", with each lane in island order" } else { "" }
+    "The skipper sent {sent}{order}."
   }
 
+  if stuck > 0 { text += " {stuck.with_noun("is", "are")} still boxed in." }
   waiting = after.queue(:quay)
   if not waiting.is_empty() { text += " There's no room for {words.names(waiting)}." }
   text

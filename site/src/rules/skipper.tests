@@ -1,9 +1,11 @@
 import ./boat { Island, Place }
 import ./helpers {
   Entry, car, middle, names_in, plan_of, plan_of_visitors, plan_of_what_fits, port, starboard,
+  with_ticks,
 }
 import ./sample
 import ./unloading
+import ./vehicles { Vehicle }
 
 test "the sample is solved with two changes of lane, and then left alone" {
   plan = improve(sample.awkward_load()) else panic("the sample can be bettered")
@@ -31,19 +33,46 @@ test "she says if she only reordered the lanes, and counts the vehicles if she m
     == "The skipper found new places for 4 vehicles, in island order."
 }
 
-// Tries every lane for every vehicle, and returns none if they can't all go.
-fn fewest_changes(bookings: [Booking], room: [Meters]) -> Int? {
-  first = bookings.first() else return 0
+test "she says how many are still boxed in, and then speaks of no island order" {
+  (cal, bru, arn) = (car("Cal", island: :calfholm), car("Bru", island: :bruna), car("Arn"))
+  full = [(middle, car("Di", length: 28.0)), (starboard, car("Ed", length: 22.0)), (port, cal)]
+  cases: List<(List<(Place, Vehicle)>, Text)> = [
+    ([(port, arn)], "would leave it as it is. 1 is"),
+    ([(port, bru), (port, arn)], "reordered those still to board. 2 are"),
+    ([(Place.quay, arn)], "sent Arn to the port lane. 1 is"),
+    (List.filled(4, (Place.quay, arn)), "found new places for 4 vehicles. 4 are"),
+  ]
+
+  for (rest, said) in cases {
+    before = with_ticks(plan_of(full + rest), [1, 1, 1])
+    expect explain(before, improve(before) else before) == "The skipper {said} still boxed in."
+  }
+}
+
+// Tries every lane for every vehicle that isn't waved. Returns the fewest boxed in and then the
+// fewest changes of lane, or none if they can't all go.
+fn fewest(bookings: [Booking], room: [Meters], waved: [Booking]) -> (Int, Int)? {
+  first = bookings.first() else return (0, 0)
   trailer = first.vehicle.trailer
   is_tall = first.vehicle.height > 2.1 or (trailer is some(it) and it.height > 2.1)
-  var counts = List<Int>()
+  ahead = waved[..waved.find(first) else waved.size]
+  var counts = List<(Int, Int)>()
   for at, lane in Lane.all {
+    is_change = first.place != :aboard(lane)
+    if is_change and waved.has(first) { continue }
     var left = List.filled_by(3, i => room[i])
     left[at] -= first.vehicle.length
     if trailer is some(it) { left[at] -= it.length }
     if left[at] < 0.0 or (lane == :starboard and is_tall) { continue }
-    rest = fewest_changes(bookings[1..], left) else continue
-    counts.push(if first.place == :aboard(lane) { rest } else { rest + 1 })
+    var count = fewest(bookings[1..], left, waved) else continue
+    if ahead.any(
+      it => it.place == :aboard(lane) and Int(it.vehicle.island) > Int(first.vehicle.island)
+    ) {
+      count.0 += 1
+    }
+
+    if is_change { count.1 += 1 }
+    counts.push(count)
   }
 
   counts.min()
@@ -53,15 +82,31 @@ fn expect_her_best(before: Plan) {
   after = improve(before) else before
 
   room: List<Meters> = [24.0, 28.0, 22.0]
+  waved = before.bookings.filter(it => before.ticks.has(it.id))
   var sailing = before.bookings.filter(it => it.place != :quay)
   for waiting in before.queue(:quay) {
-    if fewest_changes(sailing + [waiting], room) is not none { sailing.push(waiting) }
+    if fewest(sailing + [waiting], room, waved) is not none { sailing.push(waiting) }
   }
 
   aboard = unloading.standings(after)
+  stuck = aboard.count(it => it.is_boxed_in())
   expect aboard.map(it => it.booking.id).sorted() == sailing.map(it => it.id).sorted()
-  expect fewest_changes(sailing, room) == sailing.count(it => after.find(it.id) != it)
-  expect not aboard.any(it => it.is_boxed_in())
+  expect fewest(sailing, room, waved) == (stuck, sailing.count(it => after.find(it.id) != it))
+  expect stuck == 0 or not waved.is_empty()
+
+  expect after.ticks == before.ticks
+  for lane in Lane.all {
+    (fixed, queue) = (waved.filter(it => it.place == :aboard(lane)), after.queue(:aboard(lane)))
+    expect queue == fixed + queue[fixed.size..].sorted_by(it => Int(it.vehicle.island))
+  }
+
+  notice = explain(before, after)
+  if stuck == 0 {
+    expect not notice.contains("boxed in")
+  } else {
+    expect notice.contains(" {stuck.with_noun("is", "are")} still boxed in.")
+    expect not notice.contains("island order")
+  }
 }
 
 // These are long enough that a few of them make a tight fit.
@@ -80,4 +125,14 @@ type MixedLoad = List<Entry> where it.size <= 9
 
 test "she does as well with trailers, and with loads that only just clear" (load: MixedLoad) {
   expect_her_best(plan_of_visitors(load))
+}
+
+type Few = Int where 0 <= it <= 2
+
+test "she does as well around those who are aboard" (load: MixedLoad, waved: (Few, Few, Few)) {
+  expect_her_best(with_ticks(plan_of_visitors(load), [waved.0, waved.1, waved.2]))
+}
+
+test "she does as well however much of the sample is aboard" {
+  expect_her_best(with_ticks(sample.awkward_load(), [each(0..=3), each(0..=4), each(0..=3)]))
 }

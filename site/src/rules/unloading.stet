@@ -24,7 +24,7 @@ pub spec fn held_up_by(plan: Plan, booking: Booking) -> [Booking] {
 
 pub spec fn gets_stuck(plan: Plan, booking: Booking) -> Bool { blockers_of(plan, booking).size > 0 }
 
-fn stays_longer(booking: Booking, other: Booking) -> Bool {
+pub fn stays_longer(booking: Booking, other: Booking) -> Bool {
   booking.vehicle.island.call > other.vehicle.island.call
 }
 

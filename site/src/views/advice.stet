@@ -18,7 +18,7 @@ pub view Advice() {
     </p>
     <p class="touch">"Rest a finger on it to lift it, or tap its line for a menu."</p>
     <button
-      data-tip="She sorts the whole deck, and you can undo it."
+      data-tip="She sorts all who are still to board, and you can undo it."
       disabled={book.plan.bookings.is_empty()}
       on.click={book.ask_the_skipper()}
     >
