@@ -3,7 +3,7 @@ import storage
 import extra/undo
 import widgets/toasts
 import ./ramp
-import ./rules/boarding
+import ./rules/changes { Change, Step }
 import ./rules/moves
 import ./rules/plans { Booking, Move, Plan }
 import ./rules/sample
@@ -11,7 +11,7 @@ import ./rules/skipper
 import ./rules/vehicles { Vehicle }
 import ./rules/words
 
-var history = undo.History<Plan>.new()
+var history = undo.History<Step>.new()
 
 // Once another tab has written in the book, an Undo here would erase its work.
 live saved = storage.slot("plan", sample.awkward_load(), on.outside_change: @history.clear())
@@ -31,24 +31,23 @@ task fall_back_on_the_sample {
   toasts.show("The saved plan couldn't be read, so this is the sample load.", duration: 0s)
 }
 
-// Makes a change as one step that can be undone.
-fn write<E>(change: pure fn(edit Plan) fails E) fails E {
-  before = @saved.change(it => {
-    unchanged = copy it
-    change(edit it)
-    unchanged
-  })
+fn save(change: Change) -> Step { @saved.change(it => changes.make(edit it, change)) }
 
-  if @plan == before { return }
-  @history.record(before)
-  ramp.follow_change(before, @plan)
+fn retrace(step: Step) -> Step { @saved.change(it => changes.retrace(edit it, step)) }
+
+// Makes a change as one step that can be undone.
+fn write(change: Change) {
+  step = save(change)
+  if @plan == step.plan { return }
+  @history.record(step)
+  ramp.follow_change(step.plan, @plan)
 }
 
 pub fn make_move(move: Move) {
   booking = @plan.find(move.id) else return
   if moves.changes_nothing(@plan, move) { return }
 
-  write(it => it.move(move)) catch refusal {
+  write(:move(move)) catch refusal {
     toasts.show("Not moved. {words.refusal(booking.vehicle, refusal)}", duration: 7s)
     return
   }
@@ -57,17 +56,17 @@ pub fn make_move(move: Move) {
 }
 
 pub fn add(vehicle: Vehicle) {
-  write(it => { _ = it.book(vehicle) })
+  write(:book(vehicle))
   @news = "Booked {vehicle.name}."
 }
 
 pub fn amend(id: Int, vehicle: Vehicle) {
-  write(it => it.amend(id, vehicle))
+  write(:amend(id, vehicle))
   @news = "Amended {vehicle.name}."
 }
 
 pub fn strike_out(booking: Booking) {
-  write(it => it.cancel(booking.id)) catch refusal {
+  write(:strike_out(booking.id)) catch refusal {
     toasts.show("Not struck out. {words.refusal(booking.vehicle, refusal)}", duration: 7s)
     return
   }
@@ -77,30 +76,41 @@ pub fn strike_out(booking: Booking) {
 
 pub fn ask_the_skipper() {
   before = copy @plan
-  write(it => if skipper.improve(it) is some(better) { it = better })
+  write(:ask_the_skipper)
   toasts.show(skipper.explain(before, @plan), kind: :success, duration: 12s)
 }
 
 pub fn send_all_to_the_quay() {
-  write(it => for booking in boarding.order(it) { it.move(Move { id: booking.id, to: :quay }) })
+  write(:erase(:deck))
   @news = "Everyone is on the quay."
 }
 
 pub fn start_again(fresh: Plan) {
-  write(it => it.start_again(fresh))
+  write(:erase(:bookings(fresh)))
   @news = "Started again."
 }
 
+// A copy of the history is asked for the step, so that one that's refused stays where it is.
 pub fn step_back() {
-  var earlier = copy @plan
-  if not @history.undo(edit earlier) { return }
-  @saved.change(it => it.restore(earlier))
+  var steps = copy @history, step = Step.to(@plan)
+  if not steps.undo(edit step) { return }
+  step = retrace(step) catch refusal {
+    toasts.show("Not undone. {words.step_refusal(refusal)}", duration: 7s)
+    return
+  }
+
+  @history.undo(edit step)
   @news = "Undone."
 }
 
 pub fn step_forward() {
-  var later = copy @plan
-  if not @history.redo(edit later) { return }
-  @saved.change(it => it.restore(later))
+  var steps = copy @history, step = Step.to(@plan)
+  if not steps.redo(edit step) { return }
+  step = retrace(step) catch refusal {
+    toasts.show("Not redone. {words.step_refusal(refusal)}", duration: 7s)
+    return
+  }
+
+  @history.redo(edit step)
   @news = "Redone."
 }

@@ -24,7 +24,7 @@ test "the skipper works around those who are aboard, and the nurse stays boxed i
 // Expects one notice, which puts a refusal down to this waved vehicle, and dismisses it.
 fn expect_refusal_for(tab: BrowserTab, name: Str) {
   expect notices(tab).size == 1
-  expect notices(tab)[0].contains("{name} has been waved aboard")
+  expect notices(tab)[0].contains("You've waved {name} aboard.")
   expect notices(tab)[0].contains("Back one")
   tab.click(css(".toast button"))
 }
@@ -47,13 +47,13 @@ test "no gesture moves a waved vehicle, or strikes it out" {
     }
 
     expect lanes(tab) == sample_lanes
-    expect_refusal_for(tab, "The nurse")
+    expect_refusal_for(tab, "the nurse")
   }
 
   key_in(tab, "The nurse", "0")
-  expect_refusal_for(tab, "The nurse")
+  expect_refusal_for(tab, "the nurse")
   pick(tab, "The nurse", "Strike out")
-  expect_refusal_for(tab, "The nurse")
+  expect_refusal_for(tab, "the nurse")
   expect lanes(tab) == sample_lanes and tab.is_disabled("Undo")
   expect ticked(tab) == ["The feed truck", "The nurse"]
 }
@@ -74,7 +74,7 @@ test "no gesture puts another ahead of a waved vehicle" {
     }
 
     expect lanes(tab) == sample_lanes
-    expect_refusal_for(tab, "The nurse")
+    expect_refusal_for(tab, "the nurse")
   }
 
   expect ticked(tab) == ["The feed truck", "The nurse"] and tab.is_disabled("Undo")
@@ -86,13 +86,13 @@ test "Undo and Redo don't move a waved vehicle, and the step waits" {
   key_in(tab, "The nurse", "shift+up")
   click_each(tab, ["Wave on", "Undo"])
   expect lanes(tab)[0].starts_with("The nurse, The feed truck") and ticked(tab) == ["The nurse"]
-  expect_refusal_for(tab, "The nurse")
+  expect_refusal_for(tab, "the nurse")
   click_each(tab, ["Back one", "Undo"])
   expect lanes(tab) == sample_lanes
 
   click_each(tab, ["Wave on", "Redo"])
   expect lanes(tab) == sample_lanes and ticked(tab) == ["The feed truck"]
-  expect_refusal_for(tab, "The feed truck")
+  expect_refusal_for(tab, "the feed truck")
   click_each(tab, ["Back one", "Redo"])
   expect lanes(tab)[0].starts_with("The nurse, The feed truck")
 }

@@ -102,10 +102,7 @@ fn room_for(plan: Plan, lane: Lane, booking: Booking) -> Note {
       tone: :caution,
       text: "{meters(over_by)} too short for {vehicle.name}.",
     }
-    some(:waved(_)) => Note {
-      tone: :caution,
-      text: "{words.capitalized(vehicle.name)} is already aboard.",
-    }
+    some(:waved(_)) => Note { tone: :caution, text: "Too late for {vehicle.name}, already aboard." }
     some(_) => Note { tone: :caution, text: "Too low for {words.tallest_part(vehicle)}." }
   }
 }

@@ -83,6 +83,9 @@ test "two vehicles in a lane that are alike in every way each get their own note
 test "no lane has room for a vehicle that has been waved aboard" {
   var plan = plan_of([(port, car("the vet"))])
   plan.wave_on(1)
-  expect Lane.all.map(lane => beside_lane(plan, lane, plan.find(1)).text)
-    == ["Open to the sky.", "The vet is already aboard.", "The vet is already aboard."]
+  expect Lane.all.map(lane => beside_lane(plan, lane, plan.find(1)).text) == [
+    "Open to the sky.",
+    "Too late for the vet, already aboard.",
+    "Too late for the vet, already aboard.",
+  ]
 }

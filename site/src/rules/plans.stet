@@ -17,6 +17,9 @@ pub type Refusal =
   | not_booked
   | waved(Booking)
 
+// Why Undo or Redo is refused. `waved` has those whose ticks are in the way.
+pub type StepRefusal = waved(List<Booking>) | tick_taken_back
+
 // The bookings that share a lane are listed in order, from bow to stern. `ticks` has the ids of
 // those who have been waved aboard, in the order in which they were.
 pub type Plan {
@@ -52,7 +55,7 @@ pub type Plan {
   // allow(slow-guard): the deck only holds so many.
   claim stand_in_turn(@bookings, @ticks)
   // A waved vehicle stays where it stands, and keeps its tick.
-  claim every method except [wave_on, back_one, rub_out_ticks, start_again] {
+  claim every method except [wave_on, back_one, rub_out_ticks, start_again, restore_with_ticks] {
     keeps_waved(old self, self)
   }
 
@@ -314,10 +317,25 @@ pub fn Plan.restore(edit self, other: Plan) {
     == (keeps_lanes(old self, other.bookings) and stand_in_turn(other.bookings, old @ticks))
   claim if fails { identical(self, old self) } else { @bookings == other.bookings }
 
-  displaced =
-    @bookings.first_where(it => @is_waved(it.id) and is_displaced(it, other.bookings, @ticks))
-  if displaced is some(waved) { fail Refusal.waved(waved) }
+  displaced = @bookings.filter(it => @is_waved(it.id) and is_displaced(it, other.bookings, @ticks))
+  if not displaced.is_empty() { fail StepRefusal.waved(displaced) }
   @bookings = other.bookings
+  @next_id = max(@next_id, other.next_id)
+}
+
+// The same for the eraser's steps, which bring back the ticks too, unless they're not as `left`.
+pub fn Plan.restore_with_ticks(edit self, other: Plan, left: [Int]) {
+  claim succeeds == (old @ticks == left)
+  claim if fails { identical(self, old self) }
+  claim if succeeds { @bookings == other.bookings and @ticks == other.ticks }
+
+  if @ticks != left {
+    since = @bookings.filter(it => @ticks.find(it.id) is some(turn) and left.get(turn) != it.id)
+    fail if since.is_empty() { StepRefusal.tick_taken_back } else { StepRefusal.waved(since) }
+  }
+
+  @bookings = other.bookings
+  @ticks = other.ticks
   @next_id = max(@next_id, other.next_id)
 }
 

@@ -1,7 +1,7 @@
 // How the book words things.
 import unicode
 import ./boat { Meters, Place }
-import ./plans { Booking, Move, Plan, Refusal }
+import ./plans { Booking, Move, Plan, Refusal, StepRefusal }
 import ./vehicles { Vehicle }
 
 pub fn capitalized(text: Str) -> Text {
@@ -44,8 +44,16 @@ pub fn tallest_part(vehicle: Vehicle) -> Text {
   vehicle.name
 }
 
-pub fn already_aboard(booking: Booking) -> Text {
-  "{capitalized(booking.vehicle.name)} has been waved aboard. Take the tick back with “Back one” first."
+fn already_aboard(waved: [Booking]) -> Text {
+  ticks = if waved.size == 1 { "tick" } else { "ticks" }
+  "You've waved {names(waved)} aboard. Take the {ticks} back with “Back one” first."
+}
+
+pub fn step_refusal(reason: StepRefusal) -> Text {
+  match reason {
+    :waved(waved) => already_aboard(waved)
+    :tick_taken_back => "“Back one” has changed the ticks since Undo brought them back."
+  }
 }
 
 pub fn refusal(vehicle: Vehicle, reason: Refusal) -> Text {
@@ -60,7 +68,7 @@ pub fn refusal(vehicle: Vehicle, reason: Refusal) -> Text {
       "The side deck clears {headroom}, too low for {tallest_part(vehicle)} at {height}."
     }
     :not_booked => "That booking has been struck out."
-    :waved(booking) => already_aboard(booking)
+    :waved(booking) => already_aboard([booking])
   }
 }
 

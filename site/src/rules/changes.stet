@@ -1,0 +1,85 @@
+// Everything that can be done to the book. The page writes by `make` and `retrace` alone, so their
+// claims also hold for any change that's added later.
+import ./boarding
+import ./plans { Move, Plan, keeps_waved }
+import ./skipper
+import ./vehicles { Vehicle }
+
+pub type Erasure = deck | bookings(fresh: Plan)
+
+pub type Change =
+  | move(Move)
+  | book(Vehicle)
+  | amend(id: Int, vehicle: Vehicle)
+  | strike_out(id: Int)
+  | ask_the_skipper
+  | erase(Erasure)
+
+// The plan that Undo or Redo goes back to. Only the eraser's steps bring back ticks, and they have
+// `ticks_left`, which are the ticks that they have to find.
+pub type Step { pub readonly plan: Plan, pub readonly ticks_left: List<Int>? }
+
+pub fn Step.to(plan: Plan) -> Step { Step { plan, ticks_left: none } }
+
+fn erase(edit plan: Plan, erasure: Erasure) {
+  plan.rub_out_ticks()
+  match erasure {
+    :deck => for booking in boarding.order(plan) {
+      plan.move(Move { id: booking.id, to: :quay }) catch _ { panic("the quay takes anyone") }
+    }
+    :bookings(fresh) => plan.start_again(fresh)
+  }
+}
+
+// Returns the step that would undo the change.
+pub fn make(edit plan: Plan, change: Change) -> Step {
+  claim if fails { identical(plan, old plan) }
+  claim if change is :book(_) | :ask_the_skipper | :erase(_) { succeeds }
+  claim match change {
+    :erase(_) => plan.ticks.is_empty()
+    else => keeps_waved(old plan, plan)
+  }
+
+  claim if succeeds { result.plan == old plan }
+  claim if succeeds {
+    if change is :erase(_) { result.ticks_left == plan.ticks } else { result.ticks_left is none }
+  }
+
+  before = copy plan
+  match change {
+    :move(move) => plan.move(move)
+    :book(vehicle) => _ = plan.book(vehicle)
+    :amend(id, vehicle) => plan.amend(id, vehicle)
+    :strike_out(id) => plan.cancel(id)
+    :ask_the_skipper => if skipper.improve(plan) is some(better) { plan = better }
+    :erase(erasure) => erase(edit plan, erasure)
+  }
+
+  Step { plan: before, ticks_left: if change is :erase(_) { plan.ticks } else { none } }
+}
+
+// Undoes or redoes a step, and returns the one that leads back again.
+pub fn retrace(edit plan: Plan, step: Step) -> Step {
+  claim if fails { identical(plan, old plan) }
+  claim if succeeds {
+    plan.bookings == step.plan.bookings and result.plan == old plan
+  }
+
+  claim if step.ticks_left is some(left) {
+    succeeds == (old plan.ticks == left)
+      and (if succeeds {
+        plan.ticks == step.plan.ticks and result.ticks_left == plan.ticks
+      })
+  } else {
+    keeps_waved(old plan, plan) and (if succeeds { result.ticks_left is none })
+  }
+
+  before = copy plan
+  left = step.ticks_left else {
+    plan.restore(step.plan)
+    return Step.to(before)
+  }
+
+  plan.restore_with_ticks(step.plan, left)
+  Step { plan: before, ticks_left: plan.ticks }
+}
