@@ -4,7 +4,6 @@ import widgets/toasts
 import widgets/tooltips
 import ./book
 import ./bookmark
-import ./ramp
 import ./rules/boat
 import ./rules/plans { Plan }
 import ./views/booking_slip { BookingSlip }
@@ -21,7 +20,7 @@ claim never uses Plan.restore except [book.step_back, book.step_forward]
 claim never uses Plan.restore_with_ticks except [book.step_back, book.step_forward]
 
 // Nothing is saved but by way of rules/changes, whose claims keep a waved vehicle where it stands.
-claim never uses Storage.set except [book.save, book.retrace, ramp.tick_off, ramp.follow_change]
+claim never uses Storage.set except [book.save, book.retrace, book.forget_old_ticks]
 
 type Shortcut = undo | redo
 

@@ -2,7 +2,7 @@
 import storage
 import extra/undo
 import widgets/toasts
-import ./ramp
+import ./rules/boarding { Tick }
 import ./rules/changes { Change, Step }
 import ./rules/moves
 import ./rules/plans { Booking, Move, Plan }
@@ -13,8 +13,11 @@ import ./rules/words
 
 var history = undo.History<Step>.new()
 
-// Once another tab has written in the book, an Undo here would erase its work.
-live saved = storage.slot("plan", sample.awkward_load(), on.outside_change: @history.clear())
+// The bookings as this tab's latest step left them.
+var last_written = List<Booking>()
+
+live saved = storage.slot("plan", sample.awkward_load(), on.outside_change: follow_other_tab())
+live old_ticks = storage.slot("ticks", List<Tick>())
 
 pub live plan = @saved.value
 pub live can_undo = @history.can_undo()
@@ -26,22 +29,45 @@ pub var news = ""
 task fall_back_on_the_sample {
   run while @saved.is_unreadable
 
-  // The lost plan may have had the sample's ids.
-  ramp.tick_off(0)
   toasts.show("The saved plan couldn't be read, so this is the sample load.", duration: 0s)
+}
+
+task adopt_old_ticks {
+  if @old_ticks.value.is_empty() { return }
+
+  // A lost plan may have had the sample's ids.
+  if not @saved.is_unreadable { _ = save(:adopt_ticks(@old_ticks.value)) }
+  await until not @saved.has_failed
+  forget_old_ticks()
+}
+
+fn forget_old_ticks() { @old_ticks.set([]) }
+
+// Once another tab has changed the bookings, an Undo here would erase its work. Its ticks are safe.
+fn follow_other_tab() {
+  if @plan.bookings != @last_written { @history.clear() }
 }
 
 fn save(change: Change) -> Step { @saved.change(it => changes.make(edit it, change)) }
 
-fn retrace(step: Step) -> Step { @saved.change(it => changes.retrace(edit it, step)) }
+fn retrace(step: Step) -> Step {
+  way_back = @saved.change(it => changes.retrace(edit it, step))
+  @last_written = @plan.bookings
+  way_back
+}
 
 // Makes a change as one step that can be undone.
 fn write(change: Change) {
   step = save(change)
   if @plan == step.plan { return }
   @history.record(step)
-  ramp.follow_change(step.plan, @plan)
+  @last_written = @plan.bookings
 }
+
+// These aren't steps for Undo, which would take back a tick.
+pub fn wave_on(booking: Booking) { _ = save(:wave_on(booking.id)) }
+
+pub fn back_one() { _ = save(:back_one) }
 
 pub fn make_move(move: Move) {
   booking = @plan.find(move.id) else return

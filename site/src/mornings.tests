@@ -1,4 +1,5 @@
 // Generated mornings at the ramp, which are checked against a record of who really drove aboard.
+import random
 import test_tabs { BrowserTab }
 import ./reading { at_the_ramp, click_each, key_in, lanes, next_call, open_at, pick, ticked }
 import ./rules/boat { Lane, Place }
@@ -31,7 +32,26 @@ type Act =
   | reload
   | other_tab
 
-type Acts = List<Act> where 6 <= it.size <= 10
+// A morning takes seconds in a browser, so this draws a few, where a parameter would draw a
+// hundred.
+fn draw_acts(seed: u64) -> List<Act> {
+  var dice = random.new(seed)
+  List.filled_by(16, _ => {
+    driver = Driver.all[dice.below(Driver.all.size)]
+    press = Act.press(driver, Key.all[dice.below(Key.all.size)])
+    others: List<Act> = [
+      :back_one,
+      :strike_out(driver),
+      :skipper,
+      :undo,
+      :redo,
+      :reload,
+      :other_tab,
+    ]
+    choices = [press, press, press, Act.wave_on, Act.wave_on] + others
+    choices[dice.below(choices.size)]
+  })
+}
 
 // `aboard` has each name and its lane, in the order in which they were waved on.
 fn expect_to_show(tab: BrowserTab, aboard: [(Text, Lane)]) {
@@ -64,8 +84,7 @@ fn is_booked(tab: BrowserTab, driver: Driver) -> Bool {
   lanes(tab).any(it => it.contains(driver.title))
 }
 
-test "whatever is done in either tab, those aboard keep their ticks and places" (acts: Acts)
-    with test_tabs {
+test "whatever is done in either tab, those aboard keep their ticks and places" with test_tabs {
   set_time_limit(5m)
   var tab = open_at(plan_of([
     (port, car("Ann", island: :calfholm)),
@@ -79,7 +98,7 @@ test "whatever is done in either tab, those aboard keep their ticks and places" 
   var other = at_the_ramp(), aboard = List<(Text, Lane)>()
 
   // Each morning begins with ticks in two lanes, since few would get that far by chance.
-  for act in [Act.wave_on, Act.wave_on] + acts {
+  for act in [Act.wave_on, Act.wave_on] + draw_acts(u64(each(0..8))) {
     match act {
       :wave_on => wave_on(tab, edit aboard)
       :back_one => if aboard.pop() is not none { tab.click("Back one") }

@@ -1,21 +1,11 @@
-// How far the boarding has got. It's saved, since a phone in a pocket may reload the page.
-import storage
+// How far the boarding has got.
 import ./book
-import ./rules/boarding { Tick }
-import ./rules/plans { Booking, Plan }
-
-live ticks = storage.slot("ticks", List<Tick>())
+import ./rules/boarding
+import ./rules/plans { Booking }
 
 pub live calls = boarding.order(book.plan)
-pub live waved = boarding.count_waved(@calls, @ticks.value)
+pub live next = boarding.next_call(book.plan)
 
-pub fn is_still_to_board(booking: Booking) -> Bool { @calls[@waved..].has(booking) }
-
-// Ticks off the first `count` calls, and no others.
-pub fn tick_off(count: Int) {
-  if 0 <= count <= @calls.size { @ticks.set(@calls[..count].map(boarding.tick_for)) }
-}
-
-pub fn follow_change(before: Plan, after: Plan) {
-  @ticks.change(it => it = boarding.ticks_kept(it, before, after))
+pub fn is_still_to_board(booking: Booking) -> Bool {
+  @calls.has(booking) and not book.plan.is_waved(booking.id)
 }

@@ -1,6 +1,7 @@
 import test_tabs { BrowserTab, css, open_tab }
 import ./reading {
-  at_the_ramp, click_each, key_in, lanes, line_of, next_call, open_at, pick, ticked, turn_to,
+  at_the_ramp, click_each, key_in, lanes, lengths_left, line_of, next_call, notices, open_at, pick,
+  ticked, turn_to,
 }
 import ./rules/boat { Place }
 import ./rules/helpers { car, plan_of }
@@ -45,20 +46,21 @@ test "waving fills the deck one vehicle at a time, up to the last" {
   expect tab.is_disabled("Wave on")
 }
 
-test "ticks outlast a reload, and a change of plan only rubs out those from that point on" {
-  tab = at_the_ramp()
-  for _ in 0..3 { tab.click("Wave on") }
+test "ticks outlast a reload, and a change behind those who are aboard" {
+  tab = at_the_ramp(waved: 2)
   tab.reload()
   turn_to(tab, "Wave aboard")
-  key_in(tab, "The post van", "shift+up")
-  expect tab.count(css(".waved")) == 3
-  key_in(tab, "The nurse", "shift+down")
-  expect tab.texts(css(".waved")) == ["The feed truck"]
+  key_in(tab, "Erlend's tractor", "0")
+  expect lanes(tab)[3] == "Magnus, Boat trailer, Erlend's tractor, Flatbed trailer"
+  expect lengths_left(tab)[0] == "11.5 m"
+  expect ticked(tab) == ["The feed truck", "The nurse"]
+  expect next_call(tab) == "The school bus next, to the middle lane."
 }
 
 test "a vehicle that backed off to the quay is called again when it gets its place back" {
   tab = at_the_ramp()
   for _ in 0..10 { tab.click("Wave on") }
+  tab.click("Back one")
   key_in(tab, "Mrs Flett", "0 3")
   expect tab.texts(css(".next")) == ["Mrs Flett next, to the starboard lane."]
 }
@@ -79,6 +81,7 @@ test "however a vehicle goes to the quay and comes back, it has to be waved aboa
   turn_to(tab, "Wave aboard")
   key_in(tab, "Ann", "1")
   tab.click("Wave on")
+  if way_off != :eraser { tab.click("Back one") }
 
   match way_off {
     :keys => key_in(tab, "Ann", "0")
@@ -132,7 +135,9 @@ test "a new booking doesn't inherit the tick of one that was undone" {
   tab = at_the_ramp()
   book_aboard(tab, "the baker", "3")
   for _ in 0..11 { tab.click("Wave on") }
-  for _ in 0..2 { tab.click("Undo") }
+  tab.click("Undo")
+  expect ticked(tab).last() == "The baker"
+  click_each(tab, ["Back one", "Undo", "Undo"])
   book_aboard(tab, "the doctor", "3")
   expect tab.texts(css(".next")) == ["The doctor next, to the starboard lane."]
 }
@@ -141,8 +146,9 @@ test "a tick on a blank page doesn't pass to a booking that Undo brings back" {
   tab = at_the_ramp()
   click_each(tab, ["Start again", "Start a blank page", "Rub out"])
   book_aboard(tab, "the baker", "1")
-  tab.click("Wave on")
-  for _ in 0..3 { tab.click("Undo") }
+  click_each(tab, ["Wave on", "Undo"])
+  expect ticked(tab) == ["The baker"]
+  click_each(tab, ["Back one", "Undo", "Undo", "Undo"])
   expect tab.texts(css(".next")) == ["The feed truck next, to the port lane."]
 }
 
@@ -150,6 +156,8 @@ test "a tick on the sample load doesn't pass to a booking that Undo brings back"
   tab = open_at(plan_of([(Place.aboard(:port), car("the baker"))]))
   turn_to(tab, "Wave aboard")
   click_each(tab, ["Start again", "Bring back the sample load", "Rub out", "Wave on", "Undo"])
+  expect ticked(tab) == ["The feed truck"]
+  click_each(tab, ["Back one", "Undo"])
   expect tab.texts(css(".next")) == ["The baker next, to the port lane."]
 }
 
@@ -163,22 +171,21 @@ test "the sample load doesn't inherit the ticks of a plan that can't be read" {
   expect tab.texts(css(".next")) == ["The feed truck next, to the port lane."]
 }
 
-type Change = move | strike_out | skipper | clear_deck | blank_page | sample
-
-test "whatever change costs the mate his ticks, Undo brings them back" {
+test "each of the eraser's choices clears the ticks, Undo brings them back and Redo clears them" {
   set_time_limit(4m)
-  tab = at_the_ramp()
-  tab.click("Wave on")
-  match each(Change.all) {
-    :move => key_in(tab, "The feed truck", "0")
-    :strike_out => pick(tab, "The feed truck", "Strike out")
-    :skipper => click_each(tab, ["Kirkhaven", "Ask the skipper", "Wave aboard"])
-    :clear_deck => click_each(tab, ["Start again", "Send everyone to the quay"])
-    :blank_page => click_each(tab, ["Start again", "Start a blank page", "Rub out"])
-    :sample => click_each(tab, ["Start again", "Bring back the sample load", "Rub out"])
-  }
-
-  expect tab.count(css(".waved")) == 0
+  tab = at_the_ramp(waved: 2)
+  click_each(tab, [
+    "Start again",
+    each("Send everyone to the quay", "Start a blank page", "Bring back the sample load"),
+  ])
+  if tab.is_visible("Rub out") { tab.click("Rub out") }
+  expect ticked(tab).is_empty()
   tab.click("Undo")
-  expect tab.texts(css(".waved")) == ["The feed truck"]
+  expect ticked(tab) == ["The feed truck", "The nurse"]
+  tab.click("Redo")
+  expect ticked(tab).is_empty()
+  click_each(tab, ["Undo", "Back one", "Redo"])
+  expect notices(tab)
+    == ["Not redone. “Back one” has changed the ticks since Undo brought them back."]
+  expect ticked(tab) == ["The feed truck"] and tab.is_enabled("Redo")
 }

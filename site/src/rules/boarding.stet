@@ -21,18 +21,30 @@ pub fn order(plan: Plan) -> List<Booking> {
   plan.queue(:aboard(:port)) + plan.queue(:aboard(:middle)) + plan.queue(:aboard(:starboard))
 }
 
-// A vehicle that has been waved aboard, and the lane that it was sent to.
+pub fn next_call(plan: Plan) -> Booking? {
+  // Nobody who is aboard is called again, and the ramp isn't raised on anyone who has a place.
+  claim if result is some(it) {
+    plan.bookings.has(it) and it.place != :quay and not plan.ticks.has(it.id)
+  }
+
+  claim (result is none)
+    == (every it in plan.bookings { it.place == :quay or plan.ticks.has(it.id) })
+
+  order(plan).first_where(it => not plan.is_waved(it.id))
+}
+
+// A tick as older books saved it, apart from the plan.
 pub data Tick { id: Int, place: Place }
 pub Tick is Json
 
-pub fn tick_for(booking: Booking) -> Tick { Tick { id: booking.id, place: booking.place } }
+fn tick_for(booking: Booking) -> Tick { Tick { id: booking.id, place: booking.place } }
 
 spec fn is_ticked(calls: [Booking], ticks: [Tick], at: Int) -> Bool {
   (some(booking), some(tick)) = (calls.get(at), ticks.get(at)) else return false
   tick.id == booking.id and tick.place == booking.place
 }
 
-// If the plan is changed during boarding, the ticks only count up to the first difference.
+// An older book only showed its ticks up to the first that differed from the calls.
 pub fn count_waved(calls: [Booking], ticks: [Tick]) -> Size {
   claim result <= calls.size and every at in 0..result { is_ticked(calls, ticks, at) }
   claim not is_ticked(calls, ticks, result)
@@ -44,28 +56,14 @@ pub fn count_waved(calls: [Booking], ticks: [Tick]) -> Size {
   calls.size
 }
 
-fn is_on_deck(plan: Plan, id: Int) -> Bool {
-  plan.bookings.any(it => it.id == id and it.place != :quay)
-}
+// Gives a plan from an older book the ticks that the book showed.
+pub fn adopt_ticks(edit plan: Plan, ticks: [Tick]) {
+  claim plan.bookings == old plan.bookings
+  claim if not (old plan.ticks).is_empty() { identical(plan, old plan) }
 
-// The ticks that are left once the mate has changed the plan. Going to the quay doesn't rub a tick
-// out, so that Undo can bring it back. Being given a place again does.
-pub fn ticks_kept(ticks: [Tick], before: Plan, after: Plan) -> List<Tick> {
-  // Nobody comes from the quay with a tick.
-  claim every waiting in before.queue(:quay) {
-    every it in after.bookings {
-      if it.id == waiting.id and it.place != :quay { not result.has(tick_for(it)) }
-    }
-  }
-
-  // No tick is made up, and they're only rubbed out from a newcomer's onward.
-  claim result.size <= ticks.size and result == ticks[..result.size]
-  claim if ticks.get(result.size) is some(first_lost) {
-    is_on_deck(after, first_lost.id) and not is_on_deck(before, first_lost.id)
-  }
-
-  newcomer = ticks.find_where(it => is_on_deck(after, it.id) and not is_on_deck(before, it.id))
-  ticks[..newcomer else ticks.size]
+  if not plan.ticks.is_empty() { return }
+  calls = order(plan)
+  for booking in calls[..count_waved(calls, ticks)] { plan.wave_on(booking.id) }
 }
 
 pub fn call(vehicle: Vehicle) -> Text {

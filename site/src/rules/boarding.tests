@@ -1,4 +1,4 @@
-import ./helpers { car, middle, plan_of, port, towing }
+import ./helpers { car, middle, plan_of, port, starboard, towing }
 
 test "the script goes lane by lane from the bow, and ends with those who stay behind" {
   plan = plan_of([
@@ -18,7 +18,10 @@ test "the script goes lane by lane from the bow, and ends with those who stay be
   ]
 }
 
-test "a tick doesn't count once its vehicle has been given another lane" {
-  ticks = order(plan_of([(port, car("Ann")), (port, car("Bo"))])).map(tick_for)
-  expect count_waved(order(plan_of([(port, car("Ann")), (middle, car("Bo"))])), ticks) == 1
+test "an older book's ticks are taken up to the first that it didn't show" {
+  ticks =
+    order(plan_of([(port, car("Ann")), (port, car("Bo")), (starboard, car("Cy"))])).map(tick_for)
+  var plan = plan_of([(port, car("Ann")), (middle, car("Bo")), (starboard, car("Cy"))])
+  adopt_ticks(edit plan, ticks)
+  expect plan.ticks == [1]
 }

@@ -1,6 +1,6 @@
 // Everything that can be done to the book. The page writes by `make` and `retrace` alone, so their
 // claims also hold for any change that's added later.
-import ./boarding
+import ./boarding { Tick }
 import ./plans { Move, Plan, keeps_waved }
 import ./skipper
 import ./vehicles { Vehicle }
@@ -14,6 +14,9 @@ pub type Change =
   | strike_out(id: Int)
   | ask_the_skipper
   | erase(Erasure)
+  | wave_on(id: Int)
+  | back_one
+  | adopt_ticks(List<Tick>)
 
 // The plan that Undo or Redo goes back to. Only the eraser's steps bring back ticks, and they have
 // `ticks_left`, which are the ticks that they have to find.
@@ -34,10 +37,17 @@ fn erase(edit plan: Plan, erasure: Erasure) {
 // Returns the step that would undo the change.
 pub fn make(edit plan: Plan, change: Change) -> Step {
   claim if fails { identical(plan, old plan) }
-  claim if change is :book(_) | :ask_the_skipper | :erase(_) { succeeds }
+  claim if fails { change is :move(_) | :amend(_, _) | :strike_out(_) }
   claim match change {
     :erase(_) => plan.ticks.is_empty()
+    :wave_on(id) => plan.ticks == old plan.ticks or plan.ticks == old plan.ticks + [id]
+    :back_one => plan.ticks == (old plan.ticks)[..max(old plan.ticks.size - 1, 0)]
+    :adopt_ticks(_) => plan.ticks == old plan.ticks or (old plan.ticks).is_empty()
     else => keeps_waved(old plan, plan)
+  }
+
+  claim if change is :wave_on(_) | :back_one | :adopt_ticks(_) {
+    plan.bookings == old plan.bookings
   }
 
   claim if succeeds { result.plan == old plan }
@@ -53,6 +63,9 @@ pub fn make(edit plan: Plan, change: Change) -> Step {
     :strike_out(id) => plan.cancel(id)
     :ask_the_skipper => if skipper.improve(plan) is some(better) { plan = better }
     :erase(erasure) => erase(edit plan, erasure)
+    :wave_on(id) => plan.wave_on(id)
+    :back_one => plan.back_one()
+    :adopt_ticks(ticks) => boarding.adopt_ticks(edit plan, ticks)
   }
 
   Step { plan: before, ticks_left: if change is :erase(_) { plan.ticks } else { none } }

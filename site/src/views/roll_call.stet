@@ -8,9 +8,9 @@ import ../rules/boat { Lane }
 import ../rules/words
 import ../voice
 
-// A reading is out of date once the plan changes, and has no Stop button once the page is turned.
+// A reading is out of date once the order changes, and has no Stop button once the page is turned.
 task stop_reading {
-  restart on book.plan, bookmark.chapter
+  restart on book.plan.bookings, bookmark.chapter
 
   voice.hush()
 }
@@ -43,11 +43,9 @@ pub view RollCall() {
 }
 
 view Waving() {
-  next = ramp.calls.get(ramp.waved)
-
   <div class="waving">
     <p class="next" role="status">
-      if next is some(booking) {
+      if ramp.next is some(booking) {
         <b>{words.capitalized(booking.vehicle.name)}</b>
         " next, to {words.place_name(booking.place)}."
       } else {
@@ -55,10 +53,14 @@ view Waving() {
         " Raise the ramp."
       }
     </p>
-    <button class="primary" disabled={next is none} on.click={ramp.tick_off(ramp.waved + 1)}>
+    <button
+      class="primary"
+      disabled={ramp.next is none}
+      on.click={if ramp.next is some(booking) { book.wave_on(booking) }}
+    >
       "Wave on"
     </button>
-    <button class="ghost" disabled={ramp.waved == 0} on.click={ramp.tick_off(ramp.waved - 1)}>
+    <button class="ghost" disabled={book.plan.ticks.is_empty()} on.click={book.back_one()}>
       "Back one"
     </button>
   </div>
@@ -69,9 +71,9 @@ view LaneCalls(lane: Lane) {
 
   <h3>{lane.title}</h3>
   <ol start={first + 1}>
-    for at, booking in ramp.calls {
+    for booking in ramp.calls {
       if booking.place != :aboard(lane) { continue }
-      <li class.waved={at < ramp.waved} class.up-next={at == ramp.waved}>
+      <li class.waved={book.plan.is_waved(booking.id)} class.up-next={booking == ramp.next}>
         {boarding.call(booking.vehicle)}
       </li>
     }
