@@ -106,6 +106,11 @@ pub fn ask_the_skipper() {
   toasts.show(skipper.explain(before, @plan), kind: :success, duration: 12s)
 }
 
+pub fn rub_out_ticks() {
+  write(:erase(:ticks))
+  @news = "Rubbed out the ticks."
+}
+
 pub fn send_all_to_the_quay() {
   write(:erase(:deck))
   @news = "Everyone is on the quay."

@@ -1,5 +1,7 @@
 import test_tabs { BrowserTab, css, open_tab }
-import ./reading { key_in, lanes, lengths_left, sample_lanes, turn_to }
+import ./reading {
+  at_the_ramp, key_in, lanes, lengths_left, next_call, notices, sample_lanes, ticked, turn_to,
+}
 
 with test_tabs
 
@@ -57,4 +59,37 @@ test "undoing a cleared deck brings back the ticks too" {
   start_again(tab, "Send everyone to the quay")
   tab.click("Undo")
   expect tab.texts(css(".waved")) == ["The feed truck", "The nurse"]
+}
+
+test "rubbing out the ticks keeps the plan, and is only offered while there are some" {
+  set_time_limit(2m)
+  tab = at_the_ramp(waved: 10)
+  start_again(tab, "Rub out the ticks")
+  expect lanes(tab) == sample_lanes and next_call(tab) == "The feed truck next, to the port lane."
+  tab.click("Start again")
+  expect tab.is_disabled("Rub out the ticks")
+  tab.press("escape")
+  tab.click("Undo")
+  expect ticked(tab).size == 10 and next_call(tab) == "That's the last one. Raise the ramp."
+
+  start_again(tab, "Send everyone to the quay")
+  expect lanes(tab)[..3] == ["", "", ""]
+  tab.click("Undo")
+  expect lanes(tab) == sample_lanes and ticked(tab).size == 10
+}
+
+test "the eraser isn't undone while there are ticks that were given since" {
+  set_time_limit(2m)
+  tab = at_the_ramp(waved: 2)
+  start_again(tab, "Rub out the ticks")
+  for _ in 0..5 { tab.click("Wave on") }
+  tab.click("Undo")
+  expect notices(tab) == [
+    "Not undone. You've waved the feed truck, the nurse, Erlend's tractor, the school bus and the "
+      + "birdwatchers aboard. Take the ticks back with “Back one” first.",
+  ]
+  expect ticked(tab).size == 5
+  for _ in 0..5 { tab.click("Back one") }
+  tab.click("Undo")
+  expect ticked(tab) == ["The feed truck", "The nurse"]
 }

@@ -132,6 +132,7 @@ test "a latecomer costs nobody a tick, and Back one takes the ticks back as they
 }
 
 test "a new booking doesn't inherit the tick of one that was undone" {
+  set_time_limit(2m)
   tab = at_the_ramp()
   book_aboard(tab, "the baker", "3")
   for _ in 0..11 { tab.click("Wave on") }
@@ -176,7 +177,12 @@ test "each of the eraser's choices clears the ticks, Undo brings them back and R
   tab = at_the_ramp(waved: 2)
   click_each(tab, [
     "Start again",
-    each("Send everyone to the quay", "Start a blank page", "Bring back the sample load"),
+    each(
+      "Send everyone to the quay",
+      "Start a blank page",
+      "Bring back the sample load",
+      "Rub out the ticks",
+    ),
   ])
   if tab.is_visible("Rub out") { tab.click("Rub out") }
   expect ticked(tab).is_empty()

@@ -5,7 +5,8 @@ import ./plans { Move, Plan, keeps_waved }
 import ./skipper
 import ./vehicles { Vehicle }
 
-pub type Erasure = deck | bookings(fresh: Plan)
+// How much the eraser rubs out. The ticks go in every case.
+pub type Erasure = ticks | deck | bookings(fresh: Plan)
 
 pub type Change =
   | move(Move)
@@ -27,6 +28,7 @@ pub fn Step.to(plan: Plan) -> Step { Step { plan, ticks_left: none } }
 fn erase(edit plan: Plan, erasure: Erasure) {
   plan.rub_out_ticks()
   match erasure {
+    :ticks => {}
     :deck => for booking in boarding.order(plan) {
       plan.move(Move { id: booking.id, to: :quay }) catch _ { panic("the quay takes anyone") }
     }

@@ -33,7 +33,7 @@ test "Undo of an amendment or of a move astern keeps the ticks that were given s
 test "the eraser's ticks come back in their order, and only go again while they're all there" {
   var plan = deck()
   for id in [3, 1] { plan.wave_on(id) }
-  undo = make(edit plan, :erase(each(Erasure.deck, Erasure.bookings(deck()))))
+  undo = make(edit plan, :erase(each(Erasure.ticks, Erasure.deck, Erasure.bookings(deck()))))
   expect plan.ticks.is_empty()
   redo = retrace(edit plan, undo)
   expect plan.bookings == deck().bookings and plan.ticks == [3, 1]

@@ -28,6 +28,9 @@ pub view StartAgain() {
     <MenuItem on.click={replace_bookings(sample.awkward_load())}>
       "Bring back the sample load"
     </MenuItem>
+    <MenuItem disabled={book.plan.ticks.is_empty()} on.click={book.rub_out_ticks()}>
+      "Rub out the ticks"
+    </MenuItem>
   </Menu>
   <dialog.ConfirmDialog/>
 }
