@@ -1,7 +1,7 @@
-import test_tabs { BrowserTab, css }
+import test_tabs { BrowserTab, css, open_tab }
 import ./reading {
-  at_the_ramp, click_each, drag_above, hold, key_in, lanes, lengths_left, next_call, notices, pick,
-  sample_lanes, ticked,
+  at_the_ramp, click_each, drag_above, hold, key_in, lanes, lengths_left, line_of, next_call,
+  note_beside, notices, pick, sample_lanes, ticked, turn_to,
 }
 
 with test_tabs
@@ -19,6 +19,22 @@ test "the skipper works around those who are aboard, and the nurse stays boxed i
   expect tab.texts(css(".stamp")) == ["1 boxed in on the run"]
   expect ticked(tab) == ["The feed truck", "The nurse"]
   expect next_call(tab) == "The birdwatchers next, to the port lane."
+  expect notices(tab) == [
+    "The skipper sent Erlend's tractor to the middle lane and the birdwatchers to the port lane. "
+      + "1 is still boxed in. There's no room for Magnus.",
+  ]
+}
+
+test "she takes Magnus even if that boxes two in, and does better once the truck has backed off" {
+  tab = at_the_ramp(waved: 1)
+  click_each(tab, ["Kirkhaven", "Ask the skipper"])
+  expect lanes(tab)[0] == "The feed truck, The school bus, Erlend's tractor, Flatbed trailer"
+  expect lanes(tab)[1].starts_with("Magnus") and lanes(tab)[2].contains("The nurse")
+  expect lengths_left(tab) == ["0.0 m", "0.7 m", "1.4 m"]
+  expect tab.texts(css(".stamp")) == ["2 boxed in on the run"]
+  click_each(tab, ["Wave aboard", "Back one", "Kirkhaven", "Ask the skipper"])
+  expect lanes(tab)[0] == "The school bus, Erlend's tractor, Flatbed trailer, The feed truck"
+  expect tab.texts(css(".stamp")) == ["Clear to sail"]
 }
 
 // Expects one notice, which puts a refusal down to this waved vehicle, and dismisses it.
@@ -42,6 +58,7 @@ test "no gesture moves a waved vehicle, or strikes it out" {
       :outline_drag => drag_above(tab, "The nurse", "Magnus")
       :drawing_drag => {
         hold(tab, "the nurse", 123.0, 280.0)
+        expect tab.texts(css(".refusal")) == ["Waved aboard"]
         tab.pointer_up()
       }
     }
@@ -69,6 +86,7 @@ test "no gesture puts another ahead of a waved vehicle" {
       :outline_drag => drag_above(tab, "Flatbed trailer", "The nurse")
       :drawing_drag => {
         hold(tab, "Erlend's tractor", 47.0, 150.0)
+        expect tab.texts(css(".refusal")) == ["Place taken"]
         tab.pointer_up()
       }
     }
@@ -95,4 +113,47 @@ test "Undo and Redo don't move a waved vehicle, and the step waits" {
   expect_refusal_for(tab, "the feed truck")
   click_each(tab, ["Back one", "Redo"])
   expect lanes(tab)[0].starts_with("The nurse, The feed truck")
+}
+
+const ticked_lines = ".line:has(.tick) .name"
+
+test "a waved vehicle's line has a tick until the boat sails, and no lane offers it room" {
+  tab = at_the_ramp(waved: 2)
+  for chapter in ["Wave aboard", "Kirkhaven"] {
+    turn_to(tab, chapter)
+    expect tab.texts(css(ticked_lines)) == ["The feed truck", "The nurse"]
+  }
+
+  tab.click(line_of("The nurse"))
+  expect tab.name_of(css("[role=treeitem][aria-selected=true]"))
+    .starts_with("The nurse waved aboard")
+  for lane in ["Middle lane", "Starboard lane"] {
+    expect note_beside(tab, lane) == "Too late for the nurse, already aboard."
+  }
+
+  tab.resize(360, 740)
+  expect tab.is_visible(css(".tick svg")) and not tab.overflows_horizontally(css("html"))
+  turn_to(tab, "Arnsay")
+  expect tab.count(css(".tick")) == 0
+}
+
+test "a waved vehicle can be amended where it stands, and is still fixed in another tab" {
+  set_time_limit(2m)
+  tab = at_the_ramp(waved: 2)
+  pick(tab, "The nurse", "Amend…")
+  tab.type("Length (m)", "5.9")
+  tab.click("Save")
+  expect tab.texts(css("form [role=alert]")) == [
+    "Not saved. The nurse would overfill the port lane by 0.1 m. Move it to the quay first. "
+      + "It can go once “Back one” has taken its tick.",
+  ]
+  tab.type("Length (m)", "5.8")
+  tab.click("Save")
+  expect lengths_left(tab)[0] == "0.0 m" and ticked(tab) == ["The feed truck", "The nurse"]
+
+  second = open_tab("/")
+  expect second.texts(css(ticked_lines)) == ["The feed truck", "The nurse"]
+  key_in(second, "The nurse", "0")
+  expect_refusal_for(second, "the nurse")
+  expect lanes(second) == sample_lanes
 }

@@ -29,6 +29,19 @@
   flex: 1;
 }
 
+/* A tick goes at the very edge of the row, where it takes no room from the name. */
+.tick {
+  position: absolute;
+  left: 0.1rem;
+}
+
+/* Unlike the other pictures, a tick stays on a narrow page. */
+.entry .tick :global(svg) {
+  display: block;
+  color: var(--green-ink);
+  stroke-width: 3.5;
+}
+
 .heading .name {
   font-weight: 700;
   letter-spacing: 0.1em;
