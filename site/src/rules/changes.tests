@@ -1,4 +1,6 @@
+import ./boat { Place }
 import ./helpers { car, middle, names_in, plan_of, port, with_ticks }
+import ./moves
 import ./plans { StepRefusal }
 
 fn deck() -> Plan {
@@ -45,4 +47,100 @@ test "the eraser's ticks come back in their order, and only go again while they'
   plan.wave_on(1)
   _ = retrace(edit plan, redo)
   expect plan.ticks.is_empty()
+}
+
+type Index = Int where 0 <= it <= 3
+
+type Act =
+  | wave_on
+  | back_one
+  | undo
+  | redo
+  | skipper
+  | book
+  | rub_out
+  | clear_deck
+  | new_page
+  | strike_out(Index)
+  | move(from: Index, to: Place, ahead: Index)
+
+fn change_for(act: Act, plan: Plan) -> Change? {
+  match act {
+    :skipper => :ask_the_skipper
+    :book => :book(car("Di", island: :bruna))
+    :rub_out => :erase(:ticks)
+    :clear_deck => :erase(:deck)
+    :new_page => :erase(:bookings(deck()))
+    :strike_out(at) => :strike_out(try plan.bookings.get(at)?.id)
+    :move(at, to, ahead) => :move(moves.to_position(plan, try plan.bookings.get(at)?.id, to, ahead))
+    else => none
+  }
+}
+
+// Where each of these vehicles stands: its lane, and all who are ahead of it.
+fn spots(plan: Plan, ids: [Int]) -> List<(Place, List<Int>)?> {
+  ids.map(id => {
+    booking = try plan.find(id)
+    queue = plan.queue(booking.place).map(it => it.id)
+    some((booking.place, queue[..try queue.find(id)].map(it => it)))
+  })
+}
+
+// A step, with the ticks before and after it if it was the eraser's.
+data Remembered { step: Step, swap: (List<Int>, List<Int>)? }
+
+fn expect_to_retrace(
+  edit plan: Plan,
+  edit aboard: List<Int>,
+  edit from: List<Remembered>,
+  edit to: List<Remembered>,
+) {
+  last = from.pop() else return
+  is_allowed = if last.swap is some((left, _)) {
+    aboard == left
+  } else {
+    spots(last.step.plan, aboard) == spots(plan, aboard)
+  }
+
+  step = retrace(edit plan, last.step) catch _ {
+    expect not is_allowed
+    return from.push(last)
+  }
+
+  expect is_allowed
+  if last.swap is some((_, brought)) { aboard = brought }
+  to.push(Remembered { step, swap: last.swap.map(it => (it.1, it.0)) })
+}
+
+test "any morning goes as a plain record of who is aboard says it should" (acts: List<Act>) {
+  var plan = deck(), aboard = List<Int>(), past = List<Remembered>(), future = List<Remembered>()
+  for act in acts {
+    before = copy plan
+    match act {
+      :wave_on => {
+        next = boarding.order(plan).first_where(it => not aboard.has(it.id)) else continue
+        expect boarding.next_call(plan) == next
+        _ = make(edit plan, :wave_on(next.id))
+        aboard.push(next.id)
+      }
+      :back_one => {
+        _ = make(edit plan, :back_one)
+        _ = aboard.pop()
+      }
+      :undo => expect_to_retrace(edit plan, edit aboard, edit past, edit future)
+      :redo => expect_to_retrace(edit plan, edit aboard, edit future, edit past)
+      else => {
+        change = change_for(act, plan) else continue
+        step = make(edit plan, change) catch _ { continue }
+        if plan == before { continue }
+        var remembered = Remembered { step, swap: none }
+        if change is :erase(_) { remembered.swap = (List<Int>(), replace(edit aboard, [])) }
+        past.push(remembered)
+        future.clear()
+        expect spots(plan, aboard) == spots(before, aboard)
+      }
+    }
+
+    expect plan.ticks == aboard
+  }
 }
