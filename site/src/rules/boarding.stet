@@ -30,6 +30,14 @@ pub fn next_call(plan: Plan) -> Booking? {
   claim (result is none)
     == (every it in plan.bookings { it.place == :quay or plan.ticks.has(it.id) })
 
+  // It's the first in the boarding order that has no tick.
+  spec calls = order(plan)
+  claim if result is some(next) {
+    any at, it in calls {
+      it == next and calls[..at].all(earlier => plan.ticks.has(earlier.id))
+    }
+  }
+
   order(plan).first_where(it => not plan.is_waved(it.id))
 }
 

@@ -91,10 +91,26 @@ spec fn keeps_lanes(before: Plan, bookings: [Booking]) -> Bool {
   }
 }
 
-// Whether the same vehicles are ticked, in the same order and the same lanes. Every plan has them
-// at the bow in that order, so none has moved or has had another put ahead of it.
+// Whether the same vehicles are ticked, in the same order and the same lanes.
 pub spec fn keeps_waved(before: Plan, after: Plan) -> Bool {
   after.ticks == before.ticks and keeps_lanes(before, after.bookings)
+}
+
+spec fn stands_ahead(plan: Plan, id: Int, other_id: Int) -> Bool {
+  any at, other in plan.bookings {
+    other.id == other_id
+      and any it in plan.bookings[..at] { it.id == id and it.place == other.place }
+  }
+}
+
+// This is what `keeps_waved` means on the real deck. A waved vehicle has ahead of it just those
+// that it had before, and they all drove aboard before it did.
+pub proof fn stays_where_it_stands(before: Plan, after: Plan, waved: Int, other: Int) {
+  require keeps_waved(before, after), before.ticks.has(waved)
+  claim stands_ahead(after, other, waved) == stands_ahead(before, other, waved)
+  claim if stands_ahead(after, other, waved) {
+    any turn, id in after.ticks { id == waved and after.ticks[..turn].has(other) }
+  }
 }
 
 pub fn Plan.new() -> Plan { Plan { bookings: [], next_id: 1 } }

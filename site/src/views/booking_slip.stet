@@ -52,7 +52,10 @@ fn amend(booking: Booking, vehicle: Vehicle) {
 
   book.amend(booking.id, vehicle) catch refusal {
     @problem = "Not saved. {words.refusal(vehicle, refusal)} Move it to the quay first."
-    if book.plan.is_waved(booking.id) { @problem += " It can go once “Back one” has taken its tick." }
+    if book.plan.is_waved(booking.id) {
+      @problem += " It can go once “Back one” has taken its tick."
+    }
+
     return
   }
 

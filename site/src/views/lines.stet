@@ -48,7 +48,9 @@ view VehicleLine(booking: Booking) {
       <VehicleIcon kind={vehicle.kind}/>
       <span class="name">{capitalized(vehicle.name)}</span>
       if bookmark.port is none and book.plan.is_waved(booking.id) {
-        <span class="tick"><Icon name={icons.check}/><span class="sr-only">"waved aboard"</span></span>
+        <span class="tick">
+          <Icon name={icons.check}/><span class="sr-only">"waved aboard"</span>
+        </span>
       }
       <Measures length={vehicle.length} height={vehicle.height}/>
       <span class="bound-for"><IslandTag island={vehicle.island}/></span>
