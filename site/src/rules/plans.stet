@@ -39,7 +39,7 @@ pub type Plan {
   claim every booking in @bookings {
     if booking.place is :aboard(lane) { booking.vehicle.is_low_enough_for(lane) }
   }
-  // The count of ids never falls, or a new booking could take over an old one's tick.
+  // The count of ids never falls, or a new booking could be taken for an old one.
   claim every method { @next_id >= old @next_id }
   // No vehicle has two ticks.
   // allow(slow-guard): the deck only holds so many.
