@@ -262,6 +262,13 @@ pub fn Plan.move(edit self, move: Move) {
 
   from = @position_of(move.id) else panic("a move that isn't refused is of a booking")
   moved = Booking { ..@bookings[from], place: move.to }
+  prove every lane in Lane.all {
+    length_taken(@bookings, lane) - length_in(@bookings[from], lane) + length_in(moved, lane)
+      <= lane.length
+  } by {
+    others_take_the_rest(@bookings, @bookings[from], lane)
+  }
+
   _ = @bookings.remove(from)
   prove @bookings.filter(it => it.id != move.id) == (old @bookings).filter(it => it.id != move.id)
   insert_ahead_of(edit @bookings, moved, move.ahead_of)
