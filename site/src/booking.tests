@@ -89,8 +89,8 @@ test "a trailer can be added to a vehicle on deck only if it fits there" {
   tab.type("Towing", "Flatbed trailer")
   tab.click("Save")
   expect tab.texts(css("form [role=alert]")) == [
-    "Not saved. The nurse, with the flatbed trailer, would overfill the port lane by 2.1 m. "
-      + "Move it to the quay first.",
+    "Not saved. The nurse, with the flatbed trailer, would overfill the port lane by 2.1 m "
+      + "from Kirkhaven to Arnsay. Move it to the quay first.",
   ]
   tab.type("Its length (m)", "1.9")
   tab.click("Save")
@@ -123,7 +123,8 @@ test "a vehicle's menu moves it, by the same rules" {
   pick(tab, "The nurse", "Move up")
   expect lanes(tab)[1].ends_with("The oil tanker, The nurse, The minister")
   pick(tab, "The vet", "Send to the middle lane")
-  expect notices(tab) == ["Not moved. The vet would overfill the middle lane by 3.4 m."]
+  expect notices(tab)
+    == ["Not moved. The vet would overfill the middle lane by 3.4 m from Kirkhaven to Arnsay."]
 }
 
 test "the menu works from the keys, which then go back to the outline" {

@@ -24,11 +24,16 @@ test "a vehicle and its trailer move together, whichever is dragged" {
 test "a move that doesn't fit is refused with the reason, and leaves the order as it was" {
   set_time_limit(2m)
   (moved, target, reason) = each(
-    ("The vet", "The nurse", "The vet would overfill the port lane by 2.7 m."),
+    (
+      "The vet",
+      "The nurse",
+      "The vet would overfill the port lane by 2.7 m from Kirkhaven to Arnsay.",
+    ),
     (
       "Mrs Flett",
       "The minister",
-      "Mrs Flett, with the livestock trailer, would overfill the middle lane by 2.1 m.",
+      "Mrs Flett, with the livestock trailer, would overfill the middle lane by 2.1 m "
+        + "from Kirkhaven to Arnsay.",
     ),
     (
       "The school bus",

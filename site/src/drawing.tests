@@ -58,7 +58,9 @@ test "a drag on the drawing says that it won't fit before it's let go, and is re
   tab.point_at(css("#deck"), 85.0, 300.0)
   expect tab.texts(css(".refusal")) == ["3.5 m too long"]
   tab.pointer_up()
-  expect notices(tab) == ["Not moved. The feed truck would overfill the middle lane by 3.5 m."]
+  expect notices(tab) == [
+    "Not moved. The feed truck would overfill the middle lane by 3.5 m from Kirkhaven to Arnsay.",
+  ]
   expect lanes(tab) == sample_lanes
 }
 

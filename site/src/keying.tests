@@ -49,7 +49,8 @@ test "keys on a trailer move its vehicle, and are refused as a drag is" {
   tab.click(line_of("Flatbed trailer"))
   tab.press("shift+down")
   expect notices(tab) == [
-    "Not moved. Erlend's tractor, with the flatbed trailer, would overfill the middle lane by 4.5 m.",
+    "Not moved. Erlend's tractor, with the flatbed trailer, would overfill the middle lane by 4.5 m "
+      + "from Kirkhaven to Arnsay.",
   ]
   expect lanes(tab) == sample_lanes
   tab.press("shift+up")
@@ -59,7 +60,7 @@ test "keys on a trailer move its vehicle, and are refused as a drag is" {
 test "the other lanes say whether they would take the chosen vehicle" {
   tab = open_tab("/")
   tab.click(line_of("Magnus"))
-  expect note_beside(tab, "Middle lane") == "5.1 m too short for Magnus."
+  expect note_beside(tab, "Middle lane") == "5.1 m too short for Magnus from Kirkhaven to Arnsay."
   expect note_beside(tab, "Starboard lane") == "Too low for the boat trailer."
   tab.click(line_of("The nurse"))
   expect note_beside(tab, "Port lane") == "Open to the sky."

@@ -144,8 +144,8 @@ test "a waved vehicle can be amended where it stands, and is still fixed in anot
   tab.type("Length (m)", "5.9")
   tab.click("Save")
   expect tab.texts(css("form [role=alert]")) == [
-    "Not saved. The nurse would overfill the port lane by 0.1 m. Move it to the quay first. "
-      + "It can go once “Back one” has taken its tick.",
+    "Not saved. The nurse would overfill the port lane by 0.1 m from Kirkhaven to Arnsay. "
+      + "Move it to the quay first. It can go once “Back one” has taken its tick.",
   ]
   tab.type("Length (m)", "5.8")
   tab.click("Save")

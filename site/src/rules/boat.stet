@@ -22,10 +22,18 @@ pub table Island | title: Str | call: Int | arrival: Str {
   calfholm       | "Calfholm" | 3         | "9.35"
 }
 
+// Where a vehicle can board. A crossing goes by the port that it leaves, and ends at `next`.
+pub table Port | title: Str  | call: Int | next: Island {
+  kirkhaven    | "Kirkhaven" | 0         | :arnsay
+  arnsay       | "Arnsay"    | 1         | :bruna
+  bruna        | "Bruna"     | 2         | :calfholm
+}
+
 pub type Place = aboard(Lane) | quay
 
 pub const places: List<Place> = [:aboard(:port), :aboard(:middle), :aboard(:starboard), :quay]
 
 pub Lane is Json
 pub Island is Json
+pub Port is Json
 pub Place is Json

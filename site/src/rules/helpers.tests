@@ -1,4 +1,4 @@
-import ./boat { Island, Lane, Meters, Place }
+import ./boat { Island, Lane, Meters, Place, Port }
 import ./plans { Move, Plan }
 import ./vehicles { Measure, Trailer, Vehicle }
 
@@ -11,8 +11,9 @@ pub fn car(
   island: Island = :arnsay,
   length: Measure = 4.0,
   height: Measure = 1.5,
+  boards_at: Port = :kirkhaven,
 ) -> Vehicle {
-  Vehicle { name, kind: :car, island, length, height }
+  Vehicle { name, kind: :car, island, length, height, boards_at }
 }
 
 pub fn towing(vehicle: Vehicle, length: Measure = 3.0, height: Measure = 1.0) -> Vehicle {

@@ -98,9 +98,9 @@ fn room_for(plan: Plan, lane: Lane, booking: Booking) -> Note {
   vehicle = booking.vehicle
   match plan.refusal_to_move(Move { id: booking.id, to: :aboard(lane) }) {
     none => Note { tone: :good, text: "Room here for {vehicle.name}." }
-    some(:too_long(_, over_by)) => Note {
+    some(:too_long(_, crossing, over_by)) => Note {
       tone: :caution,
-      text: "{meters(over_by)} too short for {vehicle.name}.",
+      text: "{meters(over_by)} too short for {vehicle.name} {words.crossing(crossing)}.",
     }
     some(:waved(_)) => Note { tone: :caution, text: "Too late for {vehicle.name}, already aboard." }
     some(_) => Note { tone: :caution, text: "Too low for {words.tallest_part(vehicle)}." }

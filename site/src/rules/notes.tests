@@ -46,7 +46,10 @@ test "a lane's margin foretells what comes of making the move" (load: List<Entry
     text = beside_lane(plan, lane, booking).text
     match try_moving(plan, booking, lane) {
       none => expect text == "Room here for the visitor."
-      some(:too_long(_, over_by)) => expect text == "{over_by} m too short for the visitor."
+      some(:too_long(_, from, over_by)) => {
+        expect text
+          == "{over_by} m too short for the visitor from {from.title} to {from.next.title}."
+      }
       some(_) => {
         culprit = if booking.vehicle.height > 2.1 { "the visitor" } else { "the flatbed trailer" }
         expect text == "Too low for {culprit}."

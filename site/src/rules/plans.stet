@@ -1,6 +1,6 @@
 // The loading plan, and the rules that no change to it can break.
 import json { Json }
-import ./boat { Lane, Meters, Place }
+import ./boat { Lane, Meters, Place, Port }
 import ./vehicles { Vehicle }
 
 part proofs/plans
@@ -13,7 +13,7 @@ pub data Move { id: Int, to: Place, ahead_of: Int? = none }
 // `waved` has the vehicle that's aboard, and that the change would have disturbed.
 pub type Refusal =
   | too_tall(Lane)
-  | too_long(lane: Lane, over_by: Meters)
+  | too_long(lane: Lane, crossing: Port, over_by: Meters)
   | not_booked
   | waved(Booking)
 
@@ -33,8 +33,10 @@ pub type Plan {
     every earlier in 0..later { @bookings[earlier].id != @bookings[later].id }
   }
   claim every booking in @bookings { booking.id < @next_id }
-  // No lane is overfilled.
-  claim every lane in Lane.all { length_taken(@bookings, lane) <= lane.length }
+  // No lane is overfilled on any crossing.
+  claim every lane in Lane.all {
+    every crossing in Port.all { length_taken(@bookings, lane, crossing) <= lane.length }
+  }
   // Nothing tall stands under the side deck.
   claim every booking in @bookings {
     if booking.place is :aboard(lane) { booking.vehicle.is_low_enough_for(lane) }
@@ -62,12 +64,16 @@ pub type Plan {
 pub Booking is Json
 pub Plan is Json
 
-fn length_in(booking: Booking, lane: Lane) -> Meters {
-  if booking.place == :aboard(lane) { booking.vehicle.full_length() } else { 0.0 }
+fn length_in(booking: Booking, lane: Lane, crossing: Port) -> Meters {
+  if booking.place == :aboard(lane) and booking.vehicle.is_on(crossing) {
+    booking.vehicle.full_length()
+  } else {
+    0.0
+  }
 }
 
-fn length_taken(bookings: [Booking], lane: Lane) -> Meters {
-  bookings.sum(booking => length_in(booking, lane))
+fn length_taken(bookings: [Booking], lane: Lane, crossing: Port) -> Meters {
+  bookings.sum(booking => length_in(booking, lane, crossing))
 }
 
 // A vehicle with no tick comes after all those that have one.
@@ -126,33 +132,52 @@ pub fn Plan.queue(self, place: Place) -> List<Booking> {
   @bookings.filter(booking => booking.place == place)
 }
 
-pub fn Plan.length_left(self, lane: Lane) -> Meters {
-  claim result == lane.length - @queue(:aboard(lane)).sum(it => it.vehicle.full_length())
-  claim result >= 0.0
-
-  lane.length - length_taken(@bookings, lane)
+// Those who are in a lane on one crossing, from bow to stern.
+pub fn Plan.carried(self, lane: Lane, crossing: Port) -> List<Booking> {
+  @bookings.filter(it => it.place == :aboard(lane) and it.vehicle.is_on(crossing))
 }
 
-spec fn length_of_others(bookings: [Booking], id: Int, lane: Lane) -> Meters {
+pub fn Plan.length_left(self, lane: Lane, crossing: Port) -> Meters {
+  claim result == lane.length - @carried(lane, crossing).sum(it => it.vehicle.full_length())
+  claim result >= 0.0
+
+  lane.length - length_taken(@bookings, lane, crossing)
+}
+
+spec fn length_of_others(bookings: [Booking], id: Int, lane: Lane, crossing: Port) -> Meters {
   bookings.sum(it => {
-    if it.id != id and it.place == :aboard(lane) { it.vehicle.full_length() } else { 0.0 }
+    is_there = it.place == :aboard(lane) and it.vehicle.is_on(crossing)
+    if it.id != id and is_there { it.vehicle.full_length() } else { 0.0 }
   })
 }
 
 // Whether a vehicle could join all the others in a place, worded apart from the code that decides.
 spec fn would_fit(bookings: [Booking], id: Int, vehicle: Vehicle, place: Place) -> Bool {
   :aboard(lane) = place else return true
-  others = length_of_others(bookings, id, lane)
-  vehicle.is_low_enough_for(lane) and others + vehicle.full_length() <= lane.length
+  vehicle.is_low_enough_for(lane) and every crossing: Port {
+    others = length_of_others(bookings, id, lane, crossing)
+    if vehicle.is_on(crossing) { others + vehicle.full_length() <= lane.length }
+  }
 }
 
 // Whether a refusal tells the truth about the booking that was wanted.
 spec fn is_true_reason(refusal: Refusal, bookings: [Booking], wanted: Booking) -> Bool {
   match refusal {
     :too_tall(lane) => wanted.place == :aboard(lane) and not wanted.vehicle.is_low_enough_for(lane)
-    :too_long(lane, over_by) => {
-      total = length_of_others(bookings, wanted.id, lane) + wanted.vehicle.full_length()
-      wanted.place == :aboard(lane) and over_by > 0.0 and total == lane.length + over_by
+    :too_long(lane, crossing, over_by) => {
+      others = length_of_others(bookings, wanted.id, lane, crossing)
+      is_worst = every other: Port {
+        rivals = length_of_others(bookings, wanted.id, lane, other)
+        if wanted.vehicle.is_on(other) {
+          rivals < others or (rivals == others and other.call >= crossing.call)
+        }
+      }
+
+      wanted.place == :aboard(lane)
+        and wanted.vehicle.is_on(crossing)
+        and is_worst
+        and over_by > 0.0
+        and others + wanted.vehicle.full_length() == lane.length + over_by
     }
     :not_booked | :waved(_) => false
   }
@@ -191,6 +216,10 @@ spec fn is_why_not(refusal: Refusal, plan: Plan, move: Move) -> Bool {
   }
 }
 
+fn Plan.room_for(self, booking: Booking, lane: Lane, crossing: Port) -> Meters {
+  @length_left(lane, crossing) + length_in(booking, lane, crossing)
+}
+
 // Says why `wanted` can't take the place of `booking`, which is in the plan, or none if it can.
 fn Plan.refusal(self, booking: Booking, wanted: Booking) -> Refusal? {
   proved require @bookings.has(booking) and wanted.id == booking.id
@@ -201,9 +230,15 @@ fn Plan.refusal(self, booking: Booking, wanted: Booking) -> Refusal? {
   proof others_take_the_rest(@bookings, booking, lane)
   if not wanted.vehicle.is_low_enough_for(lane) { return :too_tall(lane) }
 
-  room = @length_left(lane) + length_in(booking, lane)
+  var worst = wanted.vehicle.boards_at
+  for crossing in Port.all {
+    is_tighter = @room_for(booking, lane, crossing) < @room_for(booking, lane, worst)
+    if wanted.vehicle.is_on(crossing) and is_tighter { worst = crossing }
+  }
+
+  room = @room_for(booking, lane, worst)
   needed = wanted.vehicle.full_length()
-  if needed > room { :too_long(lane, needed - room) } else { none }
+  if needed > room { :too_long(lane, worst, needed - room) } else { none }
 }
 
 // The first waved vehicle that a move would put another ahead of.
@@ -263,8 +298,12 @@ pub fn Plan.move(edit self, move: Move) {
   from = @position_of(move.id) else panic("a move that isn't refused is of a booking")
   moved = Booking { ..@bookings[from], place: move.to }
   prove every lane in Lane.all {
-    length_taken(@bookings, lane) - length_in(@bookings[from], lane) + length_in(moved, lane)
-      <= lane.length
+    every crossing in Port.all {
+      length_taken(@bookings, lane, crossing)
+          - length_in(@bookings[from], lane, crossing)
+          + length_in(moved, lane, crossing)
+        <= lane.length
+    }
   } by {
     others_take_the_rest(@bookings, @bookings[from], lane)
   }
@@ -286,6 +325,10 @@ spec fn is_no_bigger(vehicle: Vehicle, other: Vehicle) -> Bool {
   vehicle.full_length() <= other.full_length() and vehicle.full_height() <= other.full_height()
 }
 
+spec fn goes_no_further(vehicle: Vehicle, other: Vehicle) -> Bool {
+  vehicle.boards_at == other.boards_at and vehicle.island.call <= other.island.call
+}
+
 // Corrects a booking's details. That's refused if it would no longer fit where it stands.
 pub fn Plan.amend(edit self, id: Int, vehicle: Vehicle) {
   // Every amendment that fits is accepted, and no other.
@@ -300,9 +343,11 @@ pub fn Plan.amend(edit self, id: Int, vehicle: Vehicle) {
     }
   }
 
-  // However full its lane is, a vehicle that gets no bigger can have its name or island put right.
+  // However full its lane is, a vehicle can be put right if it gets no bigger and goes no further.
   claim every it in old @bookings {
-    if it.id == id and is_no_bigger(vehicle, it.vehicle) { succeeds }
+    if it.id == id and is_no_bigger(vehicle, it.vehicle) and goes_no_further(vehicle, it.vehicle) {
+      succeeds
+    }
   }
 
   claim if fails { identical(self, old self) }

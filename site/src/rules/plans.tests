@@ -14,14 +14,14 @@ test "a vehicle moves ahead of another, to the end of a lane, or to the quay" {
 
 test "a trailer counts toward the lane that its vehicle is in" {
   var plan = plan_of([(port, towing(car("Ann", length: 4.5), length: 3.2))])
-  expect plan.length_left(:port) == 16.3
+  expect plan.length_left(:port, :kirkhaven) == 16.3
   plan.move(Move { id: 1, to: middle })
-  expect (plan.length_left(:port), plan.length_left(:middle)) == (24.0, 20.3)
+  expect Lane.all.map(lane => plan.length_left(lane, :kirkhaven)) == [24.0, 20.3, 22.0]
 }
 
 test "a lane can be filled exactly, and a full lane can still be rearranged" {
   var plan = plan_of([(port, car("Ann", length: 20.0)), (port, car("Bo", length: 4.0))])
-  expect plan.length_left(:port) == 0.0
+  expect plan.length_left(:port, :kirkhaven) == 0.0
   plan.move(Move { id: 2, to: port, ahead_of: 1 })
   expect names_in(plan, port) == "Bo, Ann"
 }
@@ -30,7 +30,11 @@ test "a move is refused if only the trailer is too long or too tall" {
   rig = towing(car("Bo", length: 3.0), length: 1.1, height: 2.2)
   before = plan_of([(port, car("Ann", length: 20.0)), (middle, rig)])
   var plan = copy before
-  expect plan.move(Move { id: 2, to: port, ahead_of: 1 }) fails Refusal.too_long(:port, 0.1)
+  expect plan.move(Move { id: 2, to: port, ahead_of: 1 }) fails Refusal.too_long(
+    :port,
+    :kirkhaven,
+    0.1,
+  )
   expect plan.move(Move { id: 2, to: starboard }) fails Refusal.too_tall(:starboard)
   expect plan == before
 }
@@ -38,7 +42,11 @@ test "a move is refused if only the trailer is too long or too tall" {
 test "an amended booking keeps its place, unless it would no longer fit" {
   var plan = plan_of([(starboard, car("Ann")), (starboard, car("Bo"))])
   plan.amend(1, car("Anne", length: 18.0))
-  expect plan.amend(1, car("Long", length: 18.1)) fails Refusal.too_long(:starboard, 0.1)
+  expect plan.amend(1, car("Long", length: 18.1)) fails Refusal.too_long(
+    :starboard,
+    :kirkhaven,
+    0.1,
+  )
   expect plan.amend(1, car("Tall", height: 2.2)) fails Refusal.too_tall(:starboard)
   expect names_in(plan, starboard) == "Anne, Bo"
 }
@@ -119,4 +127,52 @@ test "saved ticks that break a rule aren't read as a plan" {
   expect json.try_decode<Plan>(text) == half_loaded()
   expect json.try_decode<Plan>(text.replace("[2,3]", each("[3,2]", "[3]", "[2,2]", "[2,9]")))
     is none
+}
+
+test "a vehicle and its trailer take up length only on their own crossings" {
+  plan = plan_of([
+    (port, car("Ann", length: 20.0)),
+    (port, towing(car("Bo", island: :calfholm, length: 10.0, boards_at: :arnsay), length: 5.0)),
+    (port, car("Cy", island: :calfholm, length: 9.0, boards_at: :bruna)),
+  ])
+
+  expect Port.all.map(crossing => plan.length_left(:port, crossing)) == [4.0, 9.0, 0.0]
+}
+
+test "a refusal names the crossing that's overfilled most, or the earliest of those" {
+  cases: List<([Meters; 3], Port, Meters)> = [
+    ([21.0, 22.0, 23.0], :bruna, 3.0),
+    ([21.0, 23.0, 23.0], :arnsay, 3.0),
+    ([22.0, 21.0, 22.0], :kirkhaven, 2.0),
+    ([1.0, 20.1, 1.0], :arnsay, 0.1),
+  ]
+
+  for (taken, worst, over_by) in cases {
+    hops =
+      Port.all.map(it => (port, car("Ann", island: it.next, length: taken[it.call], boards_at: it)))
+    var plan = plan_of(hops + [(middle, car("Bo", island: :calfholm))])
+    expect plan.refusal_to_move(Move { id: 4, to: port }) == Refusal.too_long(:port, worst, over_by)
+  }
+}
+
+test "a vehicle can't be amended to stay on for a crossing that has no room for it" {
+  var plan = plan_of([
+    (port, car("Ann")),
+    (port, car("Bo", island: :calfholm, length: 21.0, boards_at: :bruna)),
+  ])
+
+  plan.amend(1, car("Ann", island: :bruna))
+  expect plan.amend(1, car("Ann", island: :calfholm)) fails Refusal.too_long(:port, :bruna, 1.0)
+}
+
+test "saved text with a joiner that goes nowhere, or that overfills a crossing, isn't read" {
+  plan = plan_of([
+    (port, car("Ann", island: :bruna, length: 20.0)),
+    (port, car("Bo", island: :calfholm, length: 21.0, boards_at: :bruna)),
+  ])
+
+  text = json.encode(plan)
+  expect json.try_decode<Plan>(text) == plan
+  (good, bad) = each((`"calfholm"`, `"bruna"`), (`"boards_at":"bruna"`, `"boards_at":"arnsay"`))
+  expect json.try_decode<Plan>(text.replace(good, bad)) is none
 }

@@ -1,6 +1,6 @@
 // What is booked on the boat.
 import json { Json }
-import ./boat { Island, Lane, Meters }
+import ./boat { Island, Lane, Meters, Port }
 
 // A name is written as it's said in the middle of a sentence, such as "the nurse" or "Mrs Flett".
 pub type Name = Text where not it.is_blank(), "Give it a name."
@@ -25,7 +25,8 @@ pub data Vehicle {
   length: Measure,
   height: Measure,
   trailer: Trailer? = none,
-}
+  boards_at: Port = :kirkhaven,
+} where boards_at.call < island.call
 
 pub Kind is Json
 pub TrailerKind is Json
@@ -43,6 +44,17 @@ pub fn Vehicle.full_length(self) -> Meters {
 
   trailer = @trailer else return @length
   @length + trailer.length
+}
+
+pub fn Vehicle.is_on(self, crossing: Port) -> Bool {
+  // The run is spelled out here, so that this doesn't rest on the ports' numbers.
+  claim result == match crossing {
+    :kirkhaven => @boards_at == :kirkhaven
+    :arnsay => @boards_at != :bruna and @island != :arnsay
+    :bruna => @island == :calfholm
+  }
+
+  @boards_at.call <= crossing.call < @island.call
 }
 
 // The height of the vehicle or of its trailer, whichever is taller.

@@ -1,6 +1,6 @@
 // How the book words things.
 import unicode
-import ./boat { Meters, Place }
+import ./boat { Meters, Place, Port }
 import ./plans { Booking, Move, Plan, Refusal, StepRefusal }
 import ./vehicles { Vehicle }
 
@@ -36,6 +36,8 @@ pub fn place_name(place: Place) -> Text {
   }
 }
 
+pub fn crossing(from: Port) -> Text { "from {from.title} to {from.next.title}" }
+
 pub fn tallest_part(vehicle: Vehicle) -> Text {
   if vehicle.trailer is some(trailer) and trailer.height > vehicle.height {
     return "the {trailer.kind.title}"
@@ -58,9 +60,10 @@ pub fn step_refusal(reason: StepRefusal) -> Text {
 
 pub fn refusal(vehicle: Vehicle, reason: Refusal) -> Text {
   match reason {
-    :too_long(lane, over_by) => {
+    :too_long(lane, from, over_by) => {
       towed = if vehicle.trailer is some(trailer) { ", with the {trailer.kind.title}," } else { "" }
-      "{capitalized(vehicle.name)}{towed} would overfill the {lane.name} lane by {meters(over_by)}."
+      excess = "{meters(over_by)} {crossing(from)}"
+      "{capitalized(vehicle.name)}{towed} would overfill the {lane.name} lane by {excess}."
     }
     :too_tall(lane) => {
       headroom = meters(lane.headroom else panic("nothing is too tall for an open lane"))

@@ -47,7 +47,7 @@ view Carried(grip: Grip) {
         <rect x="-26" y="-6" width="52" height="12" rx="2"/>
         <text>
           match refusal {
-            :too_long(_, over_by) => "{words.meters(over_by)} too long"
+            :too_long(_, _, over_by) => "{words.meters(over_by)} too long"
             :waved(waved) if waved.id == grip.id => "Waved aboard"
             :waved(_) => "Place taken"
             else => "Too tall"
@@ -59,7 +59,7 @@ view Carried(grip: Grip) {
 }
 
 view SpareLength(lane: Lane) {
-  spare = deck_hand.preview.length_left(lane)
+  spare = deck_hand.preview.length_left(lane, :kirkhaven)
 
   // A smaller gap has no room for the figure.
   if spare >= 0.8 {
