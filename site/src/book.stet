@@ -72,6 +72,10 @@ pub fn back_one() { _ = save(:back_one) }
 pub fn make_move(move: Move) {
   booking = @plan.find(move.id) else return
   if moves.changes_nothing(@plan, move) { return }
+  if moves.is_held_in_order(@plan, move) {
+    toasts.show("Not moved. {words.held_in_order(booking.vehicle)}", duration: 7s)
+    return
+  }
 
   write(:move(move)) catch refusal {
     toasts.show("Not moved. {words.refusal(booking.vehicle, refusal)}", duration: 7s)

@@ -2,6 +2,8 @@
 import json
 import test_tabs { BrowserTab, css, open_blank_tab, open_tab }
 import ./rules/plans { Plan }
+import ./rules/sample
+import ./rules/vehicles { Vehicle }
 
 // Opens the book as if this plan had been saved in it.
 pub fn open_at(plan: Plan) -> BrowserTab {
@@ -9,6 +11,13 @@ pub fn open_at(plan: Plan) -> BrowserTab {
   tab.store(:local, "plan", json.encode(plan))
   tab.visit("/")
   tab
+}
+
+// Opens the book at the sample load, with these vehicles booked as well.
+pub fn open_with(vehicles: [Vehicle]) -> BrowserTab {
+  var plan = sample.awkward_load()
+  for vehicle in vehicles { _ = plan.book(vehicle) }
+  open_at(plan)
 }
 
 // The outline's names, with one text for each lane and one for the quay.

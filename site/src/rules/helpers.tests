@@ -16,6 +16,15 @@ pub fn car(
   Vehicle { name, kind: :car, island, length, height, boards_at }
 }
 
+pub fn joiner(
+  name: Str,
+  boards_at: Port,
+  island: Island = :calfholm,
+  length: Measure = 4.3,
+) -> Vehicle {
+  car(name, island: island, length: length, boards_at: boards_at)
+}
+
 pub fn towing(vehicle: Vehicle, length: Measure = 3.0, height: Measure = 1.0) -> Vehicle {
   Vehicle { ..vehicle, trailer: Trailer { kind: :flatbed, length, height } }
 }
@@ -61,17 +70,29 @@ pub fn plan_of_what_fits(entries: [(Place, Vehicle)]) -> Plan {
 // A generated vehicle. A few of them fill a lane, and each part is either just low enough for the
 // side deck or just too tall.
 pub data Part { length: Meters where 2.0 <= it <= 12.0, is_tall: Bool }
-pub data Entry { place: Place, island: Island, body: Part, trailer: Part? }
+pub data Entry { place: Place, island: Island, body: Part, trailer: Part?, latest_port: Port }
 
 fn Part.height(self) -> Measure {
   if @is_tall { 2.2 } else { 2.1 }
 }
 
-// They all have one name, so that nothing can tell them apart by it.
+// They all board at Kirkhaven.
 pub fn plan_of_visitors(entries: [Entry]) -> Plan {
+  plan_with_joiners(entries.map(entry => Entry { ..entry, latest_port: :kirkhaven }))
+}
+
+// They all have one name, so that nothing can tell them apart by it.
+pub fn plan_with_joiners(entries: [Entry]) -> Plan {
   plan_of_what_fits(entries.map(entry => {
     body = entry.body
-    vehicle = car("the visitor", island: entry.island, length: body.length, height: body.height())
+    boards_at = Port.all[min(entry.latest_port.call, entry.island.call - 1)]
+    vehicle = car(
+      "the visitor",
+      island: entry.island,
+      length: body.length,
+      height: body.height(),
+      boards_at: boards_at,
+    )
     trailer = entry.trailer else return (entry.place, vehicle)
     (entry.place, towing(vehicle, length: trailer.length, height: trailer.height()))
   }))

@@ -23,6 +23,13 @@ pub fn changes_nothing(plan: Plan, move: Move) -> Bool {
   move.ahead_of == move.id or move == staying_put(plan, booking)
 }
 
+// Whether a move is allowed, but the order of boarding ports would leave its vehicle where it is.
+pub fn is_held_in_order(take plan: Plan, move: Move) -> Bool {
+  before = plan.queue(move.to)
+  plan.move(move) catch _ { return false }
+  plan.queue(move.to) == before
+}
+
 fn just_behind(plan: Plan, id: Int, leader: Booking) -> Move {
   follower = plan.queue(leader.place).get(position_of(plan, leader) + 1)
   Move { id, to: leader.place, ahead_of: follower?.id }

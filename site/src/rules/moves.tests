@@ -1,4 +1,4 @@
-import ./helpers { Entry, car, middle, plan_of, plan_of_visitors, port, starboard, towing }
+import ./helpers { Entry, car, middle, plan_of, plan_with_joiners, port, starboard, towing }
 
 fn deck() -> Plan {
   plan_of([(port, towing(car("Ann"))), (port, car("Bo")), (middle, towing(car("Cy")))])
@@ -62,7 +62,7 @@ fn destination(lists: [List<Int>], from: Int, at: Int, step: Step) -> (Int, Int)
 }
 
 // Expects a move to do what taking an id from one plain list and putting it in another would, if
-// the plan has room for it there.
+// the plan has room for it there. In a lane, a stable sort by port finds the nearest position.
 fn expect_to_land(before: Plan, move: Move, from: (Int, Int), to: (Int, Int)) {
   expect move.to == headings[to.0]
   expect changes_nothing(before, move) == (from == to)
@@ -72,13 +72,18 @@ fn expect_to_land(before: Plan, move: Move, from: (Int, Int), to: (Int, Int)) {
   plan.move(move) catch _ { return }
   id = model[from.0].remove(from.1)
   model[to.0].insert(to.1, id)
+  if move.to != :quay {
+    model[to.0].sort_by(it => before.find(it)?.vehicle.boards_at.call else panic("it's booked"))
+  }
+
   expect ids_by_heading(plan) == model
+  expect is_held_in_order(before, move) == (model == ids_by_heading(before))
 }
 
 type Load = List<Entry> where it.size <= 10
 
 test "each key moves each vehicle as it would in plain lists" (load: Load) {
-  plan = plan_of_visitors(load)
+  plan = plan_with_joiners(load)
   arrows: List<Step> = [:forward, :aft, :across(-1), :across(1)]
   for step in arrows + headings.map(place => Step.send(place)) {
     for from, place in headings {
@@ -91,7 +96,7 @@ test "each key moves each vehicle as it would in plain lists" (load: Load) {
 }
 
 test "a vehicle lands in whichever gap it's dropped in" (load: Load, source: Place, target: Place) {
-  plan = plan_of_visitors(load)
+  plan = plan_with_joiners(load)
   from = headings.find(source) else panic("every place has a heading")
   to = headings.find(target) else panic("every place has a heading")
   queue = plan.queue(target)

@@ -1,5 +1,5 @@
 import ./boat { Place }
-import ./helpers { Entry, car, middle, plan_of, plan_of_visitors, port }
+import ./helpers { Entry, car, middle, plan_of, plan_with_joiners, port }
 import ./plans { Move, Refusal }
 
 fn margin(plan: Plan) -> List<Text> {
@@ -41,7 +41,7 @@ fn try_moving(take plan: Plan, booking: Booking, lane: Lane) -> Refusal? {
 }
 
 test "a lane's margin foretells what comes of making the move" (load: List<Entry>, lane: Lane) {
-  plan = plan_of_visitors(load)
+  plan = plan_with_joiners(load)
   for booking in plan.bookings.filter(it => it.place != :aboard(lane)) {
     text = beside_lane(plan, lane, booking).text
     match try_moving(plan, booking, lane) {
@@ -59,7 +59,7 @@ test "a lane's margin foretells what comes of making the move" (load: List<Entry
 }
 
 test "the quay's margin offers a lane just if the move is allowed" (load: List<Entry>, lane: Lane) {
-  plan = plan_of_visitors(load)
+  plan = plan_with_joiners(load)
   for booking in plan.queue(:quay) {
     text = beside_vehicle(plan, booking, none)?.text else panic("all on the quay have a note")
     is_offered = text.contains(lane.name) or text.contains("room in any lane")

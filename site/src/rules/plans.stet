@@ -7,7 +7,8 @@ part proofs/plans
 
 pub data Booking { key id: Int, vehicle: Vehicle, place: Place }
 
-// The vehicle goes just ahead of another in its new place, or else last.
+// The vehicle asks to go just ahead of another in its new place, or else last. In a lane, it lands
+// as near to that as the order of boarding ports allows.
 pub data Move { id: Int, to: Place, ahead_of: Int? = none }
 
 // `waved` has the vehicle that's aboard, and that the change would have disturbed.
@@ -15,6 +16,7 @@ pub type Refusal =
   | too_tall(Lane)
   | too_long(lane: Lane, crossing: Port, over_by: Meters)
   | not_booked
+  | has_a_lane
   | waved(Booking)
 
 // Why Undo or Redo is refused. `waved` has those whose ticks are in the way.
@@ -41,6 +43,9 @@ pub type Plan {
   claim every booking in @bookings {
     if booking.place is :aboard(lane) { booking.vehicle.is_low_enough_for(lane) }
   }
+  // In every lane, nobody stands ahead of a vehicle that boards at an earlier port.
+  // allow(slow-guard): one morning's bookings are few.
+  claim stand_by_port(@bookings)
   // The count of ids never falls, or a new booking could be taken for an old one.
   claim every method { @next_id >= old @next_id }
   // No vehicle has two ticks.
@@ -74,6 +79,20 @@ fn length_in(booking: Booking, lane: Lane, crossing: Port) -> Meters {
 
 fn length_taken(bookings: [Booking], lane: Lane, crossing: Port) -> Meters {
   bookings.sum(booking => length_in(booking, lane, crossing))
+}
+
+pub fn Booking.boards_before(self, other: Booking) -> Bool {
+  @vehicle.boards_at.call < other.vehicle.boards_at.call
+}
+
+spec fn stand_by_port(bookings: [Booking]) -> Bool {
+  every later in 0..bookings.size {
+    every earlier in 0..later {
+      if bookings[earlier].place == bookings[later].place and bookings[later].place != :quay {
+        bookings[earlier].vehicle.boards_at.call <= bookings[later].vehicle.boards_at.call
+      }
+    }
+  }
 }
 
 // A vehicle with no tick comes after all those that have one.
@@ -179,7 +198,7 @@ spec fn is_true_reason(refusal: Refusal, bookings: [Booking], wanted: Booking) -
         and over_by > 0.0
         and others + wanted.vehicle.full_length() == lane.length + over_by
     }
-    :not_booked | :waved(_) => false
+    :not_booked | :has_a_lane | :waved(_) => false
   }
 }
 
@@ -190,15 +209,23 @@ pub spec fn is_allowed(plan: Plan, id: Int, place: Place) -> Bool {
   }
 }
 
+// Whether a move puts `mover` ahead of `other`, which is in the place that it's going to. In a lane
+// their ports decide, and what the move asks for only counts if they board at the same one.
+spec fn goes_ahead(plan: Plan, move: Move, mover: Booking, other: Booking) -> Bool {
+  (own, others) = (mover.vehicle.boards_at, other.vehicle.boards_at)
+  if move.to != :quay and own != others { return own.call < others.call }
+  any at, it in plan.bookings {
+    it.id == move.ahead_of and it.id != move.id and plan.bookings[at..].has(other)
+  }
+}
+
 // Whether `waved` has a tick, and the move would move it or put another ahead of it in its lane.
 spec fn disturbs(plan: Plan, move: Move, waved: Booking) -> Bool {
-  goes_ahead = any at, it in plan.bookings {
-    it.id == move.ahead_of and it.id != move.id and plan.bookings[at..].has(waved)
-  }
+  is_passed = any it in plan.bookings { it.id == move.id and goes_ahead(plan, move, it, waved) }
 
   plan.bookings.has(waved)
     and plan.ticks.has(waved.id)
-    and (waved.id == move.id or (waved.place == move.to and goes_ahead))
+    and (waved.id == move.id or (waved.place == move.to and is_passed))
 }
 
 spec fn can_make(plan: Plan, move: Move) -> Bool {
@@ -241,10 +268,29 @@ fn Plan.refusal(self, booking: Booking, wanted: Booking) -> Refusal? {
   if needed > room { :too_long(lane, worst, needed - room) } else { none }
 }
 
+// How many of the bookings stay listed before `mover`, when it makes a move.
+fn Plan.landing(self, move: Move, mover: Booking) -> Size {
+  proved require @bookings.has(mover) and mover.id == move.id
+  claim result <= @bookings.size
+  claim every at, it in @bookings {
+    if it.place == move.to { (at >= result) == goes_ahead(self, move, mover, it) }
+  }
+
+  asked =
+    @bookings.find_where(it => it.id == move.ahead_of and it.id != move.id) else @bookings.size
+  if move.to == :quay { return asked }
+
+  last_earlier = @bookings.find_last_where(it => it.place == move.to and it.boards_before(mover))
+  if last_earlier is some(at) and at >= asked { return at + 1 }
+  first_later = @bookings.find_where(it => it.place == move.to and mover.boards_before(it))
+  min(asked, first_later else asked)
+}
+
 // The first waved vehicle that a move would put another ahead of.
-fn Plan.waved_behind(self, move: Move) -> Booking? {
-  at = try @bookings.find_where(it => it.id == move.ahead_of and it.id != move.id)
-  @bookings[at..].first_where(it => it.place == move.to and @is_waved(it.id))
+fn Plan.waved_behind(self, move: Move, mover: Booking) -> Booking? {
+  proved require @bookings.has(mover) and mover.id == move.id
+
+  @bookings[@landing(move, mover)..].first_where(it => it.place == move.to and @is_waved(it.id))
 }
 
 // Says why a move would be refused, or none if it wouldn't.
@@ -254,7 +300,7 @@ pub fn Plan.refusal_to_move(self, move: Move) -> Refusal? {
 
   booking = @find(move.id) else return :not_booked
   if @is_waved(booking.id) { return :waved(booking) }
-  if @waved_behind(move) is some(waved) { return :waved(waved) }
+  if @waved_behind(move, booking) is some(waved) { return :waved(waved) }
   @refusal(booking, Booking { ..booking, place: move.to })
 }
 
@@ -283,15 +329,14 @@ pub fn Plan.move(edit self, move: Move) {
 
   claim @bookings.filter(it => it.id != move.id) == (old @bookings).filter(it => it.id != move.id)
 
-  // It lands just ahead of the vehicle that the move names, or last if it names no other.
-  claim every at, it in @bookings {
-    if succeeds and it.id == move.ahead_of and it.id != move.id {
-      at > 0 and @bookings[at - 1].id == move.id
+  // It lands at the nearest position to the one asked for that keeps the order of ports.
+  claim every at, mover in @bookings {
+    every other_at, other in @bookings {
+      if succeeds and mover.id == move.id and other_at != at and other.place == move.to {
+        (at < other_at) == goes_ahead(old self, move, mover, other)
+      }
     }
   }
-
-  spec names_another = (old @bookings).any(it => it.id == move.ahead_of and it.id != move.id)
-  claim if succeeds and not names_another { @bookings.last()?.id == move.id }
 
   if @refusal_to_move(move) is some(refusal) { fail refusal }
 
@@ -308,16 +353,17 @@ pub fn Plan.move(edit self, move: Move) {
     others_take_the_rest(@bookings, @bookings[from], lane)
   }
 
+  at = @landing(move, @bookings[from])
   _ = @bookings.remove(from)
   prove @bookings.filter(it => it.id != move.id) == (old @bookings).filter(it => it.id != move.id)
-  insert_ahead_of(edit @bookings, moved, move.ahead_of)
+  insert_at(edit @bookings, moved, if at > from { at - 1 } else { at })
 }
 
-fn insert_ahead_of(edit bookings: List<Booking>, booking: Booking, ahead_of: Int?) {
+fn insert_at(edit bookings: List<Booking>, booking: Booking, at: Size) {
+  require at <= bookings.size
   claim bookings.filter(it => it.id != booking.id)
     == (old bookings).filter(it => it.id != booking.id)
 
-  at = bookings.find_where(it => it.id == ahead_of) else bookings.size
   bookings.insert(at, booking)
 }
 
@@ -329,17 +375,30 @@ spec fn goes_no_further(vehicle: Vehicle, other: Vehicle) -> Bool {
   vehicle.boards_at == other.boards_at and vehicle.island.call <= other.island.call
 }
 
-// Corrects a booking's details. That's refused if it would no longer fit where it stands.
+spec fn changes_port_in_lane(booking: Booking, vehicle: Vehicle) -> Bool {
+  booking.place != :quay and vehicle.boards_at != booking.vehicle.boards_at
+}
+
+// Corrects a booking's details. That's refused if it would no longer fit where it stands, or if it
+// has a lane and would board elsewhere.
 pub fn Plan.amend(edit self, id: Int, vehicle: Vehicle) {
-  // Every amendment that fits is accepted, and no other.
+  // Every other amendment is accepted.
   claim every it in old @bookings {
-    if it.id == id { succeeds == would_fit(old @bookings, id, vehicle, it.place) }
+    if it.id == id {
+      succeeds
+        == (would_fit(old @bookings, id, vehicle, it.place)
+          and not changes_port_in_lane(it, vehicle))
+    }
   }
 
   claim if succeeds { (old @bookings).any(it => it.id == id) }
   claim every it in old @bookings {
     if it.id == id and fails refusal {
-      is_true_reason(refusal, old @bookings, Booking { ..it, vehicle })
+      if changes_port_in_lane(it, vehicle) {
+        refusal == :has_a_lane
+      } else {
+        is_true_reason(refusal, old @bookings, Booking { ..it, vehicle })
+      }
     }
   }
 
@@ -357,6 +416,8 @@ pub fn Plan.amend(edit self, id: Int, vehicle: Vehicle) {
 
   at = @position_of(id) else fail Refusal.not_booked
   amended = Booking { ..@bookings[at], vehicle }
+  is_another_port = vehicle.boards_at != @bookings[at].vehicle.boards_at
+  if amended.place != :quay and is_another_port { fail Refusal.has_a_lane }
   if @refusal(@bookings[at], amended) is some(refusal) { fail refusal }
   @bookings[at] = amended
 }

@@ -1,5 +1,5 @@
 import ./boat { Island }
-import ./helpers { car, middle, names_in, plan_of, port, starboard, towing }
+import ./helpers { car, joiner, middle, names_in, plan_of, port, starboard, towing }
 
 test "a vehicle moves ahead of another, to the end of a lane, or to the quay" {
   var plan =
@@ -175,4 +175,26 @@ test "saved text with a joiner that goes nowhere, or that overfills a crossing, 
   expect json.try_decode<Plan>(text) == plan
   (good, bad) = each((`"calfholm"`, `"bruna"`), (`"boards_at":"bruna"`, `"boards_at":"arnsay"`))
   expect json.try_decode<Plan>(text.replace(good, bad)) is none
+}
+
+test "a joiner's port can only be amended on the quay" {
+  var plan = plan_of([(port, joiner("Ann", :arnsay))])
+  amended = joiner("Ann", each(Port.kirkhaven, Port.bruna))
+  expect plan.amend(1, amended) fails Refusal.has_a_lane
+  plan.move(Move { id: 1, to: :quay })
+  plan.amend(1, amended)
+  expect plan.find(1)?.vehicle == amended
+}
+
+test "a joiner that asks to go ahead of waved vehicles lands behind them, and isn't refused" {
+  var plan = half_loaded()
+  id = plan.book(joiner("Ed", :arnsay))
+  plan.move(Move { id, to: port, ahead_of: 2 })
+  expect names_in(plan, port) == "Ann, Bo, Cy, Ed"
+}
+
+test "saved text with a lane that's out of the order of ports isn't read" {
+  text = json.encode(plan_of([(port, joiner("Ann", :kirkhaven)), (port, joiner("Bo", :arnsay))]))
+  expect json.try_decode<Plan>(text) is not none
+  expect json.try_decode<Plan>(text.replace("kirkhaven", "bruna")) is none
 }

@@ -71,12 +71,25 @@ pub fn refusal(vehicle: Vehicle, reason: Refusal) -> Text {
       "The side deck clears {headroom}, too low for {tallest_part(vehicle)} at {height}."
     }
     :not_booked => "That booking has been struck out."
+    :has_a_lane => "Where a vehicle boards can't be changed while it has a lane."
     :waved(booking) => already_aboard([booking])
   }
 }
 
+pub fn held_in_order(vehicle: Vehicle) -> Text {
+  "{capitalized(vehicle.name)} boards at {vehicle.boards_at.title}, "
+    + "and a lane is in order of boarding port."
+}
+
+// This says where the vehicle now is, which may not be where the move asked for.
 pub fn move_made(plan: Plan, vehicle: Vehicle, move: Move) -> Text {
-  follower = if move.ahead_of is some(id) { plan.find(id) } else { none }
+  queue = plan.queue(move.to)
+  follower = if queue.find_where(it => it.id == move.id) is some(at) {
+    queue.get(at + 1)
+  } else {
+    none
+  }
+
   position = if follower is some(it) { "ahead of {it.vehicle.name}" } else { "last in line" }
   "{capitalized(vehicle.name)} moved to {place_name(move.to)}, {position}."
 }
