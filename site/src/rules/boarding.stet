@@ -1,9 +1,20 @@
-// The outline, read from the top as the order in which to wave people aboard.
+// The outline, read from the top at each port, as the order in which to wave people aboard.
 import json { Json }
-import ./boat { Lane, Place }
+import ./boat { Lane, Place, Port }
 import ./plans { Booking, Plan }
 import ./vehicles { Vehicle }
 import ./words
+
+spec fn rank(booking: Booking) -> Int {
+  :aboard(lane) = booking.place else return 0
+  booking.vehicle.boards_at.call * 3 + Int(lane)
+}
+
+fn calls_at(plan: Plan, port: Port) -> List<Booking> {
+  Lane.all.flat_map(
+    lane => plan.bookings.filter(it => it.place == :aboard(lane) and it.vehicle.boards_at == port)
+  )
+}
 
 pub fn order(plan: Plan) -> List<Booking> {
   // Everyone who has a place on deck is called, and nobody on the quay is.
@@ -12,13 +23,18 @@ pub fn order(plan: Plan) -> List<Booking> {
   // Nobody is called twice, and there are no other calls.
   claim is_permutation(result, plan.bookings.filter(it => it.place != :quay))
 
+  // It goes port by port, and then lane by lane.
+  claim every later in 0..result.size {
+    every earlier in 0..later { rank(result[earlier]) <= rank(result[later]) }
+  }
+
   // Each drives as far forward as it can, so the lanes end up just as they were planned.
   claim every lane in Lane.all {
     result.filter(it => it.place == :aboard(lane))
       == plan.bookings.filter(it => it.place == :aboard(lane))
   }
 
-  plan.queue(:aboard(:port)) + plan.queue(:aboard(:middle)) + plan.queue(:aboard(:starboard))
+  Port.all.flat_map(port => calls_at(plan, port))
 }
 
 pub fn next_call(plan: Plan) -> Booking? {

@@ -1,5 +1,5 @@
 import ./boat { Place }
-import ./helpers { car, middle, names_in, plan_of, port, with_ticks }
+import ./helpers { car, joiner, middle, names_in, plan_of, port, with_ticks }
 import ./moves
 import ./plans { StepRefusal }
 
@@ -49,6 +49,16 @@ test "the eraser's ticks come back in their order, and only go again while they'
   expect plan.ticks.is_empty()
 }
 
+test "Undo and Redo give no lane to a vehicle that the boat has left behind" {
+  var plan = plan_of([(port, car("Ann")), (each(port, middle), joiner("Bo", :arnsay))])
+  step = make(edit plan, each(Change.strike_out(1), Change.move(Move { id: 1, to: :quay })))
+  plan.wave_on(2)
+  expect retrace(edit plan, step) fails StepRefusal.boat_has_left(_)
+  plan.back_one()
+  _ = retrace(edit plan, step)
+  expect plan.find(1)?.place == port
+}
+
 type Index = Int where 0 <= it <= 3
 
 type Act =
@@ -96,10 +106,15 @@ fn expect_to_retrace(
   edit to: List<Remembered>,
 ) {
   last = from.pop() else return
+  reached = plan.bookings.filter(it => aboard.has(it.id)).map(it => it.vehicle.boards_at.call).max()
+  is_late = last.step.plan.bookings.any(it => {
+    it.place != :quay and not aboard.has(it.id) and it.vehicle.boards_at.call < (reached else 0)
+  })
+
   is_allowed = if last.swap is some((left, _)) {
     aboard == left
   } else {
-    spots(last.step.plan, aboard) == spots(plan, aboard)
+    spots(last.step.plan, aboard) == spots(plan, aboard) and not is_late
   }
 
   step = retrace(edit plan, last.step) catch _ {

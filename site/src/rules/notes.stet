@@ -23,6 +23,11 @@ fn on_the_quay(plan: Plan, booking: Booking) -> Note {
   open_lanes = lanes_open_to(plan, booking.id)
   needs = "Needs {meters(booking.vehicle.full_length())}."
   if open_lanes.is_empty() {
+    port = booking.vehicle.boards_at
+    if plan.has_left(port) {
+      return Note { tone: :trouble, text: "The boat has left {port.title}." }
+    }
+
     return Note { tone: :trouble, text: "{needs} No lane can take it as things stand." }
   }
 
@@ -103,6 +108,10 @@ fn room_for(plan: Plan, lane: Lane, booking: Booking) -> Note {
       text: "{meters(over_by)} too short for {vehicle.name} {words.crossing(crossing)}.",
     }
     some(:waved(_)) => Note { tone: :caution, text: "Too late for {vehicle.name}, already aboard." }
+    some(:boat_has_left(port)) => Note {
+      tone: :caution,
+      text: "Too late for {vehicle.name}: the boat has left {port.title}.",
+    }
     some(_) => Note { tone: :caution, text: "Too low for {words.tallest_part(vehicle)}." }
   }
 }

@@ -17,10 +17,11 @@ pub type Refusal =
   | too_long(lane: Lane, crossing: Port, over_by: Meters)
   | not_booked
   | has_a_lane
+  | boat_has_left(Port)
   | waved(Booking)
 
 // Why Undo or Redo is refused. `waved` has those whose ticks are in the way.
-pub type StepRefusal = waved(List<Booking>) | tick_taken_back
+pub type StepRefusal = waved(List<Booking>) | boat_has_left(Booking) | tick_taken_back
 
 // The bookings that share a lane are listed in order, from bow to stern. `ticks` has the ids of
 // those who have been waved aboard, in the order in which they were.
@@ -61,6 +62,9 @@ pub type Plan {
   // In every lane, the waved vehicles are those nearest the bow, in the order of their ticks.
   // allow(slow-guard): the deck only holds so many.
   claim stand_in_turn(@bookings, @ticks)
+  // The ticks go port by port, so Back one can't leave one at an island after the boat is back.
+  // allow(slow-guard): one morning's bookings are few.
+  claim are_waved_by_port(@bookings, @ticks)
   // A waved vehicle stays where it stands, and keeps its tick.
   claim every method except [wave_on, back_one, rub_out_ticks, start_again, restore_with_ticks] {
     keeps_waved(old self, self)
@@ -108,15 +112,35 @@ spec fn stand_in_turn(bookings: [Booking], ticks: [Int]) -> Bool {
   }
 }
 
-spec fn keeps_lanes(before: Plan, bookings: [Booking]) -> Bool {
-  every was in before.bookings {
-    if before.ticks.has(was.id) {
-      any it in bookings { it.id == was.id and it.place == was.place }
+spec fn are_waved_by_port(bookings: [Booking], ticks: [Int]) -> Bool {
+  every first in bookings {
+    every second in bookings {
+      if first.place != :quay and first.vehicle.boards_at.call < second.vehicle.boards_at.call {
+        turn_of(first.id, ticks) <= turn_of(second.id, ticks)
+      }
     }
   }
 }
 
-// Whether the same vehicles are ticked, in the same order and the same lanes.
+// Nobody has a tick while a vehicle that has a lane and boards at an earlier port has none.
+pub proof fn nobody_is_sailed_without(plan: Plan, waved: Booking, other: Booking) {
+  require plan.bookings.has(waved), plan.bookings.has(other), plan.ticks.has(waved.id)
+  claim if other.place != :quay and other.vehicle.boards_at.call < waved.vehicle.boards_at.call {
+    plan.ticks.has(other.id)
+  }
+}
+
+spec fn keeps_lanes(before: Plan, bookings: [Booking]) -> Bool {
+  every was in before.bookings {
+    if before.ticks.has(was.id) {
+      any it in bookings {
+        it.id == was.id and it.place == was.place and it.vehicle.boards_at == was.vehicle.boards_at
+      }
+    }
+  }
+}
+
+// Whether the same vehicles are ticked, in the same order and lanes, and at the same ports.
 pub spec fn keeps_waved(before: Plan, after: Plan) -> Bool {
   after.ticks == before.ticks and keeps_lanes(before, after.bookings)
 }
@@ -145,6 +169,26 @@ pub fn Plan.find(self, id: Int) -> Booking? { @bookings.first_where(booking => b
 fn Plan.position_of(self, id: Int) -> Size? { @bookings.find_where(booking => booking.id == id) }
 
 pub fn Plan.is_waved(self, id: Int) -> Bool { @ticks.has(id) }
+
+pub spec fn has_sailed_from(plan: Plan, port: Port) -> Bool {
+  any it in plan.bookings {
+    plan.ticks.has(it.id) and it.vehicle.boards_at.call > port.call
+  }
+}
+
+// A tick at an island means that the boat has left the ports before it.
+pub fn Plan.has_left(self, port: Port) -> Bool {
+  claim result == has_sailed_from(self, port)
+
+  @bookings.any(it => it.vehicle.boards_at.call > port.call and @is_waved(it.id))
+}
+
+// Whether a booking gives a lane to a vehicle that the boat has sailed without.
+spec fn comes_too_late(plan: Plan, wanted: Booking) -> Bool {
+  wanted.place != :quay
+    and not plan.ticks.has(wanted.id)
+    and has_sailed_from(plan, wanted.vehicle.boards_at)
+}
 
 // The vehicles in a lane from bow to stern, or those on the quay.
 pub fn Plan.queue(self, place: Place) -> List<Booking> {
@@ -198,14 +242,17 @@ spec fn is_true_reason(refusal: Refusal, bookings: [Booking], wanted: Booking) -
         and over_by > 0.0
         and others + wanted.vehicle.full_length() == lane.length + over_by
     }
-    :not_booked | :has_a_lane | :waved(_) => false
+    :not_booked | :has_a_lane | :boat_has_left(_) | :waved(_) => false
   }
 }
 
 // The one rule that both a move and the advice given before it have to follow.
 pub spec fn is_allowed(plan: Plan, id: Int, place: Place) -> Bool {
   any it in plan.bookings {
-    it.id == id and not plan.ticks.has(id) and would_fit(plan.bookings, id, it.vehicle, place)
+    it.id == id
+      and not plan.ticks.has(id)
+      and not comes_too_late(plan, Booking { ..it, place })
+      and would_fit(plan.bookings, id, it.vehicle, place)
   }
 }
 
@@ -232,13 +279,18 @@ spec fn can_make(plan: Plan, move: Move) -> Bool {
   is_allowed(plan, move.id, move.to) and every it in plan.bookings { not disturbs(plan, move, it) }
 }
 
-// A waved vehicle is the reason whenever there's one, even if the move wouldn't fit either.
+// That the boat has left comes before any other reason, and a waved vehicle before a lack of room.
 spec fn is_why_not(refusal: Refusal, plan: Plan, move: Move) -> Bool {
-  if refusal is :waved(waved) { return disturbs(plan, move, waved) }
+  if refusal is :waved(waved) and not disturbs(plan, move, waved) { return false }
   every it in plan.bookings {
+    wanted = Booking { ..it, place: move.to }
     if it.id == move.id {
-      is_true_reason(refusal, plan.bookings, Booking { ..it, place: move.to })
-        and every other in plan.bookings { not disturbs(plan, move, other) }
+      if comes_too_late(plan, wanted) {
+        refusal == :boat_has_left(it.vehicle.boards_at)
+      } else if refusal is not :waved(_) {
+        is_true_reason(refusal, plan.bookings, wanted)
+          and every other in plan.bookings { not disturbs(plan, move, other) }
+      }
     }
   }
 }
@@ -300,6 +352,8 @@ pub fn Plan.refusal_to_move(self, move: Move) -> Refusal? {
 
   booking = @find(move.id) else return :not_booked
   if @is_waved(booking.id) { return :waved(booking) }
+  port = booking.vehicle.boards_at
+  if move.to != :quay and @has_left(port) { return :boat_has_left(port) }
   if @waved_behind(move, booking) is some(waved) { return :waved(waved) }
   @refusal(booking, Booking { ..booking, place: move.to })
 }
@@ -316,8 +370,8 @@ pub fn Plan.book(edit self, vehicle: Vehicle) -> Int {
 }
 
 pub fn Plan.move(edit self, move: Move) {
-  // A move is refused just when it wouldn't fit or would disturb a waved vehicle, as
-  // `refusal_to_move` said. A refusal gives a true reason, and leaves the order as it was.
+  // A move is refused just when it wouldn't fit, comes too late or would disturb a waved vehicle,
+  // as `refusal_to_move` said. A refusal gives a true reason, and leaves the order as it was.
   claim succeeds == can_make(old self, move)
   claim if fails refusal { is_why_not(refusal, old self, move) }
   claim if fails { identical(self, old self) }
@@ -432,9 +486,10 @@ pub fn Plan.cancel(edit self, id: Int) {
   @bookings.retain(it => it.id != id)
 }
 
-// Whether `others` would lose a waved vehicle, change its lane, or put a later one ahead of it.
+// Whether `others` would lose a waved vehicle, change its lane or port, or put a later one ahead.
 fn is_displaced(waved: Booking, others: [Booking], ticks: [Int]) -> Bool {
   at = others.find_where(it => it.id == waved.id and it.place == waved.place) else return true
+  if others[at].vehicle.boards_at != waved.vehicle.boards_at { return true }
   turn = turn_of(waved.id, ticks)
   others[..at].any(it => it.place == waved.place and turn_of(it.id, ticks) > turn)
 }
@@ -442,10 +497,19 @@ fn is_displaced(waved: Booking, others: [Booking], ticks: [Int]) -> Bool {
 // Goes back to the bookings that this plan had at another time, for Undo and Redo. Its ticks stay
 // as they are, and the ids that it has given out stay used.
 pub fn Plan.restore(edit self, other: Plan) {
+  spec is_too_late = any it in other.bookings { comes_too_late(old self, it) }
   claim succeeds
-    == (keeps_lanes(old self, other.bookings) and stand_in_turn(other.bookings, old @ticks))
+    == (not is_too_late
+      and keeps_lanes(old self, other.bookings)
+      and stand_in_turn(other.bookings, old @ticks))
+  claim if fails refusal { is_too_late == (refusal is :boat_has_left(_)) }
   claim if fails { identical(self, old self) } else { @bookings == other.bookings }
 
+  late = other.bookings.first_where(it => {
+    it.place != :quay and not @is_waved(it.id) and @has_left(it.vehicle.boards_at)
+  })
+
+  if late is some(booking) { fail StepRefusal.boat_has_left(booking) }
   displaced = @bookings.filter(it => @is_waved(it.id) and is_displaced(it, other.bookings, @ticks))
   if not displaced.is_empty() { fail StepRefusal.waved(displaced) }
   @bookings = other.bookings
@@ -484,8 +548,8 @@ pub fn Plan.start_again(edit self, fresh: Plan) {
   @ticks.clear()
 }
 
-// Ticks a vehicle off, if it's the first in its lane that has no tick. It may not be, if another
-// tab has only just written in the book.
+// Ticks a vehicle off, if it's the first in its lane that has no tick and the earlier ports are
+// done. It may not be its turn, if another tab has only just written in the book.
 pub fn Plan.wave_on(edit self, id: Int) {
   spec is_its_turn = any at, it in old @bookings {
     it.id == id
@@ -494,12 +558,21 @@ pub fn Plan.wave_on(edit self, id: Int) {
       and every ahead in (old @bookings)[..at] {
         ahead.place != it.place or (old @ticks).has(ahead.id)
       }
+      and every other in old @bookings {
+        is_earlier = other.vehicle.boards_at.call < it.vehicle.boards_at.call
+        if other.place != :quay and is_earlier { (old @ticks).has(other.id) }
+      }
   }
 
   claim if is_its_turn { @ticks == old @ticks + [id] } else { @ticks == old @ticks }
   claim @bookings == old @bookings
 
-  place = @find(id)?.place else return
+  booking = @find(id) else return
+  if @bookings.any(it => it.place != :quay and it.boards_before(booking) and not @is_waved(it.id)) {
+    return
+  }
+
+  place = booking.place
   first = @bookings.first_where(it => it.place == place and not @is_waved(it.id))
   if place != :quay and first?.id == id { @ticks.push(id) }
 }

@@ -198,3 +198,32 @@ test "saved text with a lane that's out of the order of ports isn't read" {
   expect json.try_decode<Plan>(text) is not none
   expect json.try_decode<Plan>(text.replace("kirkhaven", "bruna")) is none
 }
+
+// Ann is aboard from Kirkhaven, and Bo from Arnsay. Cy was left at Kirkhaven.
+fn at_arnsay() -> Plan {
+  var plan = plan_of([
+    (middle, car("Ann")),
+    (port, joiner("Bo", :arnsay)),
+    (Place.quay, car("Cy", height: 3.0)),
+    (Place.quay, joiner("Di", :arnsay)),
+  ])
+
+  for id in [2, 1, 2] { plan.wave_on(id) }
+  plan
+}
+
+test "a joiner isn't ticked before those from earlier ports, even in other lanes" {
+  expect at_arnsay().ticks == [1, 2]
+  expect json.try_decode<Plan>(json.encode(at_arnsay()).replace("[1,2]", each("[2]", "[2,1]")))
+    is none
+}
+
+test "that the boat has left is the reason, whoever is in the lane and whether or not it fits" {
+  var plan = at_arnsay()
+  expect plan.move(Move { id: 3, to: each(port, middle, starboard) }) fails Refusal.boat_has_left(
+    :kirkhaven
+  )
+  plan.move(Move { id: 3, to: :quay })
+  plan.move(Move { id: 4, to: port })
+  expect (names_in(plan, port), names_in(plan, :quay)) == ("Bo, Di", "Cy")
+}

@@ -51,9 +51,15 @@ fn already_aboard(waved: [Booking]) -> Text {
   "You've waved {names(waved)} aboard. Take the {ticks} back with “Back one” first."
 }
 
+fn sailed_without(vehicle: Vehicle) -> Text {
+  "The boat has left {vehicle.boards_at.title} without {vehicle.name}. "
+    + "Take the later ports' ticks back with “Back one” first."
+}
+
 pub fn step_refusal(reason: StepRefusal) -> Text {
   match reason {
     :waved(waved) => already_aboard(waved)
+    :boat_has_left(booking) => sailed_without(booking.vehicle)
     :tick_taken_back => "“Back one” has changed the ticks since Undo brought them back."
   }
 }
@@ -72,6 +78,7 @@ pub fn refusal(vehicle: Vehicle, reason: Refusal) -> Text {
     }
     :not_booked => "That booking has been struck out."
     :has_a_lane => "Where a vehicle boards can't be changed while it has a lane."
+    :boat_has_left(_) => sailed_without(vehicle)
     :waved(booking) => already_aboard([booking])
   }
 }

@@ -50,6 +50,7 @@ view Carried(grip: Grip) {
             :too_long(_, _, over_by) => "{words.meters(over_by)} too long"
             :waved(waved) if waved.id == grip.id => "Waved aboard"
             :waved(_) => "Place taken"
+            :boat_has_left(_) => "Boat has left"
             else => "Too tall"
           }
         </text>

@@ -1,0 +1,57 @@
+// Waving vehicles aboard at more than one port.
+import test_tabs { BrowserTab }
+import ./reading {
+  click_each, key_in, lanes, next_call, note_beside, notices, open_with, sample_lanes, ticked,
+  turn_to,
+}
+import ./rules/helpers { car, joiner }
+
+with test_tabs
+
+// The doctor has a place in the port lane, and the baker is on the quay at Kirkhaven.
+fn with_the_doctor() -> BrowserTab {
+  tab = open_with([joiner("the doctor", :arnsay), car("the baker", island: :calfholm, length: 4.3)])
+  key_in(tab, "The doctor", "1")
+  turn_to(tab, "Wave aboard")
+  tab
+}
+
+fn wave_on(tab: BrowserTab, count: Int) {
+  for _ in 0..count { tab.click("Wave on") }
+}
+
+test "once a joiner is aboard, nobody from Kirkhaven gets a lane until Back one" {
+  set_time_limit(2m)
+  tab = with_the_doctor()
+  wave_on(tab, 11)
+  tab.reload()
+  key_in(tab, "The baker", "2")
+  expect notices(tab) == [
+    "Not moved. The boat has left Kirkhaven without the baker. "
+      + "Take the later ports' ticks back with “Back one” first.",
+  ]
+  expect note_beside(tab, "The baker") == "The boat has left Kirkhaven."
+  for lane in ["Port lane", "Middle lane", "Starboard lane"] {
+    expect note_beside(tab, lane) == "Too late for the baker: the boat has left Kirkhaven."
+  }
+
+  click_each(tab, ["Wave aboard", "Back one"])
+  key_in(tab, "The baker", "2")
+  expect next_call(tab) == "The baker next, to the middle lane."
+}
+
+test "Undo gives no lane to one who was left at Kirkhaven, and the step waits" {
+  set_time_limit(2m)
+  tab = with_the_doctor()
+  key_in(tab, "The minister", "0")
+  wave_on(tab, 10)
+  tab.click("Undo")
+  expect notices(tab) == [
+    "Not undone. The boat has left Kirkhaven without the minister. "
+      + "Take the later ports' ticks back with “Back one” first.",
+  ]
+  expect ticked(tab).size == 10
+  click_each(tab, ["Back one", "Undo"])
+  expect lanes(tab)[1] == sample_lanes[1]
+  expect next_call(tab) == "The minister next, to the middle lane."
+}
