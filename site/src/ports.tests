@@ -98,5 +98,6 @@ test "all those left on the quay are counted on the stamp, and named on every pa
   turn_to(tab, "Wave aboard")
   expect tab.is_visible("Staying on the quay: Ann and Cy.")
   tab.click("Copy")
-  expect tab.copied() == "Port lane:\n1. Bo, for Arnsay.\nStaying on the quay: Ann and Cy."
+  expect tab.copied()
+    == "At Kirkhaven:\nPort lane:\n1. Bo, for Arnsay.\nStaying on the quay: Ann and Cy."
 }

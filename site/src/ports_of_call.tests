@@ -1,5 +1,5 @@
 // Waving vehicles aboard at more than one port.
-import test_tabs { BrowserTab }
+import test_tabs { BrowserTab, css }
 import ./reading {
   click_each, key_in, lanes, next_call, note_beside, notices, open_with, sample_lanes, ticked,
   turn_to,
@@ -18,6 +18,26 @@ fn with_the_doctor() -> BrowserTab {
 
 fn wave_on(tab: BrowserTab, count: Int) {
   for _ in 0..count { tab.click("Wave on") }
+}
+
+test "a joiner is called after all from Kirkhaven, once the ramp has been raised" {
+  set_time_limit(2m)
+  tab = with_the_doctor()
+  wave_on(tab, 3)
+  expect next_call(tab) == "The school bus next, to the middle lane."
+  expect tab.texts(css(".roll"))[1] == "At Arnsay Port lane The doctor"
+  expect tab.attribute(css(".roll + .roll ol"), "start") == "11"
+  button = tab.bounding_box("Wave on")
+  wave_on(tab, 7)
+  expect next_call(tab) == "Raise the ramp. The doctor is next, at Arnsay, to the port lane."
+  expect tab.bounding_box("Wave on") == button
+  tab.click("Copy")
+  expect (tab.copied() else "").ends_with("At Arnsay:\nPort lane:\n11. The doctor, for Calfholm.")
+  tab.set_printing(true)
+  expect tab.texts(css(".roll h3")) == ["At Kirkhaven", "At Arnsay"]
+  tab.set_printing(false)
+  wave_on(tab, 1)
+  expect next_call(tab) == "That's the last one. Raise the ramp."
 }
 
 test "once a joiner is aboard, nobody from Kirkhaven gets a lane until Back one" {

@@ -16,7 +16,9 @@ test "the order is read aloud" with test_tabs, Voice = FakeVoice { is_mute: fals
   tab = open_tab("/")
   turn_to(tab, "Wave aboard")
   tab.click("Read aloud")
-  expect Voice.speak.calls[0].args.text.starts_with("Port lane:\n1. The feed truck, for Calfholm.")
+  expect Voice.speak.calls[0].args.text.starts_with(
+    "At Kirkhaven:\nPort lane:\n1. The feed truck, for Calfholm."
+  )
   expect notices(tab).is_empty()
 }
 

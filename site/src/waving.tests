@@ -11,7 +11,8 @@ with test_tabs
 test "the outline reads out as the order to wave people aboard" {
   tab = at_the_ramp()
   key_in(tab, "The nurse", "3")
-  expect tab.texts(css(".roll :is(h3, li)")) == [
+  expect tab.texts(css(".roll :is(h3, h4, li)")) == [
+    "At Kirkhaven",
     "Port lane",
     "The feed truck",
     "Erlend's tractor, with the flatbed trailer",

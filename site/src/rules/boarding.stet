@@ -57,6 +57,13 @@ pub fn next_call(plan: Plan) -> Booking? {
   order(plan).first_where(it => not plan.is_waved(it.id))
 }
 
+// Whether the last at a port has been waved on, and the boat has to sail before the next can be.
+pub fn is_between_ports(plan: Plan) -> Bool {
+  next = next_call(plan) else return false
+  not plan.ticks.is_empty()
+    and plan.bookings.all(it => it.boards_before(next) or not plan.is_waved(it.id))
+}
+
 // A tick as older books saved it, apart from the plan.
 pub data Tick { id: Int, place: Place }
 pub Tick is Json
@@ -96,18 +103,19 @@ pub fn call(vehicle: Vehicle) -> Text {
 }
 
 // The whole order as plain text, to be spoken or sent to the ramp.
-pub fn script(plan: Plan) -> Text {
-  var lines = List<Text>()
-  calls = order(plan)
-  for at, booking in calls {
-    if calls.get(at - 1)?.place != booking.place {
-      lines.push("{words.place_title(booking.place)}:")
-    }
+pub fn script(plan: Plan) -> Text { Port.all.flat_map(port => script_at(plan, port)).join("\n") }
 
+fn script_at(plan: Plan, port: Port) -> List<Text> {
+  var lines = List<Text>(), place = Place.quay
+  for at, booking in order(plan) {
+    if booking.vehicle.boards_at != port { continue }
+    if booking.place != place { lines.push("{words.place_title(booking.place)}:") }
+    place = booking.place
     lines.push("{at + 1}. {call(booking.vehicle)}, for {booking.vehicle.island.title}.")
   }
 
-  waiting = plan.queue(:quay)
+  waiting = plan.left_at(port)
   if not waiting.is_empty() { lines.push("Staying on the quay: {words.names(waiting)}.") }
-  lines.join("\n")
+  if not lines.is_empty() { lines.insert(0, "At {port.title}:") }
+  lines
 }

@@ -1,4 +1,4 @@
-import ./helpers { car, middle, plan_of, port, starboard, towing }
+import ./helpers { car, joiner, middle, plan_of, port, starboard, towing }
 
 test "the script goes lane by lane from the bow, and ends with those who stay behind" {
   plan = plan_of([
@@ -9,6 +9,7 @@ test "the script goes lane by lane from the bow, and ends with those who stay be
   ])
 
   expect script(plan).lines() == [
+    "At Kirkhaven:",
     "Port lane:",
     "1. Ann, with the flatbed trailer, for Arnsay.",
     "Middle lane:",
@@ -24,4 +25,34 @@ test "an older book's ticks are taken up to the first that it didn't show" {
   var plan = plan_of([(port, car("Ann")), (middle, car("Bo")), (starboard, car("Cy"))])
   adopt_ticks(edit plan, ticks)
   expect plan.ticks == [1]
+}
+
+test "the script goes port by port, and names each port that has anyone to board" {
+  plan = plan_of([
+    (port, joiner("Ann", :bruna)),
+    (Place.quay, joiner("Bo", :arnsay)),
+    (middle, joiner("Cy", :bruna)),
+    (middle, car("Di")),
+  ])
+
+  expect script(plan).lines() == [
+    "At Kirkhaven:",
+    "Middle lane:",
+    "1. Di, for Arnsay.",
+    "At Arnsay:",
+    "Staying on the quay: Bo.",
+    "At Bruna:",
+    "Port lane:",
+    "2. Ann, for Calfholm.",
+    "Middle lane:",
+    "3. Cy, for Calfholm.",
+  ]
+}
+
+test "the ramp goes up after a port's last, but not before anyone is aboard" {
+  var plan = plan_of([Port.arnsay, Port.arnsay, Port.bruna].map(it => (port, joiner("Ann", it))))
+  for at, is_due in [false, false, true, false] {
+    expect is_between_ports(plan) == is_due
+    plan.wave_on(at + 1)
+  }
 }

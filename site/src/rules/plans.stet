@@ -195,6 +195,11 @@ pub fn Plan.queue(self, place: Place) -> List<Booking> {
   @bookings.filter(booking => booking.place == place)
 }
 
+// Those who board at a port, and have no lane.
+pub fn Plan.left_at(self, port: Port) -> List<Booking> {
+  @bookings.filter(it => it.place == :quay and it.vehicle.boards_at == port)
+}
+
 // Those who are in a lane on one crossing, from bow to stern.
 pub fn Plan.carried(self, lane: Lane, crossing: Port) -> List<Booking> {
   @bookings.filter(it => it.place == :aboard(lane) and it.vehicle.is_on(crossing))

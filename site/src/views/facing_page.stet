@@ -12,7 +12,7 @@ pub view FacingPage() {
   <header class="page-head">
     match bookmark.chapter {
       :loading => <Heading title="The morning run" detail="On over the stern, off over the bow"/>
-      :boarding => <Heading title="Wave aboard" detail="Lane by lane, from the bow"/>
+      :boarding => <Heading title="Wave aboard" detail="Port by port, then lane by lane"/>
       :port(island) => <Heading
         title="At {island.title}"
         detail="As the ramp goes down at {island.arrival}"

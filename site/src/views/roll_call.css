@@ -28,7 +28,18 @@ p {
   white-space: nowrap;
 }
 
+/* For the same reason, there's room for a joiner's call to take a second line. */
+.has-joiners {
+  min-height: 4.2rem;
+}
+
 h3 {
+  margin: 0 0 0.3rem;
+  font-size: 1.2rem;
+  font-style: italic;
+}
+
+h4 {
   margin: 0;
   border-bottom: 1px solid var(--edge);
   font-size: 1.05rem;

@@ -4,7 +4,8 @@ import ../book
 import ../bookmark
 import ../ramp
 import ../rules/boarding
-import ../rules/boat { Lane }
+import ../rules/boat { Lane, Port }
+import ../rules/plans { Booking }
 import ../rules/words
 import ../voice
 
@@ -26,28 +27,22 @@ action copy_order() {
 }
 
 pub view RollCall() {
-  waiting = book.plan.queue(:quay)
-
   if ramp.calls.is_empty() {
     <p class="remark">"Nobody has a place on deck yet."</p>
   } else {
     <Waving/>
-    <div class="roll">
-      for lane in Lane.all { <LaneCalls lane={lane}/> }
-    </div>
   }
-  if not waiting.is_empty() {
-    <p class="trouble">"Staying on the quay: {words.names(waiting)}."</p>
-  }
+  for port in Port.all { <PortCalls port={port}/> }
   if not ramp.calls.is_empty() { <Sharing/> }
 }
 
 view Waving() {
+  has_joiners = ramp.calls.any(it => it.vehicle.boards_at != :kirkhaven)
+
   <div class="waving">
-    <p class="next" role="status">
+    <p class="next" class.has-joiners={has_joiners} role="status">
       if ramp.next is some(booking) {
-        <b>{words.capitalized(booking.vehicle.name)}</b>
-        " next, to {words.place_name(booking.place)}."
+        <NextCall booking={booking}/>
       } else {
         <b>"That's the last one."</b>
         " Raise the ramp."
@@ -66,13 +61,45 @@ view Waving() {
   </div>
 }
 
-view LaneCalls(lane: Lane) {
-  first = ramp.calls.find_where(it => it.place == :aboard(lane)) else return
+view NextCall(booking: Booking) {
+  name = words.capitalized(booking.vehicle.name)
+  port = booking.vehicle.boards_at
+  lane = words.place_name(booking.place)
 
-  <h3>{lane.title}</h3>
+  if boarding.is_between_ports(book.plan) {
+    <b>"Raise the ramp."</b>
+    " {name} is next, at {port.title}, to {lane}."
+  } else {
+    <b>{name}</b>
+    if port == :kirkhaven { " next, to {lane}." } else { " next, at {port.title}, to {lane}." }
+  }
+}
+
+view PortCalls(port: Port) {
+  if not book.plan.bookings.any(it => it.vehicle.boards_at == port) { return }
+
+  waiting = book.plan.left_at(port)
+
+  <div class="roll">
+    <h3>"At {port.title}"</h3>
+    for lane in Lane.all { <LaneCalls port={port} lane={lane}/> }
+    if not waiting.is_empty() {
+      <p class="trouble">"Staying on the quay: {words.names(waiting)}."</p>
+    }
+  </div>
+}
+
+fn is_called(booking: Booking, port: Port, lane: Lane) -> Bool {
+  booking.vehicle.boards_at == port and booking.place == :aboard(lane)
+}
+
+view LaneCalls(port: Port, lane: Lane) {
+  first = ramp.calls.find_where(it => is_called(it, port, lane)) else return
+
+  <h4>{lane.title}</h4>
   <ol start={first + 1}>
     for booking in ramp.calls {
-      if booking.place != :aboard(lane) { continue }
+      if not is_called(booking, port, lane) { continue }
       <li class.waved={book.plan.is_waved(booking.id)} class.up-next={booking == ramp.next}>
         {boarding.call(booking.vehicle)}
       </li>
