@@ -63,7 +63,9 @@ pub fn make(edit plan: Plan, change: Change) -> Step {
     :book(vehicle) => _ = plan.book(vehicle)
     :amend(id, vehicle) => plan.amend(id, vehicle)
     :strike_out(id) => plan.cancel(id)
-    :ask_the_skipper => if skipper.improve(plan) is some(better) { plan = better }
+    :ask_the_skipper => if skipper.improve(plan, skipper.propose(plan)) is some(better) {
+      plan = better
+    }
     :erase(erasure) => erase(edit plan, erasure)
     :wave_on(id) => plan.wave_on(id)
     :back_one => plan.back_one()

@@ -1,3 +1,4 @@
+import random
 import ./boat { Island, Lane, Meters, Place, Port }
 import ./plans { Move, Plan }
 import ./vehicles { Measure, Trailer, Vehicle }
@@ -95,5 +96,23 @@ pub fn plan_with_joiners(entries: [Entry]) -> Plan {
     )
     trailer = entry.trailer else return (entry.place, vehicle)
     (entry.place, towing(vehicle, length: trailer.length, height: trailer.height()))
+  }))
+}
+
+// Cars, vans and trucks of about their usual sizes, each penciled into any place that it fits.
+pub fn ordinary_load(seed: Int, count: Int, joiners_in_ten: Int = 4) -> Plan {
+  var dice = random.new(u64(seed))
+  usual: List<Meters> = [4.0, 4.3, 4.3, 4.3, 4.6, 5.0, 5.3, 5.8, 6.5, 8.0]
+  plan_of_what_fits(List.filled_by(count, at => {
+    from = if dice.below(10) < joiners_in_ten { 1 + dice.below(2) } else { 0 }
+    length = usual[dice.below(usual.size)] + Meters.units(dice.below(9) - 4)
+    vehicle = car(
+      "Driver {at + 1}",
+      island: Island.all[from + dice.below(3 - from)],
+      length: length,
+      height: if length > 5.5 { 2.9 } else { 1.8 },
+      boards_at: Port.all[from],
+    )
+    (boat.places[dice.below(4)], if dice.below(8) == 0 { towing(vehicle) } else { vehicle })
   }))
 }

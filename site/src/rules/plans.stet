@@ -81,7 +81,7 @@ fn length_in(booking: Booking, lane: Lane, crossing: Port) -> Meters {
   }
 }
 
-fn length_taken(bookings: [Booking], lane: Lane, crossing: Port) -> Meters {
+pub fn length_taken(bookings: [Booking], lane: Lane, crossing: Port) -> Meters {
   bookings.sum(booking => length_in(booking, lane, crossing))
 }
 

@@ -1,10 +1,11 @@
-// The skipper leaves waved vehicles alone, and puts the rest behind them in island order. She puts
-// nobody off who has a place, and takes those on the quay in turn if any arrangement has room for
-// them. Then she boxes in as few as she can, and after that changes as few vehicles' lanes as she
-// can. She only proposes: every move still goes through the plan's rules.
+// The skipper leaves waved vehicles alone, and puts each port's others behind them in island order.
+// She puts nobody off who has a place, and takes those on the quay in turn if any arrangement has
+// room for them. Then she boxes in as few as she can, and after that changes as few vehicles' lanes
+// as she can. She only proposes: every move still goes through the plan's rules.
 import ./boat { Lane, Meters }
 import ./plans { Booking, Move, Plan, keeps_waved }
 import ./unloading
+import ./whole_run { Proposal }
 import ./words
 
 // One way to share out the vehicles so far. `room` is what's left in each lane, `lane` is where the
@@ -92,14 +93,27 @@ fn choose_lanes(rounds: [Round]) -> List<Booking> {
   placed.reversed()
 }
 
+// With no joiners only the first crossing can be full, so the search above can try everything.
+pub fn propose(plan: Plan) -> Proposal {
+  claim every it in result.placed { it.place != :quay }
+
+  if plan.bookings.all(it => it.vehicle.boards_at == :kirkhaven) {
+    Proposal { placed: choose_lanes(search(plan)) }
+  } else {
+    whole_run.propose(plan, whole_run.tries_for(plan))
+  }
+}
+
 spec fn has_every_vehicle_of(plan: Plan, other: Plan) -> Bool {
   every booking in other.bookings {
     any it in plan.bookings { it.id == booking.id and it.vehicle == booking.vehicle }
   }
 }
 
-// Returns none if she can't better the plan.
-pub fn improve(plan: Plan) -> Plan? {
+// Carries out her proposal. Returns none if that would change nothing.
+pub fn improve(plan: Plan, proposal: Proposal) -> Plan? {
+  proved require every it in proposal.placed { it.place != :quay }
+
   // She never loses, adds or alters a vehicle.
   claim if result is some(after) {
     has_every_vehicle_of(after, plan) and has_every_vehicle_of(plan, after)
@@ -113,7 +127,8 @@ pub fn improve(plan: Plan) -> Plan? {
   claim if result is some(after) { after.next_id >= plan.next_id }
   claim if result is some(after) { keeps_waved(plan, after) }
 
-  placed = choose_lanes(search(plan)).sorted_by(it => it.vehicle.island.call)
+  // Each move finds its own port's part of the lane.
+  placed = proposal.placed.sorted_by(it => it.vehicle.island.call)
   unload = placed.map(it => Move { id: it.id, to: :quay })
   reload = placed.map(it => Move { id: it.id, to: it.place })
 

@@ -7,29 +7,30 @@ import ./sample
 import ./unloading
 import ./vehicles { Vehicle }
 
+fn after_asking(plan: Plan) -> Plan { improve(plan, propose(plan)) else plan }
+
 test "the sample is solved with two changes of lane, and then left alone" {
-  plan = improve(sample.awkward_load()) else panic("the sample can be bettered")
+  plan = after_asking(sample.awkward_load())
   expect names_in(plan, port) == "the school bus, Erlend's tractor, the feed truck"
   expect names_in(plan, middle) == "Magnus, the oil tanker, the birdwatchers, the minister"
   expect names_in(plan, starboard) == "the nurse, the post van, the vet, Mrs Flett"
-  expect improve(plan) is none
+  expect improve(plan, propose(plan)) is none
 }
 
 test "a vehicle that can't fit doesn't hold up those behind it on the quay" {
   before =
     plan_of([(Place.quay, car("Giant", length: 28.1)), (Place.quay, car("Ann", length: 28.0))])
-  expect explain(before, improve(before) else before)
+  expect explain(before, after_asking(before))
     == "The skipper sent Ann to the middle lane, with each lane in island order. "
       + "There's no room for Giant."
 }
 
 test "she says if she only reordered the lanes, and counts the vehicles if she moved many" {
   muddled = plan_of([(port, car("Bru", island: :bruna)), (port, car("Arn"))])
-  expect explain(muddled, improve(muddled) else muddled)
-    == "The skipper put each lane in island order."
+  expect explain(muddled, after_asking(muddled)) == "The skipper put each lane in island order."
 
   waiting = plan_of(List.filled(4, (Place.quay, car("Ann"))))
-  expect explain(waiting, improve(waiting) else waiting)
+  expect explain(waiting, after_asking(waiting))
     == "The skipper found new places for 4 vehicles, in island order."
 }
 
@@ -45,7 +46,7 @@ test "she says how many are still boxed in, and then speaks of no island order" 
 
   for (rest, said) in cases {
     before = with_ticks(plan_of(full + rest), [1, 1, 1])
-    expect explain(before, improve(before) else before) == "The skipper {said} still boxed in."
+    expect explain(before, after_asking(before)) == "The skipper {said} still boxed in."
   }
 }
 
@@ -79,7 +80,7 @@ fn fewest(bookings: [Booking], room: [Meters], waved: [Booking]) -> (Int, Int)? 
 }
 
 fn expect_her_best(before: Plan) {
-  after = improve(before) else before
+  after = after_asking(before)
 
   room: List<Meters> = [24.0, 28.0, 22.0]
   waved = before.bookings.filter(it => before.ticks.has(it.id))
