@@ -3,7 +3,7 @@ import storage
 import extra/undo
 import widgets/toasts
 import ./rules/boarding { Tick }
-import ./rules/changes { Change, Step }
+import ./rules/changes { Change, Outcome, Step }
 import ./rules/moves
 import ./rules/plans { Booking, Move, Plan }
 import ./rules/sample
@@ -48,7 +48,7 @@ fn follow_other_tab() {
   if @plan.bookings != @last_written { @history.clear() }
 }
 
-fn save(change: Change) -> Step { @saved.change(it => changes.make(edit it, change)) }
+fn save(change: Change) -> Outcome { @saved.change(it => changes.make(edit it, change)) }
 
 fn retrace(step: Step) -> Step {
   way_back = @saved.change(it => changes.retrace(edit it, step))
@@ -57,11 +57,12 @@ fn retrace(step: Step) -> Step {
 }
 
 // Makes a change as one step that can be undone.
-fn write(change: Change) {
-  step = save(change)
-  if @plan == step.plan { return }
-  @history.record(step)
+fn write(change: Change) -> ignorable Outcome {
+  outcome = save(change)
+  if @plan == outcome.undo.plan { return outcome }
+  @history.record(outcome.undo)
   @last_written = @plan.bookings
+  outcome
 }
 
 // These aren't steps for Undo, which would take back a tick.
@@ -106,8 +107,12 @@ pub fn strike_out(booking: Booking) {
 
 pub fn ask_the_skipper() {
   before = copy @plan
-  write(:ask_the_skipper)
-  toasts.show(skipper.explain(before, @plan), kind: :success, duration: 12s)
+  stopped_short = write(:ask_the_skipper).skipper_stopped_short
+  toasts.show(
+    skipper.explain(before, @plan, stopped_short: stopped_short),
+    kind: :success,
+    duration: 12s,
+  )
 }
 
 pub fn rub_out_ticks() {

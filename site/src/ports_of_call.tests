@@ -55,6 +55,11 @@ test "once a joiner is aboard, nobody from Kirkhaven gets a lane until Back one"
     expect note_beside(tab, lane) == "Too late for the baker: the boat has left Kirkhaven."
   }
 
+  tab.click(css(".toast button"))
+  tab.click("Ask the skipper")
+  expect notices(tab) == [
+    "The skipper would leave it as it is. 4 are still boxed in. The boat has left without Magnus and the baker.",
+  ]
   click_each(tab, ["Wave aboard", "Back one"])
   key_in(tab, "The baker", "2")
   expect next_call(tab) == "The baker next, to the middle lane."

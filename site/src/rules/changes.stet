@@ -36,8 +36,10 @@ fn erase(edit plan: Plan, erasure: Erasure) {
   }
 }
 
-// Returns the step that would undo the change.
-pub fn make(edit plan: Plan, change: Change) -> Step {
+// `undo` is the step that would take the change back.
+pub data Outcome { undo: Step, skipper_stopped_short: Bool }
+
+pub fn make(edit plan: Plan, change: Change) -> Outcome {
   claim if fails { identical(plan, old plan) }
   claim if fails { change is :move(_) | :amend(_, _) | :strike_out(_) }
   claim match change {
@@ -52,19 +54,26 @@ pub fn make(edit plan: Plan, change: Change) -> Step {
     plan.bookings == old plan.bookings
   }
 
-  claim if succeeds { result.plan == old plan }
+  claim if succeeds { result.undo.plan == old plan }
   claim if succeeds {
-    if change is :erase(_) { result.ticks_left == plan.ticks } else { result.ticks_left is none }
+    if change is :erase(_) {
+      result.undo.ticks_left == plan.ticks
+    } else {
+      result.undo.ticks_left is none
+    }
   }
 
   before = copy plan
+  var skipper_stopped_short = false
   match change {
     :move(move) => plan.move(move)
     :book(vehicle) => _ = plan.book(vehicle)
     :amend(id, vehicle) => plan.amend(id, vehicle)
     :strike_out(id) => plan.cancel(id)
-    :ask_the_skipper => if skipper.improve(plan, skipper.propose(plan)) is some(better) {
-      plan = better
+    :ask_the_skipper => {
+      proposal = skipper.propose(plan)
+      skipper_stopped_short = proposal.stopped_short
+      if skipper.improve(plan, proposal) is some(better) { plan = better }
     }
     :erase(erasure) => erase(edit plan, erasure)
     :wave_on(id) => plan.wave_on(id)
@@ -72,7 +81,8 @@ pub fn make(edit plan: Plan, change: Change) -> Step {
     :adopt_ticks(ticks) => boarding.adopt_ticks(edit plan, ticks)
   }
 
-  Step { plan: before, ticks_left: if change is :erase(_) { plan.ticks } else { none } }
+  undo = Step { plan: before, ticks_left: if change is :erase(_) { plan.ticks } else { none } }
+  Outcome { undo, skipper_stopped_short }
 }
 
 // Undoes or redoes a step, and returns the one that leads back again.

@@ -14,7 +14,7 @@ test "Undo is refused if it would move a waved vehicle, or put another ahead of 
     (Change.strike_out(1), 2),
   )
   var plan = deck()
-  step = make(edit plan, change)
+  step = make(edit plan, change).undo
   plan.wave_on(id)
   before = copy plan
   expect retrace(edit plan, step) fails StepRefusal.waved([_])
@@ -26,7 +26,7 @@ test "Undo of an amendment or of a move astern keeps the ticks that were given s
   step = make(
     edit plan,
     each(Change.amend(1, car("Anne", length: 9.0)), Change.move(Move { id: 2, to: middle })),
-  )
+  ).undo
   plan = with_ticks(plan, [1, 1, 0])
   _ = retrace(edit plan, step)
   expect (names_in(plan, port), plan.ticks) == ("Ann, Bo", [1, 3])
@@ -35,7 +35,7 @@ test "Undo of an amendment or of a move astern keeps the ticks that were given s
 test "the eraser's ticks come back in their order, and only go again while they're all there" {
   var plan = deck()
   for id in [3, 1] { plan.wave_on(id) }
-  undo = make(edit plan, :erase(each(Erasure.ticks, Erasure.deck, Erasure.bookings(deck()))))
+  undo = make(edit plan, :erase(each(Erasure.ticks, Erasure.deck, Erasure.bookings(deck())))).undo
   expect plan.ticks.is_empty()
   redo = retrace(edit plan, undo)
   expect plan.bookings == deck().bookings and plan.ticks == [3, 1]
@@ -51,7 +51,7 @@ test "the eraser's ticks come back in their order, and only go again while they'
 
 test "Undo and Redo give no lane to a vehicle that the boat has left behind" {
   var plan = plan_of([(port, car("Ann")), (each(port, middle), joiner("Bo", :arnsay))])
-  step = make(edit plan, each(Change.strike_out(1), Change.move(Move { id: 1, to: :quay })))
+  step = make(edit plan, each(Change.strike_out(1), Change.move(Move { id: 1, to: :quay }))).undo
   plan.wave_on(2)
   expect retrace(edit plan, step) fails StepRefusal.boat_has_left(_)
   plan.back_one()
@@ -146,7 +146,7 @@ test "any morning goes as a plain record of who is aboard says it should" (acts:
       :redo => expect_to_retrace(edit plan, edit aboard, edit future, edit past)
       else => {
         change = change_for(act, plan) else continue
-        step = make(edit plan, change) catch _ { continue }
+        step = make(edit plan, change).undo catch _ { continue }
         if plan == before { continue }
         var remembered = Remembered { step, swap: none }
         if change is :erase(_) { remembered.swap = (List<Int>(), replace(edit aboard, [])) }

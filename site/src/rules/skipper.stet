@@ -149,7 +149,28 @@ pub fn improve(plan: Plan, proposal: Proposal) -> Plan? {
   if boat.places.all(place => better.queue(place) == plan.queue(place)) { none } else { better }
 }
 
-pub fn explain(before: Plan, after: Plan) -> Text {
+// A long notice would cover the page, so it only has this many names of those left behind.
+const most_named = 3
+
+fn left_behind(plan: Plan, stopped_short: Bool) -> Text {
+  waiting = plan.queue(:quay)
+  unplaced = waiting.filter(it => not plan.has_left(it.vehicle.boards_at))
+  late = waiting.filter(it => plan.has_left(it.vehicle.boards_at))
+
+  var text = ""
+  if not unplaced.is_empty() {
+    lack = if stopped_short { "She found no room" } else { "There's no room" }
+    text += " {lack} for {words.some_names(unplaced, most_named)}."
+  }
+
+  if not late.is_empty() {
+    text += " The boat has left without {words.some_names(late, max(most_named - unplaced.size, 0))}."
+  }
+
+  text
+}
+
+pub fn explain(before: Plan, after: Plan, stopped_short: Bool = false) -> Text {
   changed = after.bookings.filter(it => before.find(it.id)?.place != it.place)
 
   // The lanes are in island order just if nobody is boxed in.
@@ -171,7 +192,10 @@ pub fn explain(before: Plan, after: Plan) -> Text {
   }
 
   if stuck > 0 { text += " {stuck.with_noun("is", "are")} still boxed in." }
-  waiting = after.queue(:quay)
-  if not waiting.is_empty() { text += " There's no room for {words.names(waiting)}." }
+  text += left_behind(after, stopped_short)
+  if stopped_short {
+    text += " She stopped short of trying everything, so it may not be the best."
+  }
+
   text
 }

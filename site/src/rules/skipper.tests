@@ -1,7 +1,7 @@
 import ./boat { Island, Place }
 import ./helpers {
-  Entry, car, middle, names_in, plan_of, plan_of_visitors, plan_of_what_fits, port, starboard,
-  with_ticks,
+  Entry, car, joiner, middle, names_in, plan_of, plan_of_visitors, plan_of_what_fits, port,
+  starboard, with_ticks,
 }
 import ./sample
 import ./unloading
@@ -48,6 +48,27 @@ test "she says how many are still boxed in, and then speaks of no island order" 
     before = with_ticks(plan_of(full + rest), [1, 1, 1])
     expect explain(before, after_asking(before)) == "The skipper {said} still boxed in."
   }
+}
+
+test "she names at most three who are left behind, and tells no room from too late" {
+  (giants, late, said) = each(
+    (3, 0, "There's no room for Gil, Gil and Gil."),
+    (5, 0, "There's no room for Gil, Gil, Gil and 2 more."),
+    (0, 4, "The boat has left without Lee, Lee, Lee and 1 more."),
+    (2, 2, "There's no room for Gil and Gil. The boat has left without Lee and 1 more."),
+    (4, 2, "There's no room for Gil, Gil, Gil and 1 more. The boat has left without 2 more."),
+  )
+  var plan = with_ticks(plan_of([(port, joiner("Ann", :arnsay))]), [1, 0, 0])
+  for _ in 0..late { _ = plan.book(car("Lee")) }
+  for _ in 0..giants { _ = plan.book(joiner("Gil", :arnsay, length: 28.1)) }
+  expect explain(plan, after_asking(plan)) == "The skipper would leave it as it is. {said}"
+}
+
+test "if she stopped short she says so, and doesn't say that there's no room" {
+  plan = plan_of([(Place.quay, car("Ann"))])
+  expect explain(plan, plan, stopped_short: true)
+    == "The skipper would leave it as it is. She found no room for Ann. "
+      + "She stopped short of trying everything, so it may not be the best."
 }
 
 // Tries every lane for every vehicle that isn't waved. Returns the fewest boxed in and then the

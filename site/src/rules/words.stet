@@ -22,6 +22,12 @@ pub fn names(bookings: [Booking]) -> Text {
   listed(bookings.map(it => Text(it.vehicle.name)), "and")
 }
 
+// Names the first few, and counts the rest.
+pub fn some_names(bookings: [Booking], most: Size) -> Text {
+  if bookings.size <= most { return names(bookings) }
+  listed(bookings[..most].map(it => Text(it.vehicle.name)) + ["{bookings.size - most} more"], "and")
+}
+
 pub fn place_title(place: Place) -> Text {
   match place {
     :aboard(lane) => lane.title
