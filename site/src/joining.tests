@@ -1,7 +1,8 @@
 // Vehicles that join the boat at an island: their bookings, and their places in the lanes.
-import test_tabs { css }
+import test_tabs { BrowserTab, css, open_tab }
 import ./reading {
-  drag_above, key_in, lanes, lengths_left, note_beside, notices, open_at, open_with, sample_lanes,
+  drag_above, key_in, lanes, lengths_left, note_beside, notices, open_at, open_with, pick,
+  sample_lanes,
 }
 import ./rules/boat { Island, Meters, Place, Port }
 import ./rules/helpers { car, joiner, ordinary_load, plan_of }
@@ -87,4 +88,90 @@ test "she says so when she stops short" {
   expect notices(tab)[0].ends_with(
     "She found no room for Bo. She stopped short of trying everything, so it may not be the best."
   )
+}
+
+// Opens a slip for a car, and leaves it to be saved.
+fn fill_in(tab: BrowserTab, name: Str, from: Str, to: Str) {
+  tab.click("Book a vehicle")
+  tab.type("Who", name)
+  tab.type("Boards at", from)
+  tab.type("Bound for", to)
+}
+
+fn problem(tab: BrowserTab) -> Text { tab.texts(css("form [role=alert]")).join("") }
+
+test "a joiner is booked on the slip, waits on the quay, and has both ports on her line" {
+  tab = open_tab("/")
+  fill_in(tab, "the doctor", "Arnsay", "Calfholm")
+  tab.click("Add to the quay")
+  tab.reload()
+  expect lanes(tab)[3] == "Magnus, Boat trailer, The doctor"
+  expect tab.texts(css(".entry")).last() == "The doctor 4.3 m Arnsay to 3 Calfholm"
+  tab.click("Book a vehicle")
+  expect tab.value("Boards at") == "kirkhaven"
+}
+
+test "a slip whose island doesn't come after its port isn't saved" {
+  tab = open_tab("/")
+  fill_in(tab, "the doctor", "Bruna", each("Bruna", "Arnsay"))
+  tab.click("Add to the quay")
+  expect problem(tab) == "Not saved. It boards at Bruna, so it has to be bound for a later island."
+  expect lanes(tab) == sample_lanes
+}
+
+test "a vehicle's port can only be amended once it's on the quay" {
+  tab = open_tab("/")
+  for refusal in [
+    "Not saved. Where a vehicle boards can't be changed while it has a lane. Move it to the quay first.",
+    "",
+  ] {
+    pick(tab, "The vet", "Amend…")
+    tab.type("Boards at", "Arnsay")
+    tab.click("Save")
+    expect problem(tab) == refusal
+    if refusal != "" { tab.click("Cancel") }
+    key_in(tab, "The vet", "0")
+  }
+
+  expect tab.texts(css(".entry")).last() == "The vet 4.6 m Arnsay to 2 Bruna"
+}
+
+test "a move or an amendment that overfills a crossing is refused, and the margin agrees" {
+  set_time_limit(2m)
+  tab = open_tab("/")
+  fill_in(tab, "Inga", "Arnsay", "Calfholm")
+  for (field, text) in [
+    ("Vehicle", "Pickup"), ("Length (m)", "5.2"), ("Towing", "Caravan"), ("Its length (m)", "5.7"),
+  ] {
+    tab.type(field, text)
+  }
+
+  tab.click("Add to the quay")
+  expect note_beside(tab, "Port lane") == "5.1 m too short for Inga from Arnsay to Bruna."
+  key_in(tab, "Inga", "1 3 2")
+  expect notices(tab).sorted() == [
+    "Not moved. Inga, with the caravan, would overfill the port lane by 5.1 m from Arnsay to Bruna.",
+    "Not moved. The side deck clears 2.1 m, too low for the caravan at 2.6 m.",
+  ]
+  expect lanes(tab)[1] == "{sample_lanes[1]}, Inga, Caravan"
+
+  tab.reload()
+  fill_in(tab, "the truck", "Bruna", "Calfholm")
+  tab.type("Length (m)", "7.5")
+  tab.click("Add to the quay")
+  tab.press("2")
+  expect notices(tab)
+    == ["Not moved. The truck would overfill the middle lane by 0.1 m from Bruna to Calfholm."]
+  pick(tab, "The truck", "Amend…")
+  tab.type("Length (m)", "7.4")
+  tab.click("Save")
+  key_in(tab, "The truck", "2")
+  expect lanes(tab)[1] == "{sample_lanes[1]}, Inga, Caravan, The truck"
+
+  pick(tab, "The school bus", "Amend…")
+  tab.type("Bound for", "Calfholm")
+  tab.click("Save")
+  expect problem(tab)
+    == "Not saved. The school bus would overfill the middle lane by 5.8 m from Arnsay to Bruna. "
+      + "Move it to the quay first."
 }

@@ -1,6 +1,6 @@
 // A booking slip while it's being filled in.
 import unicode
-import ./boat { Island }
+import ./boat { Island, Port }
 import ./vehicles { Kind, Measure, Name, Trailer, TrailerKind, Vehicle }
 
 // A figure that wasn't written in is only a suggestion.
@@ -34,6 +34,7 @@ table typical_trailer(kind: TrailerKind?) -> Measures {
 
 pub data Draft {
   name: Text = "",
+  boards_at: Port = :kirkhaven,
   island: Island = :arnsay,
   kind: Kind = :car,
   size: Measures = typical(:car),
@@ -51,6 +52,7 @@ pub fn Draft.from(vehicle: Vehicle) -> Draft {
   trailer = vehicle.trailer
   Draft {
     name: vehicle.name,
+    boards_at: vehicle.boards_at,
     island: vehicle.island,
     kind: vehicle.kind,
     size: as_booked(vehicle.length, vehicle.height, typical(vehicle.kind)),
@@ -75,14 +77,19 @@ pub fn Draft.set_trailer_kind(edit self, kind: TrailerKind?) {
   @trailer_kind = kind
 }
 
-// Returns none until the slip is complete.
+pub fn Draft.goes_onward(self) -> Bool { @boards_at.call < @island.call }
+
+// Returns none until the slip is complete, and its island comes after its port.
 pub fn Draft.vehicle(self) -> Vehicle? {
+  if not @goes_onward() { return none }
+
   var vehicle = Vehicle {
     name: try Name.of(unicode.trim(@name)),
     kind: @kind,
     island: @island,
     length: try @size.length,
     height: try @size.height,
+    boards_at: @boards_at,
   }
 
   if @trailer_kind is some(kind) {

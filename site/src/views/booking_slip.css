@@ -9,10 +9,6 @@
   gap: 0.8rem;
 }
 
-.who {
-  grid-column: span 2;
-}
-
 h2,
 p {
   margin: 0;
@@ -27,6 +23,7 @@ p {
     grid-template-columns: repeat(2, minmax(0, 1fr));
   }
 
+  .who,
   label:has(select) {
     grid-column: span 2;
   }

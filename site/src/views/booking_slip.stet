@@ -2,7 +2,7 @@
 import widgets/dialog
 import ../book
 import ../bookmark
-import ../rules/boat { Island }
+import ../rules/boat { Island, Port }
 import ../rules/drafts { Draft, Measures }
 import ../rules/plans { Booking }
 import ../rules/vehicles { Kind, TrailerKind, Vehicle }
@@ -32,6 +32,12 @@ action go_to_newest_booking() {
 }
 
 fn save() {
+  if not @draft.goes_onward() {
+    @problem =
+      "Not saved. It boards at {@draft.boards_at.title}, so it has to be bound for a later island."
+    return
+  }
+
   vehicle = @draft.vehicle() else {
     @problem = "A booking needs a name, and every length and height."
     return
@@ -93,6 +99,12 @@ view Fields() {
     <label class="who">
       "Who"
       <input autofocus autocomplete="off" placeholder="the coal truck" value={edit @draft.name}/>
+    </label>
+    <label>
+      "Boards at"
+      <select value={edit @draft.boards_at}>
+        for port in Port.all { <option value={port.name}>{port.title}</option> }
+      </select>
     </label>
     <label>
       "Bound for"

@@ -80,6 +80,13 @@
   flex: 0 0 5.6rem;
 }
 
+.boards-at {
+  display: block;
+  color: var(--pencil);
+  font-size: 0.8rem;
+  font-style: italic;
+}
+
 .note {
   padding: 0.1rem 0 0.1rem 0.5rem;
   font-size: 0.82rem;

@@ -53,7 +53,12 @@ view VehicleLine(booking: Booking) {
         </span>
       }
       <Measures length={vehicle.length} height={vehicle.height}/>
-      <span class="bound-for"><IslandTag island={vehicle.island}/></span>
+      <span class="bound-for">
+        if vehicle.boards_at != :kirkhaven {
+          <span class="boards-at">"{vehicle.boards_at.title} to "</span>
+        }
+        <IslandTag island={vehicle.island}/>
+      </span>
     </span>
     if notes.beside_vehicle(book.plan, booking, bookmark.port) is some(note) {
       <Margin note={note}/>
