@@ -3,6 +3,7 @@ import ./book
 import ./rules/boat { Island }
 import ./rules/outline
 import ./rules/plans { Booking, Plan }
+import ./rules/scenes { Scene }
 import ./rules/unloading
 
 pub type Chapter = loading | boarding | port(Island)
@@ -10,6 +11,16 @@ pub type Chapter = loading | boarding | port(Island)
 pub var chapter = Chapter.loading
 
 pub live port: Island? = if @chapter is :port(island) { island } else { none }
+
+// An island's page opens on the boat's arrival, and has a switch to see her leave.
+pub var is_leaving = false
+
+pub live scene: Scene = match @chapter {
+  :loading => :leaving(:kirkhaven)
+  :boarding => scenes.at_the_ramp(book.plan)
+  :port(island) if @is_leaving and scenes.port_at(island) is some(from) => :leaving(from)
+  :port(island) => :arriving(island)
+}
 
 // The outline's id for the line that the keys are on.
 pub var line: Text? = none
@@ -20,7 +31,12 @@ pub fn choose_line(id: Str) { @line = id }
 
 pub fn choose(booking_id: Int) { @line = outline.vehicle_id(booking_id) }
 
-pub fn turn_to(wanted: Chapter) { @chapter = wanted }
+pub fn turn_to(wanted: Chapter) {
+  @chapter = wanted
+  @is_leaving = false
+}
+
+pub fn switch_to(is_leaving: Bool) { @is_leaving = is_leaving }
 
 pub fn is_ashore(booking: Booking) -> Bool {
   @chapter is :port(island) and unloading.is_ashore(booking, island)

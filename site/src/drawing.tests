@@ -33,12 +33,14 @@ test "the deck is drawn to scale, and follows the outline" {
   expect measured(tab, "the nurse", "port") == "18.2 to 22.1"
 }
 
-test "at an island, the drawing marks just those who are boxed in there, and fades those ashore" {
+test "at an island, the drawing marks just those who are boxed in there, and leaves out those ashore" {
   tab = open_still()
   expect tab.count(css(".parked.stuck")) == 4
   turn_to(tab, "Bruna")
   expect tab.texts(css(".parked.stuck text")).join(" ") == "Erlend's tractor oil tanker"
-  expect tab.texts(css(".parked.ashore text")).join(" ") == "nurse school bus post van Magnus"
+  expect tab.texts(css(".parked text")).join(" ")
+    == "feed truck Erlend's tractor birdwatchers oil tanker minister vet Mrs Flett"
+  expect measured(tab, "Erlend's tractor", "port") == "8.6 to 18.2"
   expect tab.texts(css(".island-name")) == ["Bruna"]
 }
 
@@ -56,7 +58,7 @@ test "a drag on the drawing says that it won't fit before it's let go, and is re
   hold(tab, "the feed truck", 123.0, 280.0)
   expect tab.texts(css(".refusal")) == ["Too tall"]
   tab.point_at(css("#deck"), 85.0, 300.0)
-  expect tab.texts(css(".refusal")) == ["3.5 m too long"]
+  expect tab.texts(css(".refusal text")) == ["3.5 m too long", "from Kirkhaven to Arnsay"]
   tab.pointer_up()
   expect notices(tab) == [
     "Not moved. The feed truck would overfill the middle lane by 3.5 m from Kirkhaven to Arnsay.",

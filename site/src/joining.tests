@@ -2,7 +2,7 @@
 import test_tabs { BrowserTab, css, open_tab }
 import ./reading {
   drag_above, key_in, lanes, lengths_left, note_beside, notices, open_at, open_with, pick,
-  sample_lanes,
+  sample_lanes, turn_to,
 }
 import ./rules/boat { Island, Meters, Place, Port }
 import ./rules/helpers { car, joiner, ordinary_load, plan_of }
@@ -61,6 +61,9 @@ test "the skipper loads at Kirkhaven so that a long truck has room at Arnsay" {
     it => lanes(tab)[0] == "{it}, The oil tanker, The new truck"
   )
   expect lengths_left(tab) == ["0.6 m", "0.1 m", "1.4 m"]
+  turn_to(tab, "Arnsay")
+  tab.click("Leaving")
+  expect lengths_left(tab) == ["1.6 m", "0.1 m", "10.2 m"]
 }
 
 test "with 40 ordinary bookings, her notice is short" {
@@ -154,6 +157,8 @@ test "a move or an amendment that overfills a crossing is refused, and the margi
     "Not moved. The side deck clears 2.1 m, too low for the caravan at 2.6 m.",
   ]
   expect lanes(tab)[1] == "{sample_lanes[1]}, Inga, Caravan"
+  turn_to(tab, "Bruna")
+  expect lengths_left(tab)[1] == "0.0 m"
 
   tab.reload()
   fill_in(tab, "the truck", "Bruna", "Calfholm")

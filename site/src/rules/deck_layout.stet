@@ -1,8 +1,9 @@
 // Where things go in the drawing of the deck, which has the bow at the top. One unit is a tenth of
 // a meter.
-import ./boat { Lane, Meters, Place }
+import ./boat { Lane, Meters, Place, Port }
 import ./moves
 import ./plans { Booking, Move, Plan }
+import ./scenes { Scene }
 
 pub const width = 170
 pub const lane_width = 38
@@ -27,11 +28,12 @@ pub fn lane_top(lane: Lane) -> Int { amidships - units(lane.length) / 2 }
 // `x` and `y` are the middle of the vehicle's front bumper.
 pub data Spot { booking: Booking, x: Int, y: Int }
 
-fn lane_spots(plan: Plan, lane: Lane) -> List<Spot> {
-  claim result.map(spot => spot.booking) == plan.bookings.filter(it => it.place == :aboard(lane))
+fn lane_spots(plan: Plan, lane: Lane, crossing: Port) -> List<Spot> {
+  claim result.map(spot => spot.booking)
+    == plan.bookings.filter(it => it.place == :aboard(lane) and it.vehicle.is_on(crossing))
 
   var spots = List<Spot>(), y = lane_top(lane)
-  for booking in plan.queue(:aboard(lane)) {
+  for booking in plan.carried(lane, crossing) {
     spots.push(Spot { booking, x: lane_center(lane), y })
     y += units(booking.vehicle.full_length())
   }
@@ -39,11 +41,16 @@ fn lane_spots(plan: Plan, lane: Lane) -> List<Spot> {
   spots
 }
 
-fn quay_spots(plan: Plan) -> List<Spot> {
-  claim result.map(spot => spot.booking) == plan.bookings.filter(it => it.place == :quay)
+// Joiners who have a lane come first.
+fn quay_spots(plan: Plan, scene: Scene) -> List<Spot> {
+  claim is_permutation(
+    result.map(spot => spot.booking),
+    plan.bookings.filter(it => scene.has_on_its_quay(it)),
+  )
 
   var spots = List<Spot>(), x = quay_gap, y = first_quay_row
-  for booking in plan.queue(:quay) {
+  waiting = plan.bookings.filter(it => scene.has_on_its_quay(it))
+  for booking in waiting.sorted_by(it => it.place == :quay) {
     length = units(booking.vehicle.full_length()) / 2
     if x > quay_gap and x + length > width - quay_gap {
       x = quay_gap
@@ -59,45 +66,76 @@ fn quay_spots(plan: Plan) -> List<Spot> {
 
 // They're in the order of booking, which a move doesn't change, so that the browser can slide each
 // from its old spot to its new one.
-pub fn all_spots(plan: Plan) -> List<Spot> {
-  // Every booked vehicle is drawn exactly once.
-  claim is_permutation(result.map(spot => spot.booking), plan.bookings)
+pub fn all_spots(plan: Plan, scene: Scene) -> List<Spot> {
+  // Each vehicle in the scene is drawn exactly once, and no other is.
+  claim is_permutation(
+    result.map(spot => spot.booking),
+    plan.bookings.filter(it => scene.shows(it)),
+  )
 
-  spots = Lane.all.flat_map(lane => lane_spots(plan, lane)) + quay_spots(plan)
+  spots =
+    Lane.all.flat_map(lane => lane_spots(plan, lane, scene.crossing())) + quay_spots(plan, scene)
   spots.sorted_by(spot => spot.booking.id)
 }
 
 // The drawing grows with the crowd on the quay.
-pub fn height(plan: Plan) -> Int { (quay_spots(plan).last()?.y else first_quay_row) + 20 }
+pub fn height(plan: Plan, scene: Scene) -> Int {
+  (quay_spots(plan, scene).last()?.y else first_quay_row) + 20
+}
 
 fn nearest_quay_row(y: Int) -> Int { (y - first_quay_row + quay_row_height / 2) / quay_row_height }
 
-// A vehicle from the deck joins the end of the queue. One that's already waiting goes where it's
-// put.
-fn move_on_quay(plan: Plan, id: Int, x: Int, y: Int) -> Move {
-  if plan.find(id)?.place != Place.quay { return Move { id, to: :quay } }
+// The move that leaves `ahead` of the others in `row` before a vehicle. If that's how they're drawn
+// already it stays put, and doesn't change places with any that aren't drawn.
+fn move_in_row(plan: Plan, id: Int, place: Place, row: [Spot], ahead: Int) -> Move {
+  claim result.id == id and result.to == place
 
-  ahead = quay_spots(plan).count(spot => {
+  if row.get(ahead)?.booking is some(it) and it.id == id and it.place == place {
+    return moves.staying_put(plan, it)
+  }
+
+  Move { id, to: place, ahead_of: row.filter(it => it.booking.id != id).get(ahead)?.booking.id }
+}
+
+spec fn waits_with_a_lane(plan: Plan, scene: Scene, id: Int) -> Bool {
+  any it in plan.bookings {
+    it.id == id and it.place != :quay and scene.has_on_its_quay(it)
+  }
+}
+
+// A vehicle from the deck joins the end of the queue. One that's already waiting goes where it's
+// put, unless it's a joiner with a lane, which it keeps.
+fn move_on_quay(plan: Plan, scene: Scene, id: Int, x: Int, y: Int) -> Move {
+  booking = plan.find(id) else return Move { id, to: :quay }
+  if not scene.has_on_its_quay(booking) { return Move { id, to: :quay } }
+  if booking.place != :quay { return moves.staying_put(plan, booking) }
+
+  row = quay_spots(plan, scene).filter(spot => spot.booking.place == :quay)
+  ahead = row.count(spot => {
     middle = spot.x + units(spot.booking.vehicle.full_length()) / 4
     spot.booking.id != id and (nearest_quay_row(spot.y), middle) < (nearest_quay_row(y), x)
   })
 
-  moves.to_position(plan, id, :quay, ahead)
+  move_in_row(plan, id, :quay, row, ahead)
 }
 
 // The move that puts a vehicle down at a point, or none if the point is off the drawing.
-pub fn move_to_point(plan: Plan, id: Int, x: Int, y: Int) -> Move? {
+pub fn move_to_point(plan: Plan, scene: Scene, id: Int, x: Int, y: Int) -> Move? {
   // Every drop on the drawing moves the vehicle in hand, and only one on the quay puts it ashore.
-  claim (result is not none) == (0 <= x <= width and 0 <= y <= height(plan))
-  claim if result is some(move) { move.id == id and (move.to == :quay) == (y >= quay_top) }
+  claim (result is not none) == (0 <= x <= width and 0 <= y <= height(plan, scene))
+  claim if result is some(move) {
+    move.id == id
+      and (move.to == :quay) == (y >= quay_top and not waits_with_a_lane(plan, scene, id))
+  }
 
-  if not (0 <= x <= width and 0 <= y <= height(plan)) { return none }
-  if y >= quay_top { return move_on_quay(plan, id, x, y) }
+  if not (0 <= x <= width and 0 <= y <= height(plan, scene)) { return none }
+  if y >= quay_top { return move_on_quay(plan, scene, id, x, y) }
 
   lane = try Lane.all.min_by(it => (lane_center(it) - x).abs())
-  ahead = lane_spots(plan, lane).count(spot => {
+  row = lane_spots(plan, lane, scene.crossing())
+  ahead = row.count(spot => {
     spot.booking.id != id and spot.y + units(spot.booking.vehicle.full_length()) / 2 < y
   })
 
-  moves.to_position(plan, id, :aboard(lane), ahead)
+  move_in_row(plan, id, :aboard(lane), row, ahead)
 }

@@ -14,7 +14,7 @@ fn position_of(plan: Plan, booking: Booking) -> Int {
   plan.queue(booking.place).find(booking) else panic("a booking is in its own queue")
 }
 
-fn staying_put(plan: Plan, booking: Booking) -> Move {
+pub fn staying_put(plan: Plan, booking: Booking) -> Move {
   to_position(plan, booking.id, booking.place, position_of(plan, booking))
 }
 

@@ -25,11 +25,11 @@ pub view Shore(island: Island) {
   </g>
 }
 
-pub view Quay(bottom: Int) {
+pub view Quay(port: Str, bottom: Int) {
   <rect class="quay" y={quay_top} width={width} height={bottom - quay_top}/>
   <path class="coping" d="M0 {quay_top + 1}h{width}"/>
   <Ramp y={quay_top - 14}/>
-  <text class="caption" x="85" y={bottom - 4}>"{boat.home_port} quay"</text>
+  <text class="caption" x="85" y={bottom - 4}>"{port} quay"</text>
 }
 
 view Ramp(y: Int) {

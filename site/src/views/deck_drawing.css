@@ -60,10 +60,6 @@ text {
   stroke-linecap: round;
 }
 
-.ashore {
-  opacity: 0.18;
-}
-
 /* Until a vehicle is waved on, its place is only chalked on the deck. Then it drives up. */
 .expected .footprint {
   stroke: var(--island);
@@ -109,8 +105,7 @@ text {
 
 @media (prefers-reduced-motion: no-preference) {
   .parked,
-  .rig,
-  .home {
+  .rig {
     transition: translate 0.45s, rotate 0.45s, scale 0.45s, opacity 0.45s;
   }
 }

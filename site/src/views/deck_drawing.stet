@@ -10,25 +10,26 @@ import ./deck_hand { Grip }
 import ./vehicle_drawing { VehicleDrawing }
 
 pub view DeckDrawing() {
-  height = deck_layout.height(book.plan)
+  scene = bookmark.scene
+  height = deck_layout.height(book.plan, scene)
 
   <svg
     id="deck"
     viewBox="0 0 {deck_layout.width} {height}"
     role="img"
-    aria-label="The deck from above, loaded as in the outline"
+    aria-label="The deck from above, as it's loaded {words.crossing(scene.crossing())}"
     on.touchmove={if deck_hand.grip is not none { event.prevent_default() }}
   >
     <Sea/>
-    if bookmark.chapter is :port(island) {
+    if scene is :arriving(island) {
       <Shore key={island} island={island}/>
     } else {
       <OpenWater/>
     }
-    <g class="home" class.ashore={bookmark.chapter is :port(_)}><Quay bottom={height}/></g>
+    <Quay port={scene.port_title()} bottom={height}/>
     <Hull/>
     for lane in Lane.all { <SpareLength lane={lane}/> }
-    for spot in deck_layout.all_spots(deck_hand.preview) key spot.booking.id {
+    for spot in deck_layout.all_spots(deck_hand.preview, scene) key spot.booking.id {
       <Parked spot={spot}/>
     }
     if deck_hand.grip is some(grip) { <Carried grip={grip}/> }
@@ -54,13 +55,17 @@ view Carried(grip: Grip) {
             else => "Too tall"
           }
         </text>
+        if refusal is :too_long(_, crossing, _) {
+          <rect x="-46" y="5" width="92" height="11" rx="2"/>
+          <text y="10">{words.crossing(crossing)}</text>
+        }
       </g>
     }
   </g>
 }
 
 view SpareLength(lane: Lane) {
-  spare = deck_hand.preview.length_left(lane, :kirkhaven)
+  spare = deck_hand.preview.length_left(lane, bookmark.scene.crossing())
 
   // A smaller gap has no room for the figure.
   if spare >= 0.8 {
@@ -81,8 +86,7 @@ view Parked(spot: Spot) {
 
   <g
     class="parked for-{vehicle.island.name}"
-    class.on-quay={booking.place == :quay}
-    class.ashore={bookmark.is_ashore(booking)}
+    class.on-quay={bookmark.scene.has_on_its_quay(booking)}
     class.expected={bookmark.chapter == :boarding and ramp.is_still_to_board(booking)}
     class.stuck={is_stuck}
     class.chosen={bookmark.chosen?.id == booking.id}

@@ -4,7 +4,7 @@ import extra/sortable/dragging
 import ../book
 import ../bookmark
 import ../rules/deck_layout
-import ../rules/plans { Move, Plan, Refusal }
+import ../rules/plans { Booking, Move, Plan, Refusal }
 import ./outline_keys
 
 // The vehicle that's held, and where the pointer is in the drawing.
@@ -20,15 +20,24 @@ live drag = dragging.drag<Int>(
 )
 
 live aim: Move? = if @grip is some(it) {
-  deck_layout.move_to_point(book.plan, it.id, it.x, it.y)
+  deck_layout.move_to_point(book.plan, bookmark.scene, it.id, it.x, it.y)
 } else {
   none
 }
 
 // What would come of letting go now.
-pub live preview = if @aim is some(move) { tried(book.plan, move) } else { book.plan }
+pub live preview = if @aim is some(move) and stays_drawn(move) {
+  tried(book.plan, move)
+} else {
+  book.plan
+}
 
 pub live refusal: Refusal? = if @aim is some(move) { book.plan.refusal_to_move(move) } else { none }
+
+// A finger would lose its hold on a vehicle that went off to another port's quay.
+fn stays_drawn(move: Move) -> Bool {
+  book.plan.find(move.id) is some(it) and bookmark.scene.shows(Booking { ..it, place: move.to })
+}
 
 fn tried(take plan: Plan, move: Move) -> Plan {
   plan.move(move) catch _ { return plan }

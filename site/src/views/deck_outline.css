@@ -1,3 +1,9 @@
+.crossing {
+  margin: 0.2rem 0;
+  font-size: 0.875rem;
+  font-style: italic;
+}
+
 /* This dresses Stet's tree as a ruled page with a red margin. */
 .outline {
   --margin-width: 13rem;

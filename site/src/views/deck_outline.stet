@@ -8,6 +8,7 @@ import ../book
 import ../bookmark
 import ../rules/moves
 import ../rules/outline
+import ../rules/words
 import ./line_menu { LineMenu, MenuButton }
 import ./lines { OutlineLine }
 import ./outline_keys
@@ -37,6 +38,7 @@ pub view DeckOutline() {
     if @current is some(id) { bookmark.choose_line(id) }
   }
 
+  <p class="crossing remark">"Lengths left {words.crossing(bookmark.scene.crossing())}"</p>
   <div class="outline" on.mount={outline_keys.listen(element)}>
     <movable.Movable tree={@tree} label="Lanes and vehicles" on.move={put_down(value)}>
       view text(row) {

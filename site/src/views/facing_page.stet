@@ -1,6 +1,7 @@
 // The right-hand page, which follows the tab that's chosen.
 import ../book
 import ../bookmark
+import ../rules/scenes
 import ../rules/unloading
 import ./advice { Advice }
 import ./arrival_report { ArrivalReport }
@@ -15,7 +16,13 @@ pub view FacingPage() {
       :boarding => <Heading title="Wave aboard" detail="Port by port, then lane by lane"/>
       :port(island) => <Heading
         title="At {island.title}"
-        detail="As the ramp goes down at {island.arrival}"
+        detail={
+          if bookmark.scene is :leaving(port) {
+            "As the boat leaves for {port.next.title}"
+          } else {
+            "As the ramp goes down at {island.arrival}"
+          }
+        }
       />
     }
     <Stamp/>
@@ -29,13 +36,27 @@ pub view FacingPage() {
           <RunSummary/>
         }
         :boarding => <RollCall/>
-        :port(island) => <ArrivalReport island={island}/>
+        :port(island) => {
+          if scenes.port_at(island) is not none { <CrossingSwitch/> }
+          <ArrivalReport island={island}/>
+        }
       }
     </div>
   </div>
 }
 
 view Heading(title: Str, detail: Str) { <hgroup><h2>{title}</h2><p>{detail}</p></hgroup> }
+
+view CrossingSwitch() {
+  <div class="segmented" role="group" aria-label="Crossing">
+    <button aria-pressed={not bookmark.is_leaving} on.click={bookmark.switch_to(false)}>
+      "Arriving"
+    </button>
+    <button aria-pressed={bookmark.is_leaving} on.click={bookmark.switch_to(true)}>
+      "Leaving"
+    </button>
+  </div>
+}
 
 view Stamp() {
   <div role="status">

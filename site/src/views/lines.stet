@@ -24,7 +24,8 @@ view LaneLine(lane: Lane) {
     <span class="entry">
       <span class="name">{lane.title}</span>
       <span class="length-left">
-        <b>{meters(book.plan.length_left(lane, :kirkhaven))}</b> " left of {meters(lane.length)}"
+        <b>{meters(book.plan.length_left(lane, bookmark.scene.crossing()))}</b>
+        " left of {meters(lane.length)}"
       </span>
     </span>
     <Margin note={notes.beside_lane(book.plan, lane, bookmark.chosen)}/>
