@@ -1,7 +1,11 @@
-// The drawing and the lengths left, which show one crossing at a time.
-import test_tabs { BrowserTab, css, wait }
-import ./reading { hold, key_in, lanes, lengths_left, notices, open_with, sample_lanes, turn_to }
+// What each page shows of a run that has joiners.
+import json
+import test_tabs { BrowserTab, css, open_blank_tab, wait }
+import ./reading {
+  hold, key_in, lanes, lengths_left, note_beside, notices, open_with, sample_lanes, ticked, turn_to,
+}
 import ./rules/helpers { joiner }
+import ./rules/sample
 
 with test_tabs
 
@@ -74,4 +78,63 @@ test "at an island, a finger carries a vehicle off to the quay at its own port" 
   expect tab.count(css(".parked.held")) == 1
   tab.finger_up()
   expect lanes(tab)[3].ends_with("The feed truck") and on_the_quay(tab) == ""
+}
+
+fn faded(tab: BrowserTab) -> List<Text> { tab.texts(css(".vehicle.ashore .name")) }
+
+test "a joiner with no lane waits at her own port, and is only left behind there" {
+  tab = open_with([doctor])
+  expect on_the_quay(tab) == "Magnus"
+  expect tab.texts(css(".run li"))[..2] == [
+    "Kirkhaven 7.40 10 of 11 aboard. Left on the quay: Magnus.",
+    "Arnsay 8.15 1 drives straight off. Boxed in: the nurse and the post van. "
+      + "Left on the quay: the doctor.",
+  ]
+
+  turn_to(tab, "Arnsay")
+  for crossing in ["Arriving", "Leaving"] {
+    tab.click(crossing)
+    expect on_the_quay(tab) == "doctor" and faded(tab) == ["Magnus"]
+    expect tab.texts(css(".arrival > div")).last() == "Left at Arnsay The doctor."
+  }
+
+  expect note_beside(tab, "Magnus") == "Left at Kirkhaven."
+  expect note_beside(tab, "The doctor") == "Needs 4.3 m. There's room in any lane."
+  turn_to(tab, "Bruna")
+  expect on_the_quay(tab) == "" and count_on_deck(tab) == 7
+  expect faded(tab).last() == "The doctor" and note_beside(tab, "The doctor") == "Left at Arnsay."
+}
+
+test "the summary and an island's page say who joins there" {
+  tab = open_with([doctor, joiner("the baker", :bruna)])
+  key_in(tab, "The doctor", "1")
+  key_in(tab, "The baker", "2")
+  expect tab.texts(css(".run li"))[1].ends_with("Joining: the doctor.")
+  expect tab.texts(css(".run li"))[2].ends_with("Joining: the baker.")
+  turn_to(tab, "Arnsay")
+  expect tab.texts(css(".arrival > div"))[2..] == [
+    "Staying aboard The feed truck, Erlend's tractor, the birdwatchers, the oil tanker, "
+      + "the minister, the vet and Mrs Flett.",
+    "Joining here The doctor.",
+    "Joining later The baker.",
+    "Left at Kirkhaven Magnus.",
+  ]
+}
+
+test "a book from before there were joiners opens as it was, with everyone from Kirkhaven" {
+  var plan = sample.awkward_load()
+  for id in [1, 2] { plan.wave_on(id) }
+  older = json.encode(plan).replace(`,"boards_at":"kirkhaven"`, "")
+  expect not older.contains("boards_at")
+  tab = open_blank_tab()
+  tab.store(:local, "plan", older)
+  tab.visit("/")
+  turn_to(tab, "Wave aboard")
+  expect lanes(tab) == sample_lanes and ticked(tab) == ["The feed truck", "The nurse"]
+
+  turn_to(tab, "Bruna")
+  expect tab.count(css(".parked")) == 7 and lengths_left(tab) == ["5.8 m", "10.9 m", "10.2 m"]
+  expect faded(tab) == ["The nurse", "The school bus", "The post van", "Magnus"]
+  tab.click("Leaving")
+  expect tab.count(css(".parked")) == 4 and lengths_left(tab) == ["15.4 m", "18.3 m", "14.8 m"]
 }

@@ -89,10 +89,18 @@ pub fn beside_vehicle(plan: Plan, booking: Booking, at: Island?) -> Note? {
     }
   }
 
-  // One on the quay is in trouble just if no lane would take it.
+  // Until its port is past, one on the quay is in trouble just if no lane would take it.
   spec has_room = any lane: Lane { is_allowed(plan, booking.id, :aboard(lane)) }
   claim if booking.place == :quay {
-    result?.tone == if has_room { Tone.caution } else { Tone.trouble }
+    if booking.vehicle.boards_at.call < call {
+      result?.tone == Tone.remark
+    } else {
+      result?.tone == if has_room { Tone.caution } else { Tone.trouble }
+    }
+  }
+
+  if booking.place == :quay and at is some(island) and unloading.is_ashore(booking, island) {
+    return Note { tone: :remark, text: "Left at {booking.vehicle.boards_at.title}." }
   }
 
   standing = unloading.standing_of(plan, booking) else return on_the_quay(plan, booking)

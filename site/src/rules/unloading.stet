@@ -1,5 +1,6 @@
 // Who can drive off at each island. Nobody can reverse or change lanes on deck, so a vehicle is
-// free to go only when all those ahead of it in its lane have gone.
+// free to go only when all those ahead of it in its lane have gone. Nobody is listed ahead of one
+// who boards earlier, so those ahead who stay longer are always aboard by then.
 import ./boat { Island, Lane }
 import ./plans { Booking, Plan }
 
@@ -28,7 +29,7 @@ pub fn stays_longer(booking: Booking, other: Booking) -> Bool {
   booking.vehicle.island.call > other.vehicle.island.call
 }
 
-// Whether a vehicle is on dry land as the boat comes in to `island`. One that was boxed in at an
+// Whether a vehicle landed, or was left, at a port before `island`. One that was boxed in at an
 // earlier island is taken to have got off there, after some shunting.
 pub fn is_ashore(booking: Booking, island: Island) -> Bool {
   // The run is spelled out here, so that this doesn't rest on the islands' numbers.
@@ -38,9 +39,17 @@ pub fn is_ashore(booking: Booking, island: Island) -> Bool {
     :calfholm => booking.vehicle.island != :calfholm
   }
 
-  claim result == (booking.place == :quay or has_landed)
+  spec is_past_its_port = match island {
+    :arnsay => booking.vehicle.boards_at == :kirkhaven
+    :bruna => booking.vehicle.boards_at != :bruna
+    :calfholm => true
+  }
 
-  booking.place == :quay or booking.vehicle.island.call < island.call
+  claim result == if booking.place == :quay { is_past_its_port } else { has_landed }
+
+  vehicle = booking.vehicle
+  last_seen_at = if booking.place == :quay { vehicle.boards_at.call } else { vehicle.island.call }
+  last_seen_at < island.call
 }
 
 // How a vehicle on deck stands with the others in its lane. Both lists run from bow to stern.
@@ -129,28 +138,36 @@ pub fn standings(plan: Plan) -> List<Standing> {
   Lane.all.flat_map(lane => standings_in(plan, lane))
 }
 
-// Those who sailed, as the boat comes in to one island.
+// Those who have a lane, as the boat comes in to one island.
 pub data Arrival {
   landed: List<Booking> = [],
   free: List<Booking> = [],
   boxed_in: List<Standing> = [],
   staying: List<Booking> = [],
+  joining: List<Booking> = [],
+  joining_later: List<Booking> = [],
 }
 
 spec fn times_listed(groups: Arrival, booking: Booking) -> Int {
   stuck = groups.boxed_in.map(it => it.booking)
-  (groups.landed + groups.free + stuck + groups.staying).count_of(booking)
+  joiners = groups.joining + groups.joining_later
+  (groups.landed + groups.free + stuck + groups.staying + joiners).count_of(booking)
 }
 
 pub fn arrival(plan: Plan, island: Island) -> Arrival {
-  // Each vehicle that sailed is listed once, in one group, and nobody else is listed at all.
+  // Each vehicle with a lane is listed once, in one group, and nobody else is listed at all.
   claim every it: Booking {
     times_listed(result, it) == if plan.bookings.has(it) and it.place != :quay { 1 } else { 0 }
   }
 
   // Nobody is in the wrong group.
   claim every it in result.landed { it.vehicle.island.call < island.call }
-  claim every it in result.staying { it.vehicle.island.call > island.call }
+  claim every it in result.staying {
+    it.vehicle.boards_at.call < island.call < it.vehicle.island.call
+  }
+
+  claim every it in result.joining { it.vehicle.boards_at.call == island.call }
+  claim every it in result.joining_later { it.vehicle.boards_at.call > island.call }
   claim every it in result.free { it.vehicle.island == island and not gets_stuck(plan, it) }
   claim every it in result.boxed_in {
     it.booking.vehicle.island == island and gets_stuck(plan, it.booking) and is_true_of(plan, it)
@@ -167,6 +184,10 @@ pub fn arrival(plan: Plan, island: Island) -> Arrival {
     booking = standing.booking
     if is_ashore(booking, island) {
       groups.landed.push(booking)
+    } else if booking.vehicle.boards_at.call == island.call {
+      groups.joining.push(booking)
+    } else if booking.vehicle.boards_at.call > island.call {
+      groups.joining_later.push(booking)
     } else if booking.vehicle.island != island {
       groups.staying.push(booking)
     } else if standing.is_boxed_in() {

@@ -1,5 +1,5 @@
-import ./boat { Place }
-import ./helpers { Entry, car, middle, plan_of, plan_of_visitors, plan_of_what_fits, port }
+import ./boat { Place, Port }
+import ./helpers { Entry, car, joiner, middle, plan_of, plan_with_joiners, plan_of_what_fits, port }
 
 fn names(bookings: [Booking]) -> Text { bookings.map(it => it.vehicle.name).join(" ") }
 
@@ -28,13 +28,23 @@ test "those for earlier islands are ashore, and so are those left on the quay" {
   expect ashore == ["Waiting", "Arn Waiting", "Arn Bru Waiting"]
 }
 
+test "a joiner with no lane only counts as left once its port is past" {
+  plan = plan_of([
+    (Place.quay, joiner("Ann", :arnsay, island: :bruna)),
+    (Place.quay, joiner("Bo", :bruna)),
+  ])
+  ashore = Island.all.map(island => names(plan.bookings.filter(it => is_ashore(it, island))))
+  expect ashore == ["", "Ann", "Ann Bo"]
+}
+
 // Acts out the run. At each island the front vehicle drives off for as long as it's one for that
-// island, and any others for it are stuck.
+// island, and any others for it are stuck. Then its joiners drive on astern.
 fn stuck_on_the_run(plan: Plan) -> List<Int> {
   var stuck = List<Int>()
   for lane in Lane.all {
-    var deck = plan.queue(:aboard(lane))
-    for island in [Island.arnsay, Island.bruna, Island.calfholm] {
+    var deck = List<Booking>()
+    for at, island in [Island.arnsay, Island.bruna, Island.calfholm] {
+      deck += plan.queue(:aboard(lane)).filter(it => it.vehicle.boards_at == Port.all[at])
       while deck.first()?.vehicle.island == island { _ = deck.remove(0) }
       stuck += deck.filter(it => it.vehicle.island == island).map(it => it.id)
       deck.retain(it => it.vehicle.island != island)
@@ -53,7 +63,7 @@ test "those said to be boxed in are those who get stuck" (load: List<(Lane, Isla
 }
 
 test "the stamp counts those who get stuck, or else those left behind" (load: List<Entry>) {
-  plan = plan_of_visitors(load)
+  plan = plan_with_joiners(load)
   stuck = stuck_on_the_run(plan).size
   waiting = plan.bookings.count(it => it.place == :quay)
   match (load.size, stuck, waiting) {
@@ -65,14 +75,17 @@ test "the stamp counts those who get stuck, or else those left behind" (load: Li
 }
 
 test "an island's groups are what comes of acting out the run" (load: List<Entry>, island: Island) {
-  plan = plan_of_visitors(load)
+  plan = plan_with_joiners(load)
   sailed = Lane.all.flat_map(lane => plan.queue(:aboard(lane)))
   due = sailed.filter(it => it.vehicle.island == island)
   stuck = stuck_on_the_run(plan)
 
   groups = arrival(plan, island)
   expect groups.landed == sailed.filter(it => Int(it.vehicle.island) < Int(island))
-  expect groups.staying == sailed.filter(it => Int(it.vehicle.island) > Int(island))
+  onward = sailed.filter(it => Int(it.vehicle.island) > Int(island))
+  expect groups.staying == onward.filter(it => Int(it.vehicle.boards_at) <= Int(island))
+  expect groups.joining == onward.filter(it => it.vehicle.boards_at.name == island.name)
+  expect groups.joining_later == onward.filter(it => Int(it.vehicle.boards_at) > Int(island) + 1)
   expect groups.free == due.filter(it => not stuck.has(it.id))
   expect groups.boxed_in.map(it => it.booking) == due.filter(it => stuck.has(it.id))
 }

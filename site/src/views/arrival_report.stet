@@ -1,6 +1,6 @@
 // What happens when the ramp goes down at one island.
 import ../book
-import ../rules/boat { Island }
+import ../rules/boat { Island, Port }
 import ../rules/plans { Booking }
 import ../rules/unloading
 import ../rules/words { capitalized, names }
@@ -25,8 +25,14 @@ pub view ArrivalReport(island: Island) {
     }
     <Group title="Driving straight off" bookings={arrival.free}/>
     <Group title="Staying aboard" bookings={arrival.staying}/>
+    <Group title="Joining here" bookings={arrival.joining}/>
+    <Group title="Joining later" bookings={arrival.joining_later}/>
     <Group title="Landed earlier" bookings={arrival.landed}/>
-    <Group title="Left at {boat.home_port}" bookings={book.plan.queue(:quay)}/>
+    for port in Port.all {
+      if port.call <= island.call {
+        <Group title="Left at {port.title}" bookings={book.plan.left_at(port)}/>
+      }
+    }
   </dl>
 }
 

@@ -7,9 +7,15 @@
   transition: opacity 0.4s;
 }
 
+/* A faded line is all in the darkest ink, which at this strength still has a contrast of 4.5. */
 .ashore {
-  opacity: 0.3;
+  --pencil: var(--ink);
+  opacity: 0.72;
   filter: grayscale(1);
+}
+
+.ashore :global(.island-tag) {
+  --island: var(--ink);
 }
 
 .entry {

@@ -1,22 +1,25 @@
 // How the whole run will go, as the plan stands.
 import ../book
-import ../rules/boat { Island }
+import ../rules/boat { Island, Port }
+import ../rules/scenes
 import ../rules/unloading
 import ../rules/words { names }
 
 pub view RunSummary() {
-  waiting = book.plan.queue(:quay)
-  booked = book.plan.bookings.size
+  waiting = book.plan.left_at(:kirkhaven).size
+  booked = book.plan.bookings.count(it => it.vehicle.boards_at == :kirkhaven)
 
   <ol class="run">
     <li>
       <h3>{boat.home_port} <small>" {boat.departure}"</small></h3>
-      if booked == 0 {
+      if book.plan.bookings.is_empty() {
         <p>"Nobody is booked yet."</p>
+      } else if booked == 0 {
+        <p>"Nobody boards here."</p>
       } else {
-        <p>"{booked - waiting.size} of {booked} aboard."</p>
+        <p>"{booked - waiting} of {booked} aboard."</p>
       }
-      if not waiting.is_empty() { <p class="trouble">"Left on the quay: {names(waiting)}."</p> }
+      <LeftAt port={:kirkhaven}/>
     </li>
     for island in Island.all { <PortOfCall island={island}/> }
   </ol>
@@ -36,5 +39,13 @@ view PortOfCall(island: Island) {
     if not arrival.boxed_in.is_empty() {
       <p class="trouble">"Boxed in: {names(arrival.boxed_in.map(it => it.booking))}."</p>
     }
+    if not arrival.joining.is_empty() { <p>"Joining: {names(arrival.joining)}."</p> }
+    if scenes.port_at(island) is some(port) { <LeftAt port={port}/> }
   </li>
+}
+
+view LeftAt(port: Port) {
+  waiting = book.plan.left_at(port)
+
+  if not waiting.is_empty() { <p class="trouble">"Left on the quay: {names(waiting)}."</p> }
 }
