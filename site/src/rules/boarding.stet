@@ -5,12 +5,16 @@ import ./plans { Booking, Plan }
 import ./vehicles { Vehicle }
 import ./words
 
+part proofs/boarding
+
 spec fn rank(booking: Booking) -> Int {
   :aboard(lane) = booking.place else return 0
   booking.vehicle.boards_at.call * 3 + Int(lane)
 }
 
 fn calls_at(plan: Plan, port: Port) -> List<Booking> {
+  claim result == all_boarders(plan.bookings, port)
+
   Lane.all.flat_map(
     lane => plan.bookings.filter(it => it.place == :aboard(lane) and it.vehicle.boards_at == port)
   )
@@ -34,7 +38,15 @@ pub fn order(plan: Plan) -> List<Booking> {
       == plan.bookings.filter(it => it.place == :aboard(lane))
   }
 
-  Port.all.flat_map(port => calls_at(plan, port))
+  calls = calls_at(plan, :kirkhaven) + calls_at(plan, :arnsay) + calls_at(plan, :bruna)
+  prove every lane in Lane.all {
+    calls.filter(it => it.place == :aboard(lane))
+      == plan.bookings.filter(it => it.place == :aboard(lane))
+  } by {
+    keeps_the_lane(plan.bookings, calls, lane)
+  }
+
+  calls
 }
 
 pub fn next_call(plan: Plan) -> Booking? {

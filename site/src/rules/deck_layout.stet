@@ -49,8 +49,10 @@ fn quay_spots(plan: Plan, scene: Scene) -> List<Spot> {
   )
 
   var spots = List<Spot>(), x = quay_gap, y = first_quay_row
-  waiting = plan.bookings.filter(it => scene.has_on_its_quay(it))
-  for booking in waiting.sorted_by(it => it.place == :quay) {
+  waiting = plan.bookings.filter(it => scene.has_on_its_quay(it)).sorted_by(it => it.place == :quay)
+  for at, booking in waiting {
+    invariant spots.map(spot => spot.booking) == waiting[..at]
+
     length = units(booking.vehicle.full_length()) / 2
     if x > quay_gap and x + length > width - quay_gap {
       x = quay_gap

@@ -89,7 +89,7 @@ pub fn Booking.boards_before(self, other: Booking) -> Bool {
   @vehicle.boards_at.call < other.vehicle.boards_at.call
 }
 
-spec fn stand_by_port(bookings: [Booking]) -> Bool {
+pub spec fn stand_by_port(bookings: [Booking]) -> Bool {
   every later in 0..bookings.size {
     every earlier in 0..later {
       if bookings[earlier].place == bookings[later].place and bookings[later].place != :quay {
@@ -549,6 +549,14 @@ pub fn Plan.start_again(edit self, fresh: Plan) {
 
   (first_id, count) = (@next_id, fresh.bookings.size)
   @bookings = List.filled_by(count, at => Booking { ..fresh.bookings[at], id: first_id + at })
+  prove every lane in Lane.all {
+    every crossing in Port.all {
+      length_taken(@bookings, lane, crossing) == length_taken(fresh.bookings, lane, crossing)
+    }
+  } by {
+    take_the_same_length(@bookings, fresh.bookings, lane)
+  }
+
   @next_id = first_id + count
   @ticks.clear()
 }

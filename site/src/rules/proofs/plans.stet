@@ -8,3 +8,20 @@ proof fn others_take_the_rest(bookings: [Booking], booking: Booking, lane: Lane)
       == bookings.sum(it => length_in(it, lane, crossing)) - length_in(booking, lane, crossing)
   }
 }
+
+// The ids make no difference to the lengths.
+proof fn take_the_same_length(bookings: [Booking], others: [Booking], lane: Lane) {
+  require bookings.size == others.size
+  require every at, it in others {
+    bookings[at].vehicle == it.vehicle and bookings[at].place == it.place
+  }
+
+  claim every crossing in Port.all {
+    bookings.sum(it => length_in(it, lane, crossing))
+      == others.sum(it => length_in(it, lane, crossing))
+  }
+
+  if others.size > 0 {
+    take_the_same_length(bookings[..others.size - 1], others[..others.size - 1], lane)
+  }
+}
