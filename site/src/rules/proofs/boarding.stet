@@ -34,6 +34,7 @@ proof fn picks_out_the_lane(bookings: [Booking], port: Port, lane: Lane) {
   claim all_boarders(bookings, port).filter(it => it.place == :aboard(lane))
     == boarders(bookings, lane, port)
 
+  // Of the three lanes' parts, only the one that's wanted is left.
   only_in_its_lane(bookings, :port, port, lane)
   only_in_its_lane(bookings, :middle, port, lane)
   only_in_its_lane(bookings, :starboard, port, lane)
