@@ -1,5 +1,5 @@
 // Waving vehicles aboard at more than one port.
-import test_tabs { BrowserTab, css }
+import test_tabs { BrowserTab, css, open_tab }
 import ./reading {
   click_each, key_in, lanes, next_call, note_beside, notices, open_with, sample_lanes, ticked,
   turn_to,
@@ -79,4 +79,14 @@ test "Undo gives no lane to one who was left at Kirkhaven, and the step waits" {
   click_each(tab, ["Back one", "Undo"])
   expect lanes(tab)[1] == sample_lanes[1]
   expect next_call(tab) == "The minister next, to the middle lane."
+}
+
+test "a tab that hasn't heard of a joiner's tick gives no lane at Kirkhaven" {
+  tab = with_the_doctor()
+  saved = tab.stored(:local, "plan") else panic("the doctor's move was saved")
+  ticks = `"ticks":[1,2,3,4,5,6,7,8,9,10,12]`
+  tab.store(:local, "plan", saved.replace(`"ticks":[]`, ticks), is_heard: false)
+  key_in(tab, "The baker", "2")
+  expect notices(tab)[0].starts_with("Not moved. The boat has left Kirkhaven")
+  expect lanes(open_tab("/"))[1] == sample_lanes[1]
 }

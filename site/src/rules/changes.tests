@@ -127,8 +127,8 @@ fn expect_to_retrace(
   to.push(Remembered { step, swap: last.swap.map(it => (it.1, it.0)) })
 }
 
-test "any morning goes as a plain record of who is aboard says it should" (acts: List<Act>) {
-  var plan = deck(), aboard = List<Int>(), past = List<Remembered>(), future = List<Remembered>()
+fn expect_as_recorded(take plan: Plan, acts: [Act]) {
+  var aboard = List<Int>(), past = List<Remembered>(), future = List<Remembered>()
   for act in acts {
     before = copy plan
     match act {
@@ -157,5 +157,30 @@ test "any morning goes as a plain record of who is aboard says it should" (acts:
     }
 
     expect plan.ticks == aboard
+    reached =
+      plan.bookings.filter(it => aboard.has(it.id)).map(it => it.vehicle.boards_at.call).max()
+    for it in plan.bookings.filter(it => it.place != :quay and not aboard.has(it.id)) {
+      expect it.vehicle.boards_at.call >= (reached else 0)
+    }
   }
+}
+
+test "any morning goes as a plain record of who is aboard says it should" (acts: List<Act>) {
+  expect_as_recorded(deck(), acts)
+}
+
+test "so does one with joiners, and the boat never sails without one who has a lane" (
+  acts: List<Act>,
+) {
+  plan = plan_of([
+    (port, car("Ann")),
+    (port, joiner("Bo", :arnsay)),
+    (middle, joiner("Cy", :bruna)),
+    (Place.quay, joiner("Di", :arnsay, island: :bruna)),
+  ])
+
+  // Few mornings would get past Kirkhaven by chance.
+  start: List<Act> = [:move(0, :quay, 0), :wave_on]
+  expect_as_recorded(plan, acts)
+  expect_as_recorded(plan, start + acts)
 }
