@@ -2,7 +2,7 @@
 import json { Json }
 
 pub const name = "Kittiwake"
-pub const home_port = "Kirkhaven"
+pub const home_port = Port.kirkhaven.title
 pub const departure = "7.40"
 
 // Measurements are exact to a tenth of a meter, so a lane can be filled to the very end.

@@ -86,6 +86,10 @@
   flex: 0 0 5.6rem;
 }
 
+.bound-for:has(.boards-at) {
+  padding: 0.1rem 0 0.15rem;
+}
+
 .boards-at {
   display: block;
   color: var(--pencil);
