@@ -489,6 +489,13 @@ pub fn Plan.cancel(edit self, id: Int) {
 
   if @find(id) is some(booking) and @is_waved(id) { fail Refusal.waved(booking) }
   @bookings.retain(it => it.id != id)
+
+  // The prover finds this by itself, but only after a long search.
+  prove every lane in Lane.all {
+    every crossing in Port.all { length_taken(@bookings, lane, crossing) <= lane.length }
+  } by {
+    fewer_take_no_more(old @bookings, id, lane)
+  }
 }
 
 // Whether `others` would lose a waved vehicle, change its lane or port, or put a later one ahead.

@@ -25,3 +25,12 @@ proof fn take_the_same_length(bookings: [Booking], others: [Booking], lane: Lane
     take_the_same_length(bookings[..others.size - 1], others[..others.size - 1], lane)
   }
 }
+
+proof fn fewer_take_no_more(bookings: [Booking], id: Int, lane: Lane) {
+  claim every crossing in Port.all {
+    bookings.filter(it => it.id != id).sum(it => length_in(it, lane, crossing))
+      <= bookings.sum(it => length_in(it, lane, crossing))
+  }
+
+  if bookings.size > 0 { fewer_take_no_more(bookings[..bookings.size - 1], id, lane) }
+}
