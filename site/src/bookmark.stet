@@ -10,8 +10,6 @@ pub type Chapter = loading | boarding | port(Island)
 
 pub var chapter = Chapter.loading
 
-pub live port: Island? = if @chapter is :port(island) { island } else { none }
-
 // An island's page opens on the boat's arrival, and has a switch to see her leave.
 pub var is_leaving = false
 
@@ -21,6 +19,9 @@ pub live scene: Scene = match @chapter {
   :port(island) if @is_leaving and scenes.port_at(island) is some(from) => :leaving(from)
   :port(island) => :arriving(island)
 }
+
+// Only an island's page looks back on who has gone ashore.
+pub live island_scene: Scene? = if @chapter is :port(_) { @scene } else { none }
 
 // The outline's id for the line that the keys are on.
 pub var line: Text? = none
@@ -39,7 +40,7 @@ pub fn turn_to(wanted: Chapter) {
 pub fn switch_to(is_leaving: Bool) { @is_leaving = is_leaving }
 
 pub fn is_ashore(booking: Booking) -> Bool {
-  @chapter is :port(island) and unloading.is_ashore(booking, island)
+  @island_scene is some(at) and unloading.is_ashore(booking, at)
 }
 
 // At an island, only those who want to get off there count as stuck.

@@ -51,7 +51,7 @@ test "Wave aboard follows the calls from port to port" {
   for expected in [1, 0] {
     tab.click("Wave on")
     expect shown(tab) == ("Arnsay to Bruna", "1.5 m", 8, "Arnsay quay: baker")
-    expect tab.count(css(".expected")) == expected
+    expect tab.count(css(".expected")) == expected and faded(tab).is_empty()
   }
 }
 
@@ -92,9 +92,12 @@ test "a joiner with no lane waits at her own port, and is only left behind there
   ]
 
   turn_to(tab, "Arnsay")
-  for crossing in ["Arriving", "Leaving"] {
+  for (crossing, gone) in [
+    ("Arriving", "Magnus"),
+    ("Leaving", "The nurse, The school bus, The post van, Magnus"),
+  ] {
     tab.click(crossing)
-    expect on_the_quay(tab) == "doctor" and faded(tab) == ["Magnus"]
+    expect on_the_quay(tab) == "doctor" and faded(tab).join(", ") == gone
     expect tab.texts(css(".arrival > div")).last() == "Left at Arnsay The doctor."
   }
 
@@ -103,6 +106,28 @@ test "a joiner with no lane waits at her own port, and is only left behind there
   turn_to(tab, "Bruna")
   expect on_the_quay(tab) == "" and count_on_deck(tab) == 7
   expect faded(tab).last() == "The doctor" and note_beside(tab, "The doctor") == "Left at Arnsay."
+}
+
+test "on leaving, those who have just driven off say so, and nobody is ahead of them" {
+  tab = open_with([doctor])
+  turn_to(tab, "Arnsay")
+  tab.click("Leaving")
+  for name in ["The nurse", "The school bus", "The post van"] {
+    expect note_beside(tab, name) == "Went ashore at Arnsay."
+  }
+
+  expect note_beside(tab, "The feed truck")
+    == "Stays on to Calfholm, but ahead of Erlend's tractor."
+  expect note_beside(tab, "The vet") == ""
+  tab.click("Arriving")
+  expect note_beside(tab, "The nurse") == "Boxed in at Arnsay by the feed truck."
+
+  turn_to(tab, "Bruna")
+  tab.click("Leaving")
+  expect tab.texts(css(".line:not(.ashore, .heading) .name"))
+    == ["The feed truck", "The birdwatchers", "The minister", "Mrs Flett", "Livestock trailer"]
+  expect note_beside(tab, "The oil tanker") == "Went ashore at Bruna."
+  expect note_beside(tab, "The feed truck") == ""
 }
 
 test "the summary and an island's page say who joins there" {

@@ -1,6 +1,7 @@
 // The notes in the margin, which tell the mate what follows from the order as it stands.
-import ./boat { Island, Lane }
+import ./boat { Lane }
 import ./plans { Booking, Move, Plan, is_allowed }
+import ./scenes { Scene }
 import ./unloading { Standing, gets_stuck, held_up_by }
 import ./words { meters }
 
@@ -53,36 +54,43 @@ fn on_deck(standing: Standing) -> Note? {
 }
 
 // At an island, a note leaves out those who have already gone.
-fn on_arrival(standing: Standing, island: Island) -> Note? {
+fn at_an_island(standing: Standing, scene: Scene) -> Note? {
   bound_for = standing.booking.vehicle.island
-  if unloading.is_ashore(standing.booking, island) {
+  if unloading.is_ashore(standing.booking, scene) {
     return Note { tone: :remark, text: "Went ashore at {bound_for.title}." }
   }
 
-  if bound_for == island and not standing.is_boxed_in() {
+  if scene == :arriving(bound_for) and not standing.is_boxed_in() {
     return Note { tone: :good, text: "Drives straight off here." }
   }
 
   on_deck(Standing {
     ..standing,
-    boxes_in: standing.boxes_in.filter(it => not unloading.is_ashore(it, island)),
+    boxes_in: standing.boxes_in.filter(it => not unloading.is_ashore(it, scene)),
   })
 }
 
-pub fn beside_vehicle(plan: Plan, booking: Booking, at: Island?) -> Note? {
+pub fn beside_vehicle(plan: Plan, booking: Booking, at: Scene?) -> Note? {
   spec is_on_deck = plan.bookings.has(booking) and booking.place != :quay
-  spec call = at?.call else 0
+  spec call = match at {
+    none => 0
+    some(:arriving(island)) => island.call
+    some(:leaving(port)) => port.call
+  }
 
-  // Until it has landed, a vehicle on deck is in trouble just if it will be stuck. Otherwise it's
-  // cautioned just if it holds up someone who is still aboard.
+  spec last_unloaded = if at is some(:leaving(_)) { call } else { call - 1 }
+
+  // One that has landed says where. Until then, a vehicle on deck is in trouble just if it will be
+  // stuck. Otherwise it's cautioned just if it holds up someone who is still aboard.
   claim if is_on_deck {
-    if booking.vehicle.island.call < call {
+    if booking.vehicle.island.call <= last_unloaded {
       result?.tone == Tone.remark
+        and result?.text == "Went ashore at {booking.vehicle.island.title}."
     } else if gets_stuck(plan, booking) {
       result?.tone == Tone.trouble
     } else if booking.vehicle.island.call == call {
       result?.tone == Tone.good
-    } else if held_up_by(plan, booking).any(it => it.vehicle.island.call >= call) {
+    } else if held_up_by(plan, booking).any(it => it.vehicle.island.call > last_unloaded) {
       result?.tone == Tone.caution
     } else {
       result is none
@@ -99,12 +107,12 @@ pub fn beside_vehicle(plan: Plan, booking: Booking, at: Island?) -> Note? {
     }
   }
 
-  if booking.place == :quay and at is some(island) and unloading.is_ashore(booking, island) {
+  if booking.place == :quay and at is some(scene) and unloading.is_ashore(booking, scene) {
     return Note { tone: :remark, text: "Left at {booking.vehicle.boards_at.title}." }
   }
 
   standing = unloading.standing_of(plan, booking) else return on_the_quay(plan, booking)
-  if at is some(island) { on_arrival(standing, island) } else { on_deck(standing) }
+  if at is some(scene) { at_an_island(standing, scene) } else { on_deck(standing) }
 }
 
 fn room_for(plan: Plan, lane: Lane, booking: Booking) -> Note {

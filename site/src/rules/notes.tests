@@ -1,4 +1,4 @@
-import ./boat { Place }
+import ./boat { Place, Port }
 import ./helpers { Entry, car, middle, plan_of, plan_with_joiners, port }
 import ./plans { Move, Refusal }
 
@@ -91,4 +91,16 @@ test "no lane has room for a vehicle that has been waved aboard" {
     "Too late for the vet, already aboard.",
     "Too late for the vet, already aboard.",
   ]
+}
+
+test "on leaving a port, the notes on deck read as if those who have landed were never booked" (
+  load: List<Entry>,
+  from: Port,
+) {
+  plan = plan_with_joiners(load)
+  var rest = copy plan
+  for it in plan.bookings.filter(it => it.vehicle.island.call <= from.call) { rest.cancel(it.id) }
+  for booking in rest.bookings.filter(it => it.place != :quay) {
+    expect beside_vehicle(plan, booking, :leaving(from)) == beside_vehicle(rest, booking, none)
+  }
 }

@@ -24,6 +24,14 @@ pub fn Scene.crossing(self) -> Port {
   }
 }
 
+// The place in the run of the port that the boat is at.
+pub fn Scene.call(self) -> Int {
+  match self {
+    :leaving(port) => port.call
+    :arriving(island) => island.call
+  }
+}
+
 pub fn Scene.port_title(self) -> Str {
   match self {
     :leaving(port) => port.title

@@ -3,6 +3,7 @@
 // who boards earlier, so those ahead who stay longer are always aboard by then.
 import ./boat { Island, Lane }
 import ./plans { Booking, Plan }
+import ./scenes { Scene }
 
 part proofs/unloading
 
@@ -29,27 +30,27 @@ pub fn stays_longer(booking: Booking, other: Booking) -> Bool {
   booking.vehicle.island.call > other.vehicle.island.call
 }
 
-// Whether a vehicle landed, or was left, at a port before `island`. One that was boxed in at an
-// earlier island is taken to have got off there, after some shunting.
-pub fn is_ashore(booking: Booking, island: Island) -> Bool {
+// Whether a vehicle has landed, or was left at an earlier port. One that was boxed in is taken to
+// have got off at its island, after some shunting.
+pub fn is_ashore(booking: Booking, scene: Scene) -> Bool {
   // The run is spelled out here, so that this doesn't rest on the islands' numbers.
-  spec has_landed = match island {
-    :arnsay => false
-    :bruna => booking.vehicle.island == :arnsay
-    :calfholm => booking.vehicle.island != :calfholm
+  spec has_landed = match scene {
+    :leaving(:kirkhaven) | :arriving(:arnsay) => false
+    :leaving(:arnsay) | :arriving(:bruna) => booking.vehicle.island == :arnsay
+    :leaving(:bruna) | :arriving(:calfholm) => booking.vehicle.island != :calfholm
   }
 
-  spec is_past_its_port = match island {
-    :arnsay => booking.vehicle.boards_at == :kirkhaven
-    :bruna => booking.vehicle.boards_at != :bruna
-    :calfholm => true
+  spec is_past_its_port = match scene {
+    :leaving(:kirkhaven) => false
+    :arriving(:arnsay) | :leaving(:arnsay) => booking.vehicle.boards_at == :kirkhaven
+    :arriving(:bruna) | :leaving(:bruna) => booking.vehicle.boards_at != :bruna
+    :arriving(:calfholm) => true
   }
 
   claim result == if booking.place == :quay { is_past_its_port } else { has_landed }
 
-  vehicle = booking.vehicle
-  last_seen_at = if booking.place == :quay { vehicle.boards_at.call } else { vehicle.island.call }
-  last_seen_at < island.call
+  if booking.place == :quay { return booking.vehicle.boards_at.call < scene.call() }
+  booking.vehicle.island.call <= scene.crossing().call
 }
 
 // How a vehicle on deck stands with the others in its lane. Both lists run from bow to stern.
@@ -182,7 +183,7 @@ pub fn arrival(plan: Plan, island: Island) -> Arrival {
     }
 
     booking = standing.booking
-    if is_ashore(booking, island) {
+    if is_ashore(booking, :arriving(island)) {
       groups.landed.push(booking)
     } else if booking.vehicle.boards_at.call == island.call {
       groups.joining.push(booking)

@@ -24,7 +24,8 @@ test "those for earlier islands are ashore, and so are those left on the quay" {
     (Place.quay, car("Waiting", island: :calfholm)),
   ])
 
-  ashore = Island.all.map(island => names(plan.bookings.filter(it => is_ashore(it, island))))
+  ashore =
+    Island.all.map(island => names(plan.bookings.filter(it => is_ashore(it, :arriving(island)))))
   expect ashore == ["Waiting", "Arn Waiting", "Arn Bru Waiting"]
 }
 
@@ -33,7 +34,8 @@ test "a joiner with no lane only counts as left once its port is past" {
     (Place.quay, joiner("Ann", :arnsay, island: :bruna)),
     (Place.quay, joiner("Bo", :bruna)),
   ])
-  ashore = Island.all.map(island => names(plan.bookings.filter(it => is_ashore(it, island))))
+  ashore =
+    Island.all.map(island => names(plan.bookings.filter(it => is_ashore(it, :arriving(island)))))
   expect ashore == ["", "Ann", "Ann Bo"]
 }
 

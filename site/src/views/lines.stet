@@ -48,7 +48,7 @@ view VehicleLine(booking: Booking) {
     <span class="entry">
       <VehicleIcon kind={vehicle.kind}/>
       <span class="name">{capitalized(vehicle.name)}</span>
-      if bookmark.port is none and book.plan.is_waved(booking.id) {
+      if bookmark.island_scene is none and book.plan.is_waved(booking.id) {
         <span class="tick">
           <Icon name={icons.check}/><span class="sr-only">"waved aboard"</span>
         </span>
@@ -61,7 +61,7 @@ view VehicleLine(booking: Booking) {
         <IslandTag island={vehicle.island}/>
       </span>
     </span>
-    if notes.beside_vehicle(book.plan, booking, bookmark.port) is some(note) {
+    if notes.beside_vehicle(book.plan, booking, bookmark.island_scene) is some(note) {
       <Margin note={note}/>
     }
   </span>
