@@ -5,6 +5,8 @@ import ./moves
 import ./plans { Booking, Move, Plan }
 import ./scenes { Scene }
 
+part proofs/deck_layout
+
 pub const width = 170
 pub const lane_width = 38
 pub const amidships = 184
@@ -41,6 +43,27 @@ fn lane_spots(plan: Plan, lane: Lane, crossing: Port) -> List<Spot> {
   spots
 }
 
+// The quay is read in rows, each from left to right.
+spec fn is_drawn_before(spot: Spot, other: Spot) -> Bool {
+  spot.y < other.y or (spot.y == other.y and spot.x < other.x)
+}
+
+spec fn position_in(bookings: [Booking], booking: Booking) -> Int {
+  bookings.find(booking) else bookings.size
+}
+
+// Of any two that have no lane, the one that's ahead in the queue is drawn first.
+spec fn keeps_the_queue(plan: Plan, spots: [Spot]) -> Bool {
+  every spot in spots {
+    every other in spots {
+      if spot.booking.place == :quay and other.booking.place == :quay {
+        is_drawn_before(spot, other)
+          == (position_in(plan.bookings, spot.booking) < position_in(plan.bookings, other.booking))
+      }
+    }
+  }
+}
+
 // Joiners who have a lane come first.
 fn quay_spots(plan: Plan, scene: Scene) -> List<Spot> {
   claim is_permutation(
@@ -48,10 +71,20 @@ fn quay_spots(plan: Plan, scene: Scene) -> List<Spot> {
     plan.bookings.filter(it => scene.has_on_its_quay(it)),
   )
 
+  claim keeps_the_queue(plan, result)
+
   var spots = List<Spot>(), x = quay_gap, y = first_quay_row
-  waiting = plan.bookings.filter(it => scene.has_on_its_quay(it)).sorted_by(it => it.place == :quay)
+  with_a_lane = plan.bookings.filter(it => it.place != :quay and scene.has_on_its_quay(it))
+  queued = plan.bookings.filter(it => it.place == :quay and scene.has_on_its_quay(it))
+  proof filter_keeps_order(plan.bookings, it => it.place == :quay and scene.has_on_its_quay(it))
+  waiting = with_a_lane + queued
   for at, booking in waiting {
     invariant spots.map(spot => spot.booking) == waiting[..at]
+    invariant every later in 0..spots.size {
+      every earlier in 0..later { is_drawn_before(spots[earlier], spots[later]) }
+    }
+
+    invariant every spot in spots { spot.y < y or (spot.y == y and spot.x < x) }
 
     length = units(booking.vehicle.full_length()) / 2
     if x > quay_gap and x + length > width - quay_gap {
@@ -74,6 +107,9 @@ pub fn all_spots(plan: Plan, scene: Scene) -> List<Spot> {
     result.map(spot => spot.booking),
     plan.bookings.filter(it => scene.shows(it)),
   )
+
+  // Those who have no lane are drawn in the order of the quay's queue.
+  claim keeps_the_queue(plan, result)
 
   spots =
     Lane.all.flat_map(lane => lane_spots(plan, lane, scene.crossing())) + quay_spots(plan, scene)

@@ -50,6 +50,16 @@ test "those on the quay are drawn on it, and none over another" (load: List<Entr
   }
 }
 
+test "the quay is drawn in the order of the queue, after the joiners who have a lane" (
+  load: List<Entry>,
+  scene: Scene,
+) {
+  plan = plan_with_joiners(load)
+  spots = all_spots(plan, scene).filter(it => it.y > quay_top).sorted_by(it => (it.y, it.x))
+  joining = spots.count(it => it.booking.place != :quay)
+  expect spots[joining..].map(it => it.booking) == plan.queue(:quay).filter(it => scene.shows(it))
+}
+
 test "on the quay too, a vehicle that's put down on itself stays there" (
   load: List<Entry>,
   scene: Scene,
