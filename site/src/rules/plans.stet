@@ -20,6 +20,9 @@ pub type Refusal =
   | boat_has_left(Port)
   | waved(Booking)
 
+// Why a swap is refused, with whichever of the two it's down to.
+pub type SwapRefusal = not_booked | cannot_move(Booking, Refusal) | out_of_order(Booking)
+
 // Why Undo or Redo is refused. `waved` has those whose ticks are in the way.
 pub type StepRefusal = waved(List<Booking>) | boat_has_left(Booking) | tick_taken_back
 
@@ -424,6 +427,140 @@ fn insert_at(edit bookings: List<Booking>, booking: Booking, at: Size) {
     == (old bookings).filter(it => it.id != booking.id)
 
   bookings.insert(at, booking)
+}
+
+// The bookings as they would be once two of them had each taken the other's position.
+spec fn exchanged(bookings: [Booking], first: Booking, second: Booking) -> [Booking] {
+  bookings.map(it => {
+    if it.id == first.id {
+      Booking { ..second, place: first.place }
+    } else if it.id == second.id {
+      Booking { ..first, place: second.place }
+    } else {
+      it
+    }
+  })
+}
+
+// The reasons come as they do for a move, and then the order of ports. Where both vehicles have one
+// of a kind, it's put down to the first.
+spec fn is_why_not_swapped(
+  refusal: SwapRefusal?,
+  plan: Plan,
+  first: Booking,
+  second: Booking,
+) -> Bool {
+  after = exchanged(plan.bookings, first, second)
+  first_moved = Booking { ..first, place: second.place }
+  second_moved = Booking { ..second, place: first.place }
+  if comes_too_late(plan, first_moved) {
+    refusal == SwapRefusal.cannot_move(first, :boat_has_left(first.vehicle.boards_at))
+  } else if comes_too_late(plan, second_moved) {
+    refusal == SwapRefusal.cannot_move(second, :boat_has_left(second.vehicle.boards_at))
+  } else if plan.ticks.has(first.id) {
+    refusal == SwapRefusal.cannot_move(first, :waved(first))
+  } else if plan.ticks.has(second.id) {
+    refusal == SwapRefusal.cannot_move(second, :waved(second))
+  } else if not would_fit(after, first.id, first.vehicle, second.place) {
+    refusal is some(:cannot_move(it, why))
+      and it == first
+      and is_true_reason(why, after, first_moved)
+  } else if not would_fit(after, second.id, second.vehicle, first.place) {
+    refusal is some(:cannot_move(it, why))
+      and it == second
+      and is_true_reason(why, after, second_moved)
+  } else if not stand_by_port(after) {
+    refusal == SwapRefusal.out_of_order(first) or refusal == SwapRefusal.out_of_order(second)
+  } else {
+    refusal is none
+  }
+}
+
+// Says why a vehicle wouldn't fit where `leaver` stands, once that has gone, or none if it would.
+fn Plan.refusal_to_replace(self, leaver: Booking, comer: Booking) -> Refusal? {
+  proved require @bookings.has(leaver)
+
+  if comer.place == leaver.place { return none }
+  @refusal(leaver, Booking { ..leaver, vehicle: comer.vehicle })
+}
+
+// Says why either of two vehicles can't go to the other's place, or none if both can.
+fn Plan.refusal_to_exchange(self, first: Booking, second: Booking) -> SwapRefusal? {
+  proved require @bookings.has(first) and @bookings.has(second)
+
+  both_ways = [(first, second), (second, first)]
+  for (comer, leaver) in both_ways {
+    port = comer.vehicle.boards_at
+    if leaver.place != :quay and not @is_waved(comer.id) and @has_left(port) {
+      return :cannot_move(comer, :boat_has_left(port))
+    }
+  }
+
+  for booking in [first, second] {
+    if @is_waved(booking.id) { return :cannot_move(booking, :waved(booking)) }
+  }
+
+  for (comer, leaver) in both_ways {
+    if @refusal_to_replace(leaver, comer) is some(why) { return :cannot_move(comer, why) }
+  }
+
+  none
+}
+
+// Whether one of the bookings is in a lane, behind one who boards later or ahead of one who boards
+// earlier.
+fn is_out_of_order(bookings: [Booking], at: Size) -> Bool {
+  require at < bookings.size
+
+  booking = bookings[at]
+  if booking.place == :quay { return false }
+  bookings[..at].any(it => it.place == booking.place and booking.boards_before(it))
+    or bookings[at + 1..].any(it => it.place == booking.place and it.boards_before(booking))
+}
+
+// Each of two vehicles takes the other's position, in a lane or in the quay's queue.
+pub fn Plan.swap(edit self, id: Int, other_id: Int) {
+  // A swap moves both vehicles or neither, and each arrives whole just where the other was.
+  claim if fails { identical(self, old self) }
+  claim every first in old @bookings {
+    every second in old @bookings {
+      if succeeds and first.id == id and second.id == other_id {
+        @bookings == exchanged(old @bookings, first, second)
+      }
+    }
+  }
+
+  // Everyone else has the same place and the same order.
+  claim @bookings.filter(it => it.id != id and it.id != other_id)
+    == (old @bookings).filter(it => it.id != id and it.id != other_id)
+
+  // It's refused just when there's a reason, and gives the right one.
+  spec are_booked =
+    (old @bookings).any(it => it.id == id) and (old @bookings).any(it => it.id == other_id)
+  claim are_booked or fails SwapRefusal.not_booked
+  claim every first in old @bookings {
+    every second in old @bookings {
+      if first.id == id and second.id == other_id {
+        if fails refusal {
+          is_why_not_swapped(refusal, old self, first, second)
+        } else {
+          is_why_not_swapped(none, old self, first, second)
+        }
+      }
+    }
+  }
+
+  at = @position_of(id) else fail SwapRefusal.not_booked
+  other_at = @position_of(other_id) else fail SwapRefusal.not_booked
+  (first, second) = (@bookings[at], @bookings[other_at])
+  if @refusal_to_exchange(first, second) is some(refusal) { fail refusal }
+
+  var swapped = copy @bookings
+  swapped[at] = Booking { ..second, place: first.place }
+  swapped[other_at] = Booking { ..first, place: second.place }
+  if is_out_of_order(swapped, other_at) { fail SwapRefusal.out_of_order(first) }
+  if is_out_of_order(swapped, at) { fail SwapRefusal.out_of_order(second) }
+  @bookings = swapped
 }
 
 spec fn is_no_bigger(vehicle: Vehicle, other: Vehicle) -> Bool {

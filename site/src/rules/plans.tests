@@ -1,5 +1,7 @@
 import ./boat { Island }
-import ./helpers { car, joiner, middle, names_in, plan_of, port, starboard, towing }
+import ./helpers {
+  Entry, car, joiner, middle, names_in, plan_of, plan_with_joiners, port, starboard, towing,
+}
 
 test "a vehicle moves ahead of another, to the end of a lane, or to the quay" {
   var plan =
@@ -226,4 +228,100 @@ test "that the boat has left is the reason, whoever is in the lane and whether o
   plan.move(Move { id: 3, to: :quay })
   plan.move(Move { id: 4, to: port })
   expect (names_in(plan, port), names_in(plan, :quay)) == ("Bo, Di", "Cy")
+}
+
+fn booked(plan: Plan, id: Int) -> Booking { plan.find(id) else panic("it's booked") }
+
+// A swap that's refused has to leave the plan as it was.
+fn refusal_to_swap(plan: Plan, id: Int, other_id: Int) -> SwapRefusal? {
+  var after = copy plan
+  after.swap(id, other_id) catch refusal {
+    expect after == plan
+    return refusal
+  }
+
+  none
+}
+
+test "two vehicles in full lanes can be swapped, with each other or within a lane" {
+  var plan = plan_of([
+    (port, car("Ann", length: 20.0)),
+    (port, car("Bo")),
+    (middle, towing(car("Cy", length: 1.0))),
+    (middle, car("Di", length: 24.0)),
+  ])
+
+  plan.swap(2, 3)
+  expect (names_in(plan, port), names_in(plan, middle)) == ("Ann, Cy", "Bo, Di")
+  plan.swap(1, 3)
+  expect (names_in(plan, port), plan.length_left(:port, :kirkhaven)) == ("Cy, Ann", 0.0)
+}
+
+test "a swap is refused if either has been waved aboard, or struck out" {
+  plan = half_loaded()
+  waved = SwapRefusal.cannot_move(booked(plan, 3), :waved(booked(plan, 3)))
+  for (id, other_id) in [(3, 4), (4, 3), (1, 3), (3, 2)] {
+    expect refusal_to_swap(plan, id, other_id) == waved
+  }
+
+  for (id, other_id) in [(4, 9), (9, 4)] {
+    expect refusal_to_swap(plan, id, other_id) == SwapRefusal.not_booked
+  }
+}
+
+test "a swap gives no lane to one that the boat has left, but can change its turn on the quay" {
+  plan = at_arnsay()
+  too_late = SwapRefusal.cannot_move(booked(plan, 3), :boat_has_left(:kirkhaven))
+  for (id, other_id) in [(3, 2), (1, 3)] { expect refusal_to_swap(plan, id, other_id) == too_late }
+  expect refusal_to_swap(plan, 3, 4) is none
+}
+
+test "vehicles from different ports are only swapped if their lanes stay in order" {
+  plan = plan_of([
+    (port, car("Ann")),
+    (port, car("Bo")),
+    (middle, joiner("Cy", :arnsay)),
+    (middle, joiner("Di", :arnsay)),
+    (Place.quay, car("Ed", length: 30.0)),
+  ])
+
+  expect refusal_to_swap(plan, 2, 3) is none
+  for (id, other_id, blamed) in [(1, 3, 3), (3, 1, 3), (4, 2, 2), (1, 4, 1), (4, 1, 4)] {
+    expect refusal_to_swap(plan, id, other_id) == SwapRefusal.out_of_order(booked(plan, blamed))
+  }
+
+  expect refusal_to_swap(plan, 4, 5)
+    == SwapRefusal.cannot_move(booked(plan, 5), :too_long(:middle, :kirkhaven, 2.0))
+}
+
+// The lanes and the quay as plain lists, with any two that are named exchanged.
+fn queues(plan: Plan, id: Int = 0, other_id: Int = 0) -> List<List<(Int, Vehicle)>> {
+  boat.places.map(place => plan.queue(place).map(was => {
+    now = if was.id == id { other_id } else if was.id == other_id { id } else { was.id }
+    (now, booked(plan, now).vehicle)
+  }))
+}
+
+fn can_stand_in(lane: Lane, queue: [Vehicle]) -> Bool {
+  calls = queue.map(it => it.boards_at.call)
+  calls == calls.sorted()
+    and queue.all(it => it.is_low_enough_for(lane))
+    and Port.all.all(
+      from => queue.filter(it => it.is_on(from)).sum(it => it.full_length()) <= lane.length
+    )
+}
+
+test "a swap is made just when plain lists say that the deck would be sound" (load: List<Entry>) {
+  plan = plan_with_joiners(load[..min(load.size, 12)])
+  for first in plan.bookings {
+    for second in plan.bookings {
+      wanted = queues(plan, id: first.id, other_id: second.id)
+      is_sound = Lane.all.all(lane => can_stand_in(lane, wanted[Int(lane)].map(it => it.1)))
+      expect (refusal_to_swap(plan, first.id, second.id) is none) == is_sound
+      if not is_sound { continue }
+      var after = copy plan
+      after.swap(first.id, second.id)
+      expect queues(after) == wanted
+    }
+  }
 }
