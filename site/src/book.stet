@@ -86,6 +86,15 @@ pub fn make_move(move: Move) {
   @news = words.move_made(@plan, booking.vehicle, move)
 }
 
+pub fn swap(first: Booking, second: Booking) {
+  write(:swap(first.id, second.id)) catch refusal {
+    toasts.show("Not swapped. {words.refusal(first.vehicle, refusal)}", duration: 7s)
+    return
+  }
+
+  @news = words.swap_made(@plan, first, second)
+}
+
 pub fn add(vehicle: Vehicle) {
   write(:book(vehicle))
   @news = "Booked {vehicle.name}."

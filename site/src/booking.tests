@@ -152,7 +152,7 @@ test "a menu stays shut however another tab takes its booking away and brings it
   (first, second) = (open_tab("/"), open_tab("/"))
   first.click(line_of("The vet"))
   first.click("Options for the vet")
-  expect first.count(role(:menuitem)) == 7
+  expect first.count(role(:menuitem)) == 8
   if each(true, false) {
     pick(second, "The vet", "Strike out")
   } else {

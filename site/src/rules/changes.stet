@@ -10,6 +10,7 @@ pub type Erasure = ticks | deck | bookings(fresh: Plan)
 
 pub type Change =
   | move(Move)
+  | swap(id: Int, other_id: Int)
   | book(Vehicle)
   | amend(id: Int, vehicle: Vehicle)
   | strike_out(id: Int)
@@ -41,7 +42,7 @@ pub data Outcome { undo: Step, skipper_stopped_short: Bool }
 
 pub fn make(edit plan: Plan, change: Change) -> Outcome {
   claim if fails { identical(plan, old plan) }
-  claim if fails { change is :move(_) | :amend(_, _) | :strike_out(_) }
+  claim if fails { change is :move(_) | :swap(_, _) | :amend(_, _) | :strike_out(_) }
   claim match change {
     :erase(_) => plan.ticks.is_empty()
     :wave_on(id) => plan.ticks == old plan.ticks or plan.ticks == old plan.ticks + [id]
@@ -67,6 +68,7 @@ pub fn make(edit plan: Plan, change: Change) -> Outcome {
   var skipper_stopped_short = false
   match change {
     :move(move) => plan.move(move)
+    :swap(id, other_id) => plan.swap(id, other_id)
     :book(vehicle) => _ = plan.book(vehicle)
     :amend(id, vehicle) => plan.amend(id, vehicle)
     :strike_out(id) => plan.cancel(id)

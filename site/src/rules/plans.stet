@@ -11,7 +11,8 @@ pub data Booking { key id: Int, vehicle: Vehicle, place: Place }
 // as near to that as the order of boarding ports allows.
 pub data Move { id: Int, to: Place, ahead_of: Int? = none }
 
-// `waved` has the vehicle that's aboard, and that the change would have disturbed.
+// `waved` has the vehicle that's aboard, and that the change would have disturbed. The last two
+// are a swap's, and `of_the_other` has a reason that's about the vehicle to be swapped with.
 pub type Refusal =
   | too_tall(Lane)
   | too_long(lane: Lane, crossing: Port, over_by: Meters)
@@ -19,9 +20,8 @@ pub type Refusal =
   | has_a_lane
   | boat_has_left(Port)
   | waved(Booking)
-
-// Why a swap is refused, with whichever of the two it's down to.
-pub type SwapRefusal = not_booked | cannot_move(Booking, Refusal) | out_of_order(Booking)
+  | out_of_order
+  | of_the_other(Booking, Refusal)
 
 // Why Undo or Redo is refused. `waved` has those whose ticks are in the way.
 pub type StepRefusal = waved(List<Booking>) | boat_has_left(Booking) | tick_taken_back
@@ -251,6 +251,7 @@ spec fn is_true_reason(refusal: Refusal, bookings: [Booking], wanted: Booking) -
         and others + wanted.vehicle.full_length() == lane.length + over_by
     }
     :not_booked | :has_a_lane | :boat_has_left(_) | :waved(_) => false
+    :out_of_order | :of_the_other(_, _) => false
   }
 }
 
@@ -444,33 +445,26 @@ spec fn exchanged(bookings: [Booking], first: Booking, second: Booking) -> [Book
 
 // The reasons come as they do for a move, and then the order of ports. Where both vehicles have one
 // of a kind, it's put down to the first.
-spec fn is_why_not_swapped(
-  refusal: SwapRefusal?,
-  plan: Plan,
-  first: Booking,
-  second: Booking,
-) -> Bool {
+spec fn is_why_not_swapped(refusal: Refusal?, plan: Plan, first: Booking, second: Booking) -> Bool {
   after = exchanged(plan.bookings, first, second)
   first_moved = Booking { ..first, place: second.place }
   second_moved = Booking { ..second, place: first.place }
   if comes_too_late(plan, first_moved) {
-    refusal == SwapRefusal.cannot_move(first, :boat_has_left(first.vehicle.boards_at))
+    refusal == Refusal.boat_has_left(first.vehicle.boards_at)
   } else if comes_too_late(plan, second_moved) {
-    refusal == SwapRefusal.cannot_move(second, :boat_has_left(second.vehicle.boards_at))
+    refusal == Refusal.of_the_other(second, :boat_has_left(second.vehicle.boards_at))
   } else if plan.ticks.has(first.id) {
-    refusal == SwapRefusal.cannot_move(first, :waved(first))
+    refusal == Refusal.waved(first)
   } else if plan.ticks.has(second.id) {
-    refusal == SwapRefusal.cannot_move(second, :waved(second))
+    refusal == Refusal.waved(second)
   } else if not would_fit(after, first.id, first.vehicle, second.place) {
-    refusal is some(:cannot_move(it, why))
-      and it == first
-      and is_true_reason(why, after, first_moved)
+    refusal is some(why) and is_true_reason(why, after, first_moved)
   } else if not would_fit(after, second.id, second.vehicle, first.place) {
-    refusal is some(:cannot_move(it, why))
+    refusal is some(:of_the_other(it, why))
       and it == second
       and is_true_reason(why, after, second_moved)
   } else if not stand_by_port(after) {
-    refusal == SwapRefusal.out_of_order(first) or refusal == SwapRefusal.out_of_order(second)
+    refusal == Refusal.out_of_order or refusal == Refusal.of_the_other(second, :out_of_order)
   } else {
     refusal is none
   }
@@ -484,27 +478,23 @@ fn Plan.refusal_to_replace(self, leaver: Booking, comer: Booking) -> Refusal? {
   @refusal(leaver, Booking { ..leaver, vehicle: comer.vehicle })
 }
 
+fn Plan.is_too_late(self, booking: Booking, place: Place) -> Bool {
+  place != :quay and not @is_waved(booking.id) and @has_left(booking.vehicle.boards_at)
+}
+
 // Says why either of two vehicles can't go to the other's place, or none if both can.
-fn Plan.refusal_to_exchange(self, first: Booking, second: Booking) -> SwapRefusal? {
+fn Plan.refusal_to_exchange(self, first: Booking, second: Booking) -> Refusal? {
   proved require @bookings.has(first) and @bookings.has(second)
 
-  both_ways = [(first, second), (second, first)]
-  for (comer, leaver) in both_ways {
-    port = comer.vehicle.boards_at
-    if leaver.place != :quay and not @is_waved(comer.id) and @has_left(port) {
-      return :cannot_move(comer, :boat_has_left(port))
-    }
+  if @is_too_late(first, second.place) { return :boat_has_left(first.vehicle.boards_at) }
+  if @is_too_late(second, first.place) {
+    return :of_the_other(second, :boat_has_left(second.vehicle.boards_at))
   }
 
-  for booking in [first, second] {
-    if @is_waved(booking.id) { return :cannot_move(booking, :waved(booking)) }
-  }
-
-  for (comer, leaver) in both_ways {
-    if @refusal_to_replace(leaver, comer) is some(why) { return :cannot_move(comer, why) }
-  }
-
-  none
+  if @is_waved(first.id) { return :waved(first) }
+  if @is_waved(second.id) { return :waved(second) }
+  if @refusal_to_replace(second, first) is some(refusal) { return refusal }
+  :of_the_other(second, try @refusal_to_replace(first, second))
 }
 
 // Whether one of the bookings is in a lane, behind one who boards later or ahead of one who boards
@@ -537,7 +527,7 @@ pub fn Plan.swap(edit self, id: Int, other_id: Int) {
   // It's refused just when there's a reason, and gives the right one.
   spec are_booked =
     (old @bookings).any(it => it.id == id) and (old @bookings).any(it => it.id == other_id)
-  claim are_booked or fails SwapRefusal.not_booked
+  claim are_booked or fails Refusal.not_booked
   claim every first in old @bookings {
     every second in old @bookings {
       if first.id == id and second.id == other_id {
@@ -550,16 +540,16 @@ pub fn Plan.swap(edit self, id: Int, other_id: Int) {
     }
   }
 
-  at = @position_of(id) else fail SwapRefusal.not_booked
-  other_at = @position_of(other_id) else fail SwapRefusal.not_booked
+  at = @position_of(id) else fail Refusal.not_booked
+  other_at = @position_of(other_id) else fail Refusal.not_booked
   (first, second) = (@bookings[at], @bookings[other_at])
   if @refusal_to_exchange(first, second) is some(refusal) { fail refusal }
 
   var swapped = copy @bookings
   swapped[at] = Booking { ..second, place: first.place }
   swapped[other_at] = Booking { ..first, place: second.place }
-  if is_out_of_order(swapped, other_at) { fail SwapRefusal.out_of_order(first) }
-  if is_out_of_order(swapped, at) { fail SwapRefusal.out_of_order(second) }
+  if is_out_of_order(swapped, other_at) { fail Refusal.out_of_order }
+  if is_out_of_order(swapped, at) { fail Refusal.of_the_other(second, :out_of_order) }
   @bookings = swapped
 }
 

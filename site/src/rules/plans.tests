@@ -233,7 +233,7 @@ test "that the boat has left is the reason, whoever is in the lane and whether o
 fn booked(plan: Plan, id: Int) -> Booking { plan.find(id) else panic("it's booked") }
 
 // A swap that's refused has to leave the plan as it was.
-fn refusal_to_swap(plan: Plan, id: Int, other_id: Int) -> SwapRefusal? {
+fn refusal_to_swap(plan: Plan, id: Int, other_id: Int) -> Refusal? {
   var after = copy plan
   after.swap(id, other_id) catch refusal {
     expect after == plan
@@ -259,20 +259,21 @@ test "two vehicles in full lanes can be swapped, with each other or within a lan
 
 test "a swap is refused if either has been waved aboard, or struck out" {
   plan = half_loaded()
-  waved = SwapRefusal.cannot_move(booked(plan, 3), :waved(booked(plan, 3)))
+  waved = Refusal.waved(booked(plan, 3))
   for (id, other_id) in [(3, 4), (4, 3), (1, 3), (3, 2)] {
     expect refusal_to_swap(plan, id, other_id) == waved
   }
 
   for (id, other_id) in [(4, 9), (9, 4)] {
-    expect refusal_to_swap(plan, id, other_id) == SwapRefusal.not_booked
+    expect refusal_to_swap(plan, id, other_id) == Refusal.not_booked
   }
 }
 
 test "a swap gives no lane to one that the boat has left, but can change its turn on the quay" {
   plan = at_arnsay()
-  too_late = SwapRefusal.cannot_move(booked(plan, 3), :boat_has_left(:kirkhaven))
-  for (id, other_id) in [(3, 2), (1, 3)] { expect refusal_to_swap(plan, id, other_id) == too_late }
+  too_late = Refusal.boat_has_left(:kirkhaven)
+  expect refusal_to_swap(plan, 3, 2) == too_late
+  expect refusal_to_swap(plan, 1, 3) == Refusal.of_the_other(booked(plan, 3), too_late)
   expect refusal_to_swap(plan, 3, 4) is none
 }
 
@@ -286,12 +287,17 @@ test "vehicles from different ports are only swapped if their lanes stay in orde
   ])
 
   expect refusal_to_swap(plan, 2, 3) is none
-  for (id, other_id, blamed) in [(1, 3, 3), (3, 1, 3), (4, 2, 2), (1, 4, 1), (4, 1, 4)] {
-    expect refusal_to_swap(plan, id, other_id) == SwapRefusal.out_of_order(booked(plan, blamed))
+  for (id, other_id) in [(3, 1), (1, 4), (4, 1)] {
+    expect refusal_to_swap(plan, id, other_id) == Refusal.out_of_order
+  }
+
+  for (id, other_id) in [(1, 3), (4, 2)] {
+    expect refusal_to_swap(plan, id, other_id)
+      == Refusal.of_the_other(booked(plan, other_id), :out_of_order)
   }
 
   expect refusal_to_swap(plan, 4, 5)
-    == SwapRefusal.cannot_move(booked(plan, 5), :too_long(:middle, :kirkhaven, 2.0))
+    == Refusal.of_the_other(booked(plan, 5), :too_long(:middle, :kirkhaven, 2.0))
 }
 
 // The lanes and the quay as plain lists, with any two that are named exchanged.

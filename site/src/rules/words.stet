@@ -86,6 +86,8 @@ pub fn refusal(vehicle: Vehicle, reason: Refusal) -> Text {
     :has_a_lane => "Where a vehicle boards can't be changed while it has a lane."
     :boat_has_left(_) => sailed_without(vehicle)
     :waved(booking) => already_aboard([booking])
+    :out_of_order => held_in_order(vehicle)
+    :of_the_other(other, why) => refusal(other.vehicle, why)
   }
 }
 
@@ -105,6 +107,12 @@ pub fn move_made(plan: Plan, vehicle: Vehicle, move: Move) -> Text {
 
   position = if follower is some(it) { "ahead of {it.vehicle.name}" } else { "last in line" }
   "{capitalized(vehicle.name)} moved to {place_name(move.to)}, {position}."
+}
+
+// It goes on to say where the first now is, so that swapping the two back is news as well.
+pub fn swap_made(plan: Plan, first: Booking, second: Booking) -> Text {
+  "Swapped {first.vehicle.name} with {second.vehicle.name}. "
+    + move_made(plan, first.vehicle, Move { id: first.id, to: second.place })
 }
 
 // As much of a name as fits on a vehicle's roof, which is its first and last words.

@@ -1,6 +1,6 @@
 // All that can be done to one vehicle, for those who would rather not drag or learn the keys.
 import icons { Icon }
-import widgets/menus { ContextMenu, MenuItem }
+import widgets/menus { ContextMenu, MenuItem, Submenu }
 import ../book
 import ../bookmark
 import ../rules/boat
@@ -42,6 +42,11 @@ fn make_move(move: Move) {
   outline_keys.take_focus()
 }
 
+fn swap(booking: Booking, other: Booking) {
+  book.swap(booking, other)
+  outline_keys.take_focus()
+}
+
 fn strike_out(booking: Booking) {
   book.strike_out(booking)
   outline_keys.take_focus()
@@ -64,6 +69,7 @@ pub view LineMenu() {
       if place == booking.place { continue }
       <StepItem booking={booking} step={:send(place)} label="Send to {words.place_name(place)}"/>
     }
+    <SwapItem booking={booking}/>
     <hr/>
     <MenuItem on.click={booking_slip.open(booking)}>"Amend…"</MenuItem>
     <MenuItem on.click={strike_out(booking)}>"Strike out"</MenuItem>
@@ -76,4 +82,19 @@ view StepItem(booking: Booking, step: Step, label: Str) {
   <MenuItem disabled={moves.changes_nothing(book.plan, move)} on.click={make_move(move)}>
     {label}
   </MenuItem>
+}
+
+view SwapItem(booking: Booking) {
+  others = boat.places.flat_map(place => book.plan.queue(place)).filter(it => it.id != booking.id)
+
+  <Submenu popup_label="Swap {booking.vehicle.name} with" disabled={others.is_empty()}>
+    view label() { "Swap with…" }
+    for other in others {
+      <MenuItem on.click={swap(booking, other)}>
+        <span class="name">{words.capitalized(other.vehicle.name)}</span>
+        " "
+        <span class="place remark">{words.place_title(other.place)}</span>
+      </MenuItem>
+    }
+  </Submenu>
 }
