@@ -1,4 +1,5 @@
 // "Swap with…", from a vehicle's menu.
+import json
 import test_tabs { BrowserTab, css, open_blank_tab, open_tab }
 import ./reading {
   at_the_ramp, key_in, lanes, lengths_left, line_of, next_call, notices, open_at, open_with, pick,
@@ -179,6 +180,18 @@ test "one that has been waved aboard isn't swapped" {
   waved =
     "Not swapped. You've waved the feed truck aboard. Take the tick back with “Back one” first."
   expect refused(tab, "The school bus", "The feed truck") == waved
+}
+
+test "a tab that hasn't heard of another's change swaps nobody who is aboard or struck out" {
+  var plan = plan_of([(port, car("Ann")), (port, car("Bo"))])
+  tab = open_at(plan)
+  is_waved = each(true, false)
+  if is_waved { plan.wave_on(1) } else { plan.cancel(1) }
+  tab.store(:local, "plan", json.encode(plan), is_heard: false)
+  swap(tab, "Bo", "Ann")
+  reason = if is_waved { "You've waved Ann aboard." } else { "That booking has been struck out." }
+  expect notices(tab)[0].starts_with("Not swapped. {reason}")
+  expect tab.stored(:local, "plan") == json.encode(plan)
 }
 
 test "Undo of a swap waits while either of the two has a tick" {

@@ -42,7 +42,10 @@ pub data Outcome { undo: Step, skipper_stopped_short: Bool }
 
 pub fn make(edit plan: Plan, change: Change) -> Outcome {
   claim if fails { identical(plan, old plan) }
-  claim if fails { change is :move(_) | :swap(_, _) | :amend(_, _) | :strike_out(_) }
+  claim if fails {
+    change is :move(_) | :swap(_, _) | :amend(_, _) | :strike_out(_)
+  }
+
   claim match change {
     :erase(_) => plan.ticks.is_empty()
     :wave_on(id) => plan.ticks == old plan.ticks or plan.ticks == old plan.ticks + [id]

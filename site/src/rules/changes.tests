@@ -73,6 +73,7 @@ type Act =
   | new_page
   | strike_out(Index)
   | move(from: Index, to: Place, ahead: Index)
+  | swap(Index, Index)
 
 fn change_for(act: Act, plan: Plan) -> Change? {
   match act {
@@ -83,6 +84,7 @@ fn change_for(act: Act, plan: Plan) -> Change? {
     :new_page => :erase(:bookings(deck()))
     :strike_out(at) => :strike_out(try plan.bookings.get(at)?.id)
     :move(at, to, ahead) => :move(moves.to_position(plan, try plan.bookings.get(at)?.id, to, ahead))
+    :swap(at, other) => :swap(try plan.bookings.get(at)?.id, try plan.bookings.get(other)?.id)
     else => none
   }
 }
