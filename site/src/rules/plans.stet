@@ -443,9 +443,14 @@ spec fn exchanged(bookings: [Booking], first: Booking, second: Booking) -> [Book
   })
 }
 
-// The reasons come as they do for a move, and then the order of ports. Where both vehicles have one
-// of a kind, it's put down to the first.
-spec fn is_why_not_swapped(refusal: Refusal?, plan: Plan, first: Booking, second: Booking) -> Bool {
+// The reasons come in the same order as for a move. Where both vehicles have one of a kind, it's
+// put down to the first.
+spec fn is_why_not_exchanged(
+  refusal: Refusal?,
+  plan: Plan,
+  first: Booking,
+  second: Booking,
+) -> Bool {
   after = exchanged(plan.bookings, first, second)
   first_moved = Booking { ..first, place: second.place }
   second_moved = Booking { ..second, place: first.place }
@@ -463,17 +468,31 @@ spec fn is_why_not_swapped(refusal: Refusal?, plan: Plan, first: Booking, second
     refusal is some(:of_the_other(it, why))
       and it == second
       and is_true_reason(why, after, second_moved)
-  } else if not stand_by_port(after) {
-    refusal == Refusal.out_of_order or refusal == Refusal.of_the_other(second, :out_of_order)
   } else {
     refusal is none
   }
 }
 
+// The order of ports is only the reason if there's no other.
+spec fn is_why_not_swapped(refusal: Refusal?, plan: Plan, first: Booking, second: Booking) -> Bool {
+  is_in_order = stand_by_port(exchanged(plan.bookings, first, second))
+  if is_why_not_exchanged(none, plan, first, second) and not is_in_order {
+    refusal == Refusal.out_of_order or refusal == Refusal.of_the_other(second, :out_of_order)
+  } else {
+    is_why_not_exchanged(refusal, plan, first, second)
+  }
+}
+
 // Says why a vehicle wouldn't fit where `leaver` stands, once that has gone, or none if it would.
 fn Plan.refusal_to_replace(self, leaver: Booking, comer: Booking) -> Refusal? {
-  proved require @bookings.has(leaver)
+  proved require @bookings.has(leaver) and @bookings.has(comer)
+  spec after = exchanged(@bookings, comer, leaver)
+  claim (result is none) == would_fit(after, comer.id, comer.vehicle, leaver.place)
+  claim if result is some(refusal) {
+    is_true_reason(refusal, after, Booking { ..comer, place: leaver.place })
+  }
 
+  proof meets_the_others(self, comer, leaver)
   if comer.place == leaver.place { return none }
   @refusal(leaver, Booking { ..leaver, vehicle: comer.vehicle })
 }
@@ -485,7 +504,9 @@ fn Plan.is_too_late(self, booking: Booking, place: Place) -> Bool {
 // Says why either of two vehicles can't go to the other's place, or none if both can.
 fn Plan.refusal_to_exchange(self, first: Booking, second: Booking) -> Refusal? {
   proved require @bookings.has(first) and @bookings.has(second)
+  claim is_why_not_exchanged(result, self, first, second)
 
+  proof exchanges_either_way(@bookings, first, second)
   if @is_too_late(first, second.place) { return :boat_has_left(first.vehicle.boards_at) }
   if @is_too_late(second, first.place) {
     return :of_the_other(second, :boat_has_left(second.vehicle.boards_at))
@@ -548,8 +569,12 @@ pub fn Plan.swap(edit self, id: Int, other_id: Int) {
   var swapped = copy @bookings
   swapped[at] = Booking { ..second, place: first.place }
   swapped[other_at] = Booking { ..first, place: second.place }
+  prove swapped == exchanged(@bookings, first, second)
   if is_out_of_order(swapped, other_at) { fail Refusal.out_of_order }
   if is_out_of_order(swapped, at) { fail Refusal.of_the_other(second, :out_of_order) }
+  proof meets_the_others(self, first, second)
+  proof meets_the_others(self, second, first)
+  proof leaves_the_rest(@bookings, first, second)
   @bookings = swapped
 }
 

@@ -34,3 +34,53 @@ proof fn fewer_take_no_more(bookings: [Booking], id: Int, lane: Lane) {
 
   if bookings.size > 0 { fewer_take_no_more(bookings[..bookings.size - 1], id, lane) }
 }
+
+proof fn exchanges_either_way(bookings: [Booking], first: Booking, second: Booking) {
+  require first.id != second.id or first == second
+  claim exchanged(bookings, first, second) == exchanged(bookings, second, first)
+}
+
+proof fn leaves_the_rest(bookings: [Booking], first: Booking, second: Booking) {
+  claim exchanged(bookings, first, second).filter(it => it.id != first.id and it.id != second.id)
+    == bookings.filter(it => it.id != first.id and it.id != second.id)
+
+  if bookings.size > 0 {
+    leaves_the_rest(bookings[..bookings.size - 1], first, second)
+  }
+}
+
+// After a swap, a vehicle shares its lane with those that the other did, or within a lane, with the
+// same ones as before.
+proof fn meets_the_others(plan: Plan, comer: Booking, leaver: Booking) {
+  spec after = exchanged(plan.bookings, comer, leaver)
+  spec absent = if comer.place == leaver.place { comer } else { leaver }
+
+  require plan.bookings.has(comer), plan.bookings.has(leaver)
+
+  claim every crossing in Port.all {
+    if leaver.place is :aboard(lane) {
+      length_of_others(after, comer.id, lane, crossing)
+          == length_of_others(plan.bookings, absent.id, lane, crossing)
+        and length_of_others(plan.bookings, absent.id, lane, crossing)
+          == length_taken(plan.bookings, lane, crossing) - length_in(absent, lane, crossing)
+    }
+  }
+
+  if leaver.place is :aboard(lane) {
+    others_take_the_rest(plan.bookings, absent, lane)
+    lengths_after_exchange(plan.bookings, comer, leaver, lane)
+    others_take_the_rest(after, Booking { ..comer, place: leaver.place }, lane)
+  }
+}
+
+proof fn lengths_after_exchange(bookings: [Booking], first: Booking, second: Booking, lane: Lane) {
+  require bookings.all_distinct(it => it.id), bookings.has(first), bookings.has(second)
+  claim every crossing in Port.all {
+    exchanged(bookings, first, second).sum(it => length_in(it, lane, crossing))
+      == bookings.sum(it => length_in(it, lane, crossing))
+        - length_in(first, lane, crossing)
+        - length_in(second, lane, crossing)
+        + length_in(Booking { ..first, place: second.place }, lane, crossing)
+        + length_in(Booking { ..second, place: first.place }, lane, crossing)
+  }
+}
