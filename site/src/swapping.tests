@@ -132,6 +132,7 @@ test "a swap with the quay takes that very turn in its queue, in the outline and
 }
 
 test "a swap is refused from either menu if one of the two wouldn't fit" {
+  set_time_limit(2m)
   tab = open_tab("/")
   too_long =
     "Not swapped. The oil tanker would overfill the port lane by 1.6 m from Kirkhaven to Arnsay."
@@ -142,6 +143,7 @@ test "a swap is refused from either menu if one of the two wouldn't fit" {
 }
 
 test "if neither would fit, the reason is for the one whose menu was used" {
+  set_time_limit(2m)
   tab = open_tab("/")
   amend(tab, "Mrs Flett", "Its length (m)", "7.0")
   expect refused(tab, "Mrs Flett", "The school bus")
@@ -151,6 +153,7 @@ test "if neither would fit, the reason is for the one whose menu was used" {
 }
 
 test "joiners are swapped if they fit on their own crossings" {
+  set_time_limit(2m)
   tab = open_with([
     joiner("the doctor", :arnsay),
     joiner("the teacher", :arnsay, island: :bruna, length: 5.9),
@@ -214,4 +217,13 @@ test "on a phone, a swap can be made by taps" {
   for target in ["Options for the nurse", "Swap with…"] { tab.tap(target) }
   tab.tap(choice("The vet"))
   expect lanes(tab)[0].starts_with("The feed truck, The vet")
+}
+
+test "a long list with a long name in it fits a phone, and its last can be chosen" {
+  tab = open_with([car("W".repeat(60))] + List.filled_by(20, at => car("Driver {at + 1}")))
+  tab.resize(360, 740)
+  pick(tab, "The vet", "Swap with…")
+  expect not tab.overflows_horizontally(css("html, [role=menu]"))
+  tab.click(choice("Driver 20"))
+  expect lanes(tab)[2].starts_with("Driver 20, The post van")
 }

@@ -1,5 +1,7 @@
+/* A long name wraps, so that it doesn't push the places out of sight. */
 .name {
   flex: 1;
+  white-space: normal;
 }
 
 .place {
