@@ -40,3 +40,41 @@ These aren't bugs, and README.md allows for most of them. Each was seen, and cou
    nurse went ashore, while the report still has her boxed in behind the feed truck.
 
 README.md's open question also stands: the feed truck can't be swapped with a joiner from the quay.
+
+## 2027-01-08, a second look
+
+**One small bug found.** The released page was tried in Chromium, where the last review hadn't looked:
+
+- The skipper on 682 loads of 15 to 21 bookings, most with joiners and some partly waved aboard. Each
+  answer matched a full search in whom she took, how many were boxed in and how many changed lanes.
+- What screen readers are given when a step is repeated, read from the page's live regions.
+- A vehicle and its trailer dropped at every 7 px down the outline, and dropped outside it. A second
+  finger, the right button, and another tab's tick or "Strike out" in the middle of a drag.
+- Windows from 320 px wide, a phone on its side, dark mode, forced colors, and slips in seven locales.
+- Storage that's forbidden, names with control characters or half an emoji, a key held down, 150
+  Undos in a row, ticks during a reading, and scrolling and printing up to 400 bookings.
+
+### The bug
+
+**A swap isn't announced if it repeats the last one, and the skipper was asked in between.**
+
+- **Input:** In the sample, ask the skipper. From the post van's menu, swap it with the vet. Ask the
+  skipper again, who puts the two back. Then make the same swap again.
+- **Right answer:** Both swaps are announced with both names, as the ticket and README.md ("Swapping
+  two vehicles", 1) say.
+- **What it did:** The first gave "Swapped the post van with the vet…". The second was made, but the
+  only live region that changed was the stamp, to "1 boxed in on the run". So a screen reader is told
+  of neither the swap nor the names. No real screen reader was tried.
+- Likewise, of three Undos in a row only the first gives "Undone.", though nothing promises that one.
+
+### For the owner to decide
+
+The seven questions above still stand. These two were seen as well.
+
+1. **Should "Wave aboard" scroll to the boarding order on a phone?** At 390 by 750 px, scroll the
+   sample down by as little as 30 px, and tap that tab. The outline stays on the screen, so nothing
+   seems to happen, and "Wave on" is some 1,300 px above it. On the other tabs that page is below the
+   outline. From the very top, the order comes into view.
+2. **Should a digit move a vehicle in the middle of typing a name?** Typing in the outline goes to the
+   line that begins that way. With "SV12 ABC" and "SV30 XYZ" in the middle lane, typing "sv30" to find
+   the second sends the first to the starboard lane and then to the quay. Undo brings it back.
