@@ -1,0 +1,61 @@
+// The lengths and heights on a slip.
+import test_tabs { BrowserTab, open_tab }
+import ./reading { key_in, lengths_left, notices, pick }
+
+with test_tabs
+
+fn size(tab: BrowserTab) -> Text { "{tab.value("Length (m)")} by {tab.value("Height (m)")}" }
+
+fn trailer_size(tab: BrowserTab) -> Text {
+  "{tab.value("Its length (m)")} by {tab.value("Its height (m)")}"
+}
+
+test "the school bus keeps its size as a van, until another is typed" {
+  tab = open_tab("/")
+  pick(tab, "The school bus", "Amend…")
+  tab.type("Vehicle", "Van")
+  expect size(tab) == "5.8 by 2.6"
+  tab.click("Save")
+  key_in(tab, "The school bus", "3")
+  expect notices(tab)
+    == ["Not moved. The side deck clears 2.1 m, too low for the school bus at 2.6 m."]
+  expect lengths_left(tab) == ["1.9 m", "5.1 m", "5.3 m"]
+
+  pick(tab, "The school bus", "Amend…")
+  tab.type("Length (m)", "5.0")
+  tab.type("Vehicle", "Car")
+  tab.click("Save")
+  expect lengths_left(tab) == ["1.9 m", "5.9 m", "5.3 m"]
+  pick(tab, "The school bus", "Amend…")
+  expect size(tab) == "5.0 by 2.6"
+}
+
+test "a caravan keeps its size as a flatbed, even by way of no trailer" {
+  tab = open_tab("/")
+  tab.click("Book a vehicle")
+  tab.type("Who", "the crofter")
+  tab.type("Towing", "Caravan")
+  tab.click("Add to the quay")
+  pick(tab, "The crofter", "Amend…")
+  tab.type("Towing", "Flatbed trailer")
+  expect trailer_size(tab) == "6.5 by 2.6"
+  for kind in ["Nothing", "Flatbed trailer"] { tab.type("Towing", kind) }
+  expect trailer_size(tab) == "6.5 by 2.6"
+  tab.click("Save")
+  key_in(tab, "The crofter", "3")
+  expect notices(tab)
+    == ["Not moved. The side deck clears 2.1 m, too low for the flatbed trailer at 2.6 m."]
+}
+
+test "a trailer that's added, and a new booking, get their kind's usual size" {
+  tab = open_tab("/")
+  pick(tab, "The nurse", "Amend…")
+  tab.type("Towing", "Caravan")
+  expect trailer_size(tab) == "6.5 by 2.6"
+  tab.type("Towing", "Boat trailer")
+  expect trailer_size(tab) == "5.5 by 2.3" and size(tab) == "3.9 by 1.5"
+  tab.click("Cancel")
+  tab.click("Book a vehicle")
+  tab.type("Vehicle", "Truck")
+  expect size(tab) == "8.0 by 3.4"
+}
