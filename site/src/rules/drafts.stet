@@ -42,9 +42,8 @@ pub data Draft {
   trailer_size: Measures = typical_trailer(none),
 }
 
-// A booking doesn't say where its figures came from. They count as written unless both are usual.
-fn as_booked(length: Measure?, height: Measure?, usual: Measures) -> Measures {
-  if (length, height) == (usual.length, usual.height) { return usual }
+// A booked figure counts as written, even if it's the usual one.
+fn as_booked(length: Measure, height: Measure) -> Measures {
   Measures { length, height, is_length_written: true, is_height_written: true }
 }
 
@@ -55,9 +54,13 @@ pub fn Draft.from(vehicle: Vehicle) -> Draft {
     boards_at: vehicle.boards_at,
     island: vehicle.island,
     kind: vehicle.kind,
-    size: as_booked(vehicle.length, vehicle.height, typical(vehicle.kind)),
+    size: as_booked(vehicle.length, vehicle.height),
     trailer_kind: trailer?.kind,
-    trailer_size: as_booked(trailer?.length, trailer?.height, typical_trailer(trailer?.kind)),
+    trailer_size: if trailer is some(it) {
+      as_booked(it.length, it.height)
+    } else {
+      typical_trailer(none)
+    },
   }
 }
 
@@ -142,10 +145,8 @@ test "a slip that's saved untouched gives the same vehicle" (generated: Vehicle)
   expect Draft.from(vehicle).vehicle() == vehicle
 }
 
-test "no choice of kinds changes a measured vehicle" (kind: Kind, other: Kind, kinds: List<Kind>) {
-  if other == kind { return }
-
-  // One of its figures happens to be the usual one.
+test "no choice of kinds changes a booked vehicle" (kind: Kind, other: Kind, kinds: List<Kind>) {
+  // One of its figures, or both, happen to be the usual ones.
   (usual, unusual) = (typical(kind), typical(other))
   size =
     each(Measures { ..usual, length: unusual.length }, Measures { ..usual, height: unusual.height })
@@ -156,12 +157,4 @@ test "no choice of kinds changes a measured vehicle" (kind: Kind, other: Kind, k
     draft.set_kind(next)
     expect draft.vehicle() == Vehicle { ..booked, kind: next }
   }
-}
-
-test "a vehicle that was booked at its usual size takes its new kind's" (kind: Kind, next: Kind) {
-  var slip = Draft { name: "Ann" }
-  slip.set_kind(kind)
-  var amended = Draft.from(slip.vehicle() else panic("the slip is complete"))
-  amended.set_kind(next)
-  expect amended.size == typical(next)
 }
