@@ -1,0 +1,40 @@
+// Finding "Wave on" in a narrow window, where one page is above the other.
+import test_tabs { BrowserTab, css, open_blank_tab }
+import ./reading { next_call }
+
+with test_tabs
+
+fn open_on_a_phone() -> BrowserTab {
+  tab = open_blank_tab()
+  tab.add_touch_screen()
+  tab.resize(390, 750)
+  tab.visit("/")
+  tab
+}
+
+fn tap_tab(tab: BrowserTab, chapter: Str) { tab.tap(css("[role=tab]", showing: chapter)) }
+
+fn scroll_down(tab: BrowserTab, pixels: F64) { tab.scroll_by(css("nav"), 0.0, pixels) }
+
+fn scrolled(tab: BrowserTab) -> F64 { -tab.bounding_box(css(".book")).y }
+
+// Whether the next call and all of "Wave on" are between the tabs and the foot of the window.
+fn shows_the_call(tab: BrowserTab) -> Bool {
+  (tabs, call) = (tab.bounding_box(css("nav")), tab.bounding_box(css(".next")))
+  button = tab.bounding_box("Wave on")
+  [call, button].all(it => it.y >= tabs.y + tabs.height and it.y + it.height <= 750.0)
+}
+
+test "on a phone, Wave aboard comes into view, and ticking off doesn't scroll" {
+  set_time_limit(2m)
+  tab = open_on_a_phone()
+  tap_tab(tab, each("Kirkhaven", "Bruna"))
+  scroll_down(tab, each(30.0, 500.0, 9000.0))
+  expect scrolled(tab) >= 30.0
+  tap_tab(tab, "Wave aboard")
+  expect shows_the_call(tab) and next_call(tab) == "The feed truck next, to the port lane."
+
+  before = scrolled(tab)
+  for _ in 0..2 { tab.tap("Wave on") }
+  expect scrolled(tab) == before and next_call(tab) == "Erlend's tractor next, to the port lane."
+}
