@@ -1,13 +1,13 @@
 // Finding "Wave on" in a narrow window, where one page is above the other.
 import test_tabs { BrowserTab, css, open_blank_tab }
-import ./reading { next_call }
+import ./reading { line_of, next_call }
 
 with test_tabs
 
-fn open_on_a_phone() -> BrowserTab {
+fn open_on_a_phone(width: Int = 390, height: Int = 750) -> BrowserTab {
   tab = open_blank_tab()
   tab.add_touch_screen()
-  tab.resize(390, 750)
+  tab.resize(width, height)
   tab.visit("/")
   tab
 }
@@ -19,10 +19,10 @@ fn scroll_down(tab: BrowserTab, pixels: F64) { tab.scroll_by(css("nav"), 0.0, pi
 fn scrolled(tab: BrowserTab) -> F64 { -tab.bounding_box(css(".book")).y }
 
 // Whether the next call and all of "Wave on" are between the tabs and the foot of the window.
-fn shows_the_call(tab: BrowserTab) -> Bool {
+fn shows_the_call(tab: BrowserTab, height: Int = 750) -> Bool {
   (tabs, call) = (tab.bounding_box(css("nav")), tab.bounding_box(css(".next")))
   button = tab.bounding_box("Wave on")
-  [call, button].all(it => it.y >= tabs.y + tabs.height and it.y + it.height <= 750.0)
+  [call, button].all(it => it.y >= tabs.y + tabs.height and it.y + it.height <= F64(height))
 }
 
 test "on a phone, Wave aboard comes into view, and ticking off doesn't scroll" {
@@ -37,4 +37,29 @@ test "on a phone, Wave aboard comes into view, and ticking off doesn't scroll" {
   before = scrolled(tab)
   for _ in 0..2 { tab.tap("Wave on") }
   expect scrolled(tab) == before and next_call(tab) == "Erlend's tractor next, to the port lane."
+}
+
+type Width = Int where 320 <= it <= 1056
+type Height = Int where 220 <= it <= 1100
+type Pixels = Int where 0 <= it <= 3000
+
+test "from any tab and any place in a narrow window, the call comes into view and stays there" (
+  width: Width,
+  height: Height,
+  pixels: Pixels,
+  has_chosen_a_line: Bool,
+) {
+  set_time_limit(4m)
+  tab = open_on_a_phone(width: width, height: height)
+  if has_chosen_a_line { tab.tap(line_of("Magnus")) }
+  for from in ["Kirkhaven", "Wave aboard", "Arnsay", "Bruna", "Calfholm"] {
+    tap_tab(tab, from)
+    scroll_down(tab, F64(pixels))
+    tap_tab(tab, "Wave aboard")
+    expect shows_the_call(tab, height: height)
+
+    before = scrolled(tab)
+    for _ in 0..2 { tab.tap("Wave on") }
+    expect scrolled(tab) == before and shows_the_call(tab, height: height)
+  }
 }
