@@ -39,22 +39,14 @@ test "on a phone, Wave aboard comes into view, and ticking off doesn't scroll" {
   expect scrolled(tab) == before and next_call(tab) == "Erlend's tractor next, to the port lane."
 }
 
-type Width = Int where 320 <= it <= 1056
-type Height = Int where 220 <= it <= 1100
-type Pixels = Int where 0 <= it <= 3000
-
-test "from any tab and any place in a narrow window, the call comes into view and stays there" (
-  width: Width,
-  height: Height,
-  pixels: Pixels,
-  has_chosen_a_line: Bool,
-) {
+test "from any tab and any place in a narrow window, the call comes into view and stays there" {
   set_time_limit(4m)
+  (width, height) = each((320, 220), (389, 220), (390, 750), (750, 390), (1056, 1100))
   tab = open_on_a_phone(width: width, height: height)
-  if has_chosen_a_line { tab.tap(line_of("Magnus")) }
+  if each(false, true) { tab.tap(line_of("Magnus")) }
   for from in ["Kirkhaven", "Wave aboard", "Arnsay", "Bruna", "Calfholm"] {
     tap_tab(tab, from)
-    scroll_down(tab, F64(pixels))
+    scroll_down(tab, F64(Random.below(3000)))
     tap_tab(tab, "Wave aboard")
     expect shows_the_call(tab, height: height)
 

@@ -4,9 +4,15 @@ import ../book
 import ../bookmark { Chapter }
 import ../rules/boat { Island }
 import ../rules/unloading
+import ./roll_call
 
 const chapters: List<Chapter> =
   [Chapter.loading, Chapter.boarding] + Island.all.map(it => Chapter.port(it))
+
+fn turn_to(chapter: Chapter) {
+  bookmark.turn_to(chapter)
+  if chapter == :boarding { roll_call.bring_into_view() }
+}
 
 pub view ChapterTabs() {
   <nav>
@@ -15,17 +21,22 @@ pub view ChapterTabs() {
       aria-label="Port"
       items={chapters}
       selected={bookmark.chapter}
-      on.select={bookmark.turn_to(value)}
+      on.select={turn_to(value)}
     >
       view label(chapter) {
         match chapter {
           :loading => <span class="index">{boat.home_port}</span>
-          :boarding => <span class="index">"Wave aboard"</span>
+          :boarding => <BoardingTab/>
           :port(island) => <IslandTab island={island}/>
         }
       }
     </tabs.Tabs>
   </nav>
+}
+
+// A tap on a tab that's already chosen doesn't select it again, so that's heard here.
+view BoardingTab() {
+  <span class="index" role="presentation" on.click={roll_call.bring_into_view()}>"Wave aboard"</span>
 }
 
 view IslandTab(island: Island) {

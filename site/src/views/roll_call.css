@@ -10,6 +10,10 @@ p {
   gap: 0.3rem;
 }
 
+.waving {
+  scroll-margin-bottom: 3rem;
+}
+
 .waving .primary {
   flex: 1;
 }

@@ -26,6 +26,12 @@ action copy_order() {
   }
 }
 
+// A narrow window has this page above the outline. In a very short one, the top isn't far enough.
+pub fn bring_into_view() {
+  if Window.matches_media("(max-width: 66rem)") { Window.scroll("html", 0, 0) }
+  Window.scroll_into_view("waving")
+}
+
 pub view RollCall() {
   if ramp.calls.is_empty() {
     <p class="remark">"Nobody has a place on deck yet."</p>
@@ -39,7 +45,7 @@ pub view RollCall() {
 view Waving() {
   has_joiners = ramp.calls.any(it => it.vehicle.boards_at != :kirkhaven)
 
-  <div class="waving">
+  <div id="waving" class="waving">
     <p class="next" class.has-joiners={has_joiners} role="status">
       if ramp.next is some(booking) {
         <NextCall booking={booking}/>
