@@ -1,6 +1,9 @@
 // Finding a line of the outline by typing its name.
 import test_tabs { BrowserTab, css, open_tab, wait }
-import ./reading { key_in, lanes, lengths_left, line_of, notices, sample_lanes }
+import ./reading {
+  footprint, key_in, lanes, lengths_left, line_of, notices, open_with, sample_lanes,
+}
+import ./rules/helpers { car }
 
 with test_tabs
 
@@ -26,4 +29,69 @@ test "typing a number plate finds its vehicle, and the digits move one again aft
   for key in ["s", "v"] { tab.press(key) }
   key_in(tab, "The minister", "0")
   expect lanes(tab)[3] == "{sample_lanes[3]}, SV30 XYZ, The minister"
+}
+
+const first_keys: List<Text> = ["s", "t", "shift+m", "é", "4", "9", "alt+l"]
+
+const later_keys: List<Text> =
+  first_keys + ["0", "1", "2", "3", "0", "1", "2", "3", "space", "-", "shift", "backspace"]
+
+fn any_of(keys: [Text]) -> Text { keys[Random.below(keys.size)] }
+
+test "no name that's typed without a pause writes in the book" {
+  set_time_limit(4m)
+  tab = open_with([car("SV12 ABC"), car("T0 321"), car("4x4 10")])
+  tab.click(line_of("The nurse"))
+
+  // The keys are on the line, or on its menu's button.
+  if each(false, true) { tab.press("tab") }
+  for _ in 0..25 {
+    wait(1s)
+    tab.press(any_of(first_keys))
+    for _ in 0..Random.below(12) {
+      key = any_of(later_keys)
+      if key != "shift" { wait(Duration.from_ms(Random.below(700))) }
+      tab.press(key)
+    }
+
+    expect tab.is_disabled("Undo") and notices(tab).is_empty()
+  }
+}
+
+test "a name goes on for three quarters of a second after each key" {
+  tab = open_with([car("T0 123"), car("T0 132")])
+  tab.click(line_of("The nurse"))
+  for key in ["t", "0", "space", "1", "3"] {
+    tab.press(key)
+    wait(740ms)
+  }
+
+  expect chosen(tab) == "T0 132"
+  wait(20ms)
+  tab.press("2")
+  expect lanes(tab)[1] == "{sample_lanes[1]}, T0 132"
+}
+
+test "a digit moves a line at once, however it was chosen after a name was typed" {
+  set_time_limit(4m)
+  tab = open_tab("/")
+  key_in(tab, "The nurse", "t h e space v")
+  expect chosen(tab) == "The vet"
+  way = each("same line", "drawing", "menu", "down", "right", "enter", "home down", "shift+down")
+  match way {
+    "same line" => tab.click(line_of("The vet"))
+    "drawing" => tab.click(footprint("the minister"))
+    "menu" => for button in ["Options for the vet", "Move down"] { tab.click(button) }
+    else => for key in way.split(' ') { tab.press(key) }
+  }
+
+  name = chosen(tab)
+  tab.press("0")
+  expect lanes(tab)[3] == "{sample_lanes[3]}, {name}"
+}
+
+test "a shortcut's letter doesn't begin a name" {
+  tab = open_tab("/")
+  key_in(tab, "The nurse", "0 ctrl+z 3")
+  expect lanes(tab)[2] == "{sample_lanes[2]}, The nurse"
 }
