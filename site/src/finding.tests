@@ -90,6 +90,12 @@ test "a digit moves a line at once, however it was chosen after a name was typed
   expect lanes(tab)[3] == "{sample_lanes[3]}, {name}"
 }
 
+test "a space in a name doesn't press the line's menu button" {
+  tab = open_tab("/")
+  key_in(tab, "The nurse", "tab t space space")
+  expect tab.count(css("[role=menu]")) == 0 and lanes(tab) == sample_lanes
+}
+
 test "a shortcut's letter doesn't begin a name" {
   tab = open_tab("/")
   key_in(tab, "The nurse", "0 ctrl+z 3")

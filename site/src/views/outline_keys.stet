@@ -1,8 +1,18 @@
-// The keys that move the chosen vehicle.
+// The keys that move the chosen vehicle, unless they're part of a name that's being typed.
 import browser
 import ../book
 import ../bookmark
 import ../rules/moves { Step }
+
+// The tree goes to the line whose name is typed, and begins a new name after this long.
+const pause = 750ms
+
+// This runs for as long as a name is being typed, which the tree doesn't tell.
+action typing_a_name() {
+  restart if running
+
+  await sleep(pause)
+}
 
 table step_for(key: Str, has_shift: Bool) -> Step? {
   "ArrowUp"    | true => :forward
@@ -16,7 +26,28 @@ table step_for(key: Str, has_shift: Bool) -> Step? {
   _            | _    => none
 }
 
+fn is_part_of_a_name(key: browser.KeyboardEvent) -> Bool {
+  // Ctrl with Alt is how some keyboards type a letter.
+  if key.meta_key or (key.ctrl_key and not key.alt_key) { return false }
+
+  is_character = key.key.char_count() == 1
+  if typing_a_name.running { return is_character or key.key is "Backspace" | "Dead" }
+  is_character and key.key != " " and step_for(key.key, key.shift_key) is none
+}
+
+fn chooses_a_line(key: Str) -> Bool {
+  key.starts_with("Arrow") or key is "Home" | "End" | "PageUp" | "PageDown" | "Enter"
+}
+
 fn press(key: browser.KeyboardEvent) {
+  if is_part_of_a_name(key) {
+    // On a line's button, a space would open the menu, which would get the rest of the name.
+    if key.key == " " and key.target?.as<HTMLButtonElement>() is not none { key.prevent_default() }
+    return typing_a_name()
+  }
+
+  if chooses_a_line(key.key) { typing_a_name.stop() }
+
   // These chords are the browser's. Alt with Shift is how the tree moves a line, so it's taken
   // over.
   if key.ctrl_key or key.meta_key or (key.alt_key and not key.shift_key) { return }
@@ -27,6 +58,12 @@ fn press(key: browser.KeyboardEvent) {
 }
 
 // The tree's own keys can't take a line from one branch into the next, so these are heard first.
-pub fn listen(outline: HTMLElement) { outline.on_keydown(key => press(key), capture: true) }
+pub fn listen(outline: HTMLElement) {
+  outline.on_keydown(key => press(key), capture: true)
+  outline.on_pointerdown(_ => typing_a_name.stop(), capture: true)
+}
 
-pub fn take_focus() { Window.focus_match("[role=tree]", 0) }
+pub fn take_focus() {
+  typing_a_name.stop()
+  Window.focus_match("[role=tree]", 0)
+}
