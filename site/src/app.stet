@@ -4,12 +4,14 @@ import widgets/toasts
 import widgets/tooltips
 import ./book
 import ./bookmark
+import ./news
 import ./rules/boat
 import ./rules/plans { Plan }
 import ./views/booking_slip { BookingSlip }
 import ./views/chapter_tabs { ChapterTabs }
 import ./views/deck_outline { DeckOutline }
 import ./views/facing_page { FacingPage }
+import ./views/live_region { LiveRegion }
 import ./views/toolbar { Toolbar }
 import ./voice { BrowserVoice, Voice }
 
@@ -61,7 +63,7 @@ view Page() {
         <FacingPage/>
       </section>
     </tabs.Panel>
-    <p class="news sr-only" role="status">{book.news}</p>
+    <p class="news sr-only"><LiveRegion turn={news.count}>{news.latest}</LiveRegion></p>
     <BookingSlip/>
     <toasts.ToastList/>
     <tooltips.Tooltips/>

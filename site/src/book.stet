@@ -2,6 +2,7 @@
 import storage
 import extra/undo
 import widgets/toasts
+import ./news
 import ./rules/boarding { Tick }
 import ./rules/changes { Change, Outcome, Step }
 import ./rules/moves
@@ -22,9 +23,6 @@ live old_ticks = storage.slot("ticks", List<Tick>())
 pub live plan = @saved.value
 pub live can_undo = @history.can_undo()
 pub live can_redo = @history.can_redo()
-
-// What the last change did, for screen readers.
-pub var news = ""
 
 task fall_back_on_the_sample {
   run while @saved.is_unreadable
@@ -83,7 +81,7 @@ pub fn make_move(move: Move) {
     return
   }
 
-  @news = words.move_made(@plan, booking.vehicle, move)
+  news.announce(words.move_made(@plan, booking.vehicle, move))
 }
 
 pub fn swap(first: Booking, second: Booking) {
@@ -92,17 +90,17 @@ pub fn swap(first: Booking, second: Booking) {
     return
   }
 
-  @news = words.swap_made(@plan, first, second)
+  news.announce(words.swap_made(@plan, first, second))
 }
 
 pub fn add(vehicle: Vehicle) {
   write(:book(vehicle))
-  @news = "Booked {vehicle.name}."
+  news.announce("Booked {vehicle.name}.")
 }
 
 pub fn amend(id: Int, vehicle: Vehicle) {
   write(:amend(id, vehicle))
-  @news = "Amended {vehicle.name}."
+  news.announce("Amended {vehicle.name}.")
 }
 
 pub fn strike_out(booking: Booking) {
@@ -111,7 +109,7 @@ pub fn strike_out(booking: Booking) {
     return
   }
 
-  @news = "Struck out {booking.vehicle.name}."
+  news.announce("Struck out {booking.vehicle.name}.")
 }
 
 pub fn ask_the_skipper() {
@@ -126,17 +124,17 @@ pub fn ask_the_skipper() {
 
 pub fn rub_out_ticks() {
   write(:erase(:ticks))
-  @news = "Rubbed out the ticks."
+  news.announce("Rubbed out the ticks.")
 }
 
 pub fn send_all_to_the_quay() {
   write(:erase(:deck))
-  @news = "Everyone is on the quay."
+  news.announce("Everyone is on the quay.")
 }
 
 pub fn start_again(fresh: Plan) {
   write(:erase(:bookings(fresh)))
-  @news = "Started again."
+  news.announce("Started again.")
 }
 
 // A copy of the history is asked for the step, so that one that's refused stays where it is.
@@ -149,7 +147,7 @@ pub fn step_back() {
   }
 
   @history.undo(edit step)
-  @news = "Undone."
+  news.announce("Undone.")
 }
 
 pub fn step_forward() {
@@ -161,5 +159,5 @@ pub fn step_forward() {
   }
 
   @history.redo(edit step)
-  @news = "Redone."
+  news.announce("Redone.")
 }

@@ -18,7 +18,7 @@ fn swap(tab: BrowserTab, name: Str, other: Str) {
   tab.click(choice(other))
 }
 
-fn news(tab: BrowserTab) -> Text { tab.texts(css(".news[role=status]")).join("") }
+fn news(tab: BrowserTab) -> Text { tab.texts(css(".news [role=status]")).join("") }
 
 // Tries a swap that has to leave everyone where they were, and returns the notice.
 fn refused(tab: BrowserTab, name: Str, other: Str) -> Text {

@@ -109,7 +109,7 @@ pub fn move_made(plan: Plan, vehicle: Vehicle, move: Move) -> Text {
   "{capitalized(vehicle.name)} moved to {place_name(move.to)}, {position}."
 }
 
-// It goes on to say where the first now is, so that swapping the two back is news as well.
+// It goes on to say where the first now is.
 pub fn swap_made(plan: Plan, first: Booking, second: Booking) -> Text {
   "Swapped {first.vehicle.name} with {second.vehicle.name}. "
     + move_made(plan, first.vehicle, Move { id: first.id, to: second.place })

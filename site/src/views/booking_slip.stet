@@ -14,6 +14,9 @@ var amending: Booking? = none
 var draft = Draft {}
 var problem = ""
 
+// Each try at saving gets a new alert, so that screen readers give the same problem again.
+var tries = 0
+
 // With no booking, it opens a blank slip.
 pub fn open(booking: Booking?) {
   @is_open = true
@@ -32,6 +35,7 @@ action go_to_newest_booking() {
 }
 
 fn save() {
+  @tries += 1
   if not @draft.goes_onward() {
     @problem =
       "Not saved. It boards at {@draft.boards_at.title}, so it has to be bound for a later island."
@@ -83,7 +87,7 @@ pub view BookingSlip() {
     <form on.submit={save()} on.input={@problem = ""}>
       <h2>{title}</h2>
       <Fields/>
-      if @problem != "" { <p class="trouble" role="alert">{@problem}</p> }
+      if @problem != "" { <p key={@tries} class="trouble" role="alert">{@problem}</p> }
       <footer>
         <button type="button" on.click={@is_open = false}>"Cancel"</button>
         <button class="primary">

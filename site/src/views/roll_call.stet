@@ -8,6 +8,7 @@ import ../rules/boat { Lane, Port }
 import ../rules/plans { Booking }
 import ../rules/words
 import ../voice
+import ./live_region { LiveRegion }
 
 // A reading is out of date once the order changes, and has no Stop button once the page is turned.
 task stop_reading {
@@ -46,13 +47,15 @@ view Waving() {
   has_joiners = ramp.calls.any(it => it.vehicle.boards_at != :kirkhaven)
 
   <div id="waving" class="waving">
-    <p class="next" class.has-joiners={has_joiners} role="status">
-      if ramp.next is some(booking) {
-        <NextCall booking={booking}/>
-      } else {
-        <b>"That's the last one."</b>
-        " Raise the ramp."
-      }
+    <p class="next" class.has-joiners={has_joiners}>
+      <LiveRegion turn={book.plan.ticks.size}>
+        if ramp.next is some(booking) {
+          <NextCall booking={booking}/>
+        } else {
+          <b>"That's the last one."</b>
+          " Raise the ramp."
+        }
+      </LiveRegion>
     </p>
     <button
       class="primary"
