@@ -1,6 +1,6 @@
 // The lengths and heights on a slip.
-import test_tabs { BrowserTab, open_tab }
-import ./reading { key_in, lengths_left, notices, pick }
+import test_tabs { BrowserTab, css, open_tab }
+import ./reading { key_in, lanes, lengths_left, notices, pick, sample_lanes }
 
 with test_tabs
 
@@ -58,4 +58,48 @@ test "a trailer that's added, and a new booking, get their kind's usual size" {
   tab.click("Book a vehicle")
   tab.type("Vehicle", "Truck")
   expect size(tab) == "8.0 by 3.4"
+}
+
+const what_a_size_is =
+  "Not saved. A size has to be in meters to one decimal place, from 0.1 to 99.9."
+
+fn problem(tab: BrowserTab) -> Text { tab.texts(css(".slip [role=alert]")).join("") }
+
+test "zeros after the tenths make no difference, in any of the four fields" {
+  tab = open_tab("/")
+  tab.click("Book a vehicle")
+  tab.type("Who", "the baker")
+  tab.type("Length (m)", "4.50")
+  tab.type("Height (m)", "2.10")
+  tab.click("Add to the quay")
+  tab.press("3")
+  expect lanes(tab)[2] == "{sample_lanes[2]}, The baker" and lengths_left(tab)[2] == "0.8 m"
+  tab.reload()
+  pick(tab, "The baker", "Amend…")
+  expect size(tab) == "4.5 by 2.1"
+  tab.click("Cancel")
+
+  pick(tab, "Mrs Flett", "Amend…")
+  tab.type("Its length (m)", "3.50")
+  tab.type("Its height (m)", "2.00")
+  tab.click("Save")
+  expect lengths_left(tab)[2] == "0.5 m"
+}
+
+test "what isn't a size books nobody, and the slip keeps it and says what it wants" {
+  set_time_limit(2m)
+  (field, typed) = each(
+    ("Length (m)", "4.25"),
+    ("Length (m)", "4.5 m"),
+    ("Length (m)", "0.00"),
+    ("Length (m)", "100.00"),
+    ("Height (m)", "2.11"),
+  )
+  tab = open_tab("/")
+  tab.click("Book a vehicle")
+  tab.type("Who", "the baker")
+  tab.type(field, typed)
+  tab.click("Add to the quay")
+  expect lanes(tab) == sample_lanes and tab.value(field) == typed and tab.is_focused(field)
+  expect problem(tab) == what_a_size_is
 }
