@@ -1,5 +1,5 @@
 // The lengths and heights on a slip.
-import test_tabs { BrowserTab, css, open_tab }
+import test_tabs { BrowserTab, css, open_blank_tab, open_tab }
 import ./reading { key_in, lanes, lengths_left, notices, pick, sample_lanes }
 
 with test_tabs
@@ -101,5 +101,36 @@ test "what isn't a size books nobody, and the slip keeps it and says what it wan
   tab.type(field, typed)
   tab.click("Add to the quay")
   expect lanes(tab) == sample_lanes and tab.value(field) == typed and tab.is_focused(field)
+  expect problem(tab) == what_a_size_is
+}
+
+const size_fields: List<Text> = ["Length (m)", "Height (m)", "Its length (m)", "Its height (m)"]
+
+test "any size is saved exactly however many zeros follow it, and refused if a digit does" {
+  set_time_limit(4m)
+  (language, mark) = each(("en-GB", "."), ("de", ","), ("de", "."))
+  tab = open_blank_tab()
+  tab.set_language(language)
+  tab.visit("/")
+  pick(tab, "Magnus", "Amend…")
+  for zeros, field in size_fields {
+    tenths = 1 + Random.below(999)
+    typed = "{tenths / 10}{mark}{tenths % 10}{"0".repeat(zeros)}"
+    tab.type(field, "{typed}{1 + Random.below(9)}")
+    tab.click("Save")
+    expect problem(tab) == what_a_size_is and tab.is_focused(field)
+
+    tab.type(field, typed)
+    tab.click("Save")
+    pick(tab, "Magnus", "Amend…")
+    expect tab.value(field) == "{tenths / 10}.{tenths % 10}"
+  }
+}
+
+test "a comma isn't taken for a point where it could mark the thousands" {
+  tab = open_tab("/")
+  pick(tab, "Magnus", "Amend…")
+  tab.type("Length (m)", "1,000")
+  tab.click("Save")
   expect problem(tab) == what_a_size_is
 }
