@@ -104,6 +104,18 @@ test "what isn't a size books nobody, and the slip keeps it and says what it wan
   expect problem(tab) == what_a_size_is
 }
 
+test "on a phone, a wrong size and what's wanted are both on the screen" {
+  tab = open_tab("/")
+  tab.resize(390, 750)
+  pick(tab, "Magnus", "Amend…")
+  tab.type("Length (m)", "4.25")
+  tab.press("enter")
+  slip = tab.bounding_box(css(".slip"))
+  for shown in [tab.bounding_box("Length (m)"), tab.bounding_box(css(".slip [role=alert]"))] {
+    expect shown.y >= slip.y and shown.y + shown.height <= slip.y + slip.height
+  }
+}
+
 const size_fields: List<Text> = ["Length (m)", "Height (m)", "Its length (m)", "Its height (m)"]
 
 test "any size is saved exactly however many zeros follow it, and refused if a digit does" {

@@ -1,17 +1,14 @@
 // A booking slip while it's being filled in.
 import unicode
 import ./boat { Island, Port }
+import ./figures { Figure }
 import ./vehicles { Kind, Measure, Name, Trailer, TrailerKind, Vehicle }
 
-// A figure that wasn't written in is only a suggestion.
-pub data Measures {
-  length: Measure?,
-  height: Measure?,
-  is_length_written: Bool = false,
-  is_height_written: Bool = false,
-}
+pub data Measures { length: Figure, height: Figure }
 
-fn measures(length: Measure, height: Measure) -> Measures { Measures { length, height } }
+fn measures(length: Measure, height: Measure) -> Measures {
+  Measures { length: figures.suggested(length), height: figures.suggested(height) }
+}
 
 table typical(kind: Kind) -> Measures {
   :car     => measures(4.3, 1.5)
@@ -25,7 +22,7 @@ table typical(kind: Kind) -> Measures {
 }
 
 table typical_trailer(kind: TrailerKind?) -> Measures {
-  none             => Measures { length: none, height: none }
+  none             => Measures { length: figures.blank, height: figures.blank }
   some(:flatbed)   => measures(4.0, 1.2)
   some(:livestock) => measures(3.5, 2.0)
   some(:boat)      => measures(5.5, 2.3)
@@ -42,9 +39,8 @@ pub data Draft {
   trailer_size: Measures = typical_trailer(none),
 }
 
-// A booked figure counts as written, even if it's the usual one.
 fn as_booked(length: Measure, height: Measure) -> Measures {
-  Measures { length, height, is_length_written: true, is_height_written: true }
+  Measures { length: figures.booked(length), height: figures.booked(height) }
 }
 
 pub fn Draft.from(vehicle: Vehicle) -> Draft {
@@ -66,8 +62,8 @@ pub fn Draft.from(vehicle: Vehicle) -> Draft {
 
 // Choosing a kind suggests its usual figures, but never over one that was written in.
 fn Measures.suggest(edit self, usual: Measures) {
-  if not @is_length_written { @length = usual.length }
-  if not @is_height_written { @height = usual.height }
+  if not @length.is_written { @length = usual.length }
+  if not @height.is_written { @height = usual.height }
 }
 
 pub fn Draft.set_kind(edit self, kind: Kind) {
@@ -82,24 +78,48 @@ pub fn Draft.set_trailer_kind(edit self, kind: TrailerKind?) {
 
 pub fn Draft.goes_onward(self) -> Bool { @boards_at.call < @island.call }
 
+fn Measures.has_a_wrong_size(self) -> Bool { @length.is_wrong() or @height.is_wrong() }
+
+// A trailer's fields only count while they show.
+pub fn Draft.has_a_wrong_size(self) -> Bool {
+  @size.has_a_wrong_size() or (@trailer_kind is not none and @trailer_size.has_a_wrong_size())
+}
+
+spec fn Measures.is_complete(self) -> Bool { @length.size is not none and @height.size is not none }
+
 // Returns none until the slip is complete, and its island comes after its port.
 pub fn Draft.vehicle(self) -> Vehicle? {
+  // Each size is the one that its own field was read as, so a field with none saves nothing.
+  claim if result is some(saved) {
+    @size.length.size == saved.length
+      and @size.height.size == saved.height
+      and saved.trailer?.kind == @trailer_kind
+      and if saved.trailer is some(towed) {
+        @trailer_size.length.size == towed.length and @trailer_size.height.size == towed.height
+      }
+  }
+
+  // A slip that has all it needs is never refused.
+  spec has_sizes = @size.is_complete() and (@trailer_kind is none or @trailer_size.is_complete())
+  claim (result is not none)
+    == (has_sizes and @goes_onward() and not unicode.trim(@name).is_blank())
+
   if not @goes_onward() { return none }
 
   var vehicle = Vehicle {
     name: try Name.of(unicode.trim(@name)),
     kind: @kind,
     island: @island,
-    length: try @size.length,
-    height: try @size.height,
+    length: try @size.length.size,
+    height: try @size.height.size,
     boards_at: @boards_at,
   }
 
   if @trailer_kind is some(kind) {
     vehicle.trailer = Trailer {
       kind,
-      length: try @trailer_size.length,
-      height: try @trailer_size.height,
+      length: try @trailer_size.length.size,
+      height: try @trailer_size.height.size,
     }
   }
 

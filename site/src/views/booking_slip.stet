@@ -1,9 +1,11 @@
 // The slip on which a booking is made or amended.
+import browser
 import widgets/dialog
 import ../book
 import ../bookmark
 import ../rules/boat { Island, Port }
 import ../rules/drafts { Draft, Measures }
+import ../rules/figures { Figure }
 import ../rules/plans { Booking }
 import ../rules/vehicles { Kind, TrailerKind, Vehicle }
 import ../rules/words { capitalized }
@@ -36,6 +38,13 @@ action go_to_newest_booking() {
 
 fn save() {
   @tries += 1
+  if @draft.has_a_wrong_size() {
+    @problem = "Not saved. A size has to be in meters to one decimal place, from 0.1 to 99.9."
+    Window.focus_match(".slip [aria-invalid=true]", 0)
+    Window.scroll_into_view("problem")
+    return
+  }
+
   if not @draft.goes_onward() {
     @problem =
       "Not saved. It boards at {@draft.boards_at.title}, so it has to be bound for a later island."
@@ -87,7 +96,9 @@ pub view BookingSlip() {
     <form on.submit={save()} on.input={@problem = ""}>
       <h2>{title}</h2>
       <Fields/>
-      if @problem != "" { <p key={@tries} class="trouble" role="alert">{@problem}</p> }
+      if @problem != "" {
+        <p key={@tries} id="problem" class="trouble" role="alert">{@problem}</p>
+      }
       <footer>
         <button type="button" on.click={@is_open = false}>"Cancel"</button>
         <button class="primary">
@@ -142,18 +153,24 @@ view Fields() {
 }
 
 view SizeFields(length: Str, height: Str, edit size: Measures) {
+  <SizeField label={length} figure={edit @size.length}/>
+  <SizeField label={height} figure={edit @size.height}/>
+}
+
+// A field that's tied to a number would refuse "4.50", so this one takes text.
+view SizeField(label: Str, edit figure: Figure) {
   <label>
-    {length} <input
+    {label} <input
       inputmode="decimal"
-      value={edit @size.length}
-      on.input={@size.is_length_written = true}
+      aria-invalid={@figure.is_wrong()}
+      value={@figure.text}
+      on.input={@figure = figures.typed(value, has_decimal_comma())}
     />
   </label>
-  <label>
-    {height} <input
-      inputmode="decimal"
-      value={edit @size.height}
-      on.input={@size.is_height_written = true}
-    />
-  </label>
+}
+
+// This goes by the reader's language, where `locale` would go by the page's.
+fn has_decimal_comma() -> Bool {
+  numbers = NumberFormat(navigator.language) catch _ { return false }
+  numbers.format(0.5).contains(",")
 }

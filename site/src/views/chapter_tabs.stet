@@ -36,7 +36,9 @@ pub view ChapterTabs() {
 
 // A tap on a tab that's already chosen doesn't select it again, so that's heard here.
 view BoardingTab() {
-  <span class="index" role="presentation" on.click={roll_call.bring_into_view()}>"Wave aboard"</span>
+  <span class="index" role="presentation" on.click={roll_call.bring_into_view()}>
+    "Wave aboard"
+  </span>
 }
 
 view IslandTab(island: Island) {
