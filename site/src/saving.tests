@@ -45,6 +45,17 @@ test "a saved plan that can't be read gives way to the sample, and the mate is t
   expect notices(tab) == ["The saved plan couldn't be read, so this is the sample load."]
 }
 
+test "an open tab that can't read the saved plan keeps its last, and saves that at its next change" {
+  tab = open_tab("/")
+  key_in(tab, "The nurse", "0")
+  tab.store(:local, "plan", "smudged")
+  expect lanes(tab)[3] == "Magnus, Boat trailer, The nurse"
+  expect notices(tab) == ["The saved plan couldn't be read, so this is the sample load."]
+  key_in(tab, "The vet", "0")
+  tab.reload()
+  expect lanes(tab)[3] == "Magnus, Boat trailer, The nurse, The vet"
+}
+
 test "a slip that was left open doesn't overwrite what another tab did to its booking" {
   (first, second) = (open_tab("/"), open_tab("/"))
   pick(first, "The vet", "Amend…")
