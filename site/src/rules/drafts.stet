@@ -4,6 +4,8 @@ import ./boat { Island, Port }
 import ./figures { Figure }
 import ./vehicles { Kind, Measure, Name, Trailer, TrailerKind, Vehicle }
 
+part proofs/drafts
+
 pub data Measures { length: Figure, height: Figure }
 
 fn measures(length: Measure, height: Measure) -> Measures {
@@ -150,14 +152,6 @@ pub proof fn kinds_keep_the_booked_sizes(booked: Vehicle, choices: [Choice]) {
   }
 
   kinds_leave_the_figures(booked, choices)
-}
-
-proof fn kinds_leave_the_figures(booked: Vehicle, choices: [Choice]) {
-  spec (opened, chosen) = (Draft.from(booked), after_choosing(booked, choices))
-  claim chosen.size == opened.size
-  claim if booked.trailer is not none { chosen.trailer_size == opened.trailer_size }
-
-  if not choices.is_empty() { kinds_leave_the_figures(booked, choices[..choices.size - 1]) }
 }
 
 test "a slip that's saved untouched gives the same vehicle" (generated: Vehicle) {

@@ -10,6 +10,7 @@ p {
   gap: 0.3rem;
 }
 
+/* When it's scrolled into a short window, the button isn't left on the very edge. */
 .waving {
   scroll-margin-bottom: 3rem;
 }
