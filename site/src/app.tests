@@ -107,3 +107,12 @@ test "the page stands up to being used at random" {
   set_time_limit(3m)
   open_tab("/").run_random_steps(80)
 }
+
+test "the skipper's notice says whom she sent where" {
+  tab = open_tab("/")
+  tab.click("Ask the skipper")
+  expect notices(tab) == [
+    "The skipper sent the nurse to the starboard lane, the school bus to the port lane and Magnus "
+      + "to the middle lane, with each lane in island order.",
+  ]
+}

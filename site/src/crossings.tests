@@ -2,7 +2,8 @@
 import json
 import test_tabs { BrowserTab, css, open_blank_tab, wait }
 import ./reading {
-  hold, key_in, lanes, lengths_left, note_beside, notices, open_with, sample_lanes, ticked, turn_to,
+  click_each, hold, key_in, lanes, lengths_left, next_call, note_beside, notices, open_with,
+  sample_lanes, ticked, turn_to,
 }
 import ./rules/helpers { joiner }
 import ./rules/sample
@@ -162,4 +163,29 @@ test "a book from before there were joiners opens as it was, with everyone from 
   expect faded(tab) == ["The nurse", "The school bus", "The post van", "Magnus"]
   tab.click("Leaving")
   expect tab.count(css(".parked")) == 4 and lengths_left(tab) == ["15.4 m", "18.3 m", "14.8 m"]
+}
+
+test "a run whose only booking joins at Bruna is empty until then" {
+  tab = open_with([])
+  click_each(tab, ["Start again", "Start a blank page", "Rub out", "Book a vehicle"])
+  for (field, text) in [
+    ("Who", "the coal truck"), ("Vehicle", "Truck"), ("Boards at", "Bruna"),
+    ("Bound for", "Calfholm"),
+  ] {
+    tab.type(field, text)
+  }
+
+  tab.click("Add to the quay")
+  expect note_beside(tab, "The coal truck")
+    == "Needs 8.0 m. There's room in the port or middle lane."
+  tab.press("1")
+  expect tab.texts(css(".run li")) == [
+    "Kirkhaven 7.40 Nobody boards here.",
+    "Arnsay 8.15 Nobody to land.",
+    "Bruna 8.50 Nobody to land. Joining: the coal truck.",
+    "Calfholm 9.35 1 drives straight off.",
+  ]
+  turn_to(tab, "Wave aboard")
+  expect next_call(tab) == "The coal truck next, at Bruna, to the port lane."
+  expect lengths_left(tab) == ["16.0 m", "28.0 m", "22.0 m"]
 }

@@ -101,3 +101,14 @@ test "all those left on the quay are counted on the stamp, and named on every pa
   expect tab.copied()
     == "At Kirkhaven:\nPort lane:\n1. Bo, for Arnsay.\nStaying on the quay: Ann and Cy."
 }
+
+test "an island's heading says when the boat arrives, or where she leaves for" {
+  tab = open_tab("/")
+  heading = css(".right hgroup > *")
+  turn_to(tab, "Arnsay")
+  expect tab.texts(heading) == ["At Arnsay", "As the ramp goes down at 8.15"]
+  tab.click("Leaving")
+  expect tab.texts(heading) == ["At Arnsay", "As the boat leaves for Bruna"]
+  turn_to(tab, "Calfholm")
+  expect tab.texts(heading) == ["At Calfholm", "As the ramp goes down at 9.35"]
+}

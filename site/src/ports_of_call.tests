@@ -1,8 +1,8 @@
 // Waving vehicles aboard at more than one port.
 import test_tabs { BrowserTab, css, open_tab }
 import ./reading {
-  click_each, key_in, lanes, next_call, note_beside, notices, open_with, sample_lanes, ticked,
-  turn_to,
+  click_each, hold, key_in, lanes, next_call, note_beside, notices, open_with, pick, sample_lanes,
+  ticked, turn_to,
 }
 import ./rules/helpers { car, joiner }
 
@@ -89,4 +89,71 @@ test "a tab that hasn't heard of a joiner's tick gives no lane at Kirkhaven" {
   key_in(tab, "The baker", "2")
   expect notices(tab)[0].starts_with("Not moved. The boat has left Kirkhaven")
   expect lanes(open_tab("/"))[1] == sample_lanes[1]
+}
+
+const without_magnus = "The boat has left Kirkhaven without Magnus. Take the later ports' ticks back with “Back one” first."
+
+// The doctor is booked from Arnsay on the slip, and sent to the port lane.
+fn add_the_doctor() -> BrowserTab {
+  tab = open_tab("/")
+  book_aboard(tab, "the doctor", "Arnsay", "Calfholm", "1")
+  tab
+}
+
+fn book_aboard(tab: BrowserTab, name: Str, from: Str, to: Str, lane_key: Str) {
+  tab.click("Book a vehicle")
+  for (field, text) in [("Who", name), ("Boards at", from), ("Bound for", to)] {
+    tab.type(field, text)
+  }
+
+  tab.click("Add to the quay")
+  tab.press(lane_key)
+}
+
+test "no swap gives a lane to one who was left at Kirkhaven, from either menu" {
+  set_time_limit(2m)
+  tab = add_the_doctor()
+  book_aboard(tab, "the teacher", "Arnsay", "Bruna", "2")
+  turn_to(tab, "Wave aboard")
+  wave_on(tab, 11)
+  expect next_call(tab) == "The teacher next, at Arnsay, to the middle lane."
+
+  before = lanes(tab)
+  for (name, other) in [
+    ("The teacher", "Magnus"), ("Magnus", "The teacher"), ("The doctor", "Magnus"),
+  ] {
+    pick(tab, name, "Swap with…")
+    tab.click(css("[role=menuitem] .name", text: other))
+    expect notices(tab) == ["Not swapped. {without_magnus}"] and lanes(tab) == before
+    tab.click(css(".toast button"))
+  }
+}
+
+test "on the drawing, one who was left at Kirkhaven is too late before he's too tall" {
+  set_time_limit(2m)
+  tab = add_the_doctor()
+  tab.set_reduced_motion(true)
+  turn_to(tab, "Wave aboard")
+  wave_on(tab, 11)
+  turn_to(tab, "Kirkhaven")
+  hold(tab, "Magnus", 123.0, 280.0)
+  expect tab.texts(css(".refusal")) == ["Boat has left"]
+  tab.pointer_up()
+  expect notices(tab) == ["Not moved. {without_magnus}"]
+}
+
+test "Redo gives no lane to one who was left at Kirkhaven, and the step waits" {
+  set_time_limit(2m)
+  tab = add_the_doctor()
+  book_aboard(tab, "the baker", "Kirkhaven", "Calfholm", "2")
+  click_each(tab, ["Undo", "Wave aboard"])
+  wave_on(tab, 11)
+  tab.click("Redo")
+  expect notices(tab) == [
+    "Not redone. The boat has left Kirkhaven without the baker. "
+      + "Take the later ports' ticks back with “Back one” first.",
+  ]
+  click_each(tab, ["Back one", "Redo"])
+  expect lanes(tab)[1] == "{sample_lanes[1]}, The baker"
+  expect next_call(tab) == "The baker next, to the middle lane."
 }

@@ -146,3 +146,16 @@ test "a comma isn't taken for a point where it could mark the thousands" {
   tab.click("Save")
   expect problem(tab) == what_a_size_is
 }
+
+test "a trailer's wrong size doesn't count once the trailer is taken off" {
+  tab = open_tab("/")
+  pick(tab, "Mrs Flett", "Amend…")
+  tab.type("Its length (m)", "3.25")
+  tab.click("Save")
+  expect problem(tab) == what_a_size_is
+  tab.type("Towing", "Nothing")
+  tab.click("Save")
+  expect lanes(tab)[2] == "The vet, The post van, Mrs Flett" and lengths_left(tab)[2] == "8.5 m"
+  tab.click("Undo")
+  expect lanes(tab) == sample_lanes and lengths_left(tab)[2] == "5.3 m"
+}

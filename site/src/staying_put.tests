@@ -157,3 +157,11 @@ test "a waved vehicle can be amended where it stands, and is still fixed in anot
   expect_refusal_for(second, "the nurse")
   expect lanes(second) == sample_lanes
 }
+
+test "the notice says why a waved vehicle isn't struck out" {
+  tab = at_the_ramp(waved: 1)
+  pick(tab, "The feed truck", "Strike out")
+  expect notices(tab) == [
+    "Not struck out. You've waved the feed truck aboard. Take the tick back with “Back one” first.",
+  ]
+}

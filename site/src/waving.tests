@@ -196,3 +196,9 @@ test "each of the eraser's choices clears the ticks, Undo brings them back and R
     == ["Not redone. “Back one” has changed the ticks since Undo brought them back."]
   expect ticked(tab) == ["The feed truck"] and tab.is_enabled("Redo")
 }
+
+test "a notice says that the order has been copied" {
+  tab = at_the_ramp()
+  tab.click("Copy")
+  expect notices(tab) == ["The order has been copied."]
+}
