@@ -163,6 +163,13 @@ spec fn comes_too_late(plan: Plan, wanted: Booking) -> Bool {
     and has_sailed_from(plan, wanted.vehicle.boards_at)
 }
 
+// A move, a swap, Undo and Redo all ask this before they give a vehicle a place.
+fn Plan.is_too_late(self, booking: Booking, place: Place) -> Bool {
+  claim result == comes_too_late(self, Booking { ..booking, place })
+
+  place != :quay and not @is_waved(booking.id) and @has_left(booking.vehicle.boards_at)
+}
+
 // The vehicles in a lane from bow to stern, or those on the quay.
 pub fn Plan.queue(self, place: Place) -> List<Booking> {
   @bookings.filter(booking => booking.place == place)

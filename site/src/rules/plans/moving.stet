@@ -86,8 +86,7 @@ pub fn Plan.refusal_to_move(self, move: Move) -> Refusal? {
 
   booking = @find(move.id) else return :not_booked
   if @is_waved(booking.id) { return :waved(booking) }
-  port = booking.vehicle.boards_at
-  if move.to != :quay and @has_left(port) { return :boat_has_left(port) }
+  if @is_too_late(booking, move.to) { return :boat_has_left(booking.vehicle.boards_at) }
   if @waved_behind(move, booking) is some(waved) { return :waved(waved) }
   @refusal(booking, Booking { ..booking, place: move.to })
 }

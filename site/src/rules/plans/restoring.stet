@@ -15,18 +15,15 @@ fn is_displaced(waved: Booking, others: [Booking], ticks: [Int]) -> Bool {
 // Goes back to the bookings that this plan had at another time, for Undo and Redo. Its ticks stay
 // as they are, and the ids that it has given out stay used.
 pub fn Plan.restore(edit self, other: Plan) {
-  spec is_too_late = any it in other.bookings { comes_too_late(old self, it) }
+  spec is_anyone_late = any it in other.bookings { comes_too_late(old self, it) }
   claim succeeds
-    == (not is_too_late
+    == (not is_anyone_late
       and keeps_lanes(old self, other.bookings)
       and stand_in_turn(other.bookings, old @ticks))
-  claim if fails refusal { is_too_late == (refusal is :boat_has_left(_)) }
+  claim if fails refusal { is_anyone_late == (refusal is :boat_has_left(_)) }
   claim if fails { identical(self, old self) } else { @bookings == other.bookings }
 
-  late = other.bookings.first_where(it => {
-    it.place != :quay and not @is_waved(it.id) and @has_left(it.vehicle.boards_at)
-  })
-
+  late = other.bookings.first_where(it => @is_too_late(it, it.place))
   if late is some(booking) { fail StepRefusal.boat_has_left(booking) }
   displaced = @bookings.filter(it => @is_waved(it.id) and is_displaced(it, other.bookings, @ticks))
   if not displaced.is_empty() { fail StepRefusal.waved(displaced) }

@@ -68,10 +68,6 @@ fn Plan.refusal_to_replace(self, leaver: Booking, comer: Booking) -> Refusal? {
   @refusal(leaver, Booking { ..leaver, vehicle: comer.vehicle })
 }
 
-fn Plan.is_too_late(self, booking: Booking, place: Place) -> Bool {
-  place != :quay and not @is_waved(booking.id) and @has_left(booking.vehicle.boards_at)
-}
-
 // Says why either of two vehicles can't go to the other's place, or none if both can.
 fn Plan.refusal_to_exchange(self, first: Booking, second: Booking) -> Refusal? {
   proved require @bookings.has(first) and @bookings.has(second)
