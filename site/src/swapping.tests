@@ -189,7 +189,7 @@ test "a tab that hasn't heard of another's change swaps nobody who is aboard or 
   var plan = plan_of([(port, car("Ann")), (port, car("Bo"))])
   tab = open_at(plan)
   is_waved = each(true, false)
-  if is_waved { plan.wave_on(1) } else { plan.cancel(1) }
+  if is_waved { plan.wave_on(1) } else { plan.strike_out(1) }
   tab.store(:local, "plan", json.encode(plan), is_heard: false)
   swap(tab, "Bo", "Ann")
   reason = if is_waved { "You've waved Ann aboard." } else { "That booking has been struck out." }

@@ -74,7 +74,7 @@ pub fn make(edit plan: Plan, change: Change) -> Outcome {
     :swap(id, other_id) => plan.swap(id, other_id)
     :book(vehicle) => _ = plan.book(vehicle)
     :amend(id, vehicle) => plan.amend(id, vehicle)
-    :strike_out(id) => plan.cancel(id)
+    :strike_out(id) => plan.strike_out(id)
     :ask_the_skipper => {
       proposal = skipper.propose(plan)
       skipper_stopped_short = proposal.stopped_short

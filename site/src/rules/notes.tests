@@ -99,7 +99,10 @@ test "on leaving a port, the notes on deck read as if those who have landed were
 ) {
   plan = plan_with_joiners(load)
   var rest = copy plan
-  for it in plan.bookings.filter(it => it.vehicle.island.call <= from.call) { rest.cancel(it.id) }
+  for it in plan.bookings.filter(it => it.vehicle.island.call <= from.call) {
+    rest.strike_out(it.id)
+  }
+
   for booking in rest.bookings.filter(it => it.place != :quay) {
     expect beside_vehicle(plan, booking, :leaving(from)) == beside_vehicle(rest, booking, none)
   }

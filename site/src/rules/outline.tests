@@ -24,7 +24,7 @@ test "vehicles that are alike each have a line, with a trailer beneath those tha
 
 test "a line stands for nothing once its vehicle is struck out, or its trailer unhitched" {
   var plan = plan_of([(port, towing(car("Ann"))), (port, towing(car("Bo")))])
-  plan.cancel(1)
+  plan.strike_out(1)
   plan.amend(2, car("Bo"))
   expect line(plan, each("vehicle-1", "trailer-1", "trailer-2")) is none
 }

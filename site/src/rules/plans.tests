@@ -60,9 +60,9 @@ test "a vehicle in a full lane can be amended to any island" {
   expect plan.find(2) == Booking { id: 2, vehicle: amended, place: port }
 }
 
-test "a canceled booking can't be moved or amended, even after another is made" {
+test "a booking that was struck out can't be moved or amended, even after another is made" {
   var plan = plan_of([(port, car("Ann"))])
-  plan.cancel(1)
+  plan.strike_out(1)
   expect plan.book(car("Bo")) == 2
   expect plan.move(Move { id: 1, to: middle }) fails Refusal.not_booked
   expect plan.amend(1, car("Anne")) fails Refusal.not_booked
@@ -113,14 +113,14 @@ test "a move that disturbs a waved vehicle is put down to it, whether or not it 
   expect plan == half_loaded()
 }
 
-test "a waved vehicle can be amended, but not canceled until its tick is taken back" {
+test "a waved vehicle can be amended, but not struck out until its tick is taken back" {
   var plan = half_loaded()
   plan.amend(3, car("Bob", length: 5.0))
-  expect plan.cancel(3) fails Refusal.waved(_)
-  plan.cancel(4)
+  expect plan.strike_out(3) fails Refusal.waved(_)
+  plan.strike_out(4)
   expect (names_in(plan, port), plan.ticks) == ("Ann, Bob", [2, 3])
   plan.back_one()
-  plan.cancel(3)
+  plan.strike_out(3)
   expect (names_in(plan, port), plan.ticks) == ("Ann", [2])
 }
 

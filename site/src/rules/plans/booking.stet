@@ -67,7 +67,7 @@ pub fn Plan.amend(edit self, id: Int, vehicle: Vehicle) {
   @bookings[at] = amended
 }
 
-pub fn Plan.cancel(edit self, id: Int) {
+pub fn Plan.strike_out(edit self, id: Int) {
   claim fails == (old @ticks).has(id)
   claim if fails refusal { refusal is :waved(it) and it.id == id and @bookings.has(it) }
   claim if fails { identical(self, old self) }
