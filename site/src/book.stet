@@ -6,7 +6,9 @@ import ./news
 import ./rules/boarding { Tick }
 import ./rules/changes { Change, Outcome, Step }
 import ./rules/moves
-import ./rules/plans { Booking, Move, Plan }
+import ./rules/plans {
+  AmendRefusal, Booking, Move, MoveRefusal, Plan, StrikeOutRefusal, SwapRefusal,
+}
 import ./rules/sample
 import ./rules/skipper
 import ./rules/vehicles { Vehicle }
@@ -63,6 +65,20 @@ fn write(change: Change) -> ignorable Outcome {
   outcome
 }
 
+// Writes a change to one vehicle, or returns the words in which it's refused.
+fn try_to_write(change: Change, vehicle: Vehicle) -> Text? {
+  write(change) catch refusal {
+    return match refusal {
+      MoveRefusal(why) => "Not moved. {words.move_refusal(vehicle, why)}"
+      SwapRefusal(why) => "Not swapped. {words.swap_refusal(vehicle, why)}"
+      AmendRefusal(why) => "Not saved. {words.amend_refusal(vehicle, why)}"
+      StrikeOutRefusal(why) => "Not struck out. {words.already_aboard([why.waved])}"
+    }
+  }
+
+  none
+}
+
 // These aren't steps for Undo, which would take back a tick.
 pub fn wave_on(booking: Booking) { _ = save(:wave_on(booking.id)) }
 
@@ -76,8 +92,8 @@ pub fn make_move(move: Move) {
     return
   }
 
-  write(:move(move)) catch refusal {
-    toasts.show("Not moved. {words.refusal(booking.vehicle, refusal)}", duration: 7s)
+  if try_to_write(:move(move), booking.vehicle) is some(refusal) {
+    toasts.show(refusal, duration: 7s)
     return
   }
 
@@ -85,8 +101,8 @@ pub fn make_move(move: Move) {
 }
 
 pub fn swap(first: Booking, second: Booking) {
-  write(:swap(first.id, second.id)) catch refusal {
-    toasts.show("Not swapped. {words.refusal(first.vehicle, refusal)}", duration: 7s)
+  if try_to_write(:swap(first.id, second.id), first.vehicle) is some(refusal) {
+    toasts.show(refusal, duration: 7s)
     return
   }
 
@@ -98,14 +114,16 @@ pub fn add(vehicle: Vehicle) {
   news.announce("Booked {vehicle.name}.")
 }
 
-pub fn amend(id: Int, vehicle: Vehicle) {
-  write(:amend(id, vehicle))
+// The slip shows a refusal itself, so this returns its words.
+pub fn amend(id: Int, vehicle: Vehicle) -> Text? {
+  if try_to_write(:amend(id, vehicle), vehicle) is some(refusal) { return refusal }
   news.announce("Amended {vehicle.name}.")
+  none
 }
 
 pub fn strike_out(booking: Booking) {
-  write(:strike_out(booking.id)) catch refusal {
-    toasts.show("Not struck out. {words.refusal(booking.vehicle, refusal)}", duration: 7s)
+  if try_to_write(:strike_out(booking.id), booking.vehicle) is some(refusal) {
+    toasts.show(refusal, duration: 7s)
     return
   }
 

@@ -119,7 +119,11 @@ fn room_for(plan: Plan, lane: Lane, booking: Booking) -> Note {
   vehicle = booking.vehicle
   match plan.refusal_to_move(Move { id: booking.id, to: :aboard(lane) }) {
     none => Note { tone: :good, text: "Room here for {vehicle.name}." }
-    some(:too_long(_, crossing, over_by)) => Note {
+    some(:misfit(:too_tall(_))) => Note {
+      tone: :caution,
+      text: "Too low for {words.tallest_part(vehicle)}.",
+    }
+    some(:misfit(:too_long(_, crossing, over_by))) => Note {
       tone: :caution,
       text: "{meters(over_by)} too short for {vehicle.name} {words.crossing(crossing)}.",
     }
@@ -128,7 +132,7 @@ fn room_for(plan: Plan, lane: Lane, booking: Booking) -> Note {
       tone: :caution,
       text: "Too late for {vehicle.name}: the boat has left {port.title}.",
     }
-    some(_) => Note { tone: :caution, text: "Too low for {words.tallest_part(vehicle)}." }
+    some(:not_booked) => Note { tone: :caution, text: words.struck_out }
   }
 }
 

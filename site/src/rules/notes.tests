@@ -1,6 +1,6 @@
 import ./boat { Place, Port }
 import ./helpers { Entry, car, middle, plan_of, plan_with_joiners, port }
-import ./plans { Move, Refusal }
+import ./plans { Move, MoveRefusal }
 
 fn margin(plan: Plan) -> List<Text> {
   plan.bookings.map(booking => beside_vehicle(plan, booking, none)?.text else "")
@@ -35,7 +35,7 @@ test "a vehicle on the quay is told just the lanes that would take it" {
     == ["Needs 4.0 m. There's room in any lane.", "Needs 4.1 m. There's room in the port lane."]
 }
 
-fn try_moving(take plan: Plan, booking: Booking, lane: Lane) -> Refusal? {
+fn try_moving(take plan: Plan, booking: Booking, lane: Lane) -> MoveRefusal? {
   plan.move(Move { id: booking.id, to: :aboard(lane) }) catch refusal { return refusal }
   none
 }
@@ -46,7 +46,7 @@ test "a lane's margin foretells what comes of making the move" (load: List<Entry
     text = beside_lane(plan, lane, booking).text
     match try_moving(plan, booking, lane) {
       none => expect text == "Room here for the visitor."
-      some(:too_long(_, from, over_by)) => {
+      some(:misfit(:too_long(_, from, over_by))) => {
         expect text
           == "{over_by} m too short for the visitor from {from.title} to {from.next.title}."
       }

@@ -9,18 +9,6 @@ part proofs/plans
 
 pub data Booking { key id: Int, vehicle: Vehicle, place: Place }
 
-// `waved` has the vehicle that's aboard, and that the change would have disturbed. The last two
-// are a swap's, and `of_the_other` has a reason that's about the vehicle to be swapped with.
-pub type Refusal =
-  | too_tall(Lane)
-  | too_long(lane: Lane, crossing: Port, over_by: Meters)
-  | not_booked
-  | has_a_lane
-  | boat_has_left(Port)
-  | waved(Booking)
-  | out_of_order
-  | of_the_other(Booking, Refusal)
-
 // The bookings that share a lane are listed in order, from bow to stern. `ticks` has the ids of
 // those who have been waved aboard, in the order in which they were.
 pub type Plan {

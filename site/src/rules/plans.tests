@@ -32,24 +32,20 @@ test "a move is refused if only the trailer is too long or too tall" {
   rig = towing(car("Bo", length: 3.0), length: 1.1, height: 2.2)
   before = plan_of([(port, car("Ann", length: 20.0)), (middle, rig)])
   var plan = copy before
-  expect plan.move(Move { id: 2, to: port, ahead_of: 1 }) fails Refusal.too_long(
-    :port,
-    :kirkhaven,
-    0.1,
+  expect plan.move(Move { id: 2, to: port, ahead_of: 1 }) fails MoveRefusal.misfit(
+    :too_long(:port, :kirkhaven, 0.1)
   )
-  expect plan.move(Move { id: 2, to: starboard }) fails Refusal.too_tall(:starboard)
+  expect plan.move(Move { id: 2, to: starboard }) fails MoveRefusal.misfit(:too_tall(:starboard))
   expect plan == before
 }
 
 test "an amended booking keeps its place, unless it would no longer fit" {
   var plan = plan_of([(starboard, car("Ann")), (starboard, car("Bo"))])
   plan.amend(1, car("Anne", length: 18.0))
-  expect plan.amend(1, car("Long", length: 18.1)) fails Refusal.too_long(
-    :starboard,
-    :kirkhaven,
-    0.1,
+  expect plan.amend(1, car("Long", length: 18.1)) fails AmendRefusal.misfit(
+    :too_long(:starboard, :kirkhaven, 0.1)
   )
-  expect plan.amend(1, car("Tall", height: 2.2)) fails Refusal.too_tall(:starboard)
+  expect plan.amend(1, car("Tall", height: 2.2)) fails AmendRefusal.misfit(:too_tall(:starboard))
   expect names_in(plan, starboard) == "Anne, Bo"
 }
 
@@ -64,8 +60,8 @@ test "a booking that was struck out can't be moved or amended, even after anothe
   var plan = plan_of([(port, car("Ann"))])
   plan.strike_out(1)
   expect plan.book(car("Bo")) == 2
-  expect plan.move(Move { id: 1, to: middle }) fails Refusal.not_booked
-  expect plan.amend(1, car("Anne")) fails Refusal.not_booked
+  expect plan.move(Move { id: 1, to: middle }) fails MoveRefusal.not_booked
+  expect plan.amend(1, car("Anne")) fails AmendRefusal.not_booked
 }
 
 test "saved text that breaks a rule isn't read as a plan" {
@@ -108,15 +104,15 @@ test "a move that disturbs a waved vehicle is put down to it, whether or not it 
   )
   var plan = half_loaded()
   waved = plan.bookings.first_where(it => it.vehicle.name == name) else panic("they're booked")
-  expect plan.refusal_to_move(move) == Refusal.waved(waved)
-  expect plan.move(move) fails Refusal.waved(_)
+  expect plan.refusal_to_move(move) == MoveRefusal.waved(waved)
+  expect plan.move(move) fails MoveRefusal.waved(_)
   expect plan == half_loaded()
 }
 
 test "a waved vehicle can be amended, but not struck out until its tick is taken back" {
   var plan = half_loaded()
   plan.amend(3, car("Bob", length: 5.0))
-  expect plan.strike_out(3) fails Refusal.waved(_)
+  expect plan.strike_out(3) fails StrikeOutRefusal { .. }
   plan.strike_out(4)
   expect (names_in(plan, port), plan.ticks) == ("Ann, Bob", [2, 3])
   plan.back_one()
@@ -153,7 +149,8 @@ test "a refusal names the crossing that's overfilled most, or the earliest of th
     hops =
       Port.all.map(it => (port, car("Ann", island: it.next, length: taken[it.call], boards_at: it)))
     var plan = plan_of(hops + [(middle, car("Bo", island: :calfholm))])
-    expect plan.refusal_to_move(Move { id: 4, to: port }) == Refusal.too_long(:port, worst, over_by)
+    expect plan.refusal_to_move(Move { id: 4, to: port })
+      == MoveRefusal.misfit(:too_long(:port, worst, over_by))
   }
 }
 
@@ -164,7 +161,9 @@ test "a vehicle can't be amended to stay on for a crossing that has no room for 
   ])
 
   plan.amend(1, car("Ann", island: :bruna))
-  expect plan.amend(1, car("Ann", island: :calfholm)) fails Refusal.too_long(:port, :bruna, 1.0)
+  expect plan.amend(1, car("Ann", island: :calfholm)) fails AmendRefusal.misfit(
+    :too_long(:port, :bruna, 1.0)
+  )
 }
 
 test "saved text with a joiner that goes nowhere, or that overfills a crossing, isn't read" {
@@ -182,7 +181,7 @@ test "saved text with a joiner that goes nowhere, or that overfills a crossing, 
 test "a joiner's port can only be amended on the quay" {
   var plan = plan_of([(port, joiner("Ann", :arnsay))])
   amended = joiner("Ann", each(Port.kirkhaven, Port.bruna))
-  expect plan.amend(1, amended) fails Refusal.has_a_lane
+  expect plan.amend(1, amended) fails AmendRefusal.has_a_lane
   plan.move(Move { id: 1, to: :quay })
   plan.amend(1, amended)
   expect plan.find(1)?.vehicle == amended
@@ -222,9 +221,11 @@ test "a joiner isn't ticked before those from earlier ports, even in other lanes
 
 test "that the boat has left is the reason, whoever is in the lane and whether or not it fits" {
   var plan = at_arnsay()
-  expect plan.move(Move { id: 3, to: each(port, middle, starboard) }) fails Refusal.boat_has_left(
-    :kirkhaven
-  )
+  expect plan.move(Move {
+    id: 3,
+    to: each(port, middle, starboard),
+  }) fails MoveRefusal.boat_has_left(:kirkhaven)
+
   plan.move(Move { id: 3, to: :quay })
   plan.move(Move { id: 4, to: port })
   expect (names_in(plan, port), names_in(plan, :quay)) == ("Bo, Di", "Cy")
@@ -233,7 +234,7 @@ test "that the boat has left is the reason, whoever is in the lane and whether o
 fn booked(plan: Plan, id: Int) -> Booking { plan.find(id) else panic("it's booked") }
 
 // A swap that's refused has to leave the plan as it was.
-fn refusal_to_swap(plan: Plan, id: Int, other_id: Int) -> Refusal? {
+fn refusal_to_swap(plan: Plan, id: Int, other_id: Int) -> SwapRefusal? {
   var after = copy plan
   after.swap(id, other_id) catch refusal {
     expect after == plan
@@ -259,21 +260,21 @@ test "two vehicles in full lanes can be swapped, with each other or within a lan
 
 test "a swap is refused if either has been waved aboard, or struck out" {
   plan = half_loaded()
-  waved = Refusal.waved(booked(plan, 3))
+  waved = SwapRefusal.waved(booked(plan, 3))
   for (id, other_id) in [(3, 4), (4, 3), (1, 3), (3, 2)] {
     expect refusal_to_swap(plan, id, other_id) == waved
   }
 
   for (id, other_id) in [(4, 9), (9, 4)] {
-    expect refusal_to_swap(plan, id, other_id) == Refusal.not_booked
+    expect refusal_to_swap(plan, id, other_id) == SwapRefusal.not_booked
   }
 }
 
 test "a swap gives no lane to one that the boat has left, but can change its turn on the quay" {
   plan = at_arnsay()
-  too_late = Refusal.boat_has_left(:kirkhaven)
-  expect refusal_to_swap(plan, 3, 2) == too_late
-  expect refusal_to_swap(plan, 1, 3) == Refusal.of_the_other(booked(plan, 3), too_late)
+  too_late = Hindrance.boat_has_left(:kirkhaven)
+  expect refusal_to_swap(plan, 3, 2) == SwapRefusal.first(too_late)
+  expect refusal_to_swap(plan, 1, 3) == SwapRefusal.second(booked(plan, 3), too_late)
   expect refusal_to_swap(plan, 3, 4) is none
 }
 
@@ -288,16 +289,16 @@ test "vehicles from different ports are only swapped if their lanes stay in orde
 
   expect refusal_to_swap(plan, 2, 3) is none
   for (id, other_id) in [(3, 1), (1, 4), (4, 1)] {
-    expect refusal_to_swap(plan, id, other_id) == Refusal.out_of_order
+    expect refusal_to_swap(plan, id, other_id) == SwapRefusal.first(:out_of_order)
   }
 
   for (id, other_id) in [(1, 3), (4, 2)] {
     expect refusal_to_swap(plan, id, other_id)
-      == Refusal.of_the_other(booked(plan, other_id), :out_of_order)
+      == SwapRefusal.second(booked(plan, other_id), :out_of_order)
   }
 
   expect refusal_to_swap(plan, 4, 5)
-    == Refusal.of_the_other(booked(plan, 5), :too_long(:middle, :kirkhaven, 2.0))
+    == SwapRefusal.second(booked(plan, 5), :misfit(:too_long(:middle, :kirkhaven, 2.0)))
 }
 
 // The lanes and the quay as plain lists, with any two that are named exchanged.

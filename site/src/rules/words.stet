@@ -1,7 +1,9 @@
 // How the book words things.
 import unicode
 import ./boat { Meters, Place, Port }
-import ./plans { Booking, Move, Plan, Refusal, StepRefusal }
+import ./plans {
+  AmendRefusal, Booking, Hindrance, Misfit, Move, MoveRefusal, Plan, StepRefusal, SwapRefusal,
+}
 import ./vehicles { Vehicle }
 
 pub fn capitalized(text: Str) -> Text {
@@ -52,7 +54,9 @@ pub fn tallest_part(vehicle: Vehicle) -> Text {
   vehicle.name
 }
 
-fn already_aboard(waved: [Booking]) -> Text {
+pub const struck_out = "That booking has been struck out."
+
+pub fn already_aboard(waved: [Booking]) -> Text {
   ticks = if waved.size == 1 { "tick" } else { "ticks" }
   "You've waved {names(waved)} aboard. Take the {ticks} back with “Back one” first."
 }
@@ -62,16 +66,13 @@ fn sailed_without(vehicle: Vehicle) -> Text {
     + "Take the later ports' ticks back with “Back one” first."
 }
 
-pub fn step_refusal(reason: StepRefusal) -> Text {
-  match reason {
-    :waved(waved) => already_aboard(waved)
-    :boat_has_left(booking) => sailed_without(booking.vehicle)
-    :tick_taken_back => "“Back one” has changed the ticks since Undo brought them back."
-  }
+pub fn held_in_order(vehicle: Vehicle) -> Text {
+  "{capitalized(vehicle.name)} boards at {vehicle.boards_at.title}, "
+    + "and a lane is in order of boarding port."
 }
 
-pub fn refusal(vehicle: Vehicle, reason: Refusal) -> Text {
-  match reason {
+fn wont_fit(vehicle: Vehicle, misfit: Misfit) -> Text {
+  match misfit {
     :too_long(lane, from, over_by) => {
       towed = if vehicle.trailer is some(trailer) { ", with the {trailer.kind.title}," } else { "" }
       excess = "{meters(over_by)} {crossing(from)}"
@@ -82,18 +83,49 @@ pub fn refusal(vehicle: Vehicle, reason: Refusal) -> Text {
       height = meters(vehicle.full_height())
       "The side deck clears {headroom}, too low for {tallest_part(vehicle)} at {height}."
     }
-    :not_booked => "That booking has been struck out."
-    :has_a_lane => "Where a vehicle boards can't be changed while it has a lane."
-    :boat_has_left(_) => sailed_without(vehicle)
-    :waved(booking) => already_aboard([booking])
-    :out_of_order => held_in_order(vehicle)
-    :of_the_other(other, why) => refusal(other.vehicle, why)
   }
 }
 
-pub fn held_in_order(vehicle: Vehicle) -> Text {
-  "{capitalized(vehicle.name)} boards at {vehicle.boards_at.title}, "
-    + "and a lane is in order of boarding port."
+pub fn move_refusal(vehicle: Vehicle, reason: MoveRefusal) -> Text {
+  match reason {
+    :not_booked => struck_out
+    :boat_has_left(_) => sailed_without(vehicle)
+    :waved(booking) => already_aboard([booking])
+    :misfit(misfit) => wont_fit(vehicle, misfit)
+  }
+}
+
+fn hindered(vehicle: Vehicle, hindrance: Hindrance) -> Text {
+  match hindrance {
+    :boat_has_left(_) => sailed_without(vehicle)
+    :misfit(misfit) => wont_fit(vehicle, misfit)
+    :out_of_order => held_in_order(vehicle)
+  }
+}
+
+pub fn swap_refusal(first: Vehicle, reason: SwapRefusal) -> Text {
+  match reason {
+    :not_booked => struck_out
+    :waved(booking) => already_aboard([booking])
+    :first(hindrance) => hindered(first, hindrance)
+    :second(second, hindrance) => hindered(second.vehicle, hindrance)
+  }
+}
+
+pub fn amend_refusal(vehicle: Vehicle, reason: AmendRefusal) -> Text {
+  match reason {
+    :not_booked => struck_out
+    :has_a_lane => "Where a vehicle boards can't be changed while it has a lane."
+    :misfit(misfit) => wont_fit(vehicle, misfit)
+  }
+}
+
+pub fn step_refusal(reason: StepRefusal) -> Text {
+  match reason {
+    :waved(waved) => already_aboard(waved)
+    :boat_has_left(booking) => sailed_without(booking.vehicle)
+    :tick_taken_back => "“Back one” has changed the ticks since Undo brought them back."
+  }
 }
 
 // This says where the vehicle now is, which may not be where the move asked for.

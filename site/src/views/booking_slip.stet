@@ -69,8 +69,8 @@ fn amend(booking: Booking, vehicle: Vehicle) {
     return
   }
 
-  book.amend(booking.id, vehicle) catch refusal {
-    @problem = "Not saved. {words.refusal(vehicle, refusal)} Move it to the quay first."
+  if book.amend(booking.id, vehicle) is some(refusal) {
+    @problem = "{refusal} Move it to the quay first."
     if book.plan.is_waved(booking.id) {
       @problem += " It can go once “Back one” has taken its tick."
     }

@@ -48,14 +48,15 @@ view Carried(grip: Grip) {
         <rect x="-26" y="-6" width="52" height="12" rx="2"/>
         <text>
           match refusal {
-            :too_long(_, _, over_by) => "{words.meters(over_by)} too long"
+            :misfit(:too_tall(_)) => "Too tall"
+            :misfit(:too_long(_, _, over_by)) => "{words.meters(over_by)} too long"
             :waved(waved) if waved.id == grip.id => "Waved aboard"
             :waved(_) => "Place taken"
             :boat_has_left(_) => "Boat has left"
-            else => "Too tall"
+            :not_booked => "Struck out"
           }
         </text>
-        if refusal is :too_long(_, crossing, _) {
+        if refusal is :misfit(:too_long(_, crossing, _)) {
           <rect x="-46" y="5" width="92" height="11" rx="2"/>
           <text y="10">{words.crossing(crossing)}</text>
         }

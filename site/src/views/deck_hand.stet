@@ -4,7 +4,7 @@ import extra/sortable/dragging
 import ../book
 import ../bookmark
 import ../rules/deck_layout
-import ../rules/plans { Booking, Move, Plan, Refusal }
+import ../rules/plans { Booking, Move, MoveRefusal, Plan }
 import ./outline_keys
 
 // The vehicle that's held, and where the pointer is in the drawing.
@@ -32,7 +32,11 @@ pub live preview = if @aim is some(move) and stays_drawn(move) {
   book.plan
 }
 
-pub live refusal: Refusal? = if @aim is some(move) { book.plan.refusal_to_move(move) } else { none }
+pub live refusal: MoveRefusal? = if @aim is some(move) {
+  book.plan.refusal_to_move(move)
+} else {
+  none
+}
 
 // A finger would lose its hold on a vehicle that went off to another port's quay.
 fn stays_drawn(move: Move) -> Bool {

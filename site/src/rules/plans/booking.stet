@@ -1,6 +1,11 @@
 // Making, amending and striking out bookings.
 part of plans
 
+pub type AmendRefusal = not_booked | has_a_lane | misfit(Misfit)
+
+// The only reason not to strike a vehicle out is that it has been waved aboard.
+pub data StrikeOutRefusal { waved: Booking }
+
 // A new booking waits on the quay. Returns its id.
 pub fn Plan.book(edit self, vehicle: Vehicle) -> Int {
   claim @bookings == old @bookings + [Booking { id: result, vehicle, place: :quay }]
@@ -42,7 +47,8 @@ pub fn Plan.amend(edit self, id: Int, vehicle: Vehicle) {
       if changes_port_in_lane(it, vehicle) {
         refusal == :has_a_lane
       } else {
-        is_true_reason(refusal, old @bookings, Booking { ..it, vehicle })
+        refusal is :misfit(misfit)
+          and is_true_reason(misfit, old @bookings, Booking { ..it, vehicle })
       }
     }
   }
@@ -59,21 +65,21 @@ pub fn Plan.amend(edit self, id: Int, vehicle: Vehicle) {
     @bookings == (old @bookings).map(it => if it.id == id { Booking { ..it, vehicle } } else { it })
   }
 
-  at = @position_of(id) else fail Refusal.not_booked
+  at = @position_of(id) else fail AmendRefusal.not_booked
   amended = Booking { ..@bookings[at], vehicle }
   is_another_port = vehicle.boards_at != @bookings[at].vehicle.boards_at
-  if amended.place != :quay and is_another_port { fail Refusal.has_a_lane }
-  if @refusal(@bookings[at], amended) is some(refusal) { fail refusal }
+  if amended.place != :quay and is_another_port { fail AmendRefusal.has_a_lane }
+  if @misfit(@bookings[at], amended) is some(misfit) { fail AmendRefusal.misfit(misfit) }
   @bookings[at] = amended
 }
 
 pub fn Plan.strike_out(edit self, id: Int) {
   claim fails == (old @ticks).has(id)
-  claim if fails refusal { refusal is :waved(it) and it.id == id and @bookings.has(it) }
+  claim if fails refusal { refusal.waved.id == id and @bookings.has(refusal.waved) }
   claim if fails { identical(self, old self) }
   claim if succeeds { @bookings == (old @bookings).filter(it => it.id != id) }
 
-  if @find(id) is some(booking) and @is_waved(id) { fail Refusal.waved(booking) }
+  if @find(id) is some(booking) and @is_waved(id) { fail StrikeOutRefusal { waved: booking } }
   @bookings.retain(it => it.id != id)
 
   // The prover finds this by itself, but only after a long search.

@@ -1,6 +1,8 @@
 // Whether a vehicle fits in a lane, by its length and its height.
 part of plans
 
+pub type Misfit = too_tall(Lane) | too_long(lane: Lane, crossing: Port, over_by: Meters)
+
 spec fn length_of_others(bookings: [Booking], id: Int, lane: Lane, crossing: Port) -> Meters {
   bookings.sum(it => {
     is_there = it.place == :aboard(lane) and it.vehicle.is_on(crossing)
@@ -17,9 +19,9 @@ spec fn would_fit(bookings: [Booking], id: Int, vehicle: Vehicle, place: Place) 
   }
 }
 
-// Whether a refusal tells the truth about the booking that was wanted.
-spec fn is_true_reason(refusal: Refusal, bookings: [Booking], wanted: Booking) -> Bool {
-  match refusal {
+// Whether a misfit tells the truth about the booking that was wanted.
+spec fn is_true_reason(misfit: Misfit, bookings: [Booking], wanted: Booking) -> Bool {
+  match misfit {
     :too_tall(lane) => wanted.place == :aboard(lane) and not wanted.vehicle.is_low_enough_for(lane)
     :too_long(lane, crossing, over_by) => {
       others = length_of_others(bookings, wanted.id, lane, crossing)
@@ -36,8 +38,6 @@ spec fn is_true_reason(refusal: Refusal, bookings: [Booking], wanted: Booking) -
         and over_by > 0.0
         and others + wanted.vehicle.full_length() == lane.length + over_by
     }
-    :not_booked | :has_a_lane | :boat_has_left(_) | :waved(_) => false
-    :out_of_order | :of_the_other(_, _) => false
   }
 }
 
@@ -45,11 +45,11 @@ fn Plan.room_for(self, booking: Booking, lane: Lane, crossing: Port) -> Meters {
   @length_left(lane, crossing) + length_in(booking, lane, crossing)
 }
 
-// Says why `wanted` can't take the place of `booking`, which is in the plan, or none if it can.
-fn Plan.refusal(self, booking: Booking, wanted: Booking) -> Refusal? {
+// Says why `wanted` wouldn't fit if `booking` were changed into it, or none if it would.
+fn Plan.misfit(self, booking: Booking, wanted: Booking) -> Misfit? {
   proved require @bookings.has(booking) and wanted.id == booking.id
   claim (result is none) == would_fit(@bookings, booking.id, wanted.vehicle, wanted.place)
-  claim if result is some(refusal) { is_true_reason(refusal, @bookings, wanted) }
+  claim if result is some(misfit) { is_true_reason(misfit, @bookings, wanted) }
 
   :aboard(lane) = wanted.place else return none
   proof others_take_the_rest(@bookings, booking, lane)

@@ -5,6 +5,9 @@ part of plans
 // as near to that as the order of boarding ports allows.
 pub data Move { id: Int, to: Place, ahead_of: Int? = none }
 
+// `waved` has the vehicle that's aboard, and that the move would have disturbed.
+pub type MoveRefusal = not_booked | boat_has_left(Port) | waved(Booking) | misfit(Misfit)
+
 // The one rule that both a move and the advice given before it have to follow.
 pub spec fn is_allowed(plan: Plan, id: Int, place: Place) -> Bool {
   any it in plan.bookings {
@@ -39,7 +42,7 @@ spec fn can_make(plan: Plan, move: Move) -> Bool {
 }
 
 // That the boat has left comes before any other reason, and a waved vehicle before a lack of room.
-spec fn is_why_not(refusal: Refusal, plan: Plan, move: Move) -> Bool {
+spec fn is_why_not_moved(refusal: MoveRefusal, plan: Plan, move: Move) -> Bool {
   if refusal is :waved(waved) and not disturbs(plan, move, waved) { return false }
   every it in plan.bookings {
     wanted = Booking { ..it, place: move.to }
@@ -47,7 +50,8 @@ spec fn is_why_not(refusal: Refusal, plan: Plan, move: Move) -> Bool {
       if comes_too_late(plan, wanted) {
         refusal == :boat_has_left(it.vehicle.boards_at)
       } else if refusal is not :waved(_) {
-        is_true_reason(refusal, plan.bookings, wanted)
+        refusal is :misfit(misfit)
+          and is_true_reason(misfit, plan.bookings, wanted)
           and every other in plan.bookings { not disturbs(plan, move, other) }
       }
     }
@@ -80,22 +84,22 @@ fn Plan.waved_behind(self, move: Move, mover: Booking) -> Booking? {
 }
 
 // Says why a move would be refused, or none if it wouldn't.
-pub fn Plan.refusal_to_move(self, move: Move) -> Refusal? {
+pub fn Plan.refusal_to_move(self, move: Move) -> MoveRefusal? {
   claim (result is none) == can_make(self, move)
-  claim if result is some(refusal) { is_why_not(refusal, self, move) }
+  claim if result is some(refusal) { is_why_not_moved(refusal, self, move) }
 
   booking = @find(move.id) else return :not_booked
   if @is_waved(booking.id) { return :waved(booking) }
   if @is_too_late(booking, move.to) { return :boat_has_left(booking.vehicle.boards_at) }
   if @waved_behind(move, booking) is some(waved) { return :waved(waved) }
-  @refusal(booking, Booking { ..booking, place: move.to })
+  :misfit(try @misfit(booking, Booking { ..booking, place: move.to }))
 }
 
 pub fn Plan.move(edit self, move: Move) {
   // A move is refused just when it wouldn't fit, comes too late or would disturb a waved vehicle,
   // as `refusal_to_move` said. A refusal gives a true reason, and leaves the order as it was.
   claim succeeds == can_make(old self, move)
-  claim if fails refusal { is_why_not(refusal, old self, move) }
+  claim if fails refusal { is_why_not_moved(refusal, old self, move) }
   claim if fails { identical(self, old self) }
 
   // The vehicle arrives whole, and all the others keep their places and their order.

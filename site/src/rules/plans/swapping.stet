@@ -1,6 +1,13 @@
 // Swapping two vehicles.
 part of plans
 
+// Why one of the two can't take the other's position.
+pub type Hindrance = boat_has_left(Port) | misfit(Misfit) | out_of_order
+
+// The first vehicle is the one that the swap was asked for, and the second is the one it's to be
+// swapped with. `waved` has whichever of them is aboard.
+pub type SwapRefusal = not_booked | waved(Booking) | first(Hindrance) | second(Booking, Hindrance)
+
 // The bookings as they would be once two of them had each taken the other's position.
 spec fn exchanged(bookings: [Booking], first: Booking, second: Booking) -> [Booking] {
   bookings.map(it => {
@@ -14,10 +21,10 @@ spec fn exchanged(bookings: [Booking], first: Booking, second: Booking) -> [Book
   })
 }
 
-// The reasons come in the same order as for a move. Where both vehicles have one of a kind, it's
-// put down to the first.
-spec fn is_why_not_exchanged(
-  refusal: Refusal?,
+// The reasons come in the same order as for a move, and the order of ports comes last. Where both
+// vehicles are late, waved or too big, it's put down to the first.
+spec fn is_why_not_swapped(
+  refusal: SwapRefusal?,
   plan: Plan,
   first: Booking,
   second: Booking,
@@ -26,63 +33,39 @@ spec fn is_why_not_exchanged(
   first_moved = Booking { ..first, place: second.place }
   second_moved = Booking { ..second, place: first.place }
   if comes_too_late(plan, first_moved) {
-    refusal == Refusal.boat_has_left(first.vehicle.boards_at)
+    refusal == SwapRefusal.first(:boat_has_left(first.vehicle.boards_at))
   } else if comes_too_late(plan, second_moved) {
-    refusal == Refusal.of_the_other(second, :boat_has_left(second.vehicle.boards_at))
+    refusal == SwapRefusal.second(second, :boat_has_left(second.vehicle.boards_at))
   } else if plan.ticks.has(first.id) {
-    refusal == Refusal.waved(first)
+    refusal == SwapRefusal.waved(first)
   } else if plan.ticks.has(second.id) {
-    refusal == Refusal.waved(second)
+    refusal == SwapRefusal.waved(second)
   } else if not would_fit(after, first.id, first.vehicle, second.place) {
-    refusal is some(why) and is_true_reason(why, after, first_moved)
+    refusal is some(:first(:misfit(misfit))) and is_true_reason(misfit, after, first_moved)
   } else if not would_fit(after, second.id, second.vehicle, first.place) {
-    refusal is some(:of_the_other(it, why))
+    refusal is some(:second(it, :misfit(misfit)))
       and it == second
-      and is_true_reason(why, after, second_moved)
+      and is_true_reason(misfit, after, second_moved)
+  } else if not stand_by_port(after) {
+    refusal == SwapRefusal.first(:out_of_order)
+      or refusal == SwapRefusal.second(second, :out_of_order)
   } else {
     refusal is none
   }
 }
 
-// The order of ports is only the reason if there's no other.
-spec fn is_why_not_swapped(refusal: Refusal?, plan: Plan, first: Booking, second: Booking) -> Bool {
-  is_in_order = stand_by_port(exchanged(plan.bookings, first, second))
-  if is_why_not_exchanged(none, plan, first, second) and not is_in_order {
-    refusal == Refusal.out_of_order or refusal == Refusal.of_the_other(second, :out_of_order)
-  } else {
-    is_why_not_exchanged(refusal, plan, first, second)
-  }
-}
-
-// Says why a vehicle wouldn't fit where `leaver` stands, once that has gone, or none if it would.
-fn Plan.refusal_to_replace(self, leaver: Booking, comer: Booking) -> Refusal? {
+// Says why `comer` wouldn't fit where `leaver` stands, once that has gone, or none if it would.
+fn Plan.misfit_after_swap(self, comer: Booking, leaver: Booking) -> Misfit? {
   proved require @bookings.has(leaver) and @bookings.has(comer)
   spec after = exchanged(@bookings, comer, leaver)
   claim (result is none) == would_fit(after, comer.id, comer.vehicle, leaver.place)
-  claim if result is some(refusal) {
-    is_true_reason(refusal, after, Booking { ..comer, place: leaver.place })
+  claim if result is some(misfit) {
+    is_true_reason(misfit, after, Booking { ..comer, place: leaver.place })
   }
 
   proof meets_the_others(self, comer, leaver)
   if comer.place == leaver.place { return none }
-  @refusal(leaver, Booking { ..leaver, vehicle: comer.vehicle })
-}
-
-// Says why either of two vehicles can't go to the other's place, or none if both can.
-fn Plan.refusal_to_exchange(self, first: Booking, second: Booking) -> Refusal? {
-  proved require @bookings.has(first) and @bookings.has(second)
-  claim is_why_not_exchanged(result, self, first, second)
-
-  proof exchanges_either_way(@bookings, first, second)
-  if @is_too_late(first, second.place) { return :boat_has_left(first.vehicle.boards_at) }
-  if @is_too_late(second, first.place) {
-    return :of_the_other(second, :boat_has_left(second.vehicle.boards_at))
-  }
-
-  if @is_waved(first.id) { return :waved(first) }
-  if @is_waved(second.id) { return :waved(second) }
-  if @refusal_to_replace(second, first) is some(refusal) { return refusal }
-  :of_the_other(second, try @refusal_to_replace(first, second))
+  @misfit(leaver, Booking { ..leaver, vehicle: comer.vehicle })
 }
 
 // Whether one of the bookings is in a lane, behind one who boards later or ahead of one who boards
@@ -115,7 +98,7 @@ pub fn Plan.swap(edit self, id: Int, other_id: Int) {
   // It's refused just when there's a reason, and gives the right one.
   spec are_booked =
     (old @bookings).any(it => it.id == id) and (old @bookings).any(it => it.id == other_id)
-  claim are_booked or fails Refusal.not_booked
+  claim are_booked or fails SwapRefusal.not_booked
   claim every first in old @bookings {
     every second in old @bookings {
       if first.id == id and second.id == other_id {
@@ -128,17 +111,32 @@ pub fn Plan.swap(edit self, id: Int, other_id: Int) {
     }
   }
 
-  at = @position_of(id) else fail Refusal.not_booked
-  other_at = @position_of(other_id) else fail Refusal.not_booked
+  at = @position_of(id) else fail SwapRefusal.not_booked
+  other_at = @position_of(other_id) else fail SwapRefusal.not_booked
   (first, second) = (@bookings[at], @bookings[other_at])
-  if @refusal_to_exchange(first, second) is some(refusal) { fail refusal }
+  if @is_too_late(first, second.place) {
+    fail SwapRefusal.first(:boat_has_left(first.vehicle.boards_at))
+  }
+
+  if @is_too_late(second, first.place) {
+    fail SwapRefusal.second(second, :boat_has_left(second.vehicle.boards_at))
+  }
+
+  if @is_waved(first.id) { fail SwapRefusal.waved(first) }
+  if @is_waved(second.id) { fail SwapRefusal.waved(second) }
+
+  proof exchanges_either_way(@bookings, first, second)
+  if @misfit_after_swap(first, second) is some(misfit) { fail SwapRefusal.first(:misfit(misfit)) }
+  if @misfit_after_swap(second, first) is some(misfit) {
+    fail SwapRefusal.second(second, :misfit(misfit))
+  }
 
   var swapped = copy @bookings
   swapped[at] = Booking { ..second, place: first.place }
   swapped[other_at] = Booking { ..first, place: second.place }
   prove swapped == exchanged(@bookings, first, second)
-  if is_out_of_order(swapped, other_at) { fail Refusal.out_of_order }
-  if is_out_of_order(swapped, at) { fail Refusal.of_the_other(second, :out_of_order) }
+  if is_out_of_order(swapped, other_at) { fail SwapRefusal.first(:out_of_order) }
+  if is_out_of_order(swapped, at) { fail SwapRefusal.second(second, :out_of_order) }
   proof meets_the_others(self, first, second)
   proof meets_the_others(self, second, first)
   proof leaves_the_rest(@bookings, first, second)
