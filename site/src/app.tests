@@ -1,8 +1,8 @@
 import test_tabs { css, open_blank_tab, open_tab }
-import ./reading {
-  key_in, lanes, lengths_left, line_of, note_beside, notices, open_at, pick, sample_lanes, turn_to,
-}
 import ./rules/helpers { car, plan_of, port }
+import ./tests/helpers/handling { key_in, pick, turn_to }
+import ./tests/helpers/opening { open_at }
+import ./tests/helpers/reading { lanes, lengths_left, line_of, note_beside, notices, sample_lanes }
 
 with test_tabs
 

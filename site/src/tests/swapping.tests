@@ -1,11 +1,10 @@
 // "Swap with…", from a vehicle's menu.
 import json
 import test_tabs { BrowserTab, css, open_blank_tab, open_tab }
-import ./reading {
-  at_the_ramp, key_in, lanes, lengths_left, line_of, next_call, notices, open_at, open_with, pick,
-  sample_lanes, turn_to,
-}
-import ./rules/helpers { car, joiner, plan_of, port }
+import ../rules/helpers { car, joiner, plan_of, port }
+import ./helpers/handling { key_in, pick, turn_to }
+import ./helpers/opening { at_the_ramp, open_at, open_with }
+import ./helpers/reading { lanes, lengths_left, line_of, next_call, notices, sample_lanes }
 
 with test_tabs
 

@@ -1,9 +1,9 @@
 // Finding a line of the outline by typing its name.
 import test_tabs { BrowserTab, css, open_tab, wait }
-import ./reading {
-  footprint, key_in, lanes, lengths_left, line_of, notices, open_with, sample_lanes,
-}
-import ./rules/helpers { car }
+import ../rules/helpers { car }
+import ./helpers/handling { key_in }
+import ./helpers/opening { open_with }
+import ./helpers/reading { footprint, lanes, lengths_left, line_of, notices, sample_lanes }
 
 with test_tabs
 

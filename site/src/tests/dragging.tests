@@ -1,7 +1,6 @@
 import test_tabs { css, open_tab, wait }
-import ./reading {
-  drag_above, hold_above, lanes, lengths_left, line_of, note_beside, notices, sample_lanes,
-}
+import ./helpers/handling { drag_above, hold_above }
+import ./helpers/reading { lanes, lengths_left, line_of, note_beside, notices, sample_lanes }
 
 with test_tabs
 

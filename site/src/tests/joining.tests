@@ -1,12 +1,11 @@
 // Vehicles that join the boat at an island: their bookings, and their places in the lanes.
 import test_tabs { BrowserTab, css, open_tab }
-import ./reading {
-  drag_above, key_in, lanes, lengths_left, note_beside, notices, open_at, open_with, pick,
-  sample_lanes, turn_to,
-}
-import ./rules/boat { Island, Meters, Place, Port }
-import ./rules/helpers { car, joiner, ordinary_load, plan_of }
-import ./rules/vehicles { Vehicle }
+import ../rules/boat { Island, Meters, Place, Port }
+import ../rules/helpers { car, joiner, ordinary_load, plan_of }
+import ../rules/vehicles { Vehicle }
+import ./helpers/handling { drag_above, key_in, pick, turn_to }
+import ./helpers/opening { open_at, open_with }
+import ./helpers/reading { lanes, lengths_left, note_beside, notices, sample_lanes }
 
 with test_tabs
 

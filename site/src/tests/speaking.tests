@@ -1,6 +1,7 @@
 import test_tabs { open_tab }
-import ./reading { notices, turn_to }
-import ./voice { Voice }
+import ../voice { Voice }
+import ./helpers/handling { turn_to }
+import ./helpers/reading { notices }
 
 type FakeVoice { is_mute: Bool }
 

@@ -1,6 +1,6 @@
 // Finding "Wave on" in a narrow window, where one page is above the other.
 import test_tabs { BrowserTab, css, open_blank_tab }
-import ./reading { line_of, next_call }
+import ./helpers/reading { line_of, next_call }
 
 with test_tabs
 

@@ -1,7 +1,8 @@
 import test_tabs { BrowserTab, css, open_tab }
-import ./reading {
-  at_the_ramp, click_each, drag_above, hold, key_in, lanes, lengths_left, line_of, next_call,
-  note_beside, notices, pick, sample_lanes, ticked, turn_to,
+import ./helpers/handling { click_each, drag_above, hold, key_in, pick, turn_to }
+import ./helpers/opening { at_the_ramp }
+import ./helpers/reading {
+  lanes, lengths_left, line_of, next_call, note_beside, notices, sample_lanes, ticked,
 }
 
 with test_tabs

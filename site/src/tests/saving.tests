@@ -1,6 +1,8 @@
 import json
 import test_tabs { BrowserTab, open_blank_tab, open_tab }
-import ./reading { at_the_ramp, click_each, key_in, lanes, notices, pick, sample_lanes, ticked }
+import ./helpers/handling { click_each, key_in, pick }
+import ./helpers/opening { at_the_ramp }
+import ./helpers/reading { lanes, notices, sample_lanes, ticked }
 
 with test_tabs
 

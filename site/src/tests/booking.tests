@@ -1,5 +1,6 @@
 import test_tabs { css, open_tab, role }
-import ./reading { lanes, lengths_left, line_of, note_beside, notices, pick, sample_lanes }
+import ./helpers/handling { pick }
+import ./helpers/reading { lanes, lengths_left, line_of, note_beside, notices, sample_lanes }
 
 with test_tabs
 

@@ -1,9 +1,11 @@
 // Generated mornings at the ramp, which are checked against a record of who really drove aboard.
 import random
 import test_tabs { BrowserTab }
-import ./reading { at_the_ramp, click_each, key_in, lanes, next_call, open_at, pick, ticked }
-import ./rules/boat { Lane, Place }
-import ./rules/helpers { car, middle, plan_of, port, starboard }
+import ../rules/boat { Lane, Place }
+import ../rules/helpers { car, middle, plan_of, port, starboard }
+import ./helpers/handling { click_each, key_in, pick }
+import ./helpers/opening { at_the_ramp, open_at }
+import ./helpers/reading { lanes, next_call, ticked }
 
 table Driver | title: Str {
   ann        | "Ann"

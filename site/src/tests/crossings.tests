@@ -1,12 +1,13 @@
 // What each page shows of a run that has joiners.
 import json
 import test_tabs { BrowserTab, css, open_blank_tab, wait }
-import ./reading {
-  click_each, hold, key_in, lanes, lengths_left, next_call, note_beside, notices, open_with,
-  sample_lanes, ticked, turn_to,
+import ../rules/helpers { joiner }
+import ../rules/sample
+import ./helpers/handling { click_each, hold, key_in, turn_to }
+import ./helpers/opening { open_with }
+import ./helpers/reading {
+  lanes, lengths_left, next_call, note_beside, notices, sample_lanes, ticked,
 }
-import ./rules/helpers { joiner }
-import ./rules/sample
 
 with test_tabs
 

@@ -1,7 +1,7 @@
 import test_tabs { BrowserTab, css, open_tab }
-import ./reading {
-  at_the_ramp, key_in, lanes, lengths_left, next_call, notices, sample_lanes, ticked, turn_to,
-}
+import ./helpers/handling { key_in, turn_to }
+import ./helpers/opening { at_the_ramp }
+import ./helpers/reading { lanes, lengths_left, next_call, notices, sample_lanes, ticked }
 
 with test_tabs
 

@@ -1,5 +1,6 @@
 import test_tabs { BrowserTab, css, open_tab, wait }
-import ./reading { footprint, hold, key_in, lanes, notices, sample_lanes, turn_to }
+import ./helpers/handling { hold, key_in, turn_to }
+import ./helpers/reading { footprint, lanes, notices, sample_lanes }
 
 with test_tabs
 

@@ -1,5 +1,6 @@
 import test_tabs { css, open_tab }
-import ./reading { key_in, lanes, line_of, note_beside, notices, sample_lanes }
+import ./helpers/handling { key_in }
+import ./helpers/reading { lanes, line_of, note_beside, notices, sample_lanes }
 
 with test_tabs
 

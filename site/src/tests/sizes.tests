@@ -1,6 +1,7 @@
 // The lengths and heights on a slip.
 import test_tabs { BrowserTab, css, open_blank_tab, open_tab }
-import ./reading { key_in, lanes, lengths_left, notices, pick, sample_lanes }
+import ./helpers/handling { key_in, pick }
+import ./helpers/reading { lanes, lengths_left, notices, sample_lanes }
 
 with test_tabs
 

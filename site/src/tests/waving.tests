@@ -1,10 +1,9 @@
 import test_tabs { BrowserTab, css, open_tab }
-import ./reading {
-  at_the_ramp, click_each, key_in, lanes, lengths_left, line_of, next_call, notices, open_at, pick,
-  ticked, turn_to,
-}
-import ./rules/boat { Place }
-import ./rules/helpers { car, plan_of }
+import ../rules/boat { Place }
+import ../rules/helpers { car, plan_of }
+import ./helpers/handling { click_each, key_in, pick, turn_to }
+import ./helpers/opening { at_the_ramp, open_at }
+import ./helpers/reading { lanes, lengths_left, line_of, next_call, notices, ticked }
 
 with test_tabs
 

@@ -1,10 +1,9 @@
 // Waving vehicles aboard at more than one port.
 import test_tabs { BrowserTab, css, open_tab }
-import ./reading {
-  click_each, hold, key_in, lanes, next_call, note_beside, notices, open_with, pick, sample_lanes,
-  ticked, turn_to,
-}
-import ./rules/helpers { car, joiner }
+import ../rules/helpers { car, joiner }
+import ./helpers/handling { click_each, hold, key_in, pick, turn_to }
+import ./helpers/opening { open_with }
+import ./helpers/reading { lanes, next_call, note_beside, notices, sample_lanes, ticked }
 
 with test_tabs
 

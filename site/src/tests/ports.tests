@@ -1,7 +1,9 @@
 import test_tabs { css, open_tab }
-import ./reading { key_in, note_beside, open_at, turn_to }
-import ./rules/boat { Place }
-import ./rules/helpers { car, plan_of, port }
+import ../rules/boat { Place }
+import ../rules/helpers { car, plan_of, port }
+import ./helpers/handling { key_in, turn_to }
+import ./helpers/opening { open_at }
+import ./helpers/reading { note_beside }
 
 with test_tabs
 

@@ -1,7 +1,8 @@
 // What screen readers are given.
 import test_tabs { BrowserTab, css, open_tab }
-import ./reading { click_each, open_at, pick, turn_to }
-import ./rules/helpers { car, plan_of, port }
+import ../rules/helpers { car, plan_of, port }
+import ./helpers/handling { click_each, pick, turn_to }
+import ./helpers/opening { open_at }
 
 with test_tabs
 
