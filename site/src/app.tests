@@ -1,8 +1,10 @@
-import test_tabs { css, open_blank_tab, open_tab }
+import test_tabs { css, open_tab }
 import ./rules/helpers { car, plan_of, port }
-import ./tests/helpers/handling { key_in, pick, turn_to }
-import ./tests/helpers/opening { open_at }
-import ./tests/helpers/reading { lanes, lengths_left, line_of, note_beside, notices, sample_lanes }
+import ./tests/helpers/handling { amend, dismiss_notice, key_in, turn_to }
+import ./tests/helpers/opening { open_at, open_on_a_phone }
+import ./tests/helpers/reading {
+  lanes, lengths_left, line_of, note_beside, notices, sample_lanes, slip_alert, stamp,
+}
 
 with test_tabs
 
@@ -56,7 +58,7 @@ test "of two visitors in a lane, the margin and the drawing only mark the one wh
 test "the skipper sorts the deck in one step, however often she's asked" {
   tab = open_tab("/")
   tab.double_click("Ask the skipper")
-  expect tab.texts(css(".stamp")) == ["Clear to sail"]
+  expect stamp(tab) == "Clear to sail"
   expect lengths_left(tab) == ["0.0 m", "0.7 m", "1.4 m"]
   expect notices(tab).has("The skipper would leave it as it is.")
   tab.click("Undo")
@@ -64,10 +66,7 @@ test "the skipper sorts the deck in one step, however often she's asked" {
 }
 
 test "the book fits a phone, where a vehicle can be moved by taps" {
-  tab = open_blank_tab()
-  tab.add_touch_screen()
-  tab.resize(360, 740)
-  tab.visit("/")
+  tab = open_on_a_phone(360, 740)
   tab.tap(line_of("The nurse"))
   tab.tap("Options for the nurse")
   tab.tap("Move up")
@@ -96,11 +95,9 @@ test "no name is too long for any page of the book on a phone, or for a refusal"
 
   key_in(tab, name, "3")
   expect notices(tab).size == 1 and not tab.overflows_horizontally(css("html, .toast"))
-  tab.click(css(".toast button"))
-  pick(tab, name, "Amend…")
-  tab.type("Length (m)", "25")
-  tab.click("Save")
-  expect tab.is_visible(css("form [role=alert]")) and not tab.overflows_horizontally(css(".slip"))
+  dismiss_notice(tab)
+  amend(tab, name, [("Length (m)", "25")])
+  expect tab.is_visible(slip_alert) and not tab.overflows_horizontally(css(".slip"))
 }
 
 test "the page stands up to being used at random" {

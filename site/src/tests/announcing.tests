@@ -1,8 +1,9 @@
 // What screen readers are given.
 import test_tabs { BrowserTab, css, open_tab }
 import ../rules/helpers { car, plan_of, port }
-import ./helpers/handling { click_each, pick, turn_to }
+import ./helpers/handling { click_each, pick, press_each, turn_to }
 import ./helpers/opening { open_at }
+import ./helpers/reading { swap_choice }
 
 with test_tabs
 
@@ -25,7 +26,7 @@ test "a swap, an Undo and a Redo are announced every time" {
   for _ in 0..2 {
     tab.click("Ask the skipper")
     pick(tab, "The post van", "Swap with…")
-    expect announced(tab, () => tab.click(css("[role=menuitem] .name", text: "The vet")))
+    expect announced(tab, () => tab.click(swap_choice("The vet")))
       == "Swapped the post van with the vet. The post van moved to the starboard lane, ahead of Mrs Flett."
   }
 
@@ -51,7 +52,7 @@ fn lead_up_to(tab: BrowserTab, deed: Deed) -> Text {
   match deed {
     :move | :amend | :strike_out => {
       tab.press_in(css("[role=tree]"), "home")
-      for key in ["down", "tab", "enter"] { tab.press(key) }
+      press_each(tab, "down tab enter")
       if deed == :move { return "Send to the quay" }
       if deed == :strike_out { return "Strike out" }
       tab.click("Amend…")

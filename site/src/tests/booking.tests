@@ -1,16 +1,14 @@
 import test_tabs { css, open_tab, role }
-import ./helpers/handling { pick }
-import ./helpers/reading { lanes, lengths_left, line_of, note_beside, notices, sample_lanes }
+import ./helpers/handling { amend, book, click_each, pick, press_each }
+import ./helpers/reading {
+  lanes, lengths_left, line_of, note_beside, notices, problem, sample_lanes, stamp,
+}
 
 with test_tabs
 
 test "a new booking waits on the quay, ready to be keyed aboard" {
   tab = open_tab("/")
-  tab.click("Book a vehicle")
-  tab.type("Who", " the baker ")
-  tab.type("Vehicle", "Van")
-  tab.type("Bound for", "Bruna")
-  tab.click("Add to the quay")
+  book(tab, " the baker ", fields: [("Vehicle", "Van"), ("Bound for", "Bruna")])
   expect lanes(tab)[3] == "Magnus, Boat trailer, The baker"
   tab.press("2")
   expect lengths_left(tab) == ["1.9 m", "0.1 m", "5.3 m"]
@@ -44,11 +42,9 @@ test "no choice of kinds changes a figure that was typed, even if it's a usual o
 
 test "a tall load stays tall when its kind is put right" {
   tab = open_tab("/")
-  tab.click("Book a vehicle")
-  tab.type("Who", "the joiner")
-  tab.type("Height (m)", "2.6")
-  for kind in ["Minibus", "Van"] { tab.type("Vehicle", kind) }
-  tab.click("Add to the quay")
+  book(tab, "the joiner", fields: [
+    ("Height (m)", "2.6"), ("Vehicle", "Minibus"), ("Vehicle", "Van"),
+  ])
   tab.press("3")
   expect notices(tab) == ["Not moved. The side deck clears 2.1 m, too low for the joiner at 2.6 m."]
 }
@@ -86,13 +82,10 @@ test "a stray click beside the slip doesn't throw it away, though Escape does" {
 
 test "a trailer can be added to a vehicle on deck only if it fits there" {
   tab = open_tab("/")
-  pick(tab, "The nurse", "Amend…")
-  tab.type("Towing", "Flatbed trailer")
-  tab.click("Save")
-  expect tab.texts(css("form [role=alert]")) == [
-    "Not saved. The nurse, with the flatbed trailer, would overfill the port lane by 2.1 m "
-      + "from Kirkhaven to Arnsay. Move it to the quay first.",
-  ]
+  amend(tab, "The nurse", [("Towing", "Flatbed trailer")])
+  expect problem(tab)
+    == "Not saved. The nurse, with the flatbed trailer, would overfill the port lane by 2.1 m "
+      + "from Kirkhaven to Arnsay. Move it to the quay first."
   tab.type("Its length (m)", "1.9")
   tab.click("Save")
   expect lanes(tab)[0]
@@ -102,12 +95,10 @@ test "a trailer can be added to a vehicle on deck only if it fits there" {
 
 test "a change of island is saved, and the margin and the stamp follow it" {
   tab = open_tab("/")
-  pick(tab, "The feed truck", "Amend…")
-  tab.type("Bound for", "Arnsay")
-  tab.click("Save")
+  amend(tab, "The feed truck", [("Bound for", "Arnsay")])
   expect lanes(tab) == sample_lanes
   expect note_beside(tab, "The nurse") == ""
-  expect tab.texts(css(".stamp")) == ["2 boxed in on the run"]
+  expect stamp(tab) == "2 boxed in on the run"
 }
 
 test "striking out a vehicle takes its trailer too, and can be undone" {
@@ -131,7 +122,7 @@ test "a vehicle's menu moves it, by the same rules" {
 test "the menu works from the keys, which then go back to the outline" {
   tab = open_tab("/")
   tab.click(line_of("The nurse"))
-  for key in ["tab", "enter", "down", "enter"] { tab.press(key) }
+  press_each(tab, "tab enter down enter")
   expect lanes(tab)[0] == "The feed truck, Erlend's tractor, Flatbed trailer, The nurse"
   tab.press("shift+up")
   expect lanes(tab) == sample_lanes
@@ -139,11 +130,9 @@ test "the menu works from the keys, which then go back to the outline" {
 
 test "a menu whose booking was undone doesn't open again by itself at Redo" {
   tab = open_tab("/")
-  tab.click("Book a vehicle")
-  tab.type("Who", "Jo")
-  tab.click("Add to the quay")
+  book(tab, "Jo")
   tab.click("Options for Jo")
-  for key in ["ctrl+z", "ctrl+y"] { tab.press(key) }
+  press_each(tab, "ctrl+z ctrl+y")
   expect lanes(tab)[3].ends_with("Jo")
   expect tab.count(role(:menuitem)) == 0
 }
@@ -157,7 +146,7 @@ test "a menu stays shut however another tab takes its booking away and brings it
   if each(true, false) {
     pick(second, "The vet", "Strike out")
   } else {
-    for button in ["Start again", "Start a blank page", "Rub out"] { second.click(button) }
+    click_each(second, ["Start again", "Start a blank page", "Rub out"])
   }
 
   second.click("Undo")

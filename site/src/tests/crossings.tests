@@ -3,15 +3,13 @@ import json
 import test_tabs { BrowserTab, css, open_blank_tab, wait }
 import ../rules/helpers { joiner }
 import ../rules/sample
-import ./helpers/handling { click_each, hold, key_in, turn_to }
-import ./helpers/opening { open_with }
+import ./helpers/handling { book, click_each, hold, key_in, turn_to, wave_on }
+import ./helpers/opening { doctor, open_with }
 import ./helpers/reading {
-  lanes, lengths_left, next_call, note_beside, notices, sample_lanes, ticked,
+  faded, lanes, lengths_left, next_call, note_beside, notices, sample_lanes, ticked,
 }
 
 with test_tabs
-
-const doctor = joiner("the doctor", :arnsay)
 
 fn on_the_quay(tab: BrowserTab) -> Text { tab.texts(css(".on-quay text")).join(" ") }
 
@@ -48,7 +46,7 @@ test "Wave aboard follows the calls from port to port" {
   tab = open_with([doctor, joiner("the baker", :arnsay)])
   key_in(tab, "The doctor", "1")
   turn_to(tab, "Wave aboard")
-  for _ in 0..9 { tab.click("Wave on") }
+  wave_on(tab, 9)
   expect shown(tab) == ("Kirkhaven to Arnsay", "1.9 m", 10, "Kirkhaven quay: Magnus")
   for expected in [1, 0] {
     tab.click("Wave on")
@@ -81,8 +79,6 @@ test "at an island, a finger carries a vehicle off to the quay at its own port" 
   tab.finger_up()
   expect lanes(tab)[3].ends_with("The feed truck") and on_the_quay(tab) == ""
 }
-
-fn faded(tab: BrowserTab) -> List<Text> { tab.texts(css(".vehicle.ashore .name")) }
 
 test "a joiner with no lane waits at her own port, and is only left behind there" {
   tab = open_with([doctor])
@@ -168,15 +164,10 @@ test "a book from before there were joiners opens as it was, with everyone from 
 
 test "a run whose only booking joins at Bruna is empty until then" {
   tab = open_with([])
-  click_each(tab, ["Start again", "Start a blank page", "Rub out", "Book a vehicle"])
-  for (field, text) in [
-    ("Who", "the coal truck"), ("Vehicle", "Truck"), ("Boards at", "Bruna"),
-    ("Bound for", "Calfholm"),
-  ] {
-    tab.type(field, text)
-  }
-
-  tab.click("Add to the quay")
+  click_each(tab, ["Start again", "Start a blank page", "Rub out"])
+  book(tab, "the coal truck", fields: [
+    ("Vehicle", "Truck"), ("Boards at", "Bruna"), ("Bound for", "Calfholm"),
+  ])
   expect note_beside(tab, "The coal truck")
     == "Needs 8.0 m. There's room in the port or middle lane."
   tab.press("1")

@@ -1,6 +1,6 @@
 import test_tabs { css, open_tab, wait }
-import ./helpers/handling { drag_above, hold_above }
-import ./helpers/reading { lanes, lengths_left, line_of, note_beside, notices, sample_lanes }
+import ./helpers/handling { drag_above, hold_above, start_again }
+import ./helpers/reading { lanes, lengths_left, line_of, news, note_beside, notices, sample_lanes }
 
 with test_tabs
 
@@ -9,7 +9,7 @@ test "dragging the nurse ahead of the feed truck frees her" {
   drag_above(tab, "The nurse", "The feed truck")
   expect lanes(tab)[0] == "The nurse, The feed truck, Erlend's tractor, Flatbed trailer"
   expect note_beside(tab, "The nurse") == ""
-  expect tab.texts(css(".news")) == ["The nurse moved to the port lane, ahead of the feed truck."]
+  expect news(tab) == "The nurse moved to the port lane, ahead of the feed truck."
 }
 
 test "a vehicle and its trailer move together, whichever is dragged" {
@@ -64,8 +64,7 @@ test "Escape calls off a drag" {
 
 test "a vehicle can be dropped on the heading of an empty lane" {
   tab = open_tab("/")
-  tab.click("Start again")
-  tab.click("Send everyone to the quay")
+  start_again(tab, "Send everyone to the quay")
   tab.drag(line_of("Magnus"), line_of("Middle lane"))
   expect lanes(tab)[..3] == ["", "Magnus, Boat trailer", ""]
 }

@@ -1,7 +1,7 @@
 // Finding a line of the outline by typing its name.
 import test_tabs { BrowserTab, css, open_tab, wait }
 import ../rules/helpers { car }
-import ./helpers/handling { key_in }
+import ./helpers/handling { book, click_each, key_in, press_each }
 import ./helpers/opening { open_with }
 import ./helpers/reading { footprint, lanes, lengths_left, line_of, notices, sample_lanes }
 
@@ -12,9 +12,7 @@ fn chosen(tab: BrowserTab) -> Text { tab.texts(css("[aria-selected=true] .line .
 test "typing a number plate finds its vehicle, and the digits move one again afterward" {
   tab = open_tab("/")
   for (plate, lane) in [("SV12 ABC", "2"), ("SV30 XYZ", "3")] {
-    tab.click("Book a vehicle")
-    tab.type("Who", plate)
-    tab.click("Add to the quay")
+    book(tab, plate)
     tab.press(lane)
   }
 
@@ -26,7 +24,7 @@ test "typing a number plate finds its vehicle, and the digits move one again aft
   wait(2s)
   tab.press("0")
   expect lanes(tab)[3] == "{sample_lanes[3]}, SV30 XYZ"
-  for key in ["s", "v"] { tab.press(key) }
+  press_each(tab, "s v")
   key_in(tab, "The minister", "0")
   expect lanes(tab)[3] == "{sample_lanes[3]}, SV30 XYZ, The minister"
 }
@@ -81,8 +79,8 @@ test "a digit moves a line at once, however it was chosen after a name was typed
   match way {
     "same line" => tab.click(line_of("The vet"))
     "drawing" => tab.click(footprint("the minister"))
-    "menu" => for button in ["Options for the vet", "Move down"] { tab.click(button) }
-    else => for key in way.split(' ') { tab.press(key) }
+    "menu" => click_each(tab, ["Options for the vet", "Move down"])
+    else => press_each(tab, way)
   }
 
   name = chosen(tab)

@@ -1,15 +1,15 @@
 // Vehicles that join the boat at an island: their bookings, and their places in the lanes.
-import test_tabs { BrowserTab, css, open_tab }
+import test_tabs { css, open_tab }
 import ../rules/boat { Island, Meters, Place, Port }
 import ../rules/helpers { car, joiner, ordinary_load, plan_of }
 import ../rules/vehicles { Vehicle }
-import ./helpers/handling { drag_above, key_in, pick, turn_to }
-import ./helpers/opening { open_at, open_with }
-import ./helpers/reading { lanes, lengths_left, note_beside, notices, sample_lanes }
+import ./helpers/handling { amend, book, drag_above, key_in, turn_to }
+import ./helpers/opening { doctor, open_at, open_with }
+import ./helpers/reading {
+  lanes, lengths_left, news, note_beside, notices, problem, sample_lanes, stamp,
+}
 
 with test_tabs
-
-const doctor = joiner("the doctor", :arnsay)
 
 test "a move lands at the nearest position that keeps a lane in order of port" {
   tab = open_with([doctor])
@@ -17,10 +17,10 @@ test "a move lands at the nearest position that keeps a lane in order of port" {
   expect lanes(tab)[0] == "{sample_lanes[0]}, The doctor"
   key_in(tab, "The nurse", "0 1")
   expect lanes(tab)[0] == "The feed truck, Erlend's tractor, Flatbed trailer, The nurse, The doctor"
-  expect tab.texts(css(".news")) == ["The nurse moved to the port lane, ahead of the doctor."]
+  expect news(tab) == "The nurse moved to the port lane, ahead of the doctor."
   drag_above(tab, "The doctor", "The school bus")
   expect lanes(tab)[1] == "{sample_lanes[1]}, The doctor"
-  expect tab.texts(css(".news")) == ["The doctor moved to the middle lane, last in line."]
+  expect news(tab) == "The doctor moved to the middle lane, last in line."
   expect notices(tab).is_empty()
 }
 
@@ -41,13 +41,13 @@ test "a joiner can be boxed in, and the skipper finds him a lane where he isn't"
   tab = open_with([joiner("the teacher", :arnsay, island: :bruna)])
   key_in(tab, "The teacher", "3")
   expect note_beside(tab, "The teacher") == "Boxed in at Bruna by Mrs Flett."
-  expect tab.texts(css(".stamp")) == ["5 boxed in on the run"]
+  expect stamp(tab) == "5 boxed in on the run"
   tab.click("Ask the skipper")
   expect ["The nurse, Magnus, Boat trailer", "Magnus, Boat trailer, The nurse"].any(
     it => lanes(tab)[0] == "{it}, Erlend's tractor, Flatbed trailer, The teacher"
   )
   expect lengths_left(tab) == ["0.3 m", "0.2 m", "1.6 m"]
-  expect tab.texts(css(".stamp")) == ["Clear to sail"]
+  expect stamp(tab) == "Clear to sail"
 }
 
 test "the skipper loads at Kirkhaven so that a long truck has room at Arnsay" {
@@ -55,7 +55,7 @@ test "the skipper loads at Kirkhaven so that a long truck has room at Arnsay" {
     car("the new truck", island: :calfholm, length: 15.0, height: 3.5, boards_at: :arnsay),
   ])
   tab.click("Ask the skipper")
-  expect tab.texts(css(".stamp")) == ["Clear to sail"]
+  expect stamp(tab) == "Clear to sail"
   expect ["The school bus, Magnus, Boat trailer", "Magnus, Boat trailer, The school bus"].any(
     it => lanes(tab)[0] == "{it}, The oil tanker, The new truck"
   )
@@ -92,20 +92,9 @@ test "she says so when she stops short" {
   )
 }
 
-// Opens a slip for a car, and leaves it to be saved.
-fn fill_in(tab: BrowserTab, name: Str, from: Str, to: Str) {
-  tab.click("Book a vehicle")
-  tab.type("Who", name)
-  tab.type("Boards at", from)
-  tab.type("Bound for", to)
-}
-
-fn problem(tab: BrowserTab) -> Text { tab.texts(css("form [role=alert]")).join("") }
-
 test "a joiner is booked on the slip, waits on the quay, and has both ports on her line" {
   tab = open_tab("/")
-  fill_in(tab, "the doctor", "Arnsay", "Calfholm")
-  tab.click("Add to the quay")
+  book(tab, "the doctor", fields: [("Boards at", "Arnsay"), ("Bound for", "Calfholm")])
   tab.reload()
   expect lanes(tab)[3] == "Magnus, Boat trailer, The doctor"
   expect tab.texts(css(".entry")).last() == "The doctor 4.3 m Arnsay to 3 Calfholm"
@@ -115,8 +104,7 @@ test "a joiner is booked on the slip, waits on the quay, and has both ports on h
 
 test "a slip whose island doesn't come after its port isn't saved" {
   tab = open_tab("/")
-  fill_in(tab, "the doctor", "Bruna", each("Bruna", "Arnsay"))
-  tab.click("Add to the quay")
+  book(tab, "the doctor", fields: [("Boards at", "Bruna"), ("Bound for", each("Bruna", "Arnsay"))])
   expect problem(tab) == "Not saved. It boards at Bruna, so it has to be bound for a later island."
   expect lanes(tab) == sample_lanes
 }
@@ -127,9 +115,7 @@ test "a vehicle's port can only be amended once it's on the quay" {
     "Not saved. Where a vehicle boards can't be changed while it has a lane. Move it to the quay first.",
     "",
   ] {
-    pick(tab, "The vet", "Amend…")
-    tab.type("Boards at", "Arnsay")
-    tab.click("Save")
+    amend(tab, "The vet", [("Boards at", "Arnsay")])
     expect problem(tab) == refusal
     if refusal != "" { tab.click("Cancel") }
     key_in(tab, "The vet", "0")
@@ -141,14 +127,10 @@ test "a vehicle's port can only be amended once it's on the quay" {
 test "a move or an amendment that overfills a crossing is refused, and the margin agrees" {
   set_time_limit(2m)
   tab = open_tab("/")
-  fill_in(tab, "Inga", "Arnsay", "Calfholm")
-  for (field, text) in [
-    ("Vehicle", "Pickup"), ("Length (m)", "5.2"), ("Towing", "Caravan"), ("Its length (m)", "5.7"),
-  ] {
-    tab.type(field, text)
-  }
-
-  tab.click("Add to the quay")
+  book(tab, "Inga", fields: [
+    ("Boards at", "Arnsay"), ("Bound for", "Calfholm"), ("Vehicle", "Pickup"),
+    ("Length (m)", "5.2"), ("Towing", "Caravan"), ("Its length (m)", "5.7"),
+  ])
   expect note_beside(tab, "Port lane") == "5.1 m too short for Inga from Arnsay to Bruna."
   key_in(tab, "Inga", "1 3 2")
   expect notices(tab).sorted() == [
@@ -160,21 +142,17 @@ test "a move or an amendment that overfills a crossing is refused, and the margi
   expect lengths_left(tab)[1] == "0.0 m"
 
   tab.reload()
-  fill_in(tab, "the truck", "Bruna", "Calfholm")
-  tab.type("Length (m)", "7.5")
-  tab.click("Add to the quay")
+  book(tab, "the truck", fields: [
+    ("Boards at", "Bruna"), ("Bound for", "Calfholm"), ("Length (m)", "7.5"),
+  ])
   tab.press("2")
   expect notices(tab)
     == ["Not moved. The truck would overfill the middle lane by 0.1 m from Bruna to Calfholm."]
-  pick(tab, "The truck", "Amend…")
-  tab.type("Length (m)", "7.4")
-  tab.click("Save")
+  amend(tab, "The truck", [("Length (m)", "7.4")])
   key_in(tab, "The truck", "2")
   expect lanes(tab)[1] == "{sample_lanes[1]}, Inga, Caravan, The truck"
 
-  pick(tab, "The school bus", "Amend…")
-  tab.type("Bound for", "Calfholm")
-  tab.click("Save")
+  amend(tab, "The school bus", [("Bound for", "Calfholm")])
   expect problem(tab)
     == "Not saved. The school bus would overfill the middle lane by 5.8 m from Arnsay to Bruna. "
       + "Move it to the quay first."

@@ -75,7 +75,7 @@ fn first_without_a_tick(tab: BrowserTab, aboard: [(Text, Lane)]) -> (Text, Lane)
   none
 }
 
-fn wave_on(tab: BrowserTab, edit aboard: List<(Text, Lane)>) {
+fn wave_on_the_next(tab: BrowserTab, edit aboard: List<(Text, Lane)>) {
   (name, lane) = first_without_a_tick(tab, aboard) else return
   expect next_call(tab) == "{name} next, to the {lane.name} lane."
   tab.click("Wave on")
@@ -102,7 +102,7 @@ test "whatever is done in either tab, those aboard keep their ticks and places" 
   // Each morning begins with ticks in two lanes, since few would get that far by chance.
   for act in [Act.wave_on, Act.wave_on] + draw_acts(u64(each(0..8))) {
     match act {
-      :wave_on => wave_on(tab, edit aboard)
+      :wave_on => wave_on_the_next(tab, edit aboard)
       :back_one => if aboard.pop() is not none { tab.click("Back one") }
       :press(driver, key) => if is_booked(tab, driver) { key_in(tab, driver.title, key.chord) }
       :strike_out(driver) => if is_booked(tab, driver) { pick(tab, driver.title, "Strike out") }

@@ -3,23 +3,23 @@ import ../rules/boat { Place }
 import ../rules/helpers { car, plan_of, port }
 import ./helpers/handling { key_in, turn_to }
 import ./helpers/opening { open_at }
-import ./helpers/reading { note_beside }
+import ./helpers/reading { note_beside, stamp }
 
 with test_tabs
 
 test "choosing a port fades those who are already ashore, with their trailers" {
   tab = open_tab("/")
-  faded = css(".line.ashore .name")
+  faded_lines = css(".line.ashore .name")
   turn_to(tab, "Arnsay")
-  expect tab.texts(faded) == ["Magnus", "Boat trailer"]
+  expect tab.texts(faded_lines) == ["Magnus", "Boat trailer"]
   turn_to(tab, "Bruna")
-  expect tab.texts(faded)
+  expect tab.texts(faded_lines)
     == ["The nurse", "The school bus", "The post van", "Magnus", "Boat trailer"]
   turn_to(tab, "Calfholm")
   expect tab.texts(css(".line:not(.ashore, .heading) .name"))
     == ["The feed truck", "The birdwatchers", "The minister", "Mrs Flett", "Livestock trailer"]
   turn_to(tab, "Kirkhaven")
-  expect tab.count(faded) == 0
+  expect tab.count(faded_lines) == 0
 }
 
 test "the tabs and the summary count who is boxed in at each island" {
@@ -48,18 +48,17 @@ test "an island's page accounts for every vehicle" {
 
 test "the sample can be worked out by hand, and is stamped clear only at the end" {
   tab = open_tab("/")
-  stamp = css(".stamp")
-  expect tab.texts(stamp) == ["4 boxed in on the run"]
+  expect stamp(tab) == "4 boxed in on the run"
   key_in(tab, "The post van", "shift+up")
   key_in(tab, "The nurse", "3 shift+up shift+up")
   key_in(tab, "The oil tanker", "shift+up")
   key_in(tab, "The feed truck", "shift+down")
-  expect tab.texts(stamp) == ["1 left on the quay"]
+  expect stamp(tab) == "1 left on the quay"
   key_in(tab, "The school bus", "shift+up shift+up shift+up")
   key_in(tab, "Magnus", "2 shift+up shift+up")
-  expect tab.texts(stamp) == ["1 boxed in on the run"]
+  expect stamp(tab) == "1 boxed in on the run"
   tab.press("shift+up")
-  expect tab.texts(stamp) == ["Clear to sail"]
+  expect stamp(tab) == "Clear to sail"
 }
 
 test "at an island, the margin leaves out what is over and done with" {
@@ -92,7 +91,7 @@ test "an island's page names all who are in the way, and marks nobody who is stu
 
 test "all those left on the quay are counted on the stamp, and named on every page" {
   tab = open_at(plan_of([(Place.quay, car("Ann")), (port, car("Bo")), (Place.quay, car("Cy"))]))
-  expect tab.texts(css(".stamp")) == ["2 left on the quay"]
+  expect stamp(tab) == "2 left on the quay"
   expect tab.texts(css(".waiting")) == ["2 waiting"]
   expect tab.is_visible("1 of 3 aboard.") and tab.is_visible("Left on the quay: Ann and Cy.")
   turn_to(tab, "Bruna")

@@ -1,22 +1,18 @@
 // Waving vehicles aboard at more than one port.
 import test_tabs { BrowserTab, css, open_tab }
-import ../rules/helpers { car, joiner }
-import ./helpers/handling { click_each, hold, key_in, pick, turn_to }
-import ./helpers/opening { open_with }
+import ../rules/helpers { car }
+import ./helpers/handling { book, click_each, dismiss_notice, hold, key_in, swap, turn_to, wave_on }
+import ./helpers/opening { doctor, open_with }
 import ./helpers/reading { lanes, next_call, note_beside, notices, sample_lanes, ticked }
 
 with test_tabs
 
 // The doctor has a place in the port lane, and the baker is on the quay at Kirkhaven.
 fn with_the_doctor() -> BrowserTab {
-  tab = open_with([joiner("the doctor", :arnsay), car("the baker", island: :calfholm, length: 4.3)])
+  tab = open_with([doctor, car("the baker", island: :calfholm, length: 4.3)])
   key_in(tab, "The doctor", "1")
   turn_to(tab, "Wave aboard")
   tab
-}
-
-fn wave_on(tab: BrowserTab, count: Int) {
-  for _ in 0..count { tab.click("Wave on") }
 }
 
 test "a joiner is called after all from Kirkhaven, once the ramp has been raised" {
@@ -54,7 +50,7 @@ test "once a joiner is aboard, nobody from Kirkhaven gets a lane until Back one"
     expect note_beside(tab, lane) == "Too late for the baker: the boat has left Kirkhaven."
   }
 
-  tab.click(css(".toast button"))
+  dismiss_notice(tab)
   tab.click("Ask the skipper")
   expect notices(tab) == [
     "The skipper would leave it as it is. 4 are still boxed in. The boat has left without Magnus and the baker.",
@@ -95,24 +91,16 @@ const without_magnus = "The boat has left Kirkhaven without Magnus. Take the lat
 // The doctor is booked from Arnsay on the slip, and sent to the port lane.
 fn add_the_doctor() -> BrowserTab {
   tab = open_tab("/")
-  book_aboard(tab, "the doctor", "Arnsay", "Calfholm", "1")
+  book(tab, "the doctor", fields: [("Boards at", "Arnsay"), ("Bound for", "Calfholm")])
+  tab.press("1")
   tab
-}
-
-fn book_aboard(tab: BrowserTab, name: Str, from: Str, to: Str, lane_key: Str) {
-  tab.click("Book a vehicle")
-  for (field, text) in [("Who", name), ("Boards at", from), ("Bound for", to)] {
-    tab.type(field, text)
-  }
-
-  tab.click("Add to the quay")
-  tab.press(lane_key)
 }
 
 test "no swap gives a lane to one who was left at Kirkhaven, from either menu" {
   set_time_limit(2m)
   tab = add_the_doctor()
-  book_aboard(tab, "the teacher", "Arnsay", "Bruna", "2")
+  book(tab, "the teacher", fields: [("Boards at", "Arnsay"), ("Bound for", "Bruna")])
+  tab.press("2")
   turn_to(tab, "Wave aboard")
   wave_on(tab, 11)
   expect next_call(tab) == "The teacher next, at Arnsay, to the middle lane."
@@ -121,10 +109,9 @@ test "no swap gives a lane to one who was left at Kirkhaven, from either menu" {
   for (name, other) in [
     ("The teacher", "Magnus"), ("Magnus", "The teacher"), ("The doctor", "Magnus"),
   ] {
-    pick(tab, name, "Swap with…")
-    tab.click(css("[role=menuitem] .name", text: other))
+    swap(tab, name, other)
     expect notices(tab) == ["Not swapped. {without_magnus}"] and lanes(tab) == before
-    tab.click(css(".toast button"))
+    dismiss_notice(tab)
   }
 }
 
@@ -144,7 +131,8 @@ test "on the drawing, one who was left at Kirkhaven is too late before he's too 
 test "Redo gives no lane to one who was left at Kirkhaven, and the step waits" {
   set_time_limit(2m)
   tab = add_the_doctor()
-  book_aboard(tab, "the baker", "Kirkhaven", "Calfholm", "2")
+  book(tab, "the baker", fields: [("Boards at", "Kirkhaven"), ("Bound for", "Calfholm")])
+  tab.press("2")
   click_each(tab, ["Undo", "Wave aboard"])
   wave_on(tab, 11)
   tab.click("Redo")

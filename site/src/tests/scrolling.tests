@@ -1,18 +1,11 @@
 // Finding "Wave on" in a narrow window, where one page is above the other.
-import test_tabs { BrowserTab, css, open_blank_tab }
-import ./helpers/reading { line_of, next_call }
+import test_tabs { BrowserTab, css }
+import ./helpers/opening { open_on_a_phone }
+import ./helpers/reading { line_of, next_call, tab_of }
 
 with test_tabs
 
-fn open_on_a_phone(width: Int = 390, height: Int = 750) -> BrowserTab {
-  tab = open_blank_tab()
-  tab.add_touch_screen()
-  tab.resize(width, height)
-  tab.visit("/")
-  tab
-}
-
-fn tap_tab(tab: BrowserTab, chapter: Str) { tab.tap(css("[role=tab]", showing: chapter)) }
+fn tap_tab(tab: BrowserTab, chapter: Str) { tab.tap(tab_of(chapter)) }
 
 fn scroll_down(tab: BrowserTab, pixels: F64) { tab.scroll_by(css("nav"), 0.0, pixels) }
 
@@ -27,7 +20,7 @@ fn shows_the_call(tab: BrowserTab, height: Int = 750) -> Bool {
 
 test "on a phone, Wave aboard comes into view, and ticking off doesn't scroll" {
   set_time_limit(2m)
-  tab = open_on_a_phone()
+  tab = open_on_a_phone(390, 750)
   tap_tab(tab, each("Kirkhaven", "Bruna"))
   scroll_down(tab, each(30.0, 500.0, 9000.0))
   expect scrolled(tab) >= 30.0
@@ -42,7 +35,7 @@ test "on a phone, Wave aboard comes into view, and ticking off doesn't scroll" {
 test "from any tab and any place in a narrow window, the call comes into view and stays there" {
   set_time_limit(4m)
   (width, height) = each((320, 220), (389, 220), (390, 750), (750, 390), (1056, 1100))
-  tab = open_on_a_phone(width: width, height: height)
+  tab = open_on_a_phone(width, height)
   if each(false, true) { tab.tap(line_of("Magnus")) }
   for from in ["Kirkhaven", "Wave aboard", "Arnsay", "Bruna", "Calfholm"] {
     tap_tab(tab, from)

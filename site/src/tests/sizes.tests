@@ -1,7 +1,7 @@
 // The lengths and heights on a slip.
 import test_tabs { BrowserTab, css, open_blank_tab, open_tab }
-import ./helpers/handling { key_in, pick }
-import ./helpers/reading { lanes, lengths_left, notices, sample_lanes }
+import ./helpers/handling { amend, book, key_in, pick }
+import ./helpers/reading { lanes, lengths_left, notices, problem, sample_lanes, slip_alert }
 
 with test_tabs
 
@@ -22,10 +22,7 @@ test "the school bus keeps its size as a van, until another is typed" {
     == ["Not moved. The side deck clears 2.1 m, too low for the school bus at 2.6 m."]
   expect lengths_left(tab) == ["1.9 m", "5.1 m", "5.3 m"]
 
-  pick(tab, "The school bus", "Amend…")
-  tab.type("Length (m)", "5.0")
-  tab.type("Vehicle", "Car")
-  tab.click("Save")
+  amend(tab, "The school bus", [("Length (m)", "5.0"), ("Vehicle", "Car")])
   expect lengths_left(tab) == ["1.9 m", "5.9 m", "5.3 m"]
   pick(tab, "The school bus", "Amend…")
   expect size(tab) == "5.0 by 2.6"
@@ -33,10 +30,7 @@ test "the school bus keeps its size as a van, until another is typed" {
 
 test "a caravan keeps its size as a flatbed, even by way of no trailer" {
   tab = open_tab("/")
-  tab.click("Book a vehicle")
-  tab.type("Who", "the crofter")
-  tab.type("Towing", "Caravan")
-  tab.click("Add to the quay")
+  book(tab, "the crofter", fields: [("Towing", "Caravan")])
   pick(tab, "The crofter", "Amend…")
   tab.type("Towing", "Flatbed trailer")
   expect trailer_size(tab) == "6.5 by 2.6"
@@ -64,15 +58,9 @@ test "a trailer that's added, and a new booking, get their kind's usual size" {
 const what_a_size_is =
   "Not saved. A size has to be in meters to one decimal place, from 0.1 to 99.9."
 
-fn problem(tab: BrowserTab) -> Text { tab.texts(css(".slip [role=alert]")).join("") }
-
 test "zeros after the tenths make no difference, in any of the four fields" {
   tab = open_tab("/")
-  tab.click("Book a vehicle")
-  tab.type("Who", "the baker")
-  tab.type("Length (m)", "4.50")
-  tab.type("Height (m)", "2.10")
-  tab.click("Add to the quay")
+  book(tab, "the baker", fields: [("Length (m)", "4.50"), ("Height (m)", "2.10")])
   tab.press("3")
   expect lanes(tab)[2] == "{sample_lanes[2]}, The baker" and lengths_left(tab)[2] == "0.8 m"
   tab.reload()
@@ -80,10 +68,7 @@ test "zeros after the tenths make no difference, in any of the four fields" {
   expect size(tab) == "4.5 by 2.1"
   tab.click("Cancel")
 
-  pick(tab, "Mrs Flett", "Amend…")
-  tab.type("Its length (m)", "3.50")
-  tab.type("Its height (m)", "2.00")
-  tab.click("Save")
+  amend(tab, "Mrs Flett", [("Its length (m)", "3.50"), ("Its height (m)", "2.00")])
   expect lengths_left(tab)[2] == "0.5 m"
 }
 
@@ -97,10 +82,7 @@ test "what isn't a size books nobody, and the slip keeps it and says what it wan
     ("Height (m)", "2.11"),
   )
   tab = open_tab("/")
-  tab.click("Book a vehicle")
-  tab.type("Who", "the baker")
-  tab.type(field, typed)
-  tab.click("Add to the quay")
+  book(tab, "the baker", fields: [(field, typed)])
   expect lanes(tab) == sample_lanes and tab.value(field) == typed and tab.is_focused(field)
   expect problem(tab) == what_a_size_is
 }
@@ -112,7 +94,7 @@ test "on a phone, a wrong size and what's wanted are both on the screen" {
   tab.type("Length (m)", "4.25")
   tab.press("enter")
   slip = tab.bounding_box(css(".slip"))
-  for shown in [tab.bounding_box("Length (m)"), tab.bounding_box(css(".slip [role=alert]"))] {
+  for shown in [tab.bounding_box("Length (m)"), tab.bounding_box(slip_alert)] {
     expect shown.y >= slip.y and shown.y + shown.height <= slip.y + slip.height
   }
 }
@@ -142,17 +124,13 @@ test "any size is saved exactly however many zeros follow it, and refused if a d
 
 test "a comma isn't taken for a point where it could mark the thousands" {
   tab = open_tab("/")
-  pick(tab, "Magnus", "Amend…")
-  tab.type("Length (m)", "1,000")
-  tab.click("Save")
+  amend(tab, "Magnus", [("Length (m)", "1,000")])
   expect problem(tab) == what_a_size_is
 }
 
 test "a trailer's wrong size doesn't count once the trailer is taken off" {
   tab = open_tab("/")
-  pick(tab, "Mrs Flett", "Amend…")
-  tab.type("Its length (m)", "3.25")
-  tab.click("Save")
+  amend(tab, "Mrs Flett", [("Its length (m)", "3.25")])
   expect problem(tab) == what_a_size_is
   tab.type("Towing", "Nothing")
   tab.click("Save")

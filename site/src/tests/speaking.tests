@@ -1,6 +1,6 @@
-import test_tabs { open_tab }
+import test_tabs
 import ../voice { Voice }
-import ./helpers/handling { turn_to }
+import ./helpers/opening { at_the_ramp }
 import ./helpers/reading { notices }
 
 type FakeVoice { is_mute: Bool }
@@ -14,8 +14,7 @@ FakeVoice is Voice {
 }
 
 test "the order is read aloud" with test_tabs, Voice = FakeVoice { is_mute: false } {
-  tab = open_tab("/")
-  turn_to(tab, "Wave aboard")
+  tab = at_the_ramp()
   tab.click("Read aloud")
   expect Voice.speak.calls[0].args.text.starts_with(
     "At Kirkhaven:\nPort lane:\n1. The feed truck, for Calfholm."
@@ -24,8 +23,7 @@ test "the order is read aloud" with test_tabs, Voice = FakeVoice { is_mute: fals
 }
 
 test "a browser with no voice says so" with test_tabs, Voice = FakeVoice { is_mute: true } {
-  tab = open_tab("/")
-  turn_to(tab, "Wave aboard")
+  tab = at_the_ramp()
   tab.click("Read aloud")
   expect notices(tab) == ["This browser has no voice to read with."]
 }

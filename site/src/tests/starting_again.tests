@@ -1,14 +1,9 @@
-import test_tabs { BrowserTab, css, open_tab }
-import ./helpers/handling { key_in, turn_to }
+import test_tabs { css, open_tab }
+import ./helpers/handling { key_in, start_again, turn_to, wave_on }
 import ./helpers/opening { at_the_ramp }
 import ./helpers/reading { lanes, lengths_left, next_call, notices, sample_lanes, ticked }
 
 with test_tabs
-
-fn start_again(tab: BrowserTab, how: Str) {
-  tab.click("Start again")
-  tab.click(how)
-}
 
 test "clearing the deck keeps every booking, and is one step to undo" {
   tab = open_tab("/")
@@ -40,25 +35,21 @@ test "bringing back the sample rubs out the ticks too" {
   tab.click("Wave on")
   start_again(tab, "Bring back the sample load")
   tab.click("Rub out")
-  expect lanes(tab) == sample_lanes and tab.count(css(".waved")) == 0
+  expect lanes(tab) == sample_lanes and ticked(tab).is_empty()
 }
 
 test "a vehicle that was sent back to the quay with the rest has to be waved aboard again" {
-  tab = open_tab("/")
-  turn_to(tab, "Wave aboard")
-  tab.click("Wave on")
+  tab = at_the_ramp(waved: 1)
   start_again(tab, "Send everyone to the quay")
   key_in(tab, "The feed truck", "1")
-  expect tab.texts(css(".next")) == ["The feed truck next, to the port lane."]
+  expect next_call(tab) == "The feed truck next, to the port lane."
 }
 
 test "undoing a cleared deck brings back the ticks too" {
-  tab = open_tab("/")
-  turn_to(tab, "Wave aboard")
-  for _ in 0..2 { tab.click("Wave on") }
+  tab = at_the_ramp(waved: 2)
   start_again(tab, "Send everyone to the quay")
   tab.click("Undo")
-  expect tab.texts(css(".waved")) == ["The feed truck", "The nurse"]
+  expect ticked(tab) == ["The feed truck", "The nurse"]
 }
 
 test "rubbing out the ticks keeps the plan, and is only offered while there are some" {
@@ -82,7 +73,7 @@ test "the eraser isn't undone while there are ticks that were given since" {
   set_time_limit(2m)
   tab = at_the_ramp(waved: 2)
   start_again(tab, "Rub out the ticks")
-  for _ in 0..5 { tab.click("Wave on") }
+  wave_on(tab, 5)
   tab.click("Undo")
   expect notices(tab) == [
     "Not undone. You've waved the feed truck, the nurse, Erlend's tractor, the school bus and the "

@@ -1,8 +1,11 @@
 import test_tabs { BrowserTab, css, open_tab }
-import ./helpers/handling { click_each, drag_above, hold, key_in, pick, turn_to }
+import ./helpers/handling {
+  amend, click_each, dismiss_notice, drag_above, hold, key_in, pick, turn_to,
+}
 import ./helpers/opening { at_the_ramp }
 import ./helpers/reading {
-  lanes, lengths_left, line_of, next_call, note_beside, notices, sample_lanes, ticked,
+  lanes, lengths_left, line_of, next_call, note_beside, notices, problem, sample_lanes, stamp,
+  ticked,
 }
 
 with test_tabs
@@ -17,7 +20,7 @@ test "the skipper works around those who are aboard, and the nurse stays boxed i
     "Magnus, Boat trailer",
   ]
   expect lengths_left(tab) == ["5.5 m", "1.5 m", "5.3 m"]
-  expect tab.texts(css(".stamp")) == ["1 boxed in on the run"]
+  expect stamp(tab) == "1 boxed in on the run"
   expect ticked(tab) == ["The feed truck", "The nurse"]
   expect next_call(tab) == "The birdwatchers next, to the port lane."
   expect notices(tab) == [
@@ -32,10 +35,10 @@ test "she takes Magnus even if that boxes two in, and does better once the truck
   expect lanes(tab)[0] == "The feed truck, The school bus, Erlend's tractor, Flatbed trailer"
   expect lanes(tab)[1].starts_with("Magnus") and lanes(tab)[2].contains("The nurse")
   expect lengths_left(tab) == ["0.0 m", "0.7 m", "1.4 m"]
-  expect tab.texts(css(".stamp")) == ["2 boxed in on the run"]
+  expect stamp(tab) == "2 boxed in on the run"
   click_each(tab, ["Wave aboard", "Back one", "Kirkhaven", "Ask the skipper"])
   expect lanes(tab)[0] == "The school bus, Erlend's tractor, Flatbed trailer, The feed truck"
-  expect tab.texts(css(".stamp")) == ["Clear to sail"]
+  expect stamp(tab) == "Clear to sail"
 }
 
 // Expects one notice, which puts a refusal down to this waved vehicle, and dismisses it.
@@ -43,7 +46,7 @@ fn expect_refusal_for(tab: BrowserTab, name: Str) {
   expect notices(tab).size == 1
   expect notices(tab)[0].contains("You've waved {name} aboard.")
   expect notices(tab)[0].contains("Back one")
-  tab.click(css(".toast button"))
+  dismiss_notice(tab)
 }
 
 type Gesture = digit | arrow | menu | outline_drag | drawing_drag
@@ -141,13 +144,10 @@ test "a waved vehicle's line has a tick until the boat sails, and no lane offers
 test "a waved vehicle can be amended where it stands, and is still fixed in another tab" {
   set_time_limit(2m)
   tab = at_the_ramp(waved: 2)
-  pick(tab, "The nurse", "Amend…")
-  tab.type("Length (m)", "5.9")
-  tab.click("Save")
-  expect tab.texts(css("form [role=alert]")) == [
-    "Not saved. The nurse would overfill the port lane by 0.1 m from Kirkhaven to Arnsay. "
-      + "Move it to the quay first. It can go once “Back one” has taken its tick.",
-  ]
+  amend(tab, "The nurse", [("Length (m)", "5.9")])
+  expect problem(tab)
+    == "Not saved. The nurse would overfill the port lane by 0.1 m from Kirkhaven to Arnsay. "
+      + "Move it to the quay first. It can go once “Back one” has taken its tick."
   tab.type("Length (m)", "5.8")
   tab.click("Save")
   expect lengths_left(tab)[0] == "0.0 m" and ticked(tab) == ["The feed truck", "The nurse"]

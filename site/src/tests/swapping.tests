@@ -1,23 +1,16 @@
 // "Swap with…", from a vehicle's menu.
 import json
-import test_tabs { BrowserTab, css, open_blank_tab, open_tab }
+import test_tabs { BrowserTab, css, open_tab }
 import ../rules/helpers { car, joiner, plan_of, port }
-import ./helpers/handling { key_in, pick, turn_to }
-import ./helpers/opening { at_the_ramp, open_at, open_with }
-import ./helpers/reading { lanes, lengths_left, line_of, next_call, notices, sample_lanes }
+import ./helpers/handling { amend, dismiss_notice, key_in, pick, press_each, swap, turn_to }
+import ./helpers/opening { at_the_ramp, doctor, open_at, open_on_a_phone, open_with }
+import ./helpers/reading {
+  lanes, lengths_left, line_of, news, next_call, notices, sample_lanes, stamp, swap_choice,
+}
 
 with test_tabs
 
-fn choice(name: Str) -> Text { css("[role=menuitem] .name", text: name) }
-
 fn choices(tab: BrowserTab) -> List<Text> { tab.texts(css("[role=menuitem]:has(.name)")) }
-
-fn swap(tab: BrowserTab, name: Str, other: Str) {
-  pick(tab, name, "Swap with…")
-  tab.click(choice(other))
-}
-
-fn news(tab: BrowserTab) -> Text { tab.texts(css(".news [role=status]")).join("") }
 
 // Tries a swap that has to leave everyone where they were, and returns the notice.
 fn refused(tab: BrowserTab, name: Str, other: Str) -> Text {
@@ -25,18 +18,8 @@ fn refused(tab: BrowserTab, name: Str, other: Str) -> Text {
   swap(tab, name, other)
   expect (lanes(tab), news(tab)) == before
   notice = notices(tab).join("\n")
-  tab.click(css(".toast button"))
+  dismiss_notice(tab)
   notice
-}
-
-fn amend(tab: BrowserTab, name: Str, field: Str, length: Str) {
-  pick(tab, name, "Amend…")
-  tab.type(field, length)
-  tab.click("Save")
-}
-
-fn press_each(tab: BrowserTab, keys: Str) {
-  for key in keys.split(' ') { tab.press(key) }
 }
 
 const bus_too_tall = "Not swapped. The side deck clears 2.1 m, too low for the school bus at 2.6 m."
@@ -77,7 +60,7 @@ test "a swap on a full deck is one step, and is saved and announced" {
 
   swap(tab, "The feed truck", "The school bus")
   expect lanes(tab) == swapped and lengths_left(tab) == ["4.7 m", "2.3 m", "5.3 m"]
-  expect tab.texts(css(".stamp")) == ["2 boxed in on the run"]
+  expect stamp(tab) == "2 boxed in on the run"
   expect news(tab)
     == "Swapped the feed truck with the school bus. "
       + "The feed truck moved to the middle lane, ahead of the birdwatchers."
@@ -100,7 +83,7 @@ test "Escape calls a swap off, and the keys alone can make one" {
 
   press_each(tab, "enter down enter")
   expect lanes(tab)[0] == "Erlend's tractor, Flatbed trailer, The nurse, The feed truck"
-  expect lengths_left(tab)[0] == "1.9 m" and tab.texts(css(".stamp")) == ["3 boxed in on the run"]
+  expect lengths_left(tab)[0] == "1.9 m" and stamp(tab) == "3 boxed in on the run"
 
   // The keys are back in the outline, and still on the feed truck.
   tab.press("shift+up")
@@ -144,7 +127,7 @@ test "a swap is refused from either menu if one of the two wouldn't fit" {
 test "if neither would fit, the reason is for the one whose menu was used" {
   set_time_limit(2m)
   tab = open_tab("/")
-  amend(tab, "Mrs Flett", "Its length (m)", "7.0")
+  amend(tab, "Mrs Flett", [("Its length (m)", "7.0")])
   expect refused(tab, "Mrs Flett", "The school bus")
     == "Not swapped. Mrs Flett, with the livestock trailer, would overfill the middle lane "
       + "by 0.1 m from Kirkhaven to Arnsay."
@@ -153,16 +136,13 @@ test "if neither would fit, the reason is for the one whose menu was used" {
 
 test "joiners are swapped if they fit on their own crossings" {
   set_time_limit(2m)
-  tab = open_with([
-    joiner("the doctor", :arnsay),
-    joiner("the teacher", :arnsay, island: :bruna, length: 5.9),
-  ])
+  tab = open_with([doctor, joiner("the teacher", :arnsay, island: :bruna, length: 5.9)])
 
   key_in(tab, "The doctor", "1")
   key_in(tab, "The teacher", "2")
   expect refused(tab, "The doctor", "The teacher")
     == "Not swapped. The teacher would overfill the port lane by 0.1 m from Arnsay to Bruna."
-  amend(tab, "The teacher", "Length (m)", "5.8")
+  amend(tab, "The teacher", [("Length (m)", "5.8")])
   swap(tab, "The doctor", "The teacher")
   turn_to(tab, "Arnsay")
   tab.click("Leaving")
@@ -170,7 +150,7 @@ test "joiners are swapped if they fit on their own crossings" {
 }
 
 test "no swap puts a joiner ahead of one from Kirkhaven" {
-  tab = open_with([joiner("the doctor", :arnsay)])
+  tab = open_with([doctor])
   expect refused(tab, "The feed truck", "The doctor")
     == "Not swapped. The doctor boards at Arnsay, and a lane is in order of boarding port."
   swap(tab, "The minister", "The doctor")
@@ -208,13 +188,10 @@ test "Undo of a swap waits while either of the two has a tick" {
 }
 
 test "on a phone, a swap can be made by taps" {
-  tab = open_blank_tab()
-  tab.add_touch_screen()
-  tab.resize(360, 740)
-  tab.visit("/")
+  tab = open_on_a_phone(360, 740)
   tab.tap(line_of("The nurse"))
   for target in ["Options for the nurse", "Swap with…"] { tab.tap(target) }
-  tab.tap(choice("The vet"))
+  tab.tap(swap_choice("The vet"))
   expect lanes(tab)[0].starts_with("The feed truck, The vet")
 }
 
@@ -223,6 +200,6 @@ test "a long list with a long name in it fits a phone, and its last can be chose
   tab.resize(360, 740)
   pick(tab, "The vet", "Swap with…")
   expect not tab.overflows_horizontally(css("html, [role=menu]"))
-  tab.click(choice("Driver 20"))
+  tab.click(swap_choice("Driver 20"))
   expect lanes(tab)[2].starts_with("Driver 20, The post van")
 }

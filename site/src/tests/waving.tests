@@ -1,7 +1,7 @@
-import test_tabs { BrowserTab, css, open_tab }
+import test_tabs { css, open_tab }
 import ../rules/boat { Place }
 import ../rules/helpers { car, plan_of }
-import ./helpers/handling { click_each, key_in, pick, turn_to }
+import ./helpers/handling { book, click_each, key_in, pick, turn_to, wave_on }
 import ./helpers/opening { at_the_ramp, open_at }
 import ./helpers/reading { lanes, lengths_left, line_of, next_call, notices, ticked }
 
@@ -37,12 +37,12 @@ test "the outline reads out as the order to wave people aboard" {
 test "waving fills the deck one vehicle at a time, up to the last" {
   tab = at_the_ramp()
   expect tab.count(css(".parked.expected")) == 10 and tab.is_disabled("Back one")
-  for _ in 0..4 { tab.click("Wave on") }
+  wave_on(tab, 4)
   tab.click("Back one")
-  expect tab.texts(css(".next")) == ["The school bus next, to the middle lane."]
+  expect next_call(tab) == "The school bus next, to the middle lane."
   expect tab.count(css(".parked.expected")) == 7
-  for _ in 0..7 { tab.click("Wave on") }
-  expect tab.texts(css(".next")) == ["That's the last one. Raise the ramp."]
+  wave_on(tab, 7)
+  expect next_call(tab) == "That's the last one. Raise the ramp."
   expect tab.is_disabled("Wave on")
 }
 
@@ -58,11 +58,10 @@ test "ticks outlast a reload, and a change behind those who are aboard" {
 }
 
 test "a vehicle that backed off to the quay is called again when it gets its place back" {
-  tab = at_the_ramp()
-  for _ in 0..10 { tab.click("Wave on") }
+  tab = at_the_ramp(waved: 10)
   tab.click("Back one")
   key_in(tab, "Mrs Flett", "0 3")
-  expect tab.texts(css(".next")) == ["Mrs Flett next, to the starboard lane."]
+  expect next_call(tab) == "Mrs Flett next, to the starboard lane."
 }
 
 type WayOff = keys | menu | drag | eraser | undo
@@ -100,14 +99,7 @@ test "however a vehicle goes to the quay and comes back, it has to be waved aboa
   }
 
   turn_to(tab, "Wave aboard")
-  expect tab.texts(css(".next")) == ["Ann next, to the port lane."]
-}
-
-fn book_aboard(tab: BrowserTab, name: Str, lane_key: Str) {
-  tab.click("Book a vehicle")
-  tab.type("Who", name)
-  tab.click("Add to the quay")
-  tab.press(lane_key)
+  expect next_call(tab) == "Ann next, to the port lane."
 }
 
 test "a latecomer costs nobody a tick, and Back one takes the ticks back as they were given" {
@@ -115,7 +107,8 @@ test "a latecomer costs nobody a tick, and Back one takes the ticks back as they
   tab = at_the_ramp(waved: 9)
   nine = ticked(tab)
   expect nine[7..] == ["The vet", "The post van"]
-  book_aboard(tab, "the baker", "2")
+  book(tab, "the baker")
+  tab.press("2")
   expect ticked(tab) == nine
   expect next_call(tab) == "The baker next, to the middle lane."
   tab.click("Wave on")
@@ -134,23 +127,26 @@ test "a latecomer costs nobody a tick, and Back one takes the ticks back as they
 test "a new booking doesn't inherit the tick of one that was undone" {
   set_time_limit(2m)
   tab = at_the_ramp()
-  book_aboard(tab, "the baker", "3")
-  for _ in 0..11 { tab.click("Wave on") }
+  book(tab, "the baker")
+  tab.press("3")
+  wave_on(tab, 11)
   tab.click("Undo")
   expect ticked(tab).last() == "The baker"
   click_each(tab, ["Back one", "Undo", "Undo"])
-  book_aboard(tab, "the doctor", "3")
-  expect tab.texts(css(".next")) == ["The doctor next, to the starboard lane."]
+  book(tab, "the doctor")
+  tab.press("3")
+  expect next_call(tab) == "The doctor next, to the starboard lane."
 }
 
 test "a tick on a blank page doesn't pass to a booking that Undo brings back" {
   tab = at_the_ramp()
   click_each(tab, ["Start again", "Start a blank page", "Rub out"])
-  book_aboard(tab, "the baker", "1")
+  book(tab, "the baker")
+  tab.press("1")
   click_each(tab, ["Wave on", "Undo"])
   expect ticked(tab) == ["The baker"]
   click_each(tab, ["Back one", "Undo", "Undo", "Undo"])
-  expect tab.texts(css(".next")) == ["The feed truck next, to the port lane."]
+  expect next_call(tab) == "The feed truck next, to the port lane."
 }
 
 test "a tick on the sample load doesn't pass to a booking that Undo brings back" {
@@ -159,7 +155,7 @@ test "a tick on the sample load doesn't pass to a booking that Undo brings back"
   click_each(tab, ["Start again", "Bring back the sample load", "Rub out", "Wave on", "Undo"])
   expect ticked(tab) == ["The feed truck"]
   click_each(tab, ["Back one", "Undo"])
-  expect tab.texts(css(".next")) == ["The baker next, to the port lane."]
+  expect next_call(tab) == "The baker next, to the port lane."
 }
 
 test "the sample load doesn't inherit the ticks of a plan that can't be read" {
@@ -169,7 +165,7 @@ test "the sample load doesn't inherit the ticks of a plan that can't be read" {
   tab.store(:local, "plan", "smudged")
   tab.reload()
   turn_to(tab, "Wave aboard")
-  expect tab.texts(css(".next")) == ["The feed truck next, to the port lane."]
+  expect next_call(tab) == "The feed truck next, to the port lane."
 }
 
 test "each of the eraser's choices clears the ticks, Undo brings them back and Redo clears them" {

@@ -1,6 +1,17 @@
 // Where the page tests find things in the book, and how they read what it shows.
 import test_tabs { BrowserTab, css }
 
+pub fn line_of(name: Str) -> Text { css(".line .name", text: name) }
+
+pub fn footprint(name: Str) -> Text { css(".parked[data-name=\"{name}\"] .footprint") }
+
+pub fn tab_of(chapter: Str) -> Text { css("[role=tab]", showing: chapter) }
+
+// A vehicle in the list under "Swap with…".
+pub fn swap_choice(name: Str) -> Text { css("[role=menuitem] .name", text: name) }
+
+pub const slip_alert = css(".slip form [role=alert]")
+
 // The outline's names, with one text for each lane and one for the quay.
 pub fn lanes(tab: BrowserTab) -> List<Text> {
   headings = tab.texts(css(".heading .name"))
@@ -32,11 +43,17 @@ pub fn notices(tab: BrowserTab) -> List<Text> {
   tab.texts(css(".toast")).map(text => text.replace(" ×", ""))
 }
 
-pub fn line_of(name: Str) -> Text { css(".line .name", text: name) }
-
-pub fn footprint(name: Str) -> Text { css(".parked[data-name=\"{name}\"] .footprint") }
-
 // Those who are crossed off in the boarding order.
 pub fn ticked(tab: BrowserTab) -> List<Text> { tab.texts(css(".waved")) }
 
 pub fn next_call(tab: BrowserTab) -> Text { tab.texts(css(".next")).join("") }
+
+pub fn stamp(tab: BrowserTab) -> Text { tab.texts(css(".stamp")).join(" | ") }
+
+// What was last announced to screen readers.
+pub fn news(tab: BrowserTab) -> Text { tab.texts(css(".news [role=status]")).join("") }
+
+// Why the slip wasn't saved, or "" if it doesn't say.
+pub fn problem(tab: BrowserTab) -> Text { tab.texts(slip_alert).join(" | ") }
+
+pub fn faded(tab: BrowserTab) -> List<Text> { tab.texts(css(".vehicle.ashore .name")) }
