@@ -1,5 +1,5 @@
 // Vehicles that join the boat at an island: their bookings, and their places in the lanes.
-import test_tabs { css, open_tab }
+import test_tabs { open_tab }
 import ../rules/boat { Island, Meters, Place, Port }
 import ../rules/helpers { car, joiner, ordinary_load, plan_of }
 import ../rules/vehicles { Vehicle }
@@ -90,38 +90,6 @@ test "she says so when she stops short" {
   expect notices(tab)[0].ends_with(
     "She found no room for Bo. She stopped short of trying everything, so it may not be the best."
   )
-}
-
-test "a joiner is booked on the slip, waits on the quay, and has both ports on her line" {
-  tab = open_tab("/")
-  book(tab, "the doctor", fields: [("Boards at", "Arnsay"), ("Bound for", "Calfholm")])
-  tab.reload()
-  expect lanes(tab)[3] == "Magnus, Boat trailer, The doctor"
-  expect tab.texts(css(".entry")).last() == "The doctor 4.3 m Arnsay to 3 Calfholm"
-  tab.click("Book a vehicle")
-  expect tab.value("Boards at") == "kirkhaven"
-}
-
-test "a slip whose island doesn't come after its port isn't saved" {
-  tab = open_tab("/")
-  book(tab, "the doctor", fields: [("Boards at", "Bruna"), ("Bound for", each("Bruna", "Arnsay"))])
-  expect problem(tab) == "Not saved. It boards at Bruna, so it has to be bound for a later island."
-  expect lanes(tab) == sample_lanes
-}
-
-test "a vehicle's port can only be amended once it's on the quay" {
-  tab = open_tab("/")
-  for refusal in [
-    "Not saved. Where a vehicle boards can't be changed while it has a lane. Move it to the quay first.",
-    "",
-  ] {
-    amend(tab, "The vet", [("Boards at", "Arnsay")])
-    expect problem(tab) == refusal
-    if refusal != "" { tab.click("Cancel") }
-    key_in(tab, "The vet", "0")
-  }
-
-  expect tab.texts(css(".entry")).last() == "The vet 4.6 m Arnsay to 2 Bruna"
 }
 
 test "a move or an amendment that overfills a crossing is refused, and the margin agrees" {

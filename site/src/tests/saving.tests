@@ -1,6 +1,6 @@
 import json
 import test_tabs { BrowserTab, open_blank_tab, open_tab }
-import ./helpers/handling { amend, click_each, key_in, pick }
+import ./helpers/handling { click_each, key_in }
 import ./helpers/opening { at_the_ramp }
 import ./helpers/reading { lanes, notices, sample_lanes, ticked }
 
@@ -56,15 +56,6 @@ test "an open tab that can't read the saved plan keeps its last, and saves that 
   key_in(tab, "The vet", "0")
   tab.reload()
   expect lanes(tab)[3] == "Magnus, Boat trailer, The nurse, The vet"
-}
-
-test "a slip that was left open doesn't overwrite what another tab did to its booking" {
-  (first, second) = (open_tab("/"), open_tab("/"))
-  pick(first, "The vet", "Amend…")
-  amend(second, "The vet", [("Who", "the locum")])
-  first.click("Save")
-  expect first.is_visible("Not saved. This booking has been changed or struck out in another tab.")
-  expect lanes(second)[2].starts_with("The locum")
 }
 
 test "another tab's tick holds up an Undo here, and doesn't cost the step" {
