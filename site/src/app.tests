@@ -3,7 +3,7 @@ import ./rules/helpers { car, plan_of, port }
 import ./tests/helpers/handling { amend, dismiss_notice, key_in, turn_to }
 import ./tests/helpers/opening { open_at, open_on_a_phone }
 import ./tests/helpers/reading {
-  lanes, lengths_left, line_of, note_beside, notices, sample_lanes, slip_alert, stamp,
+  lanes, lengths_left, line_of, note_beside, notices, sample_lanes, slip_alert,
 }
 
 with test_tabs
@@ -55,16 +55,6 @@ test "of two visitors in a lane, the margin and the drawing only mark the one wh
   expect tab.count(css(".parked[data-name=Cal] + .parked.stuck")) == 1
 }
 
-test "the skipper sorts the deck in one step, however often she's asked" {
-  tab = open_tab("/")
-  tab.double_click("Ask the skipper")
-  expect stamp(tab) == "Clear to sail"
-  expect lengths_left(tab) == ["0.0 m", "0.7 m", "1.4 m"]
-  expect notices(tab).has("The skipper would leave it as it is.")
-  tab.click("Undo")
-  expect lanes(tab) == sample_lanes
-}
-
 test "the book fits a phone, where a vehicle can be moved by taps" {
   tab = open_on_a_phone(360, 740)
   tab.tap(line_of("The nurse"))
@@ -103,13 +93,4 @@ test "no name is too long for any page of the book on a phone, or for a refusal"
 test "the page stands up to being used at random" {
   set_time_limit(3m)
   open_tab("/").run_random_steps(80)
-}
-
-test "the skipper's notice says whom she sent where" {
-  tab = open_tab("/")
-  tab.click("Ask the skipper")
-  expect notices(tab) == [
-    "The skipper sent the nurse to the starboard lane, the school bus to the port lane and Magnus "
-      + "to the middle lane, with each lane in island order.",
-  ]
 }

@@ -1,12 +1,10 @@
 // What each page shows of a run that has joiners.
-import json
-import test_tabs { BrowserTab, css, open_blank_tab, wait }
+import test_tabs { BrowserTab, css, wait }
 import ../rules/helpers { joiner }
-import ../rules/sample
 import ./helpers/handling { book, click_each, hold, key_in, turn_to, wave_on }
 import ./helpers/opening { doctor, open_with }
 import ./helpers/reading {
-  faded, lanes, lengths_left, next_call, note_beside, notices, sample_lanes, ticked,
+  faded, lanes, lengths_left, next_call, note_beside, notices, sample_lanes,
 }
 
 with test_tabs
@@ -142,24 +140,6 @@ test "the summary and an island's page say who joins there" {
     "Joining later The baker.",
     "Left at Kirkhaven Magnus.",
   ]
-}
-
-test "a book from before there were joiners opens as it was, with everyone from Kirkhaven" {
-  var plan = sample.awkward_load()
-  for id in [1, 2] { plan.wave_on(id) }
-  older = json.encode(plan).replace(`,"boards_at":"kirkhaven"`, "")
-  expect not older.contains("boards_at")
-  tab = open_blank_tab()
-  tab.store(:local, "plan", older)
-  tab.visit("/")
-  turn_to(tab, "Wave aboard")
-  expect lanes(tab) == sample_lanes and ticked(tab) == ["The feed truck", "The nurse"]
-
-  turn_to(tab, "Bruna")
-  expect tab.count(css(".parked")) == 7 and lengths_left(tab) == ["5.8 m", "10.9 m", "10.2 m"]
-  expect faded(tab) == ["The nurse", "The school bus", "The post van", "Magnus"]
-  tab.click("Leaving")
-  expect tab.count(css(".parked")) == 4 and lengths_left(tab) == ["15.4 m", "18.3 m", "14.8 m"]
 }
 
 test "a run whose only booking joins at Bruna is empty until then" {

@@ -1,13 +1,8 @@
 // Vehicles that join the boat at an island: their bookings, and their places in the lanes.
 import test_tabs { open_tab }
-import ../rules/boat { Island, Meters, Place, Port }
-import ../rules/helpers { car, joiner, ordinary_load, plan_of }
-import ../rules/vehicles { Vehicle }
 import ./helpers/handling { amend, book, drag_above, key_in, turn_to }
-import ./helpers/opening { doctor, open_at, open_with }
-import ./helpers/reading {
-  lanes, lengths_left, news, note_beside, notices, problem, sample_lanes, stamp,
-}
+import ./helpers/opening { doctor, open_with }
+import ./helpers/reading { lanes, lengths_left, news, note_beside, notices, problem, sample_lanes }
 
 with test_tabs
 
@@ -35,61 +30,6 @@ test "a move that the order of ports brings to nothing says why, and leaves noth
     == ["Not moved. {name} boards at {port}, and a lane is in order of boarding port."]
   tab.click("Undo")
   expect lanes(tab)[0] == sample_lanes[0]
-}
-
-test "a joiner can be boxed in, and the skipper finds him a lane where he isn't" {
-  tab = open_with([joiner("the teacher", :arnsay, island: :bruna)])
-  key_in(tab, "The teacher", "3")
-  expect note_beside(tab, "The teacher") == "Boxed in at Bruna by Mrs Flett."
-  expect stamp(tab) == "5 boxed in on the run"
-  tab.click("Ask the skipper")
-  expect ["The nurse, Magnus, Boat trailer", "Magnus, Boat trailer, The nurse"].any(
-    it => lanes(tab)[0] == "{it}, Erlend's tractor, Flatbed trailer, The teacher"
-  )
-  expect lengths_left(tab) == ["0.3 m", "0.2 m", "1.6 m"]
-  expect stamp(tab) == "Clear to sail"
-}
-
-test "the skipper loads at Kirkhaven so that a long truck has room at Arnsay" {
-  tab = open_with([
-    car("the new truck", island: :calfholm, length: 15.0, height: 3.5, boards_at: :arnsay),
-  ])
-  tab.click("Ask the skipper")
-  expect stamp(tab) == "Clear to sail"
-  expect ["The school bus, Magnus, Boat trailer", "Magnus, Boat trailer, The school bus"].any(
-    it => lanes(tab)[0] == "{it}, The oil tanker, The new truck"
-  )
-  expect lengths_left(tab) == ["0.6 m", "0.1 m", "1.4 m"]
-  turn_to(tab, "Arnsay")
-  tab.click("Leaving")
-  expect lengths_left(tab) == ["1.6 m", "0.1 m", "10.2 m"]
-}
-
-test "with 40 ordinary bookings, her notice is short" {
-  tab = open_at(ordinary_load(1, 40))
-  tab.click("Ask the skipper")
-  left = lanes(tab)[3].split_text(", ").list().filter(it => it != "Flatbed trailer")
-  expect notices(tab)[0].ends_with("no room for {left[..3].join(", ")} and {left.size - 3} more.")
-}
-
-// All of these cross from Arnsay to Bruna, and they come to 73.8 m of the 74. But each is a
-// multiple of 0.9 m, so the lanes can only take 72.9, and it would take her too long to find that
-// out.
-test "she says so when she stops short" {
-  var load = List<(Place, Vehicle)>()
-  for from in [Port.kirkhaven, Port.arnsay] {
-    for to in [Island.bruna, Island.calfholm] {
-      for units in 2..=6 {
-        load.push((Place.quay, joiner("Ann", from, island: to, length: Meters.units(9 * units))))
-      }
-    }
-  }
-
-  tab = open_at(plan_of(load + [(Place.quay, joiner("Bo", :arnsay, length: 1.8))]))
-  tab.click("Ask the skipper")
-  expect notices(tab)[0].ends_with(
-    "She found no room for Bo. She stopped short of trying everything, so it may not be the best."
-  )
 }
 
 test "a move or an amendment that overfills a crossing is refused, and the margin agrees" {

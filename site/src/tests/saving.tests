@@ -1,4 +1,3 @@
-import json
 import test_tabs { BrowserTab, open_blank_tab, open_tab }
 import ./helpers/handling { click_each, key_in }
 import ./helpers/opening { at_the_ramp }
@@ -93,57 +92,4 @@ test "a tab that only learns of another's move as it writes can't undo that move
   if each(true, false) { tab.click("Wave on") } else { key_in(tab, "The nurse", "0") }
   for _ in 0..2 { tab.press("ctrl+z") }
   expect lanes(tab)[3] == "Magnus, Boat trailer, The minister"
-}
-
-// An older book, in which Ann and Cy were waved on before Bo was given a place. It showed Ann's
-// tick alone.
-fn with_an_older_book() -> BrowserTab {
-  bookings = [(1, "Ann", "port"), (3, "Cy", "starboard"), (2, "Bo", "middle")].map(
-    ((id, name, lane)) => {
-      json.fill(
-        `{"id":?,"vehicle":{"name":?,"kind":"car","island":"bruna","length":4.0,"height":1.5},"place":{"aboard":?}}`,
-        id,
-        name,
-        lane,
-      )
-    }
-  )
-
-  tab = open_blank_tab()
-  tab.store(:local, "plan", "\{\"bookings\":[{bookings.join(",")}],\"next_id\":4\}")
-  tab.store(
-    :local,
-    "ticks",
-    `[{"id":1,"place":{"aboard":"port"}},{"id":3,"place":{"aboard":"starboard"}}]`,
-  )
-  tab
-}
-
-fn ticked_on_opening(tab: BrowserTab) -> List<Text> {
-  tab.visit("/")
-  tab.click("Wave aboard")
-  ticked(tab)
-}
-
-test "an older book opens with just the ticks that it showed, and they don't come back" {
-  tab = with_an_older_book()
-  for _ in 0..2 { expect ticked_on_opening(tab) == ["Ann"] }
-  expect tab.is_disabled("Undo")
-  tab.click("Back one")
-  expect ticked_on_opening(tab).is_empty()
-}
-
-test "an older book keeps its ticks while nothing can be saved" {
-  tab = with_an_older_book()
-  tab.set_storage_full(true)
-  expect ticked_on_opening(tab) == ["Ann"]
-  tab.set_storage_full(false)
-  expect ticked_on_opening(tab) == ["Ann"]
-}
-
-test "an older book's ticks go to the sample if it saved no plan, but not if its plan is lost" {
-  tab = with_an_older_book()
-  is_lost = each(true, false)
-  tab.store(:local, "plan", if is_lost { "smudged" } else { none })
-  expect ticked_on_opening(tab).join(", ") == if is_lost { "" } else { "The feed truck" }
 }

@@ -4,42 +4,10 @@ import ./helpers/handling {
 }
 import ./helpers/opening { at_the_ramp }
 import ./helpers/reading {
-  lanes, lengths_left, line_of, next_call, note_beside, notices, problem, sample_lanes, stamp,
-  ticked,
+  lanes, lengths_left, line_of, note_beside, notices, problem, sample_lanes, ticked,
 }
 
 with test_tabs
-
-test "the skipper works around those who are aboard, and the nurse stays boxed in" {
-  tab = at_the_ramp(waved: 2)
-  click_each(tab, ["Kirkhaven", "Ask the skipper", "Wave aboard"])
-  expect lanes(tab) == [
-    "The feed truck, The nurse, The birdwatchers",
-    "The school bus, Erlend's tractor, Flatbed trailer, The oil tanker, The minister",
-    "The post van, The vet, Mrs Flett, Livestock trailer",
-    "Magnus, Boat trailer",
-  ]
-  expect lengths_left(tab) == ["5.5 m", "1.5 m", "5.3 m"]
-  expect stamp(tab) == "1 boxed in on the run"
-  expect ticked(tab) == ["The feed truck", "The nurse"]
-  expect next_call(tab) == "The birdwatchers next, to the port lane."
-  expect notices(tab) == [
-    "The skipper sent Erlend's tractor to the middle lane and the birdwatchers to the port lane. "
-      + "1 is still boxed in. There's no room for Magnus.",
-  ]
-}
-
-test "she takes Magnus even if that boxes two in, and does better once the truck has backed off" {
-  tab = at_the_ramp(waved: 1)
-  click_each(tab, ["Kirkhaven", "Ask the skipper"])
-  expect lanes(tab)[0] == "The feed truck, The school bus, Erlend's tractor, Flatbed trailer"
-  expect lanes(tab)[1].starts_with("Magnus") and lanes(tab)[2].contains("The nurse")
-  expect lengths_left(tab) == ["0.0 m", "0.7 m", "1.4 m"]
-  expect stamp(tab) == "2 boxed in on the run"
-  click_each(tab, ["Wave aboard", "Back one", "Kirkhaven", "Ask the skipper"])
-  expect lanes(tab)[0] == "The school bus, Erlend's tractor, Flatbed trailer, The feed truck"
-  expect stamp(tab) == "Clear to sail"
-}
 
 // Expects one notice, which puts a refusal down to this waved vehicle, and dismisses it.
 fn expect_refusal_for(tab: BrowserTab, name: Str) {

@@ -1,6 +1,9 @@
+// The eraser's four choices, and what Undo makes of them.
 import test_tabs { css, open_tab }
-import ./helpers/handling { key_in, start_again, turn_to, wave_on }
-import ./helpers/opening { at_the_ramp }
+import ../rules/boat { Place }
+import ../rules/helpers { car, plan_of }
+import ./helpers/handling { book, click_each, key_in, start_again, turn_to, wave_on }
+import ./helpers/opening { at_the_ramp, open_at }
 import ./helpers/reading { lanes, lengths_left, next_call, notices, sample_lanes, ticked }
 
 with test_tabs
@@ -83,4 +86,48 @@ test "the eraser isn't undone while there are ticks that were given since" {
   for _ in 0..5 { tab.click("Back one") }
   tab.click("Undo")
   expect ticked(tab) == ["The feed truck", "The nurse"]
+}
+
+test "a tick on a blank page doesn't pass to a booking that Undo brings back" {
+  tab = at_the_ramp()
+  click_each(tab, ["Start again", "Start a blank page", "Rub out"])
+  book(tab, "the baker")
+  tab.press("1")
+  click_each(tab, ["Wave on", "Undo"])
+  expect ticked(tab) == ["The baker"]
+  click_each(tab, ["Back one", "Undo", "Undo", "Undo"])
+  expect next_call(tab) == "The feed truck next, to the port lane."
+}
+
+test "a tick on the sample load doesn't pass to a booking that Undo brings back" {
+  tab = open_at(plan_of([(Place.aboard(:port), car("the baker"))]))
+  turn_to(tab, "Wave aboard")
+  click_each(tab, ["Start again", "Bring back the sample load", "Rub out", "Wave on", "Undo"])
+  expect ticked(tab) == ["The feed truck"]
+  click_each(tab, ["Back one", "Undo"])
+  expect next_call(tab) == "The baker next, to the port lane."
+}
+
+test "each of the eraser's choices clears the ticks, Undo brings them back and Redo clears them" {
+  set_time_limit(4m)
+  tab = at_the_ramp(waved: 2)
+  click_each(tab, [
+    "Start again",
+    each(
+      "Send everyone to the quay",
+      "Start a blank page",
+      "Bring back the sample load",
+      "Rub out the ticks",
+    ),
+  ])
+  if tab.is_visible("Rub out") { tab.click("Rub out") }
+  expect ticked(tab).is_empty()
+  tab.click("Undo")
+  expect ticked(tab) == ["The feed truck", "The nurse"]
+  tab.click("Redo")
+  expect ticked(tab).is_empty()
+  click_each(tab, ["Undo", "Back one", "Redo"])
+  expect notices(tab)
+    == ["Not redone. “Back one” has changed the ticks since Undo brought them back."]
+  expect ticked(tab) == ["The feed truck"] and tab.is_enabled("Redo")
 }
