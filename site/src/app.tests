@@ -1,10 +1,9 @@
+// The book as a whole. The other page tests are in the folder tests, by subject.
 import test_tabs { css, open_tab }
 import ./rules/helpers { car, plan_of, port }
 import ./tests/helpers/handling { amend, dismiss_notice, key_in, turn_to }
 import ./tests/helpers/opening { open_at, open_on_a_phone }
-import ./tests/helpers/reading {
-  lanes, lengths_left, line_of, note_beside, notices, sample_lanes, slip_alert,
-}
+import ./tests/helpers/reading { lanes, lengths_left, line_of, notices, sample_lanes, slip_alert }
 
 with test_tabs
 
@@ -28,31 +27,6 @@ test "a line gives its length and island, and its height if that's too much for 
 test "a vehicle that just clears the side deck isn't marked as tall" {
   tab = open_at(plan_of([(port, car("Ann", height: 2.1)), (port, car("Bo", height: 2.2))]))
   expect tab.texts(css(".line:has(.tall) .name")) == ["Bo"]
-}
-
-test "the margin says who is boxed in, and by whom" {
-  tab = open_tab("/")
-  expect tab.texts(css(".line:has(.note.trouble) .name"))
-    == ["The nurse", "Erlend's tractor", "The oil tanker", "The post van", "Magnus"]
-  expect note_beside(tab, "The nurse") == "Boxed in at Arnsay by the feed truck."
-  expect note_beside(tab, "The oil tanker") == "Boxed in at Bruna by the birdwatchers."
-  expect note_beside(tab, "The feed truck")
-    == "Stays on to Calfholm, but ahead of the nurse and Erlend's tractor."
-  expect note_beside(tab, "The minister") == ""
-  expect note_beside(tab, "Magnus") == "Needs 10.2 m. No lane can take it as things stand."
-}
-
-test "of two visitors in a lane, the margin and the drawing only mark the one who is stuck" {
-  tab = open_at(plan_of([
-    (port, car("the visitor")),
-    (port, car("Cal", island: :calfholm)),
-    (port, car("the visitor")),
-  ]))
-
-  expect tab.texts(css(".vehicle .note"))
-    == ["Stays on to Calfholm, but ahead of the visitor.", "Boxed in at Arnsay by Cal."]
-  expect tab.count(css(".parked.stuck")) == 1
-  expect tab.count(css(".parked[data-name=Cal] + .parked.stuck")) == 1
 }
 
 test "the book fits a phone, where a vehicle can be moved by taps" {

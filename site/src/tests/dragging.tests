@@ -1,3 +1,4 @@
+// Dragging in the outline.
 import test_tabs { css, open_tab, wait }
 import ./helpers/handling { drag_above, hold_above, start_again }
 import ./helpers/reading { lanes, lengths_left, line_of, news, note_beside, notices, sample_lanes }

@@ -1,3 +1,4 @@
+// The drawing of the deck, and dragging there.
 import test_tabs { BrowserTab, css, open_tab, wait }
 import ./helpers/handling { hold, key_in, turn_to }
 import ./helpers/reading { footprint, lanes, notices, sample_lanes }

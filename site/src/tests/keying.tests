@@ -1,3 +1,4 @@
+// Moving a vehicle with the keys.
 import test_tabs { css, open_tab }
 import ./helpers/handling { key_in }
 import ./helpers/reading { lanes, line_of, note_beside, notices, sample_lanes }

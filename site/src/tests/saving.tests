@@ -1,3 +1,4 @@
+// Saving, Undo and Redo, in one tab and in two.
 import test_tabs { BrowserTab, open_blank_tab, open_tab }
 import ./helpers/handling { click_each, key_in }
 import ./helpers/opening { at_the_ramp }

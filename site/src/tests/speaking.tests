@@ -1,3 +1,4 @@
+// Reading the boarding order aloud.
 import test_tabs
 import ../voice { Voice }
 import ./helpers/opening { at_the_ramp }

@@ -1,3 +1,4 @@
+// A vehicle that has been waved aboard stays where it stands.
 import test_tabs { BrowserTab, css, open_tab }
 import ./helpers/handling {
   amend, click_each, dismiss_notice, drag_above, hold, key_in, pick, turn_to,

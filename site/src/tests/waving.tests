@@ -1,3 +1,4 @@
+// The boarding order, and its ticks.
 import test_tabs { css, open_tab }
 import ../rules/boat { Place }
 import ../rules/helpers { car, plan_of }

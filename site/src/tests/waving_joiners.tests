@@ -1,4 +1,4 @@
-// Waving vehicles aboard at more than one port.
+// Waving joiners aboard, and what is refused once the boat has left a port.
 import test_tabs { BrowserTab, css, open_tab }
 import ../rules/helpers { car }
 import ./helpers/handling { book, click_each, dismiss_notice, hold, key_in, swap, turn_to, wave_on }

@@ -1,4 +1,4 @@
-// What each page shows of a run that has joiners.
+// Which crossing each tab shows, and who is drawn there, when the run has joiners.
 import test_tabs { BrowserTab, css, wait }
 import ../rules/helpers { joiner }
 import ./helpers/handling { book, click_each, hold, key_in, turn_to, wave_on }
@@ -102,28 +102,6 @@ test "a joiner with no lane waits at her own port, and is only left behind there
   turn_to(tab, "Bruna")
   expect on_the_quay(tab) == "" and count_on_deck(tab) == 7
   expect faded(tab).last() == "The doctor" and note_beside(tab, "The doctor") == "Left at Arnsay."
-}
-
-test "on leaving, those who have just driven off say so, and nobody is ahead of them" {
-  tab = open_with([doctor])
-  turn_to(tab, "Arnsay")
-  tab.click("Leaving")
-  for name in ["The nurse", "The school bus", "The post van"] {
-    expect note_beside(tab, name) == "Went ashore at Arnsay."
-  }
-
-  expect note_beside(tab, "The feed truck")
-    == "Stays on to Calfholm, but ahead of Erlend's tractor."
-  expect note_beside(tab, "The vet") == ""
-  tab.click("Arriving")
-  expect note_beside(tab, "The nurse") == "Boxed in at Arnsay by the feed truck."
-
-  turn_to(tab, "Bruna")
-  tab.click("Leaving")
-  expect tab.texts(css(".line:not(.ashore, .heading) .name"))
-    == ["The feed truck", "The birdwatchers", "The minister", "Mrs Flett", "Livestock trailer"]
-  expect note_beside(tab, "The oil tanker") == "Went ashore at Bruna."
-  expect note_beside(tab, "The feed truck") == ""
 }
 
 test "the summary and an island's page say who joins there" {

@@ -1,4 +1,4 @@
-// Vehicles that join the boat at an island: their bookings, and their places in the lanes.
+// Giving a lane to a vehicle that joins the boat at an island.
 import test_tabs { open_tab }
 import ./helpers/handling { amend, book, drag_above, key_in, turn_to }
 import ./helpers/opening { doctor, open_with }

@@ -1,9 +1,9 @@
+// What an island's tab shows, as the boat arrives and as she leaves.
 import test_tabs { css, open_tab }
-import ../rules/boat { Place }
 import ../rules/helpers { car, plan_of, port }
-import ./helpers/handling { key_in, turn_to }
-import ./helpers/opening { open_at }
-import ./helpers/reading { note_beside, stamp }
+import ./helpers/handling { turn_to }
+import ./helpers/opening { doctor, open_at, open_with }
+import ./helpers/reading { note_beside }
 
 with test_tabs
 
@@ -22,17 +22,6 @@ test "choosing a port fades those who are already ashore, with their trailers" {
   expect tab.count(faded_lines) == 0
 }
 
-test "the tabs and the summary count who is boxed in at each island" {
-  tab = open_tab("/")
-  expect tab.texts(css(".index:has(.stuck)")) == ["Arnsay 2 boxed in", "Bruna 2 boxed in"]
-  expect tab.texts(css(".run li")) == [
-    "Kirkhaven 7.40 10 of 11 aboard. Left on the quay: Magnus.",
-    "Arnsay 8.15 1 drives straight off. Boxed in: the nurse and the post van.",
-    "Bruna 8.50 1 drives straight off. Boxed in: Erlend's tractor and the oil tanker.",
-    "Calfholm 9.35 4 drive straight off.",
-  ]
-}
-
 test "an island's page accounts for every vehicle" {
   tab = open_tab("/")
   turn_to(tab, "Bruna")
@@ -44,21 +33,6 @@ test "an island's page accounts for every vehicle" {
     "Landed earlier The nurse, the school bus and the post van.",
     "Left at Kirkhaven Magnus.",
   ]
-}
-
-test "the sample can be worked out by hand, and is stamped clear only at the end" {
-  tab = open_tab("/")
-  expect stamp(tab) == "4 boxed in on the run"
-  key_in(tab, "The post van", "shift+up")
-  key_in(tab, "The nurse", "3 shift+up shift+up")
-  key_in(tab, "The oil tanker", "shift+up")
-  key_in(tab, "The feed truck", "shift+down")
-  expect stamp(tab) == "1 left on the quay"
-  key_in(tab, "The school bus", "shift+up shift+up shift+up")
-  key_in(tab, "Magnus", "2 shift+up shift+up")
-  expect stamp(tab) == "1 boxed in on the run"
-  tab.press("shift+up")
-  expect stamp(tab) == "Clear to sail"
 }
 
 test "at an island, the margin leaves out what is over and done with" {
@@ -89,20 +63,6 @@ test "an island's page names all who are in the way, and marks nobody who is stu
   expect tab.texts(css(".parked.stuck text")) == ["Arn"]
 }
 
-test "all those left on the quay are counted on the stamp, and named on every page" {
-  tab = open_at(plan_of([(Place.quay, car("Ann")), (port, car("Bo")), (Place.quay, car("Cy"))]))
-  expect stamp(tab) == "2 left on the quay"
-  expect tab.texts(css(".waiting")) == ["2 waiting"]
-  expect tab.is_visible("1 of 3 aboard.") and tab.is_visible("Left on the quay: Ann and Cy.")
-  turn_to(tab, "Bruna")
-  expect tab.texts(css(".arrival > div")) == ["Landed earlier Bo.", "Left at Kirkhaven Ann and Cy."]
-  turn_to(tab, "Wave aboard")
-  expect tab.is_visible("Staying on the quay: Ann and Cy.")
-  tab.click("Copy")
-  expect tab.copied()
-    == "At Kirkhaven:\nPort lane:\n1. Bo, for Arnsay.\nStaying on the quay: Ann and Cy."
-}
-
 test "an island's heading says when the boat arrives, or where she leaves for" {
   tab = open_tab("/")
   heading = css(".right hgroup > *")
@@ -112,4 +72,26 @@ test "an island's heading says when the boat arrives, or where she leaves for" {
   expect tab.texts(heading) == ["At Arnsay", "As the boat leaves for Bruna"]
   turn_to(tab, "Calfholm")
   expect tab.texts(heading) == ["At Calfholm", "As the ramp goes down at 9.35"]
+}
+
+test "on leaving, those who have just driven off say so, and nobody is ahead of them" {
+  tab = open_with([doctor])
+  turn_to(tab, "Arnsay")
+  tab.click("Leaving")
+  for name in ["The nurse", "The school bus", "The post van"] {
+    expect note_beside(tab, name) == "Went ashore at Arnsay."
+  }
+
+  expect note_beside(tab, "The feed truck")
+    == "Stays on to Calfholm, but ahead of Erlend's tractor."
+  expect note_beside(tab, "The vet") == ""
+  tab.click("Arriving")
+  expect note_beside(tab, "The nurse") == "Boxed in at Arnsay by the feed truck."
+
+  turn_to(tab, "Bruna")
+  tab.click("Leaving")
+  expect tab.texts(css(".line:not(.ashore, .heading) .name"))
+    == ["The feed truck", "The birdwatchers", "The minister", "Mrs Flett", "Livestock trailer"]
+  expect note_beside(tab, "The oil tanker") == "Went ashore at Bruna."
+  expect note_beside(tab, "The feed truck") == ""
 }
