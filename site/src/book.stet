@@ -10,7 +10,7 @@ import ./rules/plans {
   AmendRefusal, Booking, Move, MoveRefusal, Plan, StrikeOutRefusal, SwapRefusal,
 }
 import ./rules/sample
-import ./rules/skipper
+import ./rules/skipper/notice
 import ./rules/vehicles { Vehicle }
 import ./rules/words
 
@@ -134,7 +134,7 @@ pub fn ask_the_skipper() {
   before = copy @plan
   stopped_short = write(:ask_the_skipper).skipper_stopped_short
   toasts.show(
-    skipper.explain(before, @plan, stopped_short: stopped_short),
+    notice.explain(before, @plan, stopped_short: stopped_short),
     kind: :success,
     duration: 12s,
   )

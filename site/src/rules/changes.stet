@@ -3,6 +3,7 @@
 import ./boarding { Tick }
 import ./plans { Move, Plan, keeps_waved }
 import ./skipper
+import ./skipper/proposals
 import ./vehicles { Vehicle }
 
 // How much the eraser rubs out. The ticks go in every case.
@@ -78,7 +79,7 @@ pub fn make(edit plan: Plan, change: Change) -> Outcome {
     :ask_the_skipper => {
       proposal = skipper.propose(plan)
       skipper_stopped_short = proposal.stopped_short
-      if skipper.improve(plan, proposal) is some(better) { plan = better }
+      if proposals.carry_out(plan, proposal) is some(better) { plan = better }
     }
     :erase(erasure) => erase(edit plan, erasure)
     :wave_on(id) => plan.wave_on(id)

@@ -1,20 +1,23 @@
-import ./boat { Island, Place }
+import ./boat { Island, Lane, Meters, Place }
 import ./helpers {
   Entry, car, joiner, middle, names_in, plan_of, plan_of_visitors, plan_of_what_fits, port,
   starboard, with_ticks,
 }
+import ./plans { Booking }
 import ./sample
+import ./skipper/notice { explain }
+import ./skipper/proposals { carry_out }
 import ./unloading
 import ./vehicles { Vehicle }
 
-fn after_asking(plan: Plan) -> Plan { improve(plan, propose(plan)) else plan }
+fn after_asking(plan: Plan) -> Plan { carry_out(plan, propose(plan)) else plan }
 
 test "the sample is solved with two changes of lane, and then left alone" {
   plan = after_asking(sample.awkward_load())
   expect names_in(plan, port) == "the school bus, Erlend's tractor, the feed truck"
   expect names_in(plan, middle) == "Magnus, the oil tanker, the birdwatchers, the minister"
   expect names_in(plan, starboard) == "the nurse, the post van, the vet, Mrs Flett"
-  expect improve(plan, propose(plan)) is none
+  expect carry_out(plan, propose(plan)) is none
 }
 
 test "a vehicle that can't fit doesn't hold up those behind it on the quay" {

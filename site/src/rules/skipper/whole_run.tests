@@ -1,10 +1,10 @@
 import random
-import ./boat { Island, Place }
-import ./boarding
-import ./helpers { Entry, car, ordinary_load, plan_of_what_fits, plan_with_joiners }
-import ./skipper
+import ../boat { Island, Place }
+import ../boarding
+import ../helpers { Entry, car, ordinary_load, plan_of_what_fits, plan_with_joiners }
+import ../skipper
 
-fn after(plan: Plan, proposal: Proposal) -> Plan { skipper.improve(plan, proposal) else plan }
+fn after(plan: Plan, proposal: Proposal) -> Plan { proposals.carry_out(plan, proposal) else plan }
 
 // Acts out the run for one lane, whose vehicles are given in the order in which they drive on.
 // Returns how many get stuck, or none if they don't fit.

@@ -1,19 +1,17 @@
 // How the skipper shares out the lanes when some vehicles join at an island. With three crossings
 // to fill, there are too many ways to keep them all. So she follows one at a time, and drops it as
 // soon as it can't fit or can't beat the best that she has.
-import ./boat { Lane, Meters, Port }
-import ./plans { Booking, Plan, length_taken }
-import ./unloading
-import ./vehicles { Vehicle }
+import ../boat { Lane, Meters, Port }
+import ../plans { Booking, Plan, length_taken }
+import ../unloading
+import ../vehicles { Vehicle }
+import ./proposals { Proposal }
 
 // With up to this many bookings, she tries for as long as it takes.
 const always_best_up_to = 14
 
 // With more, she has this many tries to make room, and as many again to better the deck.
 const usual_tries = 2_000_000
-
-// `placed` has those who are still to board, each with the lane that she would give it.
-pub data Proposal { placed: List<Booking>, stopped_short: Bool = false }
 
 // What it costs to put a vehicle in a lane, without and with one there that makes the whole run.
 data Choice { lane: Lane, cost: Int = 0, cost_behind_through: Int = 0 }
