@@ -26,8 +26,13 @@ pub spec fn held_up_by(plan: Plan, booking: Booking) -> [Booking] {
 
 pub spec fn gets_stuck(plan: Plan, booking: Booking) -> Bool { blockers_of(plan, booking).size > 0 }
 
-pub fn stays_longer(booking: Booking, other: Booking) -> Bool {
+fn stays_longer(booking: Booking, other: Booking) -> Bool {
   booking.vehicle.island.call > other.vehicle.island.call
+}
+
+// Whether a vehicle would be boxed in if it stood in a lane behind those of `others` who are there.
+pub fn would_be_boxed_in(booking: Booking, lane: Lane, others: [Booking]) -> Bool {
+  others.any(it => it.place == :aboard(lane) and stays_longer(it, booking))
 }
 
 // Whether a vehicle has landed, or was left at an earlier port. One that was boxed in is taken to

@@ -5,9 +5,9 @@ import ../plans { Booking, Plan }
 import ../unloading
 import ./proposals { Proposal }
 
-// One way to share out the vehicles so far. `room` is what's left in each lane, `lane` is where the
-// latest vehicle went, and `previous` is the position of the way that this one builds on.
-data Way {
+// The deck with the vehicles so far on it. `room` is what's left in each lane, `lane` is where the
+// latest vehicle went, and `previous` is the position of the deck that this one builds on.
+data Deck {
   room: [Meters; 3],
   boxed_in: Int = 0,
   lane_changes: Int = 0,
@@ -15,26 +15,25 @@ data Way {
   previous: Size = 0,
 }
 
-fn Way.cost(self) -> (Int, Int) { (@boxed_in, @lane_changes) }
+fn Deck.cost(self) -> (Int, Int) { (@boxed_in, @lane_changes) }
 
-data Round { booking: Booking, ways: List<Way> }
+// The decks that there can be once a vehicle has been added.
+data Round { booking: Booking, decks: List<Deck> }
 
-// Of the ways that leave the same room, only the one that costs least is kept. So the lanes'
+// Of the decks that leave the same room, only the one that costs least is kept. So the lanes'
 // lengths limit their number, however many vehicles there are.
-fn ways_to_add(booking: Booking, earlier: [Way], waved: [Booking]) -> List<Way> {
+fn decks_with(booking: Booking, earlier: [Deck], waved: [Booking]) -> List<Deck> {
   length = booking.vehicle.full_length()
   lanes = Lane.all.filter(lane => booking.vehicle.is_low_enough_for(lane))
 
   // The rest go in island order, so only a waved vehicle can be in its way.
-  blocked = lanes.filter(lane => {
-    waved.any(it => it.place == :aboard(lane) and unloading.stays_longer(it, booking))
-  })
+  blocked = lanes.filter(lane => unloading.would_be_boxed_in(booking, lane, waved))
 
-  var best = Map<[Meters; 3], Way>()
-  for previous, way in earlier {
+  var best = Map<[Meters; 3], Deck>()
+  for previous, deck in earlier {
     for lane in lanes {
-      if way.room[Int(lane)] < length { continue }
-      var next = Way { ..way, lane, previous }
+      if deck.room[Int(lane)] < length { continue }
+      var next = Deck { ..deck, lane, previous }
       next.room[Int(lane)] -= length
       if blocked.has(lane) { next.boxed_in += 1 }
       if booking.place != :aboard(lane) { next.lane_changes += 1 }
@@ -53,8 +52,8 @@ fn room_behind(waved: [Booking], lane: Lane) -> Meters {
 fn search(plan: Plan) -> List<Round> {
   waved = plan.bookings.filter(it => plan.is_waved(it.id))
   var rounds = List<Round>()
-  var ways: List<Way> = [
-    Way {
+  var decks: List<Deck> = [
+    Deck {
       room: [
         room_behind(waved, :port),
         room_behind(waved, :middle),
@@ -64,27 +63,27 @@ fn search(plan: Plan) -> List<Round> {
   ]
   for booking in plan.bookings.sorted_by(it => it.place == :quay) {
     if plan.is_waved(booking.id) { continue }
-    next_ways = ways_to_add(booking, ways, waved)
-    if next_ways.is_empty() { continue }
-    ways = next_ways
-    rounds.push(Round { booking, ways })
+    next_decks = decks_with(booking, decks, waved)
+    if next_decks.is_empty() { continue }
+    decks = next_decks
+    rounds.push(Round { booking, decks })
   }
 
   rounds
 }
 
-// Follows the best of the last ways back, to find each vehicle's lane.
+// Follows the best of the last decks back, to find each vehicle's lane.
 fn choose_lanes(rounds: [Round]) -> List<Booking> {
   claim every it in result { it.place != :quay }
 
   last = rounds.last() else return []
-  least = last.ways.map(way => way.cost()).min()
-  var at = last.ways.find_where(way => way.cost() == least) else panic("a round has a way")
+  least = last.decks.map(deck => deck.cost()).min()
+  var at = last.decks.find_where(deck => deck.cost() == least) else panic("a round has a deck")
   var placed = List<Booking>()
   for _, round in reverse rounds {
-    way = round.ways[at]
-    placed.push(Booking { ..round.booking, place: :aboard(way.lane) })
-    at = way.previous
+    deck = round.decks[at]
+    placed.push(Booking { ..round.booking, place: :aboard(deck.lane) })
+    at = deck.previous
   }
 
   placed.reversed()

@@ -51,8 +51,7 @@ fn rider_for(booking: Booking, cost_in: fn(Lane) -> Choice) -> Rider {
 fn choice(plan: Plan, waved: [Booking], booking: Booking, lane: Lane) -> Choice {
   change = if booking.place == :quay or booking.place == :aboard(lane) { 0 } else { 1 }
   boxed_in = change + plan.bookings.size + 1
-  is_blocked = waved.any(it => it.place == :aboard(lane) and unloading.stays_longer(it, booking))
-  cost = if is_blocked { boxed_in } else { change }
+  cost = if unloading.would_be_boxed_in(booking, lane, waved) { boxed_in } else { change }
 
   // Each port's vehicles go in island order. So unless it's waved, only one that makes the whole
   // run can be in anyone's way, and only in that of one from Arnsay to Bruna.
@@ -78,10 +77,16 @@ fn crossing(port: Port, waved: [Booking], riders: [Rider]) -> Crossing {
   Crossing { room, spare: room.sum() - lengths.sum(), shortest: lengths.min() else 0.0 }
 }
 
-data Way { cost: Int = 0, lanes: List<(Int, Lane)> = [] }
+// A lane for each of some riders, by id, and what those lanes cost in all.
+data Sharing { cost: Int = 0, lanes: List<(Int, Lane)> = [] }
 
-// The first group has those who make several crossings, and then there's a group for each crossing
-// of those who make it alone. Once the first is placed, the others can be solved one by one.
+// Group 0 has those who make several crossings. After it comes a group for each crossing, in the
+// order of the run, of those who make that one alone.
+fn Rider.group(self) -> Int {
+  if @to - @from > 1 { 0 } else { 1 + @from }
+}
+
+// Once the first group is placed, the others share no crossing, and can be solved one by one.
 fn in_groups(riders: [Rider]) -> List<List<Rider>> {
   var groups = List.filled(1 + Port.all.size, List<Rider>())
 
@@ -89,7 +94,7 @@ fn in_groups(riders: [Rider]) -> List<List<Rider>> {
   for next in riders.sorted_by(
     it => (it.from - it.to, -it.length.units, it.choices.size, it.from)
   ) {
-    edit group = groups[if next.to - next.from > 1 { 0 } else { next.to }]
+    edit group = groups[next.group()]
     is_twin = group.last() is some(last) and last.is_like(next)
     group.push(Rider { ..next, is_twin })
   }
@@ -114,7 +119,7 @@ fn Search.can_go_on(self, rider: Rider, lane: Lane) -> Bool {
   true
 }
 
-// The cheapest way under `limit` to place a group's riders from `at` on, and after the first group
+// The cheapest sharing under `limit` of a group's riders from `at` on, and after the first group of
 // all the others. `chosen` is which of its choices the rider before took.
 fn Search.cheapest(
   edit self,
@@ -123,11 +128,12 @@ fn Search.cheapest(
   at: Int,
   chosen: Int,
   take limit: Int,
-) -> Way? {
-  rider = groups[group].get(at) else return if group == 0 { @finish(groups, limit) } else { Way {} }
+) -> Sharing? {
+  rider = groups[group].get(at)
+    else return if group == 0 { @finish(groups, limit) } else { Sharing {} }
 
   // Swapping twins changes nothing, so they're only tried one way round.
-  var best: Way? = none
+  var best: Sharing? = none
   for index in (if rider.is_twin { chosen } else { 0 })..rider.choices.size {
     lane = rider.choices[index].lane
     cost = rider.choices[index].cost_with(@through[Int(lane)] > 0)
@@ -143,18 +149,18 @@ fn Search.cheapest(
 
     @add(rider, lane, -1)
 
-    var way = rest else continue
-    way.cost += cost
-    way.lanes.push((rider.id, lane))
-    limit = way.cost
-    best = way
+    var sharing = rest else continue
+    sharing.cost += cost
+    sharing.lanes.push((rider.id, lane))
+    limit = sharing.cost
+    best = sharing
   }
 
   best
 }
 
-fn Search.finish(edit self, groups: [List<Rider>], limit: Int) -> Way? {
-  var whole = Way {}
+fn Search.finish(edit self, groups: [List<Rider>], limit: Int) -> Sharing? {
+  var whole = Sharing {}
   for group in 1..groups.size {
     part = try @cheapest(groups, group, 0, 0, limit - whole.cost)
     whole.cost += part.cost
@@ -183,13 +189,19 @@ fn share_out(
   }
 
   if limit == 0 or search.crossings.any(it => it.is_hopeless()) { return none }
-  way = search.cheapest(in_groups(riders), 0, 0, 0, limit)
+  sharing = search.cheapest(in_groups(riders), 0, 0, 0, limit)
   tries = search.tries_left
-  lanes = Map.of((try way).lanes, it => it)
+  lanes = Map.of((try sharing).lanes, it => it)
   bookings.map(it => Booking {
     ..it,
-    place: :aboard(lanes.get(it.id) else panic("a way places all")),
+    place: :aboard(lanes.get(it.id) else panic("a sharing places all")),
   })
+}
+
+// Gives the bookings the first lanes that it finds room in. Every lane costs 0 here, so the first
+// sharing that fits is under a limit of 1, and as nothing can be cheaper, the search ends there.
+fn fit_anyhow(bookings: [Booking], waved: [Booking], edit tries: Int) -> List<Booking>? {
+  share_out(bookings, waved, 1, edit tries, (_, lane) => Choice { lane, cost: 0 })
 }
 
 fn lane_with_room(waved: [Booking], placed: [Booking], vehicle: Vehicle) -> Lane? {
@@ -217,8 +229,7 @@ fn make_room(plan: Plan, waved: [Booking], take tries: Int) -> Proposal {
     // One that's hard to place mustn't use up the tries of all those behind it.
     var share = tries / 3
     tries -= share
-    if share_out(copy placed + [booking], waved, 1, edit share, (_, lane) => Choice { lane })
-        is some(found) {
+    if fit_anyhow(copy placed + [booking], waved, edit share) is some(found) {
       placed = found
     } else if share == 0 {
       stopped_short = true
