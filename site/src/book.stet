@@ -4,7 +4,7 @@ import extra/undo
 import widgets/toasts
 import ./news
 import ./rules/boarding { Tick }
-import ./rules/changes { Change, Outcome, Step }
+import ./rules/changes { Change, Outcome, UndoStep }
 import ./rules/moves
 import ./rules/plans {
   AmendRefusal, Booking, Move, MoveRefusal, Plan, StrikeOutRefusal, SwapRefusal,
@@ -14,7 +14,7 @@ import ./rules/skipper/notice
 import ./rules/vehicles { Vehicle }
 import ./rules/words
 
-var history = undo.History<Step>.new()
+var history = undo.History<UndoStep>.new()
 
 // The bookings as this tab's latest step left them.
 var last_written = List<Booking>()
@@ -50,7 +50,7 @@ fn follow_other_tab() {
 
 fn save(change: Change) -> Outcome { @saved.change(it => changes.make(edit it, change)) }
 
-fn retrace(step: Step) -> Step {
+fn retrace(step: UndoStep) -> UndoStep {
   way_back = @saved.change(it => changes.retrace(edit it, step))
   @last_written = @plan.bookings
   way_back
@@ -157,10 +157,10 @@ pub fn start_again(fresh: Plan) {
 
 // A copy of the history is asked for the step, so that one that's refused stays where it is.
 pub fn step_back() {
-  var steps = copy @history, step = Step.to(@plan)
+  var steps = copy @history, step = UndoStep.to(@plan)
   if not steps.undo(edit step) { return }
   step = retrace(step) catch refusal {
-    toasts.show("Not undone. {words.step_refusal(refusal)}", duration: 7s)
+    toasts.show("Not undone. {words.undo_refusal(refusal)}", duration: 7s)
     return
   }
 
@@ -169,10 +169,10 @@ pub fn step_back() {
 }
 
 pub fn step_forward() {
-  var steps = copy @history, step = Step.to(@plan)
+  var steps = copy @history, step = UndoStep.to(@plan)
   if not steps.redo(edit step) { return }
   step = retrace(step) catch refusal {
-    toasts.show("Not redone. {words.step_refusal(refusal)}", duration: 7s)
+    toasts.show("Not redone. {words.undo_refusal(refusal)}", duration: 7s)
     return
   }
 

@@ -23,9 +23,9 @@ pub type Change =
 
 // The plan that Undo or Redo goes back to. Only the eraser's steps bring back ticks, and they have
 // `ticks_left`, which are the ticks that they have to find.
-pub type Step { pub readonly plan: Plan, pub readonly ticks_left: List<Int>? }
+pub type UndoStep { pub readonly plan: Plan, pub readonly ticks_left: List<Int>? }
 
-pub fn Step.to(plan: Plan) -> Step { Step { plan, ticks_left: none } }
+pub fn UndoStep.to(plan: Plan) -> UndoStep { UndoStep { plan, ticks_left: none } }
 
 fn erase(edit plan: Plan, erasure: Erasure) {
   plan.rub_out_ticks()
@@ -39,7 +39,7 @@ fn erase(edit plan: Plan, erasure: Erasure) {
 }
 
 // `undo` is the step that would take the change back.
-pub data Outcome { undo: Step, skipper_stopped_short: Bool }
+pub data Outcome { undo: UndoStep, skipper_stopped_short: Bool }
 
 pub fn make(edit plan: Plan, change: Change) -> Outcome {
   claim if fails { identical(plan, old plan) }
@@ -87,12 +87,12 @@ pub fn make(edit plan: Plan, change: Change) -> Outcome {
     :adopt_ticks(ticks) => boarding.adopt_ticks(edit plan, ticks)
   }
 
-  undo = Step { plan: before, ticks_left: if change is :erase(_) { plan.ticks } else { none } }
+  undo = UndoStep { plan: before, ticks_left: if change is :erase(_) { plan.ticks } else { none } }
   Outcome { undo, skipper_stopped_short }
 }
 
 // Undoes or redoes a step, and returns the one that leads back again.
-pub fn retrace(edit plan: Plan, step: Step) -> Step {
+pub fn retrace(edit plan: Plan, step: UndoStep) -> UndoStep {
   claim if fails { identical(plan, old plan) }
   claim if succeeds {
     plan.bookings == step.plan.bookings and result.plan == old plan
@@ -110,9 +110,9 @@ pub fn retrace(edit plan: Plan, step: Step) -> Step {
   before = copy plan
   left = step.ticks_left else {
     plan.restore(step.plan)
-    return Step.to(before)
+    return UndoStep.to(before)
   }
 
   plan.restore_with_ticks(step.plan, left)
-  Step { plan: before, ticks_left: plan.ticks }
+  UndoStep { plan: before, ticks_left: plan.ticks }
 }

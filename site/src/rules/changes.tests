@@ -1,7 +1,7 @@
 import ./boat { Place }
 import ./helpers { car, joiner, middle, names_in, plan_of, port, with_ticks }
 import ./moves
-import ./plans { StepRefusal }
+import ./plans { UndoRefusal }
 
 fn deck() -> Plan {
   plan_of([(port, car("Ann")), (port, car("Bo")), (middle, car("Cy"))])
@@ -17,7 +17,7 @@ test "Undo is refused if it would move a waved vehicle, or put another ahead of 
   step = make(edit plan, change).undo
   plan.wave_on(id)
   before = copy plan
-  expect retrace(edit plan, step) fails StepRefusal.waved([_])
+  expect retrace(edit plan, step) fails UndoRefusal.waved([_])
   expect plan == before
 }
 
@@ -41,9 +41,9 @@ test "the eraser's ticks come back in their order, and only go again while they'
   expect plan.bookings == deck().bookings and plan.ticks == [3, 1]
 
   plan.wave_on(2)
-  expect retrace(edit plan, redo) fails StepRefusal.waved([_])
+  expect retrace(edit plan, redo) fails UndoRefusal.waved([_])
   for _ in 0..2 { plan.back_one() }
-  expect retrace(edit plan, redo) fails StepRefusal.tick_taken_back
+  expect retrace(edit plan, redo) fails UndoRefusal.tick_taken_back
   plan.wave_on(1)
   _ = retrace(edit plan, redo)
   expect plan.ticks.is_empty()
@@ -53,7 +53,7 @@ test "Undo and Redo give no lane to a vehicle that the boat has left behind" {
   var plan = plan_of([(port, car("Ann")), (each(port, middle), joiner("Bo", :arnsay))])
   step = make(edit plan, each(Change.strike_out(1), Change.move(Move { id: 1, to: :quay }))).undo
   plan.wave_on(2)
-  expect retrace(edit plan, step) fails StepRefusal.boat_has_left(_)
+  expect retrace(edit plan, step) fails UndoRefusal.boat_has_left(_)
   plan.back_one()
   _ = retrace(edit plan, step)
   expect plan.find(1)?.place == port
@@ -99,7 +99,7 @@ fn spots(plan: Plan, ids: [Int]) -> List<(Place, List<Int>)?> {
 }
 
 // A step, with the ticks before and after it if it was the eraser's.
-data Remembered { step: Step, swap: (List<Int>, List<Int>)? }
+data Remembered { step: UndoStep, swap: (List<Int>, List<Int>)? }
 
 fn expect_to_retrace(
   edit plan: Plan,

@@ -70,7 +70,7 @@ pub fn for_drop(plan: Plan, drop: nesting.Move) -> Move? {
 }
 
 // Forward is toward the bow, and up the outline. `across` goes by a number of lanes.
-pub type Step = forward | aft | across(Int) | send(Place)
+pub type Direction = forward | aft | across(Int) | send(Place)
 
 // A step past the end of a lane carries on into the next one in the outline.
 fn along(plan: Plan, booking: Booking, offset: Int) -> Move? {
@@ -92,11 +92,11 @@ fn to_the_end(booking: Booking, place: Place?) -> Move? {
 }
 
 // With nowhere to go that way, the vehicle stays put.
-pub fn for_step(plan: Plan, booking: Booking, step: Step) -> Move {
+pub fn for_direction(plan: Plan, booking: Booking, direction: Direction) -> Move {
   claim result.id == booking.id
-  claim if step is :send(place) { result.to == place }
+  claim if direction is :send(place) { result.to == place }
 
-  move = match step {
+  move = match direction {
     :forward => along(plan, booking, -1)
     :aft => along(plan, booking, 1)
     :across(offset) => to_the_end(booking, place_beyond(booking.place, offset))

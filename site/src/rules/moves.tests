@@ -35,8 +35,13 @@ test "a move to where a vehicle already stands changes nothing" {
 
 test "a step off either end of the outline goes nowhere" {
   plan = plan_of([(port, car("First")), (Place.quay, car("Last"))])
-  (at, step) = each((0, Step.forward), (0, Step.across(-1)), (1, Step.aft), (1, Step.across(1)))
-  expect changes_nothing(plan, for_step(plan, plan.bookings[at], step))
+  (at, direction) = each(
+    (0, Direction.forward),
+    (0, Direction.across(-1)),
+    (1, Direction.aft),
+    (1, Direction.across(1)),
+  )
+  expect changes_nothing(plan, for_direction(plan, plan.bookings[at], direction))
 }
 
 // The model of an outline is a list of ids under each of these headings.
@@ -47,8 +52,8 @@ fn ids_by_heading(plan: Plan) -> List<List<Int>> {
 }
 
 // Gives the heading and the position that a step leads to, or none if it leads nowhere.
-fn destination(lists: [List<Int>], from: Int, at: Int, step: Step) -> (Int, Int)? {
-  to = match step {
+fn destination(lists: [List<Int>], from: Int, at: Int, direction: Direction) -> (Int, Int)? {
+  to = match direction {
     :forward if at > 0 => return (from, at - 1)
     :forward => from - 1
     :aft if at + 1 < lists[from].size => return (from, at + 1)
@@ -58,7 +63,7 @@ fn destination(lists: [List<Int>], from: Int, at: Int, step: Step) -> (Int, Int)
   }
 
   list = try lists.get(to)
-  if to == from { none } else if step == :aft { (to, 0) } else { (to, list.size) }
+  if to == from { none } else if direction == :aft { (to, 0) } else { (to, list.size) }
 }
 
 // Expects a move to do what taking an id from one plain list and putting it in another would, if
@@ -84,12 +89,12 @@ type Load = List<Entry> where it.size <= 10
 
 test "each key moves each vehicle as it would in plain lists" (load: Load) {
   plan = plan_with_joiners(load)
-  arrows: List<Step> = [:forward, :aft, :across(-1), :across(1)]
-  for step in arrows + headings.map(place => Step.send(place)) {
+  arrows: List<Direction> = [:forward, :aft, :across(-1), :across(1)]
+  for direction in arrows + headings.map(place => Direction.send(place)) {
     for from, place in headings {
       for at, booking in plan.queue(place) {
-        to = destination(ids_by_heading(plan), from, at, step) else (from, at)
-        expect_to_land(plan, for_step(plan, booking, step), (from, at), to)
+        to = destination(ids_by_heading(plan), from, at, direction) else (from, at)
+        expect_to_land(plan, for_direction(plan, booking, direction), (from, at), to)
       }
     }
   }

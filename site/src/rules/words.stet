@@ -2,7 +2,7 @@
 import unicode
 import ./boat { Meters, Place, Port }
 import ./plans {
-  AmendRefusal, Booking, Hindrance, Misfit, Move, MoveRefusal, Plan, StepRefusal, SwapRefusal,
+  AmendRefusal, Booking, Hindrance, Misfit, Move, MoveRefusal, Plan, SwapRefusal, UndoRefusal,
 }
 import ./vehicles { Vehicle }
 
@@ -120,7 +120,7 @@ pub fn amend_refusal(vehicle: Vehicle, reason: AmendRefusal) -> Text {
   }
 }
 
-pub fn step_refusal(reason: StepRefusal) -> Text {
+pub fn undo_refusal(reason: UndoRefusal) -> Text {
   match reason {
     :waved(waved) => already_aboard(waved)
     :boat_has_left(booking) => sailed_without(booking.vehicle)

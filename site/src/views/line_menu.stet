@@ -4,7 +4,7 @@ import widgets/menus { ContextMenu, MenuItem, Submenu }
 import ../book
 import ../bookmark
 import ../rules/boat
-import ../rules/moves { Step }
+import ../rules/moves { Direction }
 import ../rules/plans { Booking, Move }
 import ../rules/words
 import ./booking_slip
@@ -62,12 +62,16 @@ pub view LineMenu() {
     popup_label="Options"
     on.close={@open_for = none}
   >
-    <StepItem booking={booking} step={:forward} label="Move up"/>
-    <StepItem booking={booking} step={:aft} label="Move down"/>
+    <MoveItem booking={booking} direction={:forward} label="Move up"/>
+    <MoveItem booking={booking} direction={:aft} label="Move down"/>
     <hr/>
     for i, place in boat.places key i {
       if place == booking.place { continue }
-      <StepItem booking={booking} step={:send(place)} label="Send to {words.place_name(place)}"/>
+      <MoveItem
+        booking={booking}
+        direction={:send(place)}
+        label="Send to {words.place_name(place)}"
+      />
     }
     <SwapItem booking={booking}/>
     <hr/>
@@ -76,8 +80,8 @@ pub view LineMenu() {
   </ContextMenu>
 }
 
-view StepItem(booking: Booking, step: Step, label: Str) {
-  move = moves.for_step(book.plan, booking, step)
+view MoveItem(booking: Booking, direction: Direction, label: Str) {
+  move = moves.for_direction(book.plan, booking, direction)
 
   <MenuItem disabled={moves.changes_nothing(book.plan, move)} on.click={make_move(move)}>
     {label}

@@ -2,7 +2,7 @@
 import browser
 import ../book
 import ../bookmark
-import ../rules/moves { Step }
+import ../rules/moves { Direction }
 
 // The tree goes to the line whose name is typed, and begins a new name after this long.
 const pause = 750ms
@@ -14,7 +14,7 @@ action typing_a_name() {
   await sleep(pause)
 }
 
-table step_for(key: Str, has_shift: Bool) -> Step? {
+table direction_for(key: Str, has_shift: Bool) -> Direction? {
   "ArrowUp"    | true => :forward
   "ArrowDown"  | true => :aft
   "ArrowLeft"  | true => :across(-1)
@@ -32,7 +32,7 @@ fn is_part_of_a_name(key: browser.KeyboardEvent) -> Bool {
 
   is_character = key.key.char_count() == 1
   if typing_a_name.running { return is_character or key.key is "Backspace" | "Dead" }
-  is_character and key.key != " " and step_for(key.key, key.shift_key) is none
+  is_character and key.key != " " and direction_for(key.key, key.shift_key) is none
 }
 
 fn chooses_a_line(key: Str) -> Bool {
@@ -51,10 +51,12 @@ fn press(key: browser.KeyboardEvent) {
   // These chords are the browser's. Alt with Shift is how the tree moves a line, so it's taken
   // over.
   if key.ctrl_key or key.meta_key or (key.alt_key and not key.shift_key) { return }
-  step = step_for(key.key, key.shift_key) else return
+  direction = direction_for(key.key, key.shift_key) else return
   key.prevent_default()
   key.stop_propagation()
-  if bookmark.chosen is some(booking) { book.make_move(moves.for_step(book.plan, booking, step)) }
+  if bookmark.chosen is some(booking) {
+    book.make_move(moves.for_direction(book.plan, booking, direction))
+  }
 }
 
 // The tree's own keys can't take a line from one branch into the next, so these are heard first.

@@ -2,7 +2,7 @@
 part of plans
 
 // Why Undo or Redo is refused. `waved` has those whose ticks are in the way.
-pub type StepRefusal = waved(List<Booking>) | boat_has_left(Booking) | tick_taken_back
+pub type UndoRefusal = waved(List<Booking>) | boat_has_left(Booking) | tick_taken_back
 
 // Whether `others` would lose a waved vehicle, change its lane or port, or put a later one ahead.
 fn is_displaced(waved: Booking, others: [Booking], ticks: [Int]) -> Bool {
@@ -24,9 +24,9 @@ pub fn Plan.restore(edit self, other: Plan) {
   claim if fails { identical(self, old self) } else { @bookings == other.bookings }
 
   late = other.bookings.first_where(it => @is_too_late(it, it.place))
-  if late is some(booking) { fail StepRefusal.boat_has_left(booking) }
+  if late is some(booking) { fail UndoRefusal.boat_has_left(booking) }
   displaced = @bookings.filter(it => @is_waved(it.id) and is_displaced(it, other.bookings, @ticks))
-  if not displaced.is_empty() { fail StepRefusal.waved(displaced) }
+  if not displaced.is_empty() { fail UndoRefusal.waved(displaced) }
   @bookings = other.bookings
   @next_id = max(@next_id, other.next_id)
 }
@@ -39,7 +39,7 @@ pub fn Plan.restore_with_ticks(edit self, other: Plan, left: [Int]) {
 
   if @ticks != left {
     since = @bookings.filter(it => @ticks.find(it.id) is some(turn) and left.get(turn) != it.id)
-    fail if since.is_empty() { StepRefusal.tick_taken_back } else { StepRefusal.waved(since) }
+    fail if since.is_empty() { UndoRefusal.tick_taken_back } else { UndoRefusal.waved(since) }
   }
 
   @bookings = other.bookings
