@@ -1,10 +1,10 @@
 // What is written in the book, and the ways to change it.
 import storage
-import extra/undo
 import widgets/toasts
+import ./history { Travel }
 import ./news
 import ./rules/boarding { Tick }
-import ./rules/changes { Change, Outcome, UndoStep }
+import ./rules/changes { Change, Outcome }
 import ./rules/moves
 import ./rules/plans {
   AmendRefusal, Booking, Move, MoveRefusal, Plan, StrikeOutRefusal, SwapRefusal,
@@ -14,17 +14,10 @@ import ./rules/skipper/notice
 import ./rules/vehicles { Vehicle }
 import ./rules/words
 
-var history = undo.History<UndoStep>.new()
-
-// The bookings as this tab's latest step left them.
-var last_written = List<Booking>()
-
 live saved = storage.slot("plan", sample.awkward_load(), on.outside_change: follow_other_tab())
 live old_ticks = storage.slot("ticks", List<Tick>())
 
 pub live plan = @saved.value
-pub live can_undo = @history.can_undo()
-pub live can_redo = @history.can_redo()
 
 task fall_back_on_the_sample {
   run while @saved.is_unreadable
@@ -43,25 +36,14 @@ task adopt_old_ticks {
 
 fn forget_old_ticks() { @old_ticks.set([]) }
 
-// Once another tab has changed the bookings, an Undo here would erase its work. Its ticks are safe.
-fn follow_other_tab() {
-  if @plan.bookings != @last_written { @history.clear() }
-}
+fn follow_other_tab() { history.follow_other_tab(@plan.bookings) }
 
 fn save(change: Change) -> Outcome { @saved.change(it => changes.make(edit it, change)) }
-
-fn retrace(step: UndoStep) -> UndoStep {
-  way_back = @saved.change(it => changes.retrace(edit it, step))
-  @last_written = @plan.bookings
-  way_back
-}
 
 // Makes a change as one step that can be undone.
 fn write(change: Change) -> ignorable Outcome {
   outcome = save(change)
-  if @plan == outcome.undo.plan { return outcome }
-  @history.record(outcome.undo)
-  @last_written = @plan.bookings
+  if @plan != outcome.undo.plan { history.record_change(outcome.undo, @plan.bookings) }
   outcome
 }
 
@@ -79,6 +61,8 @@ fn try_to_write(change: Change, vehicle: Vehicle) -> Text? {
   none
 }
 
+fn show_refusal(text: Str) { toasts.show(text, duration: 7s) }
+
 // These aren't steps for Undo, which would take back a tick.
 pub fn wave_on(booking: Booking) { _ = save(:wave_on(booking.id)) }
 
@@ -88,22 +72,17 @@ pub fn make_move(move: Move) {
   booking = @plan.find(move.id) else return
   if moves.changes_nothing(@plan, move) { return }
   if moves.is_held_in_order(@plan, move) {
-    toasts.show("Not moved. {words.held_in_order(booking.vehicle)}", duration: 7s)
-    return
+    return show_refusal("Not moved. {words.held_in_order(booking.vehicle)}")
   }
 
-  if try_to_write(:move(move), booking.vehicle) is some(refusal) {
-    toasts.show(refusal, duration: 7s)
-    return
-  }
+  if try_to_write(:move(move), booking.vehicle) is some(refusal) { return show_refusal(refusal) }
 
   news.announce(words.move_made(@plan, booking.vehicle, move))
 }
 
 pub fn swap(first: Booking, second: Booking) {
   if try_to_write(:swap(first.id, second.id), first.vehicle) is some(refusal) {
-    toasts.show(refusal, duration: 7s)
-    return
+    return show_refusal(refusal)
   }
 
   news.announce(words.swap_made(@plan, first, second))
@@ -123,8 +102,7 @@ pub fn amend(id: Int, vehicle: Vehicle) -> Text? {
 
 pub fn strike_out(booking: Booking) {
   if try_to_write(:strike_out(booking.id), booking.vehicle) is some(refusal) {
-    toasts.show(refusal, duration: 7s)
-    return
+    return show_refusal(refusal)
   }
 
   news.announce("Struck out {booking.vehicle.name}.")
@@ -155,27 +133,16 @@ pub fn start_again(fresh: Plan) {
   news.announce("Started again.")
 }
 
-// A copy of the history is asked for the step, so that one that's refused stays where it is.
-pub fn step_back() {
-  var steps = copy @history, step = UndoStep.to(@plan)
-  if not steps.undo(edit step) { return }
-  step = retrace(step) catch refusal {
-    toasts.show("Not undone. {words.undo_refusal(refusal)}", duration: 7s)
-    return
+fn retrace(travel: Travel) {
+  step = history.next_step(travel) else return
+  way_back = @saved.change(it => changes.retrace(edit it, step)) catch refusal {
+    return show_refusal("{travel.refused} {words.undo_refusal(refusal)}")
   }
 
-  @history.undo(edit step)
-  news.announce("Undone.")
+  history.record_travel(travel, way_back, @plan.bookings)
+  news.announce(travel.done)
 }
 
-pub fn step_forward() {
-  var steps = copy @history, step = UndoStep.to(@plan)
-  if not steps.redo(edit step) { return }
-  step = retrace(step) catch refusal {
-    toasts.show("Not redone. {words.undo_refusal(refusal)}", duration: 7s)
-    return
-  }
+pub fn step_back() { retrace(:back) }
 
-  @history.redo(edit step)
-  news.announce("Redone.")
-}
+pub fn step_forward() { retrace(:forward) }

@@ -25,8 +25,6 @@ pub type Change =
 // `ticks_left`, which are the ticks that they have to find.
 pub type UndoStep { pub readonly plan: Plan, pub readonly ticks_left: List<Int>? }
 
-pub fn UndoStep.to(plan: Plan) -> UndoStep { UndoStep { plan, ticks_left: none } }
-
 fn erase(edit plan: Plan, erasure: Erasure) {
   plan.rub_out_ticks()
   match erasure {
@@ -110,7 +108,7 @@ pub fn retrace(edit plan: Plan, step: UndoStep) -> UndoStep {
   before = copy plan
   left = step.ticks_left else {
     plan.restore(step.plan)
-    return UndoStep.to(before)
+    return UndoStep { plan: before, ticks_left: none }
   }
 
   plan.restore_with_ticks(step.plan, left)

@@ -1,6 +1,7 @@
 // The buttons above the outline.
 import icons { Icon }
 import ../book
+import ../history
 import ./booking_slip
 import ./start_again { StartAgain }
 
@@ -10,7 +11,7 @@ pub view Toolbar() {
       class="ghost icon"
       aria-label="Undo"
       data-tip="Undo"
-      disabled={not book.can_undo}
+      disabled={not history.can_undo}
       on.click={book.step_back()}
     >
       <Icon name={icons.undo_2}/>
@@ -19,7 +20,7 @@ pub view Toolbar() {
       class="ghost icon"
       aria-label="Redo"
       data-tip="Redo"
-      disabled={not book.can_redo}
+      disabled={not history.can_redo}
       on.click={book.step_forward()}
     >
       <Icon name={icons.redo_2}/>
