@@ -5,6 +5,7 @@ import widgets/tooltips
 import ./book
 import ./bookmark
 import ./news
+import ./older_book  // Its task starts with the page.
 import ./rules/boat
 import ./rules/plans { Plan }
 import ./views/booking_slip { BookingSlip }
@@ -22,7 +23,7 @@ claim never uses Plan.restore except [book.step_back, book.step_forward]
 claim never uses Plan.restore_with_ticks except [book.step_back, book.step_forward]
 
 // Nothing is saved but by way of rules/changes, whose claims keep a waved vehicle where it stands.
-claim never uses Storage.set except [book.save, book.retrace, book.forget_old_ticks]
+claim never uses Storage.set except [book.save, book.retrace, older_book.forget_ticks]
 
 type Shortcut = undo | redo
 

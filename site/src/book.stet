@@ -3,9 +3,9 @@ import storage
 import widgets/toasts
 import ./history { Travel }
 import ./news
-import ./rules/boarding { Tick }
 import ./rules/changes { Change, Outcome }
 import ./rules/moves
+import ./rules/old_ticks { OldTick }
 import ./rules/plans {
   AmendRefusal, Booking, Move, MoveRefusal, Plan, StrikeOutRefusal, SwapRefusal,
 }
@@ -15,26 +15,16 @@ import ./rules/vehicles { Vehicle }
 import ./rules/words
 
 live saved = storage.slot("plan", sample.awkward_load(), on.outside_change: follow_other_tab())
-live old_ticks = storage.slot("ticks", List<Tick>())
 
 pub live plan = @saved.value
+pub live is_unreadable = @saved.is_unreadable
+pub live is_unsaved = @saved.has_failed
 
 task fall_back_on_the_sample {
-  run while @saved.is_unreadable
+  run while @is_unreadable
 
   toasts.show("The saved plan couldn't be read, so this is the sample load.", duration: 0s)
 }
-
-task adopt_old_ticks {
-  if @old_ticks.value.is_empty() { return }
-
-  // A lost plan may have had the sample's ids.
-  if not @saved.is_unreadable { _ = save(:adopt_ticks(@old_ticks.value)) }
-  await until not @saved.has_failed
-  forget_old_ticks()
-}
-
-fn forget_old_ticks() { @old_ticks.set([]) }
 
 fn follow_other_tab() { history.follow_other_tab(@plan.bookings) }
 
@@ -67,6 +57,8 @@ fn show_refusal(text: Str) { toasts.show(text, duration: 7s) }
 pub fn wave_on(booking: Booking) { _ = save(:wave_on(booking.id)) }
 
 pub fn back_one() { _ = save(:back_one) }
+
+pub fn adopt_old_ticks(ticks: List<OldTick>) { _ = save(:adopt_old_ticks(ticks)) }
 
 pub fn make_move(move: Move) {
   booking = @plan.find(move.id) else return

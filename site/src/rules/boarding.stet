@@ -1,5 +1,4 @@
 // The outline, read from the top at each port, as the order in which to wave people aboard.
-import json { Json }
 import ./boat { Lane, Place, Port }
 import ./plans { Booking, Plan }
 import ./vehicles { Vehicle }
@@ -74,39 +73,6 @@ pub fn is_between_ports(plan: Plan) -> Bool {
   next = next_call(plan) else return false
   not plan.ticks.is_empty()
     and plan.bookings.all(it => it.boards_before(next) or not plan.is_waved(it.id))
-}
-
-// A tick as older books saved it, apart from the plan.
-pub data Tick { id: Int, place: Place }
-pub Tick is Json
-
-fn tick_for(booking: Booking) -> Tick { Tick { id: booking.id, place: booking.place } }
-
-spec fn is_ticked(calls: [Booking], ticks: [Tick], at: Int) -> Bool {
-  (some(booking), some(tick)) = (calls.get(at), ticks.get(at)) else return false
-  tick.id == booking.id and tick.place == booking.place
-}
-
-// An older book only showed its ticks up to the first that differed from the calls.
-pub fn count_waved(calls: [Booking], ticks: [Tick]) -> Size {
-  claim result <= calls.size and every at in 0..result { is_ticked(calls, ticks, at) }
-  claim not is_ticked(calls, ticks, result)
-
-  for at, booking in calls {
-    if ticks.get(at) != tick_for(booking) { return at }
-  }
-
-  calls.size
-}
-
-// Gives a plan from an older book the ticks that the book showed.
-pub fn adopt_ticks(edit plan: Plan, ticks: [Tick]) {
-  claim plan.bookings == old plan.bookings
-  claim if not (old plan.ticks).is_empty() { identical(plan, old plan) }
-
-  if not plan.ticks.is_empty() { return }
-  calls = order(plan)
-  for booking in calls[..count_waved(calls, ticks)] { plan.wave_on(booking.id) }
 }
 
 pub fn call(vehicle: Vehicle) -> Text {

@@ -1,4 +1,4 @@
-import ./helpers { car, joiner, middle, plan_of, port, starboard, towing }
+import ./helpers { car, joiner, middle, plan_of, port, towing }
 
 test "the script goes lane by lane from the bow, and ends with those who stay behind" {
   plan = plan_of([
@@ -17,14 +17,6 @@ test "the script goes lane by lane from the bow, and ends with those who stay be
     "3. Cy, for Arnsay.",
     "Staying on the quay: Di.",
   ]
-}
-
-test "an older book's ticks are taken up to the first that it didn't show" {
-  ticks =
-    order(plan_of([(port, car("Ann")), (port, car("Bo")), (starboard, car("Cy"))])).map(tick_for)
-  var plan = plan_of([(port, car("Ann")), (middle, car("Bo")), (starboard, car("Cy"))])
-  adopt_ticks(edit plan, ticks)
-  expect plan.ticks == [1]
 }
 
 test "the script goes port by port, and names each port that has anyone to board" {

@@ -1,6 +1,7 @@
 // Everything that can be done to the book. The page writes by `make` and `retrace` alone, so their
 // claims also hold for any change that's added later.
-import ./boarding { Tick }
+import ./boarding
+import ./old_ticks { OldTick }
 import ./plans { Move, Plan, keeps_waved }
 import ./skipper
 import ./skipper/proposals
@@ -19,7 +20,7 @@ pub type Change =
   | erase(Erasure)
   | wave_on(id: Int)
   | back_one
-  | adopt_ticks(List<Tick>)
+  | adopt_old_ticks(List<OldTick>)
 
 // The plan that Undo or Redo goes back to. Only the eraser's steps bring back ticks, and they have
 // `ticks_left`, which are the ticks that they have to find.
@@ -49,11 +50,11 @@ pub fn make(edit plan: Plan, change: Change) -> Outcome {
     :erase(_) => plan.ticks.is_empty()
     :wave_on(id) => plan.ticks == old plan.ticks or plan.ticks == old plan.ticks + [id]
     :back_one => plan.ticks == (old plan.ticks)[..max(old plan.ticks.size - 1, 0)]
-    :adopt_ticks(_) => plan.ticks == old plan.ticks or (old plan.ticks).is_empty()
+    :adopt_old_ticks(_) => plan.ticks == old plan.ticks or (old plan.ticks).is_empty()
     else => keeps_waved(old plan, plan)
   }
 
-  claim if change is :wave_on(_) | :back_one | :adopt_ticks(_) {
+  claim if change is :wave_on(_) | :back_one | :adopt_old_ticks(_) {
     plan.bookings == old plan.bookings
   }
 
@@ -82,7 +83,7 @@ pub fn make(edit plan: Plan, change: Change) -> Outcome {
     :erase(erasure) => erase(edit plan, erasure)
     :wave_on(id) => plan.wave_on(id)
     :back_one => plan.back_one()
-    :adopt_ticks(ticks) => boarding.adopt_ticks(edit plan, ticks)
+    :adopt_old_ticks(ticks) => old_ticks.adopt(edit plan, ticks)
   }
 
   undo = UndoStep { plan: before, ticks_left: if change is :erase(_) { plan.ticks } else { none } }
