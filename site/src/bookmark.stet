@@ -2,26 +2,24 @@
 import ./book
 import ./rules/boat { Island }
 import ./rules/outline
-import ./rules/plans { Booking, Plan }
 import ./rules/scenes { Scene }
-import ./rules/unloading
 
-pub type Chapter = loading | boarding | port(Island)
+// An island's chapter opens on the boat's arrival, and has a switch to see her leave.
+pub type Stage = arriving | leaving
+pub type Chapter = loading | boarding | island(Island, Stage)
 
+// This says all there is to know of which page is open.
 pub var chapter = Chapter.loading
 
-// An island's page opens on the boat's arrival, and has a switch to see her leave.
-pub var is_leaving = false
-
+// The deck that the chapter shows, for the drawing and the lengths left.
 pub live scene: Scene = match @chapter {
   :loading => :leaving(:kirkhaven)
   :boarding => scenes.at_the_ramp(book.plan)
-  :port(island) if @is_leaving and scenes.port_at(island) is some(from) => :leaving(from)
-  :port(island) => :arriving(island)
+  :island(island, :leaving) if scenes.port_at(island) is some(from) => :leaving(from)
+  :island(island, _) => :arriving(island)
 }
 
-// Only an island's page looks back on who has gone ashore.
-pub live island_scene: Scene? = if @chapter is :port(_) { @scene } else { none }
+pub fn turn_to(wanted: Chapter) { @chapter = wanted }
 
 // The outline's id for the line that the keys are on.
 pub var line: Text? = none
@@ -31,20 +29,3 @@ pub live chosen = if @line is some(id) { outline.booking_at(book.plan, id) } els
 pub fn choose_line(id: Str) { @line = id }
 
 pub fn choose(booking_id: Int) { @line = outline.vehicle_id(booking_id) }
-
-pub fn turn_to(wanted: Chapter) {
-  @chapter = wanted
-  @is_leaving = false
-}
-
-pub fn switch_to(is_leaving: Bool) { @is_leaving = is_leaving }
-
-pub fn is_ashore(booking: Booking) -> Bool {
-  @island_scene is some(at) and unloading.is_ashore(booking, at)
-}
-
-// At an island, only those who want to get off there count as stuck.
-pub fn is_stuck(plan: Plan, booking: Booking) -> Bool {
-  if @chapter is :port(island) and island != booking.vehicle.island { return false }
-  unloading.standing_of(plan, booking)?.is_boxed_in() else false
-}

@@ -95,3 +95,15 @@ test "on leaving, those who have just driven off say so, and nobody is ahead of 
   expect note_beside(tab, "The oil tanker") == "Went ashore at Bruna."
   expect note_beside(tab, "The feed truck") == ""
 }
+
+test "an island's tab stays chosen on Leaving, and a tap on it doesn't turn back to Arriving" {
+  tab = open_tab("/")
+  turn_to(tab, "Bruna")
+  tab.click("Leaving")
+  expect tab.is_focused("Leaving")
+  turn_to(tab, "Bruna")
+  expect tab.texts(css("[role=tab][aria-selected=true]")) == ["Bruna 2 boxed in"]
+  expect tab.texts(css(".segmented [aria-pressed=true]")) == ["Leaving"]
+  turn_to(tab, "Arnsay")
+  expect tab.texts(css(".segmented [aria-pressed=true]")) == ["Arriving"]
+}

@@ -7,9 +7,15 @@ import ../rules/unloading
 import ./roll_call
 
 const chapters: List<Chapter> =
-  [Chapter.loading, Chapter.boarding] + Island.all.map(it => Chapter.port(it))
+  [Chapter.loading, Chapter.boarding] + Island.all.map(it => Chapter.island(it, :arriving))
 
-fn turn_to(chapter: Chapter) {
+// An island has one tab, whether the boat is arriving or leaving.
+live selected = match bookmark.chapter {
+  :island(island, _) => Chapter.island(island, :arriving)
+  else => bookmark.chapter
+}
+
+fn select(chapter: Chapter) {
   bookmark.turn_to(chapter)
   if chapter == :boarding { roll_call.bring_into_view() }
 }
@@ -20,14 +26,14 @@ pub view ChapterTabs() {
       id="chapters"
       aria-label="Port"
       items={chapters}
-      selected={bookmark.chapter}
-      on.select={turn_to(value)}
+      selected={@selected}
+      on.select={select(value)}
     >
       view label(chapter) {
         match chapter {
           :loading => <span class="index">{boat.home_port}</span>
           :boarding => <BoardingTab/>
-          :port(island) => <IslandTab island={island}/>
+          :island(island, _) => <IslandTab island={island}/>
         }
       }
     </tabs.Tabs>

@@ -4,6 +4,8 @@ import ../bookmark
 import ../ramp
 import ../rules/boat { Lane }
 import ../rules/deck_layout { Spot, lane_center, lane_top, units }
+import ../rules/plans { Booking }
+import ../rules/unloading
 import ../rules/words
 import ./boat_drawing { Hull, OpenWater, Quay, Sea, Shore }
 import ./deck_hand { Grip }
@@ -80,10 +82,16 @@ view SpareLength(lane: Lane) {
   }
 }
 
+// At an island, only those who want to get off there are marked.
+fn is_marked_stuck(booking: Booking) -> Bool {
+  if bookmark.chapter is :island(island, _) and island != booking.vehicle.island { return false }
+  unloading.standing_of(deck_hand.preview, booking)?.is_boxed_in() else false
+}
+
 view Parked(spot: Spot) {
   booking = spot.booking
   vehicle = booking.vehicle
-  is_stuck = bookmark.is_stuck(deck_hand.preview, booking)
+  is_stuck = is_marked_stuck(booking)
 
   <g
     class="parked for-{vehicle.island.name}"

@@ -1,6 +1,7 @@
 // The right-hand page, which follows the tab that's chosen.
 import ../book
-import ../bookmark
+import ../bookmark { Stage }
+import ../rules/boat { Island }
 import ../rules/scenes
 import ../rules/unloading
 import ./advice { Advice }
@@ -14,7 +15,7 @@ pub view FacingPage() {
     match bookmark.chapter {
       :loading => <Heading title="The morning run" detail="On over the stern, off over the bow"/>
       :boarding => <Heading title="Wave aboard" detail="Port by port, then lane by lane"/>
-      :port(island) => <Heading
+      :island(island, _) => <Heading
         title="At {island.title}"
         detail={
           if bookmark.scene is :leaving(port) {
@@ -36,8 +37,8 @@ pub view FacingPage() {
           <RunSummary/>
         }
         :boarding => <RollCall/>
-        :port(island) => {
-          if scenes.port_at(island) is not none { <CrossingSwitch/> }
+        :island(island, stage) => {
+          if scenes.port_at(island) is not none { <CrossingSwitch island={island} stage={stage}/> }
           <ArrivalReport island={island}/>
         }
       }
@@ -47,12 +48,15 @@ pub view FacingPage() {
 
 view Heading(title: Str, detail: Str) { <hgroup><h2>{title}</h2><p>{detail}</p></hgroup> }
 
-view CrossingSwitch() {
+view CrossingSwitch(island: Island, stage: Stage) {
   <div class="segmented" role="group" aria-label="Crossing">
-    <button aria-pressed={not bookmark.is_leaving} on.click={bookmark.switch_to(false)}>
+    <button
+      aria-pressed={stage == :arriving}
+      on.click={bookmark.turn_to(:island(island, :arriving))}
+    >
       "Arriving"
     </button>
-    <button aria-pressed={bookmark.is_leaving} on.click={bookmark.switch_to(true)}>
+    <button aria-pressed={stage == :leaving} on.click={bookmark.turn_to(:island(island, :leaving))}>
       "Leaving"
     </button>
   </div>

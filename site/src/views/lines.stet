@@ -6,9 +6,23 @@ import ../rules/boat { Lane, Meters }
 import ../rules/notes { Note }
 import ../rules/outline { Line }
 import ../rules/plans { Booking }
+import ../rules/scenes { Scene }
+import ../rules/unloading
 import ../rules/vehicles { Trailer }
 import ../rules/words { capitalized, meters }
 import ./marks { IslandTag, VehicleIcon }
+
+// At an island, the lines look back on who has landed or was left. Elsewhere they tell of the whole
+// run, whichever deck is drawn.
+live looking_back_from: Scene? = if bookmark.chapter is :island(_, _) {
+  bookmark.scene
+} else {
+  none
+}
+
+fn is_faded(booking: Booking) -> Bool {
+  @looking_back_from is some(scene) and unloading.is_ashore(booking, scene)
+}
 
 pub view OutlineLine(line: Line) {
   match line {
@@ -44,11 +58,11 @@ view QuayLine() {
 view VehicleLine(booking: Booking) {
   vehicle = booking.vehicle
 
-  <span class="line vehicle" class.ashore={bookmark.is_ashore(booking)}>
+  <span class="line vehicle" class.ashore={is_faded(booking)}>
     <span class="entry">
       <VehicleIcon kind={vehicle.kind}/>
       <span class="name">{capitalized(vehicle.name)}</span>
-      if bookmark.island_scene is none and book.plan.is_waved(booking.id) {
+      if @looking_back_from is none and book.plan.is_waved(booking.id) {
         <span class="tick">
           <Icon name={icons.check}/><span class="sr-only">"waved aboard"</span>
         </span>
@@ -61,14 +75,14 @@ view VehicleLine(booking: Booking) {
         <IslandTag island={vehicle.island}/>
       </span>
     </span>
-    if notes.beside_vehicle(book.plan, booking, bookmark.island_scene) is some(note) {
+    if notes.beside_vehicle(book.plan, booking, @looking_back_from) is some(note) {
       <Margin note={note}/>
     }
   </span>
 }
 
 view TrailerLine(booking: Booking, trailer: Trailer) {
-  <span class="line trailer" class.ashore={bookmark.is_ashore(booking)}>
+  <span class="line trailer" class.ashore={is_faded(booking)}>
     <span class="entry">
       <Icon name={icons.corner_down_right}/>
       <span class="name">{capitalized(trailer.kind.title)}</span>
