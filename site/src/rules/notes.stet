@@ -56,7 +56,7 @@ fn on_deck(standing: Standing) -> Note? {
 // At an island, a note leaves out those who have already gone.
 fn at_an_island(standing: Standing, scene: Scene) -> Note? {
   bound_for = standing.booking.vehicle.island
-  if unloading.is_ashore(standing.booking, scene) {
+  if unloading.has_landed(standing.booking, scene) {
     return Note { tone: :remark, text: "Went ashore at {bound_for.title}." }
   }
 
@@ -66,7 +66,7 @@ fn at_an_island(standing: Standing, scene: Scene) -> Note? {
 
   on_deck(Standing {
     ..standing,
-    boxes_in: standing.boxes_in.filter(it => not unloading.is_ashore(it, scene)),
+    boxes_in: standing.boxes_in.filter(it => not unloading.has_landed(it, scene)),
   })
 }
 
@@ -107,7 +107,7 @@ pub fn beside_vehicle(plan: Plan, booking: Booking, at: Scene?) -> Note? {
     }
   }
 
-  if booking.place == :quay and at is some(scene) and unloading.is_ashore(booking, scene) {
+  if at is some(scene) and unloading.was_left_behind(booking, scene) {
     return Note { tone: :remark, text: "Left at {booking.vehicle.boards_at.title}." }
   }
 

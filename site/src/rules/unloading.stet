@@ -35,27 +35,49 @@ pub fn would_be_boxed_in(booking: Booking, lane: Lane, others: [Booking]) -> Boo
   others.any(it => it.place == :aboard(lane) and stays_longer(it, booking))
 }
 
-// Whether a vehicle has landed, or was left at an earlier port. One that was boxed in is taken to
-// have got off at its island, after some shunting.
-pub fn is_ashore(booking: Booking, scene: Scene) -> Bool {
-  // The run is spelled out here, so that this doesn't rest on the islands' numbers.
-  spec has_landed = match scene {
+// The run is spelled out in these two, so that the claims don't rest on the islands' numbers.
+spec fn is_past_its_island(booking: Booking, scene: Scene) -> Bool {
+  match scene {
     :leaving(:kirkhaven) | :arriving(:arnsay) => false
     :leaving(:arnsay) | :arriving(:bruna) => booking.vehicle.island == :arnsay
     :leaving(:bruna) | :arriving(:calfholm) => booking.vehicle.island != :calfholm
   }
+}
 
-  spec is_past_its_port = match scene {
+spec fn is_past_its_port(booking: Booking, scene: Scene) -> Bool {
+  match scene {
     :leaving(:kirkhaven) => false
     :arriving(:arnsay) | :leaving(:arnsay) => booking.vehicle.boards_at == :kirkhaven
     :arriving(:bruna) | :leaving(:bruna) => booking.vehicle.boards_at != :bruna
     :arriving(:calfholm) => true
   }
+}
 
-  claim result == if booking.place == :quay { is_past_its_port } else { has_landed }
+// Whether a vehicle has sailed, and driven off. One that was boxed in is taken to have got off at
+// its island, after some shunting.
+pub fn has_landed(booking: Booking, scene: Scene) -> Bool {
+  claim result == (booking.place != :quay and is_past_its_island(booking, scene))
 
-  if booking.place == :quay { return booking.vehicle.boards_at.call < scene.call() }
-  booking.vehicle.island.call <= scene.crossing().call
+  booking.place != :quay and booking.vehicle.island.call <= scene.crossing().call
+}
+
+// Whether a vehicle never sailed, and is still on the quay of an earlier port.
+pub fn was_left_behind(booking: Booking, scene: Scene) -> Bool {
+  claim result == (booking.place == :quay and is_past_its_port(booking, scene))
+
+  booking.place == :quay and booking.vehicle.boards_at.call < scene.call()
+}
+
+// Whether the run is over for a vehicle, in either of those ways.
+pub fn is_done_with(booking: Booking, scene: Scene) -> Bool {
+  claim result
+    == if booking.place == :quay {
+      is_past_its_port(booking, scene)
+    } else {
+      is_past_its_island(booking, scene)
+    }
+
+  has_landed(booking, scene) or was_left_behind(booking, scene)
 }
 
 // How a vehicle on deck stands with the others in its lane. Both lists run from bow to stern.
@@ -188,7 +210,7 @@ pub fn arrival(plan: Plan, island: Island) -> Arrival {
     }
 
     booking = standing.booking
-    if is_ashore(booking, :arriving(island)) {
+    if has_landed(booking, :arriving(island)) {
       groups.landed.push(booking)
     } else if booking.vehicle.boards_at.call == island.call {
       groups.joining.push(booking)

@@ -25,7 +25,7 @@ test "those for earlier islands are ashore, and so are those left on the quay" {
   ])
 
   ashore =
-    Island.all.map(island => names(plan.bookings.filter(it => is_ashore(it, :arriving(island)))))
+    Island.all.map(island => names(plan.bookings.filter(it => is_done_with(it, :arriving(island)))))
   expect ashore == ["Waiting", "Arn Waiting", "Arn Bru Waiting"]
 }
 
@@ -35,7 +35,7 @@ test "a joiner with no lane only counts as left once its port is past" {
     (Place.quay, joiner("Bo", :bruna)),
   ])
   ashore =
-    Island.all.map(island => names(plan.bookings.filter(it => is_ashore(it, :arriving(island)))))
+    Island.all.map(island => names(plan.bookings.filter(it => is_done_with(it, :arriving(island)))))
   expect ashore == ["", "Ann", "Ann Bo"]
 }
 

@@ -21,7 +21,7 @@ live looking_back_from: Scene? = if bookmark.chapter is :island(_, _) {
 }
 
 fn is_faded(booking: Booking) -> Bool {
-  @looking_back_from is some(scene) and unloading.is_ashore(booking, scene)
+  @looking_back_from is some(scene) and unloading.is_done_with(booking, scene)
 }
 
 pub view OutlineLine(line: Line) {
