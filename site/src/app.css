@@ -43,7 +43,8 @@
   border-radius: 0.2rem 0.8rem 0.8rem 0.2rem;
 }
 
-/* A narrow window shows the book as a flip pad, with one page above the other. */
+/* A narrow window shows the book as a flip pad, with one page above the other. The width has to
+   match the one in views/layout.stet. */
 @media screen and (max-width: 66rem) {
   .book {
     max-width: 46rem;

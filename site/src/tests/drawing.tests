@@ -102,3 +102,12 @@ test "a click on the drawing chooses that vehicle for the keys" {
   tab.press("shift+up")
   expect lanes(tab)[0].starts_with("The nurse, The feed truck")
 }
+
+test "a click on the drawing chooses a line just while the two pages are side by side" {
+  (width, is_side_by_side) = each((1056, false), (1057, true))
+  tab = open_still()
+  tab.resize(width, 1100)
+  expect (tab.bounding_box(css(".left")).y == tab.bounding_box(css(".right")).y) == is_side_by_side
+  tab.click(footprint("the nurse"))
+  expect tab.texts(css("[aria-selected=true] .line .name")).has("The nurse") == is_side_by_side
+}

@@ -54,6 +54,7 @@ nav :global([aria-selected="true"]) .index {
   line-height: 1.15rem;
 }
 
+/* The width has to match the one in layout.stet. */
 @media (max-width: 66rem) {
   nav {
     position: sticky;

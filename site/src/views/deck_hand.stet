@@ -5,6 +5,7 @@ import ../book
 import ../bookmark
 import ../rules/deck_layout
 import ../rules/plans { Booking, Move, MoveRefusal, Plan }
+import ./layout
 import ./outline_keys
 
 // The vehicle that's held, and where the pointer is in the drawing.
@@ -82,7 +83,7 @@ task call_off_on_escape {
 
 // Choosing a line scrolls to it, so that's only done while the two pages are side by side.
 pub fn show_in_outline(id: Int) {
-  if Window.matches_media("(max-width: 66rem)") { return }
+  if layout.is_narrow() { return }
   bookmark.choose(id)
   outline_keys.take_focus()
 }

@@ -8,6 +8,7 @@ import ../rules/boat { Lane, Port }
 import ../rules/plans { Booking }
 import ../rules/words
 import ../voice
+import ./layout
 import ./live_region { LiveRegion }
 
 // A reading is out of date once the order changes, and has no Stop button once the page is turned.
@@ -29,7 +30,7 @@ action copy_order() {
 
 // A narrow window has this page above the outline. In a very short one, the top isn't far enough.
 pub fn bring_into_view() {
-  if Window.matches_media("(max-width: 66rem)") { Window.scroll("html", 0, 0) }
+  if layout.is_narrow() { Window.scroll("html", 0, 0) }
   Window.scroll_into_view("waving")
 }
 
