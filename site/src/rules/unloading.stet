@@ -87,28 +87,16 @@ pub fn Standing.is_boxed_in(self) -> Bool { not @boxed_in_by.is_empty() }
 
 pub fn Standing.is_in_the_way(self) -> Bool { not @boxes_in.is_empty() }
 
+// Nobody is stuck without a warning, nobody is warned for nothing, and the blame goes to just those
+// who are in the way.
 spec fn is_true_of(plan: Plan, standing: Standing) -> Bool {
-  standing.boxed_in_by == blockers_of(plan, standing.booking)
+  standing.is_boxed_in() == gets_stuck(plan, standing.booking)
+    and standing.boxed_in_by == blockers_of(plan, standing.booking)
     and standing.boxes_in == held_up_by(plan, standing.booking)
 }
 
 fn standing_at(queue: [Booking], at: Size) -> Standing {
   require at < queue.size
-  spec island = queue[at].vehicle.island
-  claim result.booking == queue[at]
-
-  // Nobody is stuck without a warning, and nobody is warned for nothing.
-  claim result.is_boxed_in()
-    == (any ahead in queue[..at] { ahead.vehicle.island.call > island.call })
-
-  // The blame goes to just those who are in the way.
-  claim every it in queue {
-    result.boxed_in_by.has(it) == (queue[..at].has(it) and it.vehicle.island.call > island.call)
-  }
-
-  claim every it in queue {
-    result.boxes_in.has(it) == (queue[at + 1..].has(it) and it.vehicle.island.call < island.call)
-  }
 
   booking = queue[at]
   Standing {
@@ -130,14 +118,7 @@ pub fn standing_of(plan: Plan, booking: Booking) -> Standing? {
   standing_at(queue, at)
 }
 
-spec fn is_in_island_order(queue: [Booking]) -> Bool {
-  every at, behind in queue {
-    every ahead in queue[..at] { ahead.vehicle.island.call <= behind.vehicle.island.call }
-  }
-}
-
 fn standings_in(plan: Plan, lane: Lane) -> List<Standing> {
-  claim is_in_island_order(plan.queue(:aboard(lane))) or result.any(it => it.is_boxed_in())
   claim result.map(it => it.booking) == plan.bookings.filter(it => it.place == :aboard(lane))
   claim every standing in result { is_true_of(plan, standing) }
 
@@ -155,10 +136,6 @@ fn standings_in(plan: Plan, lane: Lane) -> List<Standing> {
 
 // Every vehicle on deck, lane by lane and from bow to stern.
 pub fn standings(plan: Plan) -> List<Standing> {
-  claim every lane in Lane.all {
-    is_in_island_order(plan.queue(:aboard(lane))) or result.any(it => it.is_boxed_in())
-  }
-
   // Nobody on deck is left out or listed twice, and no warning is missing or false.
   claim is_permutation(result.map(it => it.booking), plan.bookings.filter(it => it.place != :quay))
   claim every standing in result { is_true_of(plan, standing) }
@@ -231,15 +208,6 @@ pub fn arrival(plan: Plan, island: Island) -> Arrival {
 pub type Verdict = nothing_booked | boxed_in(Int) | left_behind(Int) | clear
 
 pub fn verdict(plan: Plan) -> Verdict {
-  // The boat is never called clear with someone left behind, or stuck behind a later island's load.
-  claim if result is :clear {
-    every it in plan.bookings { it.place != :quay }
-  }
-
-  claim every lane in Lane.all {
-    if result is :clear { is_in_island_order(plan.queue(:aboard(lane))) }
-  }
-
   // Each verdict is given just when it's due, and with the right count.
   spec stuck_count = plan.bookings.count(it => gets_stuck(plan, it))
   spec quay_count = plan.bookings.count(it => it.place == :quay)
