@@ -69,7 +69,7 @@ pub fn make_move(move: Move) {
 
   if try_to_write(:move(move), booking.vehicle) is some(refusal) { return show_refusal(refusal) }
 
-  news.announce(words.move_made(@plan, booking.vehicle, move))
+  news.announce(words.moved(@plan, booking, move.to))
 }
 
 pub fn swap(first: Booking, second: Booking) {
@@ -77,7 +77,7 @@ pub fn swap(first: Booking, second: Booking) {
     return show_refusal(refusal)
   }
 
-  news.announce(words.swap_made(@plan, first, second))
+  news.announce(words.swapped(@plan, first, second))
 }
 
 pub fn add(vehicle: Vehicle) {

@@ -62,7 +62,8 @@ pub fn Draft.from(vehicle: Vehicle) -> Draft {
   }
 }
 
-// Choosing a kind suggests its usual figures, but never over one that was written in.
+// Choosing a kind suggests its usual figures, but never over one that was written in. That no
+// series of choices changes a booked size is `kinds_keep_the_booked_sizes`, in proofs/drafts.stet.
 fn Measures.suggest(edit self, usual: Measures) {
   if not @length.is_written { @length = usual.length }
   if not @height.is_written { @height = usual.height }
@@ -126,32 +127,6 @@ pub fn Draft.vehicle(self) -> Vehicle? {
   }
 
   vehicle
-}
-
-// A choice from one of the slip's two lists of kinds.
-pub type Choice = vehicle(Kind) | towing(TrailerKind?)
-
-spec fn after_choosing(booked: Vehicle, choices: [Choice]) -> Draft {
-  latest = choices.last() else return Draft.from(booked)
-  var draft = after_choosing(booked, choices[..choices.size - 1])
-  match latest {
-    :vehicle(kind) => draft.set_kind(kind)
-    :towing(kind) => draft.set_trailer_kind(kind)
-  }
-
-  draft
-}
-
-// Whatever kinds are chosen in an amendment, and in whatever order, it saves the booked sizes.
-pub proof fn kinds_keep_the_booked_sizes(booked: Vehicle, choices: [Choice]) {
-  claim if after_choosing(booked, choices).vehicle() is some(saved) {
-    (saved.length, saved.height) == (booked.length, booked.height)
-      and if booked.trailer is some(before) and saved.trailer is some(after) {
-        (after.length, after.height) == (before.length, before.height)
-      }
-  }
-
-  kinds_leave_the_figures(booked, choices)
 }
 
 test "a slip that's saved untouched gives the same vehicle" (generated: Vehicle) {

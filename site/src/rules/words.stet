@@ -2,7 +2,7 @@
 import unicode
 import ./boat { Meters, Place, Port }
 import ./plans {
-  AmendRefusal, Booking, Hindrance, Misfit, Move, MoveRefusal, Plan, SwapRefusal, UndoRefusal,
+  AmendRefusal, Booking, Hindrance, Misfit, MoveRefusal, Plan, SwapRefusal, UndoRefusal,
 }
 import ./vehicles { Vehicle }
 
@@ -128,23 +128,22 @@ pub fn undo_refusal(reason: UndoRefusal) -> Text {
   }
 }
 
-// This says where the vehicle now is, which may not be where the move asked for.
-pub fn move_made(plan: Plan, vehicle: Vehicle, move: Move) -> Text {
-  queue = plan.queue(move.to)
-  follower = if queue.find_where(it => it.id == move.id) is some(at) {
+// This says where the vehicle now is, which may not be the position that was asked for.
+pub fn moved(plan: Plan, booking: Booking, to: Place) -> Text {
+  queue = plan.queue(to)
+  follower = if queue.find_where(it => it.id == booking.id) is some(at) {
     queue.get(at + 1)
   } else {
     none
   }
 
   position = if follower is some(it) { "ahead of {it.vehicle.name}" } else { "last in line" }
-  "{capitalized(vehicle.name)} moved to {place_name(move.to)}, {position}."
+  "{capitalized(booking.vehicle.name)} moved to {place_name(to)}, {position}."
 }
 
 // It goes on to say where the first now is.
-pub fn swap_made(plan: Plan, first: Booking, second: Booking) -> Text {
-  "Swapped {first.vehicle.name} with {second.vehicle.name}. "
-    + move_made(plan, first.vehicle, Move { id: first.id, to: second.place })
+pub fn swapped(plan: Plan, first: Booking, second: Booking) -> Text {
+  "Swapped {first.vehicle.name} with {second.vehicle.name}. " + moved(plan, first, second.place)
 }
 
 // As much of a name as fits on a vehicle's roof, which is its first and last words.
