@@ -135,6 +135,9 @@ pub fn Plan.move(edit self, move: Move) {
 
   at = @landing(move, @bookings[from])
   _ = @bookings.remove(from)
+
+  // Nobody else has its id, so it's in the plan just once when it's put back.
+  prove every it in @bookings { it.id != move.id }
   prove @bookings.filter(it => it.id != move.id) == (old @bookings).filter(it => it.id != move.id)
   insert_at(edit @bookings, moved, if at > from { at - 1 } else { at })
 }
